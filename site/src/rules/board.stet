@@ -1,0 +1,223 @@
+// The board: every blade, every turbine's set, and the only ways to change them. Other files can
+// read a Board but can't write its fields, so the claims on it hold everywhere on the page.
+import json { Json }
+import time
+import ./blades { Balance, Blade, Hold, Name, Stage, Tolerance }
+
+pub const set_size = 3
+
+pub type Kilometers = Int where 1 <= it <= 10_000, "Give whole kilometers, from 1 to 10,000."
+pub type HaulDays = Int where 1 <= it <= 365, "Give whole days, from 1 to 365."
+
+// The road from the storage yard to a wind farm.
+pub data Route is Json { km: Kilometers, days: HaulDays }
+
+pub data Turbine is Json {
+  key name: Name,
+  model: Name,
+  site: Name,
+  install_on: time.Date,
+  serials: List<Name> = [],
+  is_approved: Bool = false,
+}
+
+pub type Refusal =
+  | unknown(name: Text)
+  | name_taken(name: Text)
+  | installed(serial: Text)
+  | held(serial: Text)
+  | wrong_model(serial: Text, turbine: Text)
+  | set_full(turbine: Text)
+  | not_balanced(turbine: Text)
+  | not_approved(turbine: Text)
+  | needs_set(serial: Text)
+
+pub type Board {
+  pub readonly models: Map<Name, Tolerance>,
+  pub readonly sites: Map<Name, Route>,
+  pub readonly blades: Map<Name, Blade>,
+  pub readonly turbines: Map<Name, Turbine>,
+}
+  // An approved set has exactly three blades, and each two of them are within the tolerance.
+  claim every _, turbine in @turbines {
+    not turbine.is_approved or is_balanced(turbine, @blades, @models)
+  }
+  // Every set, approved or not, has only blades of its turbine's model.
+  claim every _, turbine in @turbines {
+    every serial in turbine.serials { @blades.get(serial)?.model == turbine.model }
+  }
+  // No blade is in two sets, or twice in one.
+  // allow(slow-guard): a board has tens of turbines, and at most a few hundred.
+  claim every name, turbine in @turbines {
+    every other_name, other in @turbines {
+      name == other_name or every serial in turbine.serials { not other.serials.has(serial) }
+    }
+  }
+  claim every _, turbine in @turbines {
+    turbine.serials.size <= set_size and has_no_repeats(turbine.serials)
+  }
+  // Each record is filed under its own name, and names only what's on the board.
+  claim every name, turbine in @turbines {
+    turbine.name == name and @models.has(turbine.model) and @sites.has(turbine.site)
+  }
+  claim every serial, blade in @blades { blade.serial == serial and @models.has(blade.model) }
+  claim every _, blade in @blades {
+    if blade.sent_to is some(site) { @sites.has(site) }
+  }
+  claim every method { keeps_installed(old self, self) }
+
+pub Board is Json
+
+fn has_no_repeats(serials: [Name]) -> Bool {
+  every later in 0..serials.size {
+    every earlier in 0..later { serials[earlier] != serials[later] }
+  }
+}
+
+fn is_balanced(turbine: Turbine, blades: Map<Name, Blade>, models: Map<Name, Tolerance>) -> Bool {
+  [first, second, third] = turbine.serials[..] else return false
+  tolerance = models.get(turbine.model) else return false
+  a = blades.get(first)?.balance else return false
+  b = blades.get(second)?.balance else return false
+  c = blades.get(third)?.balance else return false
+  tolerance.allows(a, b) and tolerance.allows(b, c) and tolerance.allows(a, c)
+}
+
+// Each blade that was installed still is, on the same turbine and on no other.
+pub spec fn keeps_installed(was: Board, now: Board) -> Bool {
+  every serial, blade in was.blades {
+    if blade.is_installed() {
+      now.blades.get(serial)?.stage == Stage.installed
+        and every name: Name { now.is_in_set(serial, name) == was.is_in_set(serial, name) }
+    }
+  }
+}
+
+pub fn Board.new() -> Board {
+  Board { models: Map(), sites: Map(), blades: Map(), turbines: Map() }
+}
+
+pub fn Board.is_in_set(self, serial: Name, name: Name) -> Bool {
+  @turbines.get(name) is some(turbine) and turbine.serials.has(serial)
+}
+
+// Whether the set has three blades that are within the tolerance, as it must to be approved.
+pub fn Board.is_complete(self, name: Name) -> Bool {
+  @turbines.get(name) is some(turbine) and is_balanced(turbine, @blades, @models)
+}
+
+// The name of the turbine that a blade is meant for, or none for a spare.
+pub fn Board.set_of(self, serial: Name) -> Name? {
+  claim every name: Name { (result == name) == @is_in_set(serial, name) }
+
+  for name, turbine in @turbines {
+    if turbine.serials.has(serial) { return name }
+  }
+
+  none
+}
+
+pub fn Board.add_model(edit self, name: Name, tolerance: Tolerance) {
+  if @models.has(name) { fail Refusal.name_taken(name) }
+  @models[name] = tolerance
+}
+
+pub fn Board.add_site(edit self, name: Name, route: Route) {
+  if @sites.has(name) { fail Refusal.name_taken(name) }
+  @sites[name] = route
+}
+
+pub fn Board.add_turbine(edit self, name: Name, model: Name, site: Name, install_on: time.Date) {
+  if @turbines.has(name) { fail Refusal.name_taken(name) }
+  if not @models.has(model) { fail Refusal.unknown(model) }
+  if not @sites.has(site) { fail Refusal.unknown(site) }
+  @turbines[name] = Turbine { name, model, site, install_on }
+}
+
+// A new blade is a spare at the port.
+pub fn Board.add_blade(edit self, serial: Name, model: Name, balance: Balance) {
+  if @blades.has(serial) { fail Refusal.name_taken(serial) }
+  if not @models.has(model) { fail Refusal.unknown(model) }
+  @blades[serial] = Blade { serial, model, balance }
+}
+
+// Makes a blade a spare. The set that it leaves loses its approval.
+pub fn Board.unassign(edit self, serial: Name) {
+  claim if succeeds {
+    every name: Name { not @is_in_set(serial, name) }
+  }
+
+  claim if fails { identical(self, old self) }
+
+  @check_not_installed(serial)
+  name = @set_of(serial) else return
+  turbine = @turbines.get(name) else panic("a blade's set is on the board")
+  serials = turbine.serials.filter(other => other != serial)
+  @turbines[name] = Turbine { ..turbine, serials, is_approved: false }
+}
+
+// Puts a blade in a set, taking it out of any other.
+pub fn Board.assign(edit self, serial: Name, name: Name) {
+  claim if succeeds { @is_in_set(serial, name) } else { identical(self, old self) }
+
+  blade = @blades.get(serial) else fail Refusal.unknown(serial)
+  turbine = copy (@turbines.get(name) else fail Refusal.unknown(name))
+  if turbine.serials.has(serial) { return }
+  @check_not_installed(serial)
+  if blade.model != turbine.model { fail Refusal.wrong_model(serial, name) }
+  if turbine.serials.size >= set_size { fail Refusal.set_full(name) }
+  @unassign(serial)
+  @turbines[name] = Turbine { ..turbine, serials: turbine.serials + [serial] }
+}
+
+pub fn Board.approve(edit self, name: Name) {
+  claim succeeds == (old self).is_complete(name)
+  claim if succeeds { @turbines.get(name)?.is_approved == true }
+
+  if not @is_complete(name) { fail Refusal.not_balanced(name) }
+  edit turbine = @turbines.get(name) else panic("a complete set is on the board")
+  turbine.is_approved = true
+}
+
+// Records where a blade now is.
+pub fn Board.move_to(edit self, serial: Name, stage: Stage) {
+  claim if succeeds { @blades.get(serial)?.stage == stage } else { identical(self, old self) }
+
+  // Nothing goes up a tower while it's held, or from a set that isn't approved.
+  claim if succeeds and stage == :installed {
+    (old @blades).get(serial) is some(was)
+      and was.hold is none
+      and any _, turbine in @turbines { turbine.is_approved and turbine.serials.has(serial) }
+  }
+
+  @check_not_installed(serial)
+  blade = @blades.get(serial) else fail Refusal.unknown(serial)
+  sent_to = @destination(blade, stage)
+  @blades[serial] = Blade { ..blade, stage, sent_to }
+}
+
+// The site that a blade is at or near once it's at this stage. Fails if it may not go there.
+fn Board.destination(self, blade: Blade, stage: Stage) -> Name? {
+  if not stage.has_left_yard() { return none }
+  if @set_of(blade.serial) is some(name) and @turbines.get(name) is some(turbine) {
+    if stage == :installed and blade.hold is not none { fail Refusal.held(blade.serial) }
+    if stage == :installed and not turbine.is_approved { fail Refusal.not_approved(name) }
+    return turbine.site
+  }
+
+  // A spare is only on the road when it's coming back from a site.
+  if stage != :road or blade.sent_to is none { fail Refusal.needs_set(blade.serial) }
+  blade.sent_to
+}
+
+// Puts a blade on hold, or with none releases it. It stays in its set until it's swapped out.
+pub fn Board.set_hold(edit self, serial: Name, hold: Hold?) {
+  @check_not_installed(serial)
+  edit blade = @blades.get(serial) else fail Refusal.unknown(serial)
+  blade.hold = hold
+}
+
+fn Board.check_not_installed(self, serial: Name) {
+  blade = @blades.get(serial) else fail Refusal.unknown(serial)
+  if blade.is_installed() { fail Refusal.installed(serial) }
+}

@@ -1,0 +1,83 @@
+import ./fixtures { add_set, add_spare, day, empty_yard, is_approved, serials_of, weighing }
+
+test "a set is approved only with three blades that all agree" {
+  var board = empty_yard()
+  add_set(edit board, "A", [100, 105, 110])
+  expect is_approved(board, "A")
+
+  // Each blade is close to the middle one, but the outer two are too far apart.
+  add_set(edit board, "B", [100, 106, 111])
+  expect board.approve("B") fails :not_balanced("B")
+
+  add_set(edit board, "C", [100, 100])
+  expect board.approve("C") fails :not_balanced("C")
+  board.add_blade("X", "K", weighing(100, moment: 5101))
+  board.assign("X", "C")
+  expect board.approve("C") fails :not_balanced("C")
+}
+
+test "a set takes no fourth blade, and none of another model" {
+  var board = empty_yard()
+  add_set(edit board, "A", [100, 100, 100])
+  add_set(edit board, "B", [100])
+  board.add_blade("X", "O", weighing(100))
+  expect board.assign("B1", "A") fails :set_full("A")
+  expect board.assign("X", "B") fails :wrong_model("X", "B")
+  expect board.add_blade("A1", "K", weighing(100)) fails :name_taken("A1")
+}
+
+test "a blade that joins a set leaves its old one, which loses its approval" {
+  var board = empty_yard()
+  add_set(edit board, "A", [100, 100, 100])
+  add_set(edit board, "B", [100])
+  board.assign("A2", "A")
+  expect is_approved(board, "A")
+  board.assign("A2", "B")
+  expect (serials_of(board, "A"), serials_of(board, "B")) == ("A1 A3", "A2 B1")
+  expect not is_approved(board, "A")
+}
+
+test "only a blade of an approved set is installed, and not while it's held" {
+  var board = empty_yard()
+  add_set(edit board, "A", [100, 100, 100])
+  add_set(edit board, "B", [100, 100])
+  board.set_hold("A1", :delayed(day(3)))
+  expect board.move_to("A1", :installed) fails :held("A1")
+  expect board.move_to("B1", :installed) fails :not_approved("B")
+  board.set_hold("A1", none)
+  board.move_to("A1", :installed)
+}
+
+test "an installed blade stays where it is" {
+  var board = empty_yard()
+  add_set(edit board, "A", [100, 100, 100])
+  add_set(edit board, "B", [100])
+  board.move_to("A1", :installed)
+  expect board.assign("A1", "B") fails :installed("A1")
+  expect board.unassign("A1") fails :installed("A1")
+  expect board.move_to("A1", :tower) fails :installed("A1")
+  expect board.set_hold("A1", :damaged) fails :installed("A1")
+}
+
+test "a spare isn't sent out, but one at a site can be brought back" {
+  var board = empty_yard()
+  add_spare(edit board, "S", 100)
+  expect board.move_to("S", :road) fails :needs_set("S")
+
+  add_set(edit board, "A", [100], stage: :tower)
+  board.unassign("A1")
+  board.move_to("A1", :road)
+  expect board.blades.get("A1")?.sent_to == "Far"
+  board.move_to("A1", :yard)
+  expect board.blades.get("A1")?.sent_to is none
+}
+
+test "a saved board reads back, unless it breaks a rule" {
+  var board = empty_yard()
+  add_set(edit board, "A", [100, 105, 110])
+  add_set(edit board, "B", [200])
+  saved = json.encode(board)
+  expect json.try_decode<Board>(saved) == board
+  expect json.try_decode<Board>(saved.replace(`"mass":110`, `"mass":111`)) is none
+  expect json.try_decode<Board>(saved.replace(`["B1"]`, `["B1","A1"]`)) is none
+}

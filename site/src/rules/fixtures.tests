@@ -1,0 +1,61 @@
+// Small boards for the tests of the rules.
+import time
+import ./blades { Balance, Name, Stage, Tolerance }
+import ./board { Board, Route }
+
+// Tests count days from this one.
+pub fn day(number: Int) -> time.Date {
+  time.Date.of(2027, 3, 1)?.plus_days(number) else panic("that's a date")
+}
+
+pub fn weighing(mass: Int, moment: Int = 5000) -> Balance { Balance { mass, moment } }
+
+// Has the models K and O, whose blades may differ by 10 kg and 100 kg·m, and two sites.
+pub fn empty_yard() -> Board {
+  var board = Board()
+  {
+    board.add_model("K", Tolerance { mass: 10, moment: 100 })
+    board.add_model("O", Tolerance { mass: 10, moment: 100 })
+    board.add_site("Near", Route { km: 30, days: 1 })
+    board.add_site("Far", Route { km: 100, days: 3 })
+  } catch e {
+    panic("{e}")
+  }
+
+  board
+}
+
+// Adds a spare of model K to the yard.
+pub fn add_spare(edit board: Board, serial: Name, mass: Int) {
+  board.add_blade(serial, "K", weighing(mass))
+  board.move_to(serial, :yard)
+}
+
+// Adds a turbine of model K, such as A with the blades A1, A2 and A3, and approves it if it can.
+pub fn add_set(
+  edit board: Board,
+  name: Name,
+  masses: [Int],
+  due: Int = 20,
+  site: Name = "Far",
+  stage: Stage = :yard,
+) {
+  board.add_turbine(name, "K", site, day(due))
+  for index, mass in masses {
+    serial: Name = "{name}{index + 1}"
+    add_spare(edit board, serial, mass)
+    board.assign(serial, name)
+    board.move_to(serial, stage)
+  }
+
+  if board.is_complete(name) { board.approve(name) }
+}
+
+pub fn serials_of(board: Board, name: Name) -> Text {
+  turbine = board.turbines.get(name) else panic("no such turbine")
+  turbine.serials.sorted().join(" ")
+}
+
+pub fn is_approved(board: Board, name: Name) -> Bool {
+  board.turbines.get(name)?.is_approved == true
+}
