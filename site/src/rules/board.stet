@@ -117,6 +117,12 @@ pub fn Board.set_of(self, serial: Name) -> Name? {
   none
 }
 
+pub fn Board.turbine_of(self, serial: Name) -> Turbine? { @turbines.get(try @set_of(serial)) }
+
+pub fn Board.blades_of(self, turbine: Turbine) -> List<Blade> {
+  turbine.serials.map(serial => @blades.get(serial) else panic("a set's blades are on the board"))
+}
+
 pub fn Board.add_model(edit self, name: Name, tolerance: Tolerance) {
   if @models.has(name) { fail Refusal.name_taken(name) }
   @models[name] = tolerance
@@ -199,9 +205,9 @@ pub fn Board.move_to(edit self, serial: Name, stage: Stage) {
 // The site that a blade is at or near once it's at this stage. Fails if it may not go there.
 fn Board.destination(self, blade: Blade, stage: Stage) -> Name? {
   if not stage.has_left_yard() { return none }
-  if @set_of(blade.serial) is some(name) and @turbines.get(name) is some(turbine) {
+  if @turbine_of(blade.serial) is some(turbine) {
     if stage == :installed and blade.hold is not none { fail Refusal.held(blade.serial) }
-    if stage == :installed and not turbine.is_approved { fail Refusal.not_approved(name) }
+    if stage == :installed and not turbine.is_approved { fail Refusal.not_approved(turbine.name) }
     return turbine.site
   }
 

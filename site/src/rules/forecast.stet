@@ -1,0 +1,99 @@
+// When blades reach their towers, and what it costs to send one somewhere else. Every road runs
+// through the storage yard, and a blade that's on the road is taken to be halfway along it.
+import time
+import ./blades { Blade, Hold, Name }
+import ./board { Board, Route, Turbine, set_size }
+
+pub const port_to_yard_days = 2
+
+// The haul from one tower to another at the same site.
+pub const across_site_km = 2
+
+// Whether a turbine can be installed on its date.
+pub type Outlook =
+  | installed
+  | on_time(days_to_spare: Int)
+  | late(days: Int)
+  | damaged
+  | unbalanced
+  | short(missing: Int)
+
+pub fn Outlook.keeps_date(self) -> Bool { self is :installed | :on_time(_) }
+
+pub fn Outlook.days_late(self) -> Int {
+  if self is :late(days) { days } else { 0 }
+}
+
+// Whether the set has no day on which it could be installed.
+pub fn Outlook.is_blocked(self) -> Bool { self is :damaged | :unbalanced | :short(_) }
+
+pub fn outlook(board: Board, turbine: Turbine, today: time.Date) -> Outlook {
+  // No date is promised for a set that couldn't be approved, or that has a damaged blade.
+  claim if result is :on_time(_) { board.is_complete(turbine.name) }
+  claim if result is :on_time(_) {
+    board.blades_of(turbine).all(blade => not blade.is_damaged())
+  }
+
+  set = board.blades_of(turbine)
+  if set.size < set_size { return :short(set_size - set.size) }
+  if set.all(blade => blade.is_installed()) { return :installed }
+  if set.any(blade => blade.is_damaged()) { return :damaged }
+  if not board.is_complete(turbine.name) { return :unbalanced }
+  days_to_spare = days_to_spare_with(board, set, turbine, today)
+  if days_to_spare < 0 { :late(-days_to_spare) } else { :on_time(days_to_spare) }
+}
+
+// How long before the turbine's date the last of these blades could be at its tower.
+pub fn days_to_spare_with(board: Board, set: [Blade], turbine: Turbine, today: time.Date) -> Int {
+  longest = set.map(blade => days_to_arrive(board, blade, turbine.site, today)).max() else 0
+  time.days_between(today, turbine.install_on) - longest
+}
+
+// The days from today until a blade could be at a tower of this site, if it isn't damaged.
+pub fn days_to_arrive(board: Board, blade: Blade, site: Name, today: time.Date) -> Int {
+  if blade.is_installed() { return 0 }
+  waiting = if blade.hold is some(:delayed(until)) { time.days_between(today, until) } else { 0 }
+  max(0, waiting) + days_of_travel(board, blade, site)
+}
+
+fn days_of_travel(board: Board, blade: Blade, site: Name) -> Int {
+  outward: Int = route_to(board, site).days
+  sent_to = blade.sent_to else {
+    return if blade.stage == :port { port_to_yard_days + outward } else { outward }
+  }
+
+  whole_way: Int = route_to(board, sent_to).days
+  if sent_to == site {
+    if blade.stage == :road { whole_way.ceil_div(2) } else { 0 }
+  } else {
+    outward + if blade.stage == :road { whole_way.ceil_div(2) } else { whole_way }
+  }
+}
+
+// The hauling that's added by giving a blade to another turbine, or with none by making it a spare.
+// Each turbine needs three deliveries in any case, so only a trip that's wasted counts.
+pub fn extra_km(board: Board, blade: Blade, from: Turbine?, to: Turbine?) -> Int {
+  claim result >= 0
+  claim if blade.sent_to is none { result == 0 }
+
+  if blade.stage == :tower
+      and blade.sent_to is some(site)
+      and from?.site == site
+      and to?.site == site {
+    return across_site_km
+  }
+
+  max(0, wasted_km(board, blade, to?.site) - wasted_km(board, blade, from?.site))
+}
+
+// The way out and the way back, for a blade that was sent to a site where it isn't wanted.
+fn wasted_km(board: Board, blade: Blade, wanted_at: Name?) -> Int {
+  sent_to = blade.sent_to else return 0
+  if wanted_at == sent_to { return 0 }
+  km: Int = route_to(board, sent_to).km
+  if blade.stage == :road { km } else { 2 * km }
+}
+
+fn route_to(board: Board, site: Name) -> Route {
+  board.sites.get(site) else panic("the board has every site that it names")
+}
