@@ -1,0 +1,103 @@
+// A regrouping that hasn't been made yet. Whatever finds the swaps, they reach the board only as
+// a Proposal, which makes them by the board's own rules and has to own up to what they break.
+import time
+import ./blades { Blade, Name }
+import ./board { Board, Refusal, Turbine, keeps_installed }
+import ./forecast { Outlook }
+
+// A blade, and the turbine that it's to go to. With none, it becomes a spare.
+pub data Swap { serial: Name, to: Name? }
+
+pub type Proposal {
+  pub readonly before: Board,
+  pub readonly after: Board,
+  pub readonly swaps: List<Swap>,
+  pub readonly left_incomplete: List<Name>,
+}
+  claim keeps_installed(@before, @after)
+  // Every set that was complete either still is, or is named.
+  claim every name: Name {
+    if @before.is_complete(name) { @after.is_complete(name) or @left_incomplete.has(name) }
+  }
+  // No set is named that's complete afterward.
+  claim every name in @left_incomplete { not @after.is_complete(name) }
+
+// The board has changed since the proposal was made.
+pub data OutOfDate {}
+
+// Works out the board after these swaps. Each set that was approved is approved again if it's still
+// complete, and so is `mended`, the set that the swaps are for.
+pub fn Proposal.new(before: Board, swaps: List<Swap>, mended: Name? = none) -> Proposal {
+  var after = copy before
+
+  // Every blade is taken out first, so that two full sets can trade.
+  for swap in swaps {
+    invariant keeps_installed(before, after)
+
+    after.unassign(swap.serial)
+  }
+
+  for swap in swaps {
+    invariant keeps_installed(before, after)
+
+    if swap.to is some(name) { after.assign(swap.serial, name) }
+  }
+
+  for name, turbine in before.turbines {
+    invariant keeps_installed(before, after)
+
+    if (turbine.is_approved or mended == name) and after.is_complete(name) { after.approve(name) }
+  }
+
+  left_incomplete = before.turbines.keys().filter(name => is_set_back(before, after, name))
+  Proposal { before, after, swaps, left_incomplete }
+}
+
+// Whether a set is no longer complete, or wasn't and now has even fewer blades.
+fn is_set_back(before: Board, after: Board, name: Name) -> Bool {
+  not after.is_complete(name)
+    and (before.is_complete(name) or blade_count(after, name) < blade_count(before, name))
+}
+
+fn blade_count(board: Board, name: Name) -> Int { board.turbines.get(name)?.serials.size else 0 }
+
+pub fn Proposal.apply(self, edit board: Board) {
+  claim keeps_installed(old board, board)
+  claim succeeds == (old board == @before)
+  claim if succeeds { board == @after } else { identical(board, old board) }
+
+  if board != @before { fail OutOfDate {} }
+  board = @after
+}
+
+// One swap, as it's shown to the coordinator.
+pub data Haul { blade: Blade, from: Turbine?, to: Turbine?, extra_km: Int }
+
+pub fn Proposal.hauls(self) -> List<Haul> {
+  @swaps.map(swap => {
+    blade = @before.blades.get(swap.serial) else panic("a swapped blade is on the board")
+    (from, to) = (@before.turbine_of(swap.serial), @after.turbine_of(swap.serial))
+    Haul { blade, from, to, extra_km: forecast.extra_km(@before, blade, from, to) }
+  })
+}
+
+pub fn Proposal.extra_km(self) -> Int { @hauls().sum(haul => haul.extra_km) }
+
+// What a proposal does to one turbine's date. `turbine` is as it would be afterward.
+pub data Effect { turbine: Turbine, was: Outlook, now: Outlook }
+
+pub fn Effect.is_rescue(self) -> Bool { @now.keeps_date() and not @was.keeps_date() }
+pub fn Effect.is_loss(self) -> Bool { @was.keeps_date() and not @now.keeps_date() }
+
+// Has each turbine whose set changes, earliest first.
+pub fn Proposal.effects(self, today: time.Date) -> List<Effect> {
+  var effects = List<Effect>()
+  for name, turbine in @after.turbines {
+    earlier = @before.turbines.get(name) else panic("a swap adds no turbine")
+    if earlier.serials == turbine.serials { continue }
+    was = forecast.outlook(@before, earlier, today)
+    effects.push(Effect { turbine, was, now: forecast.outlook(@after, turbine, today) })
+  }
+
+  effects.sorted_by(effect => effect.turbine.install_on)
+}
