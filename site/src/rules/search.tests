@@ -1,0 +1,117 @@
+import ./blades { Name }
+import ./fixtures { add_set, add_spare, day, empty_yard }
+
+fn find(board: Board, name: Name, effort: Int = usual_effort) -> Findings {
+  find_regroupings(
+    board,
+    board.turbines.get(name) else panic("no such turbine"),
+    day(0),
+    effort: effort,
+  )
+}
+
+// Each option as its swaps, such as "A3>spare B1>A", and then the sets that it leaves incomplete.
+fn options(board: Board, name: Name) -> List<Text> {
+  find(board, name).options.map(option => {
+    swaps = option.swaps.map(swap => "{swap.serial}>{swap.to else "spare"}")
+    (swaps + option.left_incomplete.map(short => "({short} short)")).join(" ")
+  })
+}
+
+// A3 is damaged, and A needs a blade of 95 to 110 kg in its place.
+fn damaged_yard() -> Board {
+  var board = empty_yard()
+  {
+    add_set(edit board, "A", [100, 105, 100], due: 10)
+    board.set_hold("A3", :damaged)
+  } catch e {
+    panic("{e}")
+  }
+
+  board
+}
+
+test "a spare that fits is taken, unless it's damaged or of another model" {
+  var board = damaged_yard()
+  add_spare(edit board, "Heavy", 111)
+  add_spare(edit board, "Cracked", 100)
+  board.set_hold("Cracked", :damaged)
+  board.add_blade("Other", "O", fixtures.weighing(100))
+  expect options(board, "A").is_empty()
+  add_spare(edit board, "S", 110)
+  expect options(board, "A") == ["A3>spare S>A"]
+}
+
+test "a longer chain in the yard comes before a shorter one that turns a truck round" {
+  var board = damaged_yard()
+  add_set(edit board, "R", [96, 90, 88], site: "Near", stage: :road)
+  add_spare(edit board, "Light", 85)
+  add_set(edit board, "B", [110, 118, 120])
+  add_set(edit board, "C", [127, 135, 136], due: 30)
+  add_spare(edit board, "Heavy", 144)
+  expect options(board, "A")
+    == ["A3>spare B1>A C1>B Heavy>C", "A3>spare R1>A Light>R", "A3>spare B1>A (B short)"]
+}
+
+test "a delayed blade is traded to a set that can wait for it" {
+  var board = empty_yard()
+  add_set(edit board, "A", [100, 105, 110], due: 5)
+  add_set(edit board, "Soon", [108, 114, 115], due: 9)
+  add_set(edit board, "Later", [109, 114, 115], due: 10)
+  board.set_hold("A3", :delayed(day(7)))
+
+  // Soon can't wait for A3, so borrowing from it takes a third swap.
+  expect options(board, "A")[..2] == ["Later1>A A3>Later", "Soon1>A Later2>Soon A3>Later"]
+}
+
+test "with no spare, the set that's needed last is borrowed from, and that's said" {
+  var board = damaged_yard()
+  add_set(edit board, "B", [110, 118, 120], due: 15)
+  add_set(edit board, "C", [110, 118, 120], due: 40)
+  expect options(board, "A") == ["A3>spare C1>A (C short)", "A3>spare B1>A (B short)"]
+}
+
+test "a partly built rotor gives up no installed blade, and is never left short" {
+  var board = damaged_yard()
+  add_set(edit board, "B", [100, 110, 110], stage: :tower)
+  board.move_to("B1", :installed)
+  board.move_to("B2", :installed)
+  expect options(board, "A").is_empty()
+}
+
+test "two damaged blades are both replaced, by blades that agree with each other" {
+  var board = damaged_yard()
+  board.set_hold("A2", :damaged)
+  add_spare(edit board, "Light", 91)
+  add_spare(edit board, "Heavy", 109)
+  expect options(board, "A").is_empty()
+  add_spare(edit board, "S", 103)
+  expect options(board, "A")[0] == "A2>spare A3>spare Heavy>A S>A"
+}
+
+test "an empty set is made up from spares, and an unbalanced one drops its odd blade" {
+  var board = empty_yard()
+  add_set(edit board, "A", [])
+  add_set(edit board, "B", [200, 230, 205])
+  for mass in [100, 120, 104, 208, 109] { add_spare(edit board, "S{mass}", mass) }
+  expect options(board, "A") == ["S100>A S104>A S109>A"]
+  expect options(board, "B")
+    == ["B2>spare S208>B", "B1>spare B2>spare B3>spare S100>B S104>B S109>B"]
+}
+
+test "nothing is offered for a set that's on time, or that no blade could reach sooner" {
+  var board = empty_yard()
+  add_set(edit board, "A", [100, 100, 100], due: 3)
+  add_set(edit board, "B", [100, 100, 100], due: 2)
+  add_spare(edit board, "S", 100)
+  expect options(board, "A").is_empty() and options(board, "B").is_empty()
+}
+
+test "a search that runs out of effort still has the short chains, and says how far it got" {
+  var board = damaged_yard()
+  for number in 0..8 { add_set(edit board, "T{number}-", [100, 100, 100]) }
+  add_spare(edit board, "S", 100)
+  findings = find(board, "A", effort: 500)
+  expect findings.options[0].swaps.map(swap => swap.serial) == ["A3", "S"]
+  expect findings.longest_tried == 1
+}
