@@ -123,6 +123,10 @@ pub fn Board.blades_of(self, turbine: Turbine) -> List<Blade> {
   turbine.serials.map(serial => @blades.get(serial) else panic("a set's blades are on the board"))
 }
 
+pub fn Board.tolerance_of(self, turbine: Turbine) -> Tolerance {
+  @models.get(turbine.model) else panic("a turbine's model is on the board")
+}
+
 pub fn Board.add_model(edit self, name: Name, tolerance: Tolerance) {
   if @models.has(name) { fail Refusal.name_taken(name) }
   @models[name] = tolerance

@@ -74,7 +74,7 @@ fn Pool.new(board: Board, target: Turbine, today: time.Date) -> Pool {
   Pool {
     board,
     today,
-    tolerance: board.models.get(target.model) else panic("a turbine's model is on the board"),
+    tolerance: board.tolerance_of(target),
     homes: blades.map(blade => turbines.find_where(it => it.serials.has(blade.serial))),
     blades,
     sets,

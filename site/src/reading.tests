@@ -1,0 +1,21 @@
+// Helpers that read the board back from the page. Its clock starts on March 1, 2027.
+import test_tabs { BrowserTab, css }
+import ./rules/blades { Stage }
+
+pub fn in_lane(name: Str, selector: Str) -> Text { css("[data-lane='{name}'] {selector}") }
+
+// A lane's blades by stage, such as "yard: K-109; road: K-107 K-108".
+pub fn lane(tab: BrowserTab, name: Str) -> Text {
+  cells = Stage.all.filter_map(stage => {
+    serials = tab.texts(in_lane(name, "[data-stage={stage.name}] .serial"))
+    if serials.is_empty() { none } else { "{stage.name}: {serials.join(" ")}" }
+  })
+
+  cells.join("; ")
+}
+
+pub fn outlook(tab: BrowserTab, name: Str) -> Text { tab.texts(in_lane(name, ".outlook")).join("") }
+
+pub fn is_approved(tab: BrowserTab, name: Str) -> Bool {
+  tab.count(in_lane(name, ".approval")) == 1
+}

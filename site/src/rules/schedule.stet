@@ -1,0 +1,37 @@
+// The board as it's drawn: each turbine with its blades and its outlook, in the order they're due.
+import time
+import ./blades { Blade, Tolerance }
+import ./board { Board, Turbine }
+import ./forecast { Outlook }
+
+pub data Lane { turbine: Turbine, blades: List<Blade>, tolerance: Tolerance, outlook: Outlook }
+
+pub fn Lane.is_at_risk(self) -> Bool { not @outlook.keeps_date() }
+
+pub fn Lane.can_be_approved(self) -> Bool { not @turbine.is_approved and not @outlook.is_blocked() }
+
+pub fn lanes(board: Board, today: time.Date) -> List<Lane> {
+  turbines = board.turbines.values().sorted_by(turbine => turbine.install_on)
+  turbines.map(turbine => Lane {
+    turbine,
+    blades: board.blades_of(turbine),
+    tolerance: board.tolerance_of(turbine),
+    outlook: forecast.outlook(board, turbine, today),
+  })
+}
+
+pub fn spares(board: Board) -> List<Blade> {
+  board.blades.values().filter(blade => board.set_of(blade.serial) is none)
+}
+
+// How far apart the lightest and heaviest of some blades are, and likewise their moments.
+pub data Gap { mass: Int, moment: Int }
+
+pub fn gap_between(blades: [Blade]) -> Gap {
+  Gap {
+    mass: range_of(blades.map(blade => Int(blade.balance.mass))),
+    moment: range_of(blades.map(blade => Int(blade.balance.moment))),
+  }
+}
+
+fn range_of(numbers: [Int]) -> Int { (numbers.max() else 0) - (numbers.min() else 0) }

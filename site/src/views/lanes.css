@@ -1,0 +1,90 @@
+.lanes { border: 1px solid var(--border); border-radius: 12px; background: var(--card); }
+
+.stage-headings, .lane { display: grid; grid-template-columns: 18.5rem repeat(5, minmax(0, 1fr)); }
+
+.stage-headings {
+  position: sticky;
+  top: var(--look-bars);
+  z-index: 2;
+  border-radius: 11px 11px 0 0;
+  border-bottom: 1px solid var(--border);
+  background: var(--secondary);
+  font-size: 0.85rem;
+  font-weight: 600;
+}
+
+.stage-headings > div { display: flex; align-items: center; gap: 0.45rem; padding: 0.6rem 0.9rem; }
+.count { color: var(--muted-foreground); font-weight: 400; }
+
+.lane + .lane { border-top: 1px solid var(--border); }
+.danger-lane { --edge: var(--destructive); }
+.warning-lane { --edge: var(--warning-mark); }
+.spares { border-radius: 0 0 11px 11px; background: var(--muted); }
+
+.lane-head {
+  display: grid;
+  align-content: start;
+  gap: 0.15rem;
+  padding: 0.65rem 0.9rem;
+  box-shadow: inset 3px 0 var(--edge, transparent);
+  overflow-wrap: anywhere;
+}
+
+.lane-head h3 { margin: 0; font-size: 1rem; }
+.lane-head small { color: var(--muted-foreground); }
+.title { display: flex; flex-wrap: wrap; align-items: baseline; gap: 0 0.5rem; }
+.title time { font-size: 0.85rem; }
+.outlook { margin-inline-start: auto; }
+.balance { display: flex; align-items: end; justify-content: space-between; margin-top: 0.2rem; }
+
+.approval {
+  display: flex;
+  align-items: center;
+  gap: 0.25rem;
+  color: var(--muted-foreground);
+  font-size: 0.78rem;
+  white-space: nowrap;
+}
+
+.cell { display: grid; border-inline-start: 1px dashed var(--border); }
+.cell-label { display: none; }
+
+.cell :global(ul) {
+  display: flex;
+  flex-direction: column;
+  justify-content: center;
+  gap: 4px;
+  margin: 0;
+  padding: 0.45rem;
+  list-style: none;
+}
+
+/* A card is shaped a little like a blade, with its root on the left. */
+.cell :global(li) {
+  border: 1px solid color-mix(in oklab, var(--chart-1) 35%, var(--border));
+  border-radius: 5px 1rem 1rem 5px;
+  background: var(--selected);
+}
+
+.cell :global(li:has(.held)) { border-color: var(--warning-mark); background: var(--warning-soft); }
+.cell :global(li:has(.damaged)) { border-color: var(--destructive); background: var(--destructive-soft); }
+.cell[data-stage=installed] :global(li) { border-color: var(--border); background: var(--secondary); }
+
+.blade {
+  display: flex;
+  flex: 1;
+  flex-wrap: wrap;
+  align-items: baseline;
+  justify-content: space-between;
+  gap: 0 0.4rem;
+  min-width: 0;
+  padding: 0.15rem 0.7rem 0.15rem 0.4rem;
+  font-size: 0.85rem;
+  overflow-wrap: anywhere;
+}
+
+.serial { font-weight: 600; }
+.mass { color: var(--muted-foreground); font-size: 0.75rem; font-variant-numeric: tabular-nums; }
+.flag { flex-basis: 100%; color: var(--warning); font-size: 0.75rem; font-weight: 600; }
+.damaged .flag { color: var(--destructive); }
+.blade .recall { color: var(--primary-text); }

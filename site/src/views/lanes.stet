@@ -1,0 +1,89 @@
+// The board itself, with a lane for each turbine and a column for each stage of the journey.
+import icons { Icon }
+import ../rules/blades { Blade, Stage }
+import ../rules/schedule { Lane }
+import ../state
+import ../wording
+import ./gauges { Gauges }
+
+pub view Lanes() {
+  <section class="lanes" aria-label="Blade sets">
+    <div class="stage-headings" aria-hidden="true">
+      <div>"Turbine and set"</div>
+      for stage in Stage.all key stage {
+        <div class="stage-heading">
+          <Icon name={stage_icon(stage)}/>
+          {stage.label}
+          <span class="count">{state.board.blades.count((_, blade) => blade.stage == stage)}</span>
+        </div>
+      }
+    </div>
+    for lane in state.lanes key lane.turbine.name {
+      <div class="lane {wording.tone(lane.outlook)}-lane" data-lane={lane.turbine.name}>
+        <LaneHead lane={lane}/>
+        <Cells blades={lane.blades} owner={lane.turbine.name} site={lane.turbine.site}/>
+      </div>
+    }
+    <div class="lane spares" data-lane="Spares">
+      <div class="lane-head">
+        <h3>"Spares"</h3>
+        <small>"Blades that aren't in any set."</small>
+      </div>
+      <Cells blades={state.spares} owner="Spares" site={none}/>
+    </div>
+  </section>
+}
+
+table stage_icon(stage: Stage) -> icons.Drawing {
+  :port      => icons.ship
+  :yard      => icons.warehouse
+  :road      => icons.truck
+  :tower     => icons.construction
+  :installed => icons.wind
+}
+
+view LaneHead(lane: Lane) {
+  turbine = lane.turbine
+
+  <div class="lane-head">
+    <div class="title">
+      <h3>{turbine.name}</h3>
+      <time datetime="{turbine.install_on}">{wording.day(turbine.install_on)}</time>
+      <span class="badge outlook {wording.tone(lane.outlook)}">
+        {wording.outlook(lane.outlook)}
+      </span>
+    </div>
+    <small>"{turbine.site} · {turbine.model}"</small>
+    <div class="balance">
+      <Gauges blades={lane.blades} tolerance={lane.tolerance}/>
+      if turbine.is_approved {
+        <span class="approval"><Icon name={icons.badge_check}/>"Approved"</span>
+      }
+    </div>
+  </div>
+}
+
+view Cells(blades: [Blade], owner: Str, site: Text?) {
+  for stage in Stage.all key stage {
+    <div class="cell" data-stage={stage.name}>
+      <span class="cell-label" aria-hidden="true">{stage.label}</span>
+      <ul aria-label="{owner}, {stage.label}">
+        for blade in blades.filter(it => it.stage == stage) {
+          <li><BladeCard blade={blade} site={site}/></li>
+        }
+      </ul>
+    </div>
+  }
+}
+
+// `site` is where the blade is wanted, which is nowhere for a spare.
+view BladeCard(blade: Blade, site: Text?) {
+  <div class="blade" class.damaged={blade.is_damaged()} class.held={blade.hold is not none}>
+    <strong class="serial">{blade.serial}</strong>
+    <span class="mass">"{blade.balance.mass.with_commas()} kg"</span>
+    if blade.hold is some(hold) { <span class="flag">{wording.hold(hold)}</span> }
+    if blade.sent_to is some(sent_to) and site != sent_to and not blade.is_installed() {
+      <span class="flag recall">"Recall from {sent_to}"</span>
+    }
+  </div>
+}
