@@ -1,14 +1,41 @@
 // A board that keeps wind turbine blades in balanced sets of three on their way to the towers.
 import icons { Icon }
+import widgets/dialog
+import widgets/shortcuts
+import widgets/toasts
 import widgets/tooltips
+import ./state
 import ./views/lanes { Lanes }
+import ./views/toolbar { Toolbar }
+
+type Shortcut = undo | redo
+
+const keys = [
+  shortcuts.Command { id: Shortcut.undo, label: "Undo", keys: "mod+z" },
+  shortcuts.Command { id: Shortcut.redo, label: "Redo", keys: "mod+shift+z" },
+]
 
 view Page() {
-  <div class="shell">
+  var listener = shortcuts.Listener()
+
+  <div
+    class="shell"
+    on.keydown={if @listener.press(event, keys) is some(shortcut) { run(shortcut) }}
+  >
     <header>
       <h1 class="brand"><Icon name={icons.fan}/>"Blade Set Board"</h1>
+      <Toolbar/>
     </header>
     <main><Lanes/></main>
+    <dialog.ConfirmDialog/>
+    <toasts.ToastList/>
     <tooltips.Tooltips/>
   </div>
+}
+
+fn run(shortcut: Shortcut) {
+  match shortcut {
+    :undo => state.undo_change()
+    :redo => state.redo_change()
+  }
 }

@@ -19,3 +19,10 @@ pub fn outlook(tab: BrowserTab, name: Str) -> Text { tab.texts(in_lane(name, ".o
 pub fn is_approved(tab: BrowserTab, name: Str) -> Bool {
   tab.count(in_lane(name, ".approval")) == 1
 }
+
+pub fn card(serial: Str) -> Text { css("[data-blade='{serial}']") }
+
+pub fn cell(name: Str, stage: Stage) -> Text { in_lane(name, "[data-stage={stage.name}] ul") }
+
+// The newest toast.
+pub fn notice(tab: BrowserTab) -> Text { tab.texts(css(".toast")).first() else "" }

@@ -2,6 +2,8 @@
 import locale
 import storage
 import time
+import extra/undo
+import ./rules/board { Board }
 import ./rules/sample { sample_board }
 import ./rules/schedule
 
@@ -10,11 +12,37 @@ pub var today = local_today()
 // This stands in until the first change is saved.
 var first_board = sample_board(local_today())
 
-live store = storage.slot("board", @first_board)
+var history = undo.History<Board>.new(max_steps: 100)
+
+// Undo would erase what another tab has done, so that tab's change ends the history.
+live store = storage.slot("board", @first_board, on.outside_change: @history.clear())
 
 pub live board = @store.value
 pub live lanes = schedule.lanes(@board, @today)
 pub live spares = schedule.spares(@board)
+pub live can_undo = @history.can_undo()
+pub live can_redo = @history.can_redo()
+
+// Makes a change as one step for Undo. If any of it fails, none of it is kept.
+pub fn change<E>(make_change: pure fn(edit Board) fails E) {
+  before = @store.change(saved => {
+    var changed = copy saved
+    make_change(edit changed)
+    replace(edit saved, changed)
+  })
+
+  if before != @board { @history.record(before) }
+}
+
+pub fn undo_change() {
+  var shown = copy @board
+  if @history.undo(edit shown) { @store.set(shown) }
+}
+
+pub fn redo_change() {
+  var shown = copy @board
+  if @history.redo(edit shown) { @store.set(shown) }
+}
 
 // A board may be left open overnight.
 task follow_calendar {

@@ -2,6 +2,7 @@
 import locale
 import time
 import ./rules/blades { Hold }
+import ./rules/board { Refusal }
 import ./rules/forecast { Outlook }
 
 pub fn day(date: time.Date) -> Text { locale.date(date, style: :month_and_day) }
@@ -31,5 +32,21 @@ pub fn hold(reason: Hold) -> Text {
   match reason {
     :damaged => "Damaged"
     :delayed(until) => "Delayed to {day(until)}"
+  }
+}
+
+pub const out_of_date = "The board changed in the meantime, so nothing was done. Please try again."
+
+pub fn refusal(reason: Refusal) -> Text {
+  match reason {
+    :unknown(name) => "{name} isn't on the board."
+    :name_taken(name) => "{name} is already on the board."
+    :installed(serial) => "{serial} is installed, so it stays as it is."
+    :held(serial) => "{serial} is on hold. Release it before installing it."
+    :wrong_model(serial, turbine) => "{serial} isn't the model that {turbine} takes."
+    :set_full(turbine) => "{turbine} already has three blades. Move one to the spares first."
+    :not_balanced(turbine) => "{turbine} doesn't have three blades within the tolerance."
+    :not_approved(turbine) => "Approve the set for {turbine} before installing its blades."
+    :needs_set(serial) => "Put {serial} in a set before sending it to a site."
   }
 }

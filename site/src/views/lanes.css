@@ -61,11 +61,15 @@
 
 /* A card is shaped a little like a blade, with its root on the left. */
 .cell :global(li) {
+  gap: 0;
+  margin: 0;
+  padding: 0;
   border: 1px solid color-mix(in oklab, var(--chart-1) 35%, var(--border));
   border-radius: 5px 1rem 1rem 5px;
   background: var(--selected);
 }
 
+.cell :global(li > button) { width: 1.5rem; min-width: 0; height: 1.6rem; min-height: 0; padding: 0; opacity: 0.6; }
 .cell :global(li:has(.held)) { border-color: var(--warning-mark); background: var(--warning-soft); }
 .cell :global(li:has(.damaged)) { border-color: var(--destructive); background: var(--destructive-soft); }
 .cell[data-stage=installed] :global(li) { border-color: var(--border); background: var(--secondary); }
@@ -78,7 +82,7 @@
   justify-content: space-between;
   gap: 0 0.4rem;
   min-width: 0;
-  padding: 0.15rem 0.7rem 0.15rem 0.4rem;
+  padding: 0.15rem 0.7rem 0.15rem 0;
   font-size: 0.85rem;
   overflow-wrap: anywhere;
 }

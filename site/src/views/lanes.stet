@@ -1,10 +1,26 @@
 // The board itself, with a lane for each turbine and a column for each stage of the journey.
 import icons { Icon }
-import ../rules/blades { Blade, Stage }
+import extra/sortable
+import ../commands
+import ../rules/blades { Blade, Name, Stage }
 import ../rules/schedule { Lane }
 import ../state
 import ../wording
 import ./gauges { Gauges }
+
+// Each cell is a list to drag between. They're numbered along each lane in turn, spares last.
+live cells = (state.lanes.map(lane => lane.blades) + [state.spares]).flat_map(blades => {
+  Stage.all.map(stage => blades.filter(blade => blade.stage == stage))
+})
+
+live dragging =
+  sortable.board(@cells, blade => blade.serial, blade => blade.serial, on.move: drop(value))
+
+fn drop(move: sortable.Move<Name>) {
+  if move.to.list == move.from.list { return }
+  set = state.lanes.get(move.to.list / Stage.all.size)?.turbine.name
+  commands.place(move.id, set, Stage.all[move.to.list % Stage.all.size])
+}
 
 pub view Lanes() {
   <section class="lanes" aria-label="Blade sets">
@@ -18,10 +34,10 @@ pub view Lanes() {
         </div>
       }
     </div>
-    for lane in state.lanes key lane.turbine.name {
+    for row, lane in state.lanes key lane.turbine.name {
       <div class="lane {wording.tone(lane.outlook)}-lane" data-lane={lane.turbine.name}>
         <LaneHead lane={lane}/>
-        <Cells blades={lane.blades} owner={lane.turbine.name} site={lane.turbine.site}/>
+        <Cells row={row} owner={lane.turbine.name} site={lane.turbine.site}/>
       </div>
     }
     <div class="lane spares" data-lane="Spares">
@@ -29,7 +45,7 @@ pub view Lanes() {
         <h3>"Spares"</h3>
         <small>"Blades that aren't in any set."</small>
       </div>
-      <Cells blades={state.spares} owner="Spares" site={none}/>
+      <Cells row={state.lanes.size} owner="Spares" site={none}/>
     </div>
   </section>
 }
@@ -58,27 +74,42 @@ view LaneHead(lane: Lane) {
       <Gauges blades={lane.blades} tolerance={lane.tolerance}/>
       if turbine.is_approved {
         <span class="approval"><Icon name={icons.badge_check}/>"Approved"</span>
+      } else if lane.can_be_approved() {
+        <button
+          class="small"
+          aria-label="Approve {turbine.name}"
+          on.click={commands.approve(turbine.name)}
+        >
+          "Approve"
+        </button>
       }
     </div>
   </div>
 }
 
-view Cells(blades: [Blade], owner: Str, site: Text?) {
+view Cells(row: Size, owner: Str, site: Text?) {
   for stage in Stage.all key stage {
     <div class="cell" data-stage={stage.name}>
       <span class="cell-label" aria-hidden="true">{stage.label}</span>
-      <ul aria-label="{owner}, {stage.label}">
-        for blade in blades.filter(it => it.stage == stage) {
-          <li><BladeCard blade={blade} site={site}/></li>
-        }
-      </ul>
+      <sortable.Column
+        board={@dragging}
+        index={row * Stage.all.size + Int(stage)}
+        label="{owner}, {stage.label}"
+      >
+        view row(blade) { <BladeCard blade={blade} site={site}/> }
+      </sortable.Column>
     </div>
   }
 }
 
 // `site` is where the blade is wanted, which is nowhere for a spare.
 view BladeCard(blade: Blade, site: Text?) {
-  <div class="blade" class.damaged={blade.is_damaged()} class.held={blade.hold is not none}>
+  <div
+    class="blade"
+    data-blade={blade.serial}
+    class.damaged={blade.is_damaged()}
+    class.held={blade.hold is not none}
+  >
     <strong class="serial">{blade.serial}</strong>
     <span class="mass">"{blade.balance.mass.with_commas()} kg"</span>
     if blade.hold is some(hold) { <span class="flag">{wording.hold(hold)}</span> }

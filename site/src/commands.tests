@@ -1,0 +1,94 @@
+import test_tabs { BrowserTab, css, open_tab }
+import ./reading { card, cell, in_lane, is_approved, lane, notice, outlook }
+
+with test_tabs
+
+// The window is tall enough that no drag has to scroll.
+fn open_board() -> BrowserTab {
+  tab = open_tab("/")
+  tab.resize(1400, 2000)
+  tab
+}
+
+test "a blade is dragged along its lane, and stays there after a reload" {
+  tab = open_board()
+  tab.drag(card("K-112"), cell("HR-01", :tower))
+  expect lane(tab, "HR-01") == "road: K-110 K-111; tower: K-112"
+  tab.reload()
+  expect lane(tab, "HR-01") == "road: K-110 K-111; tower: K-112"
+}
+
+test "a drag that's given up with Escape changes nothing" {
+  tab = open_board()
+  tab.hover(card("K-112"))
+  tab.pointer_down()
+  tab.hover(cell("HR-01", :tower))
+  tab.press("escape")
+  tab.pointer_up()
+  expect lane(tab, "HR-01") == "yard: K-112; road: K-110 K-111"
+  expect tab.is_disabled("Undo")
+}
+
+test "installing asks first, and then the blade can't be dragged anywhere" {
+  tab = open_board()
+  tab.drag(card("K-105"), cell("GM-02", :installed))
+  tab.click("Cancel")
+  expect lane(tab, "GM-02") == "tower: K-105 K-106; installed: K-104"
+  tab.drag(card("K-105"), cell("GM-02", :installed))
+  tab.click("Mark as installed")
+  for target in [cell("GM-02", :road), cell("Spares", :installed)] {
+    tab.drag(card("K-105"), target)
+    expect notice(tab).contains("K-105 is installed, so it stays as it is.")
+    expect lane(tab, "GM-02") == "tower: K-106; installed: K-104 K-105"
+  }
+}
+
+test "taking a blade from a complete set says what that does, and can be undone" {
+  tab = open_board()
+  tab.drag(card("K-110"), cell("Spares", :road))
+  expect tab.has_text(css("dialog"), "That leaves HR-01 incomplete.")
+  tab.click("Take it out")
+  expect outlook(tab, "HR-01") == "1 blade short" and not is_approved(tab, "HR-01")
+  expect tab.texts(in_lane("Spares", ".flag")) == ["Recall from Harrow Ridge"]
+
+  tab.press("ctrl+z")
+  expect outlook(tab, "HR-01") == "On time" and is_approved(tab, "HR-01")
+  tab.click("Redo")
+  tab.drag(card("K-119"), cell("HR-01", :yard))
+  expect outlook(tab, "HR-01") == "Out of balance" and not tab.is_visible("Approve HR-01")
+  expect tab.texts(in_lane("HR-01", ".gauge.over")) == ["142 of 60 kg", "2,800 of 1,200 kg·m"]
+}
+
+test "a drop that breaks a rule is refused with the reason, and none of it is kept" {
+  tab = open_board()
+  for (serial, target, reason) in [
+    ("K-119", cell("GM-03", :yard), "GM-03 already has three blades."),
+    ("P-210", cell("GM-03", :yard), "P-210 isn't the model that GM-03 takes."),
+    ("K-109", cell("GM-03", :installed), "K-109 is on hold."),
+    ("P-207", cell("SF-03", :installed), "Approve the set for SF-03"),
+    ("K-116", cell("Spares", :tower), "Put K-116 in a set"),
+  ] {
+    tab.drag(card(serial), target)
+    expect notice(tab).contains(reason)
+  }
+
+  expect lane(tab, "HR-03") == "port: K-117 K-118; yard: K-116" and tab.is_disabled("Undo")
+}
+
+test "a balanced set is approved from its lane" {
+  tab = open_tab("/")
+  tab.click("Approve SF-03")
+  expect is_approved(tab, "SF-03")
+}
+
+test "an answer to a question that another tab has overtaken does nothing" {
+  (tab, other) = (open_board(), open_board())
+  tab.click("Approve SF-03")
+  tab.drag(card("K-105"), cell("Spares", :yard))
+  other.drag(card("K-105"), cell("GM-02", :installed))
+  other.click("Mark as installed")
+  tab.click("Take it out")
+  expect notice(tab).contains("The board changed in the meantime")
+  expect lane(tab, "GM-02") == "tower: K-106; installed: K-104 K-105"
+  expect tab.is_disabled("Undo")
+}
