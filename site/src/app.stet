@@ -4,7 +4,10 @@ import widgets/dialog
 import widgets/shortcuts
 import widgets/toasts
 import widgets/tooltips
+import ./sheets
 import ./state
+import ./views/attention { Attention }
+import ./views/regroup { RegroupDialog }
 import ./views/lanes { Lanes }
 import ./views/toolbar { Toolbar }
 
@@ -26,11 +29,22 @@ view Page() {
       <h1 class="brand"><Icon name={icons.fan}/>"Blade Set Board"</h1>
       <Toolbar/>
     </header>
-    <main><Lanes/></main>
+    <main>
+      <Attention/>
+      <Lanes/>
+    </main>
+    <OpenSheet/>
     <dialog.ConfirmDialog/>
     <toasts.ToastList/>
     <tooltips.Tooltips/>
   </div>
+}
+
+view OpenSheet() {
+  match sheets.current {
+    some(:regroup(name)) => <RegroupDialog name={name}/>
+    none => {}
+  }
 }
 
 fn run(shortcut: Shortcut) {

@@ -5,12 +5,24 @@ import widgets/toasts
 import ./rules/blades { Name, Stage }
 import ./rules/board { Board, Refusal }
 import ./rules/placement { Placement }
+import ./rules/proposal { Proposal }
 import ./state
 import ./wording
 
 pub fn approve(name: Name) {
   state.change(board => board.approve(name)) catch refusal { return refuse(refusal) }
   toasts.show("The set for {name} is approved.", kind: :success)
+}
+
+pub fn regroup(option: Proposal) {
+  state.change(board => option.apply(edit board)) catch _ {
+    return toasts.show(wording.out_of_date, kind: :error)
+  }
+
+  rescued = option.effects(state.today).filter(effect => effect.is_rescue())
+  dates =
+    rescued.map(effect => " {effect.turbine.name} keeps {wording.day(effect.turbine.install_on)}.")
+  toasts.show("Regrouped.{dates.join("")}", kind: :success)
 }
 
 // Puts a blade in a set, or among the spares, and at a stage.

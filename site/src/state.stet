@@ -5,7 +5,7 @@ import time
 import extra/undo
 import ./rules/board { Board }
 import ./rules/sample { sample_board }
-import ./rules/schedule
+import ./rules/schedule { Lane }
 
 pub var today = local_today()
 
@@ -22,6 +22,8 @@ pub live lanes = schedule.lanes(@board, @today)
 pub live spares = schedule.spares(@board)
 pub live can_undo = @history.can_undo()
 pub live can_redo = @history.can_redo()
+
+pub fn lane_of(name: Str) -> Lane? { @lanes.first_where(lane => lane.turbine.name == name) }
 
 // Makes a change as one step for Undo. If any of it fails, none of it is kept.
 pub fn change<E>(make_change: pure fn(edit Board) fails E) {
@@ -48,7 +50,8 @@ pub fn redo_change() {
 task follow_calendar {
   loop {
     await sleep(1m)
-    @today = local_today()
+    date = local_today()
+    if date != @today { @today = date }
   }
 }
 

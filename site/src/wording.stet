@@ -1,9 +1,11 @@
 // How the page puts the rules' answers into words.
 import locale
 import time
-import ./rules/blades { Hold }
+import ./rules/blades { Blade, Hold }
 import ./rules/board { Refusal }
 import ./rules/forecast { Outlook }
+import ./rules/proposal { Effect, Haul, Proposal }
+import ./rules/schedule { Lane }
 
 pub fn day(date: time.Date) -> Text { locale.date(date, style: :month_and_day) }
 
@@ -48,5 +50,76 @@ pub fn refusal(reason: Refusal) -> Text {
     :not_balanced(turbine) => "{turbine} doesn't have three blades within the tolerance."
     :not_approved(turbine) => "Approve the set for {turbine} before installing its blades."
     :needs_set(serial) => "Put {serial} in a set before sending it to a site."
+  }
+}
+
+// Why a turbine's date is at risk.
+pub fn trouble(lane: Lane) -> Text {
+  delayed = lane.blades.filter(blade => blade.hold is some(:delayed(_)))
+  match lane.outlook {
+    :damaged => "{subject(lane.blades.filter(blade => blade.is_damaged()))} damaged."
+    :late(count) if not delayed.is_empty() =>
+      "{subject(delayed)} delayed, and the set will be {days(count)} late."
+    :late(count) => "The set will be {days(count)} late."
+    :unbalanced => "Its blades are outside the tolerance."
+    :short(missing) => "It needs {missing.with_noun("more blade", "more blades")}."
+    :installed | :on_time(_) => "Its date is safe."
+  }
+}
+
+fn subject(blades: [Blade]) -> Text {
+  "{listed(blades.map(blade => blade.serial))} {if blades.size == 1 { "is" } else { "are" }}"
+}
+
+// Such as "A, B and C".
+pub fn listed(names: [Text]) -> Text {
+  if names.size < 2 { return names.join("") }
+  "{names[..names.size - 1].join(", ")} and {names[names.size - 1]}"
+}
+
+pub fn swaps(option: Proposal) -> Text {
+  option.swaps.count(swap => swap.to is not none).with_noun("swap", "swaps")
+}
+
+pub fn hauling(km: Int) -> Text {
+  if km == 0 { "no extra hauling" } else { "{km.with_commas()} km of extra hauling" }
+}
+
+// What an option does to the dates, with any harm that it does.
+pub fn outcome(option: Proposal, today: time.Date) -> Text {
+  effects = option.effects(today)
+  rescued = effects.filter(effect => effect.is_rescue()).map(effect => effect.turbine.name)
+  delayed = effects.filter(effect => effect.is_delay()).map(effect => effect.turbine.name)
+  var harms = List<Text>()
+  if not option.left_incomplete.is_empty() {
+    harms.push("leaves {listed(option.left_incomplete)} incomplete")
+  }
+
+  if not delayed.is_empty() { harms.push("delays {listed(delayed)}") }
+  gain = if rescued.is_empty() { "Still misses the date" } else { "Rescues {listed(rescued)}" }
+  if harms.is_empty() { return gain }
+  "{gain}, {if rescued.is_empty() { "and" } else { "but" }} {listed(harms)}"
+}
+
+// Where a swapped blade is, and what that means for the trucks.
+pub fn journey(haul: Haul) -> Text {
+  blade = haul.blade
+  held = if blade.hold is some(reason) { "{hold(reason)}. " } else { "" }
+  sent_to = blade.sent_to else return "{held}Still {blade.stage.whereabouts}."
+  place = if blade.stage == :road { "On the road to {sent_to}" } else { "At {sent_to}" }
+  next = match haul.to?.site {
+    some(site) if site == sent_to => "where it's still wanted"
+    some(site) => "so it goes back by the yard to {site}"
+    none => "so it goes back to the yard"
+  }
+
+  "{held}{place}, {next}."
+}
+
+pub fn change(effect: Effect) -> Text {
+  match effect.now {
+    :on_time(0) => "Ready on the day"
+    :on_time(spare) => "Ready with {days(spare)} to spare"
+    else => "Was: {outlook(effect.was).lower_ascii()}"
   }
 }

@@ -89,6 +89,10 @@ pub data Effect { turbine: Turbine, was: Outlook, now: Outlook }
 pub fn Effect.is_rescue(self) -> Bool { @now.keeps_date() and not @was.keeps_date() }
 pub fn Effect.is_loss(self) -> Bool { @was.keeps_date() and not @now.keeps_date() }
 
+pub fn Effect.is_delay(self) -> Bool {
+  not @was.is_blocked() and @now.days_late() > @was.days_late()
+}
+
 // Has each turbine whose set changes, earliest first.
 pub fn Proposal.effects(self, today: time.Date) -> List<Effect> {
   var effects = List<Effect>()

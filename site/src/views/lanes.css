@@ -35,6 +35,7 @@
 .title { display: flex; flex-wrap: wrap; align-items: baseline; gap: 0 0.5rem; }
 .title time { font-size: 0.85rem; }
 .outlook { margin-inline-start: auto; }
+button.outlook { height: auto; min-height: 0; border: 0; box-shadow: inset 0 0 0 1px currentColor; cursor: pointer; }
 .balance { display: flex; align-items: end; justify-content: space-between; margin-top: 0.2rem; }
 
 .approval {
@@ -69,7 +70,7 @@
   background: var(--selected);
 }
 
-.cell :global(li > button) { width: 1.5rem; min-width: 0; height: 1.6rem; min-height: 0; padding: 0; opacity: 0.6; }
+.cell :global(li > button) { width: 1.6rem; min-width: 0; height: 1.6rem; min-height: 0; opacity: 0.6; }
 .cell :global(li:has(.held)) { border-color: var(--warning-mark); background: var(--warning-soft); }
 .cell :global(li:has(.damaged)) { border-color: var(--destructive); background: var(--destructive-soft); }
 .cell[data-stage=installed] :global(li) { border-color: var(--border); background: var(--secondary); }

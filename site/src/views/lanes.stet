@@ -4,6 +4,7 @@ import extra/sortable
 import ../commands
 import ../rules/blades { Blade, Name, Stage }
 import ../rules/schedule { Lane }
+import ../sheets
 import ../state
 import ../wording
 import ./gauges { Gauges }
@@ -65,9 +66,7 @@ view LaneHead(lane: Lane) {
     <div class="title">
       <h3>{turbine.name}</h3>
       <time datetime="{turbine.install_on}">{wording.day(turbine.install_on)}</time>
-      <span class="badge outlook {wording.tone(lane.outlook)}">
-        {wording.outlook(lane.outlook)}
-      </span>
+      <OutlookBadge lane={lane}/>
     </div>
     <small>"{turbine.site} · {turbine.model}"</small>
     <div class="balance">
@@ -85,6 +84,24 @@ view LaneHead(lane: Lane) {
       }
     </div>
   </div>
+}
+
+view OutlookBadge(lane: Lane) {
+  (name, words, tone) =
+    (lane.turbine.name, wording.outlook(lane.outlook), wording.tone(lane.outlook))
+
+  if lane.is_at_risk() {
+    <button
+      class="badge outlook {tone}"
+      aria-label="{words}: regroup {name}"
+      data-tip="Look for swaps"
+      on.click={sheets.open(:regroup(name))}
+    >
+      {words}<Icon name={icons.chevron_right}/>
+    </button>
+  } else {
+    <span class="badge outlook {tone}">{words}</span>
+  }
 }
 
 view Cells(row: Size, owner: Str, site: Text?) {

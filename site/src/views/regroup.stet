@@ -1,0 +1,142 @@
+// The dialog that offers ways to mend a set, and shows what each would do before it's applied.
+import icons { Icon }
+import widgets/dialog
+import ../commands
+import ../rules/blades { Name }
+import ../rules/proposal { Effect, Haul, Proposal }
+import ../rules/schedule { Lane }
+import ../rules/search { Findings, find_regroupings, longest_chain }
+import ../sheets
+import ../state
+import ../wording
+
+pub view RegroupDialog(name: Name) {
+  <dialog.Dialog class="regroup" aria-label="Regroup for {name}" on.close={sheets.close()}>
+    <h2>"Regroup for {name}"</h2>
+    if state.lane_of(name) is some(lane) and lane.is_at_risk() {
+      <Options lane={lane}/>
+    } else {
+      <p>"{name} no longer needs regrouping."</p>
+      <footer><button on.click={sheets.close()}>"Close"</button></footer>
+    }
+  </dialog.Dialog>
+}
+
+view Options(lane: Lane) {
+  var chosen = 0
+  live findings = find_regroupings(state.board, lane.turbine, state.today)
+
+  <p class="muted cause">
+    "Due {wording.day(lane.turbine.install_on)} at {lane.turbine.site}. {wording.trouble(lane)}"
+  </p>
+  if @findings.options.is_empty() {
+    <NoOptions lane={lane} longest_tried={@findings.longest_tried}/>
+    return
+  }
+
+  // Another tab's change can leave fewer options than there were.
+  shown = min(@chosen, @findings.options.size - 1)
+
+  <div class="options" role="group" aria-label="Options">
+    for index, option in @findings.options key index {
+      <button class="plain option" aria-pressed={index == shown} on.click={@chosen = index}>
+        <small>
+          if index == 0 { "Least disruptive" } else { "Option {index + 1}" }
+        </small>
+        <strong>"{wording.swaps(option)}, {wording.hauling(option.extra_km())}"</strong>
+        <span class.danger={not option.left_incomplete.is_empty()}>
+          {wording.outcome(option, state.today)}
+        </span>
+      </button>
+    }
+  </div>
+  <Details option={@findings.options[shown]}/>
+  <Decision key={shown} option={@findings.options[shown]} longest_tried={@findings.longest_tried}/>
+}
+
+view NoOptions(lane: Lane, longest_tried: Int) {
+  <p class="alert">
+    "No chain of up to {longest_tried.with_noun("swap", "swaps")} helps. You could add a matching {lane.turbine.model} blade, release a hold, or move the date."
+  </p>
+  <footer><button on.click={sheets.close()}>"Close"</button></footer>
+}
+
+view Details(option: Proposal) {
+  <div class="details">
+    <section>
+      <h3>"The chain"</h3>
+      <ol class="chain">
+        for haul in option.hauls() key haul.blade.serial { <Link haul={haul}/> }
+      </ol>
+      <p class="total">"Extra hauling" <strong>"{option.extra_km().with_commas()} km"</strong></p>
+      <h3>"Installation dates"</h3>
+      <ul class="dates">
+        for effect in option.effects(state.today) key effect.turbine.name {
+          <DateRow effect={effect}/>
+        }
+      </ul>
+    </section>
+  </div>
+}
+
+view Link(haul: Haul) {
+  <li class.set-aside={haul.to is none}>
+    <div>
+      <div class="move">
+        <strong>{haul.blade.serial}</strong>
+        <span>"{haul.from?.name else "Spares"} → {haul.to?.name else "Spares"}"</span>
+      </div>
+      <small>{wording.journey(haul)}</small>
+    </div>
+    <span class="km" class.muted={haul.extra_km == 0}>"+{haul.extra_km.with_commas()} km"</span>
+  </li>
+}
+
+view DateRow(effect: Effect) {
+  <li>
+    <span class="when">
+      <strong>{effect.turbine.name}</strong> " {wording.day(effect.turbine.install_on)}"
+    </span>
+    <small>{wording.change(effect)}</small>
+    <span class="badge {wording.tone(effect.now)}" class.rescued={effect.is_rescue()}>
+      if effect.is_rescue() {
+        <Icon name={icons.check}/>"Rescued"
+      } else {
+        {wording.outlook(effect.now)}
+      }
+    </span>
+  </li>
+}
+
+view Decision(option: Proposal, longest_tried: Int) {
+  // The tick is for these sets by name, so it doesn't carry over if the option changes under it.
+  var accepted_losses = List<Name>()
+
+  is_accepted = @accepted_losses == option.left_incomplete or option.left_incomplete.is_empty()
+
+  if not option.left_incomplete.is_empty() {
+    <label class="alert danger consent">
+      <input
+        type="checkbox"
+        checked={is_accepted}
+        on.change={@accepted_losses = if checked { option.left_incomplete } else { [] }}
+      />
+      "I accept that this leaves {wording.listed(option.left_incomplete)} incomplete."
+    </label>
+  }
+  <footer>
+    <small class="muted">
+      "Searched chains of up to {longest_tried.with_noun("swap", "swaps")}."
+      if longest_tried < longest_chain { " There were too many longer ones to try them all." }
+    </small>
+    <button on.click={sheets.close()}>"Not now"</button>
+    <button class="primary" disabled={not is_accepted} on.click={apply(option)}>
+      "Apply and approve"
+    </button>
+  </footer>
+}
+
+fn apply(option: Proposal) {
+  sheets.close()
+  commands.regroup(option)
+}

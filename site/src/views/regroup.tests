@@ -1,0 +1,97 @@
+import test_tabs { css, open_tab }
+import ../reading { in_lane, is_approved, lane, notice, outlook }
+
+with test_tabs
+
+test "each date at risk is listed with its cause and its best option" {
+  tab = open_tab("/")
+  expect tab.texts(css(".risk h2")) == [
+    "GM-03 is due Mar 6. K-109 is damaged.",
+    "SF-01 is due Mar 9. P-203 is delayed, and the set will be 6 days late.",
+  ]
+  expect tab.texts(css(".risk p")) == [
+    "Best option: 3 swaps and no extra hauling. Rescues GM-03.",
+    "Best option: 2 swaps and no extra hauling. Rescues SF-01.",
+  ]
+}
+
+test "the best chain stays in the yard, and applying it rescues the date" {
+  tab = open_tab("/")
+  tab.click("Review GM-03")
+  expect tab.texts(css(".move strong")) == ["K-109", "K-113", "K-116", "K-119"]
+  expect tab.texts(css(".move span"))
+    == ["GM-03 → Spares", "HR-02 → GM-03", "HR-03 → HR-02", "Spares → HR-03"]
+  expect tab.texts(css(".dates .when")) == ["GM-03 Mar 6", "HR-02 Mar 16", "HR-03 Mar 23"]
+  expect tab.texts(css(".dates .badge")) == ["Rescued", "On time", "On time"]
+  expect tab.texts(css(".dates small"))
+    == [3, 12, 17].map(days => "Ready with {days} days to spare")
+
+  tab.click("Apply and approve")
+  expect notice(tab).contains("Regrouped. GM-03 keeps Mar 6.")
+  expect lane(tab, "GM-03") == "yard: K-113; road: K-108; tower: K-107"
+  expect lane(tab, "Spares") == "port: K-120; yard: K-109 P-210"
+  expect ["GM-03", "HR-02", "HR-03"].all(
+    name => is_approved(tab, name) and outlook(tab, name) == "On time"
+  )
+  expect not tab.is_visible("Review GM-03")
+
+  tab.click("Undo")
+  expect outlook(tab, "GM-03") == "Damaged blade"
+}
+
+test "a chain that turns a truck round shows its extra hauling" {
+  tab = open_tab("/")
+  tab.click("Review GM-03")
+  tab.click(css(".option", showing: "118 km"))
+
+  // K-110 is halfway along the 118 km to Harrow Ridge, and has to come back.
+  expect tab.texts(css(".chain .km")) == ["+0 km", "+118 km", "+0 km"]
+  expect tab.texts(css(".chain small")) == [
+    "Damaged. Still in the yard.",
+    "On the road to Harrow Ridge, so it goes back by the yard to Gull Moor.",
+    "Still at the port.",
+  ]
+  expect tab.texts(css(".total strong")) == ["118 km"]
+  tab.click("Apply and approve")
+  expect tab.texts(in_lane("GM-03", ".flag")) == ["Recall from Harrow Ridge"]
+}
+
+test "an option that leaves a set incomplete says so, and waits for a tick" {
+  tab = open_tab("/")
+  tab.click("Review GM-03")
+  borrowing = css(".option", showing: "Rescues GM-03, but leaves HR-02 incomplete")
+  consent = "I accept that this leaves HR-02 incomplete."
+  tab.click(borrowing)
+  expect tab.texts(css(".dates .badge")) == ["Rescued", "1 blade short"]
+  expect tab.is_disabled("Apply and approve")
+
+  // The tick doesn't outlast a look at another option.
+  tab.click(consent)
+  tab.click(css(".option", showing: "Least disruptive"))
+  tab.click(borrowing)
+  expect tab.is_disabled("Apply and approve")
+
+  tab.click(consent)
+  tab.click("Apply and approve")
+  expect outlook(tab, "HR-02") == "1 blade short" and not is_approved(tab, "HR-02")
+  expect tab.is_visible("HR-02 is due Mar 16. It needs 1 more blade.")
+}
+
+test "a delayed blade is traded to a later turbine" {
+  tab = open_tab("/")
+  tab.click("6 days late: regroup SF-01")
+  tab.click("Not now")
+  expect tab.is_disabled("Undo")
+  tab.click("Review SF-01")
+  tab.click("Apply and approve")
+  expect lane(tab, "SF-02") == "port: P-206 P-203; yard: P-205"
+  expect (outlook(tab, "SF-01"), outlook(tab, "SF-02")) == ("On time", "On time")
+}
+
+test "options aren't left on offer once another tab has mended the set" {
+  (tab, other) = (open_tab("/"), open_tab("/"))
+  tab.click("Review GM-03")
+  other.click("Review GM-03")
+  other.click("Apply and approve")
+  expect tab.is_visible("GM-03 no longer needs regrouping.")
+}
