@@ -70,7 +70,7 @@ button.outlook { height: auto; min-height: 0; border: 0; box-shadow: inset 0 0 0
   background: var(--selected);
 }
 
-.cell :global(li > button) { width: 1.6rem; min-width: 0; height: 1.6rem; min-height: 0; opacity: 0.6; }
+.cell :global(li > button) { width: 1.6rem; min-width: 0; height: 1.6rem; min-height: 0; padding: 0.24rem 0.43rem; opacity: 0.6; }
 .cell :global(li:has(.held)) { border-color: var(--warning-mark); background: var(--warning-soft); }
 .cell :global(li:has(.damaged)) { border-color: var(--destructive); background: var(--destructive-soft); }
 .cell[data-stage=installed] :global(li) { border-color: var(--border); background: var(--secondary); }

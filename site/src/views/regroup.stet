@@ -3,12 +3,14 @@ import icons { Icon }
 import widgets/dialog
 import ../commands
 import ../rules/blades { Name }
+import ../rules/board { Board }
 import ../rules/proposal { Effect, Haul, Proposal }
 import ../rules/schedule { Lane }
 import ../rules/search { Findings, find_regroupings, longest_chain }
 import ../sheets
 import ../state
 import ../wording
+import ./plot { BalancePlot, Group }
 
 pub view RegroupDialog(name: Name) {
   <dialog.Dialog class="regroup" aria-label="Regroup for {name}" on.close={sheets.close()}>
@@ -76,7 +78,30 @@ view Details(option: Proposal) {
         }
       </ul>
     </section>
+    <section>
+      <h3>"The balance afterward"</h3>
+      <Balance option={option}/>
+      <small class="muted">"Each box is the tolerance. Dashed lines are the sets as they are now."</small>
+    </section>
   </div>
+}
+
+view Balance(option: Proposal) {
+  turbines = option.effects(state.today).map(effect => effect.turbine)
+  first = turbines.first() else return
+  <BalancePlot
+    label="The regrouped sets by mass and moment"
+    groups={turbines.map(turbine => group_on(option.after, turbine.name))}
+    loose={option.hauls().filter(haul => haul.to is none).map(haul => haul.blade)}
+    tolerance={option.after.tolerance_of(first)}
+    former={turbines.map(turbine => group_on(option.before, turbine.name))}
+    named={option.swaps.map(swap => swap.serial)}
+  />
+}
+
+fn group_on(board: Board, name: Name) -> Group {
+  turbine = board.turbines.get(name) else panic("a swap adds no turbine")
+  Group { name, blades: board.blades_of(turbine) }
 }
 
 view Link(haul: Haul) {
