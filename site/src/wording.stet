@@ -50,6 +50,8 @@ pub fn refusal(reason: Refusal) -> Text {
     :not_balanced(turbine) => "{turbine} doesn't have three blades within the tolerance."
     :not_approved(turbine) => "Approve the set for {turbine} before installing its blades."
     :needs_set(serial) => "Put {serial} in a set before sending it to a site."
+    :being_built(turbine) => "{turbine} has installed blades, so it can't be moved or removed."
+    :in_use(name) => "{name} can't be removed while a blade or a turbine uses it."
   }
 }
 

@@ -31,6 +31,8 @@ pub type Refusal =
   | not_balanced(turbine: Text)
   | not_approved(turbine: Text)
   | needs_set(serial: Text)
+  | being_built(turbine: Text)
+  | in_use(name: Text)
 
 pub type Board {
   pub readonly models: Map<Name, Tolerance>,
@@ -225,6 +227,81 @@ pub fn Board.set_hold(edit self, serial: Name, hold: Hold?) {
   @check_not_installed(serial)
   edit blade = @blades.get(serial) else fail Refusal.unknown(serial)
   blade.hold = hold
+}
+
+// Corrects a blade's measurements. Its set stays approved only if it's still within the tolerance.
+pub fn Board.remeasure(edit self, serial: Name, balance: Balance) {
+  claim if succeeds { @blades.get(serial)?.balance == balance }
+
+  @check_not_installed(serial)
+  edit blade = @blades.get(serial) else fail Refusal.unknown(serial)
+  blade.balance = balance
+  @turbines = without_stale_approvals(@turbines, @blades, @models)
+}
+
+// A set that's outside the new tolerance loses its approval.
+pub fn Board.set_tolerance(edit self, model: Name, tolerance: Tolerance) {
+  claim if succeeds { @models.get(model) == tolerance }
+
+  if not @models.has(model) { fail Refusal.unknown(model) }
+  @models[model] = tolerance
+  @turbines = without_stale_approvals(@turbines, @blades, @models)
+}
+
+fn without_stale_approvals(
+  take turbines: Map<Name, Turbine>,
+  blades: Map<Name, Blade>,
+  models: Map<Name, Tolerance>,
+) -> Map<Name, Turbine> {
+  for _, edit turbine in turbines {
+    if not is_balanced(turbine, blades, models) { turbine.is_approved = false }
+  }
+
+  turbines
+}
+
+pub fn Board.set_route(edit self, site: Name, route: Route) {
+  if not @sites.has(site) { fail Refusal.unknown(site) }
+  @sites[site] = route
+}
+
+pub fn Board.reschedule(edit self, name: Name, site: Name, install_on: time.Date) {
+  if not @sites.has(site) { fail Refusal.unknown(site) }
+  is_being_built = @is_being_built(name)
+  edit turbine = @turbines.get(name) else fail Refusal.unknown(name)
+  if is_being_built and site != turbine.site { fail Refusal.being_built(name) }
+  turbine.site = site
+  turbine.install_on = install_on
+}
+
+pub fn Board.remove_blade(edit self, serial: Name) {
+  @unassign(serial)
+  @blades.retain((other, _) => other != serial)
+  prove every other, blade in old @blades { if blade.is_installed() { other != serial } }
+}
+
+// The turbine's blades become spares.
+pub fn Board.remove_turbine(edit self, name: Name) {
+  if @is_being_built(name) { fail Refusal.being_built(name) }
+  @turbines.retain((other, _) => other != name)
+}
+
+pub fn Board.remove_model(edit self, model: Name) {
+  if @blades.any((_, blade) => blade.model == model) { fail Refusal.in_use(model) }
+  if @turbines.any((_, turbine) => turbine.model == model) { fail Refusal.in_use(model) }
+  @models.retain((other, _) => other != model)
+}
+
+pub fn Board.remove_site(edit self, site: Name) {
+  if @blades.any((_, blade) => blade.sent_to == site) { fail Refusal.in_use(site) }
+  if @turbines.any((_, turbine) => turbine.site == site) { fail Refusal.in_use(site) }
+  @sites.retain((other, _) => other != site)
+}
+
+// Whether any of a turbine's blades is installed.
+pub fn Board.is_being_built(self, name: Name) -> Bool {
+  turbine = @turbines.get(name) else return false
+  turbine.serials.any(serial => @blades.get(serial)?.stage == Stage.installed)
 }
 
 fn Board.check_not_installed(self, serial: Name) {

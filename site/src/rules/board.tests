@@ -81,3 +81,46 @@ test "a saved board reads back, unless it breaks a rule" {
   expect json.try_decode<Board>(saved.replace(`"mass":110`, `"mass":111`)) is none
   expect json.try_decode<Board>(saved.replace(`["B1"]`, `["B1","A1"]`)) is none
 }
+
+test "a new measurement or tolerance withdraws just the approvals that it breaks" {
+  var board = empty_yard()
+  add_set(edit board, "A", [100, 105, 110])
+  add_set(edit board, "B", [100, 105, 108])
+  add_set(edit board, "C", [100, 105, 109])
+  board.remeasure("A2", weighing(101))
+  expect is_approved(board, "A")
+  board.remeasure("A2", weighing(99))
+  expect ["A", "B", "C"].map(name => is_approved(board, name)) == [false, true, true]
+  board.set_tolerance("K", Tolerance { mass: 8, moment: 0 })
+  expect ["A", "B", "C"].map(name => is_approved(board, name)) == [false, true, false]
+
+  // Only the coordinator gives an approval back.
+  board.set_tolerance("K", Tolerance { mass: 50, moment: 0 })
+  expect not is_approved(board, "C")
+}
+
+test "removing a blade shortens its set, and removing a turbine makes spares" {
+  var board = empty_yard()
+  add_set(edit board, "A", [100, 100, 100], stage: :road)
+  board.remove_blade("A2")
+  expect serials_of(board, "A") == "A1 A3" and not is_approved(board, "A")
+  board.remove_turbine("A")
+  expect board.blades.keys() == ["A1", "A3"] and board.set_of("A1") is none
+  expect board.remove_site("Far") fails :in_use("Far")
+  expect board.remove_model("K") fails :in_use("K")
+  board.remove_site("Near")
+  board.remove_model("O")
+  expect (board.sites.keys(), board.models.keys()) == (["Far"], ["K"])
+}
+
+test "an installed blade can't be freed by changing or removing its turbine" {
+  var board = empty_yard()
+  add_set(edit board, "A", [100, 100, 100])
+  board.move_to("A1", :installed)
+  expect board.remove_blade("A1") fails :installed("A1")
+  expect board.remeasure("A1", weighing(101)) fails :installed("A1")
+  expect board.remove_turbine("A") fails :being_built("A")
+  expect board.reschedule("A", "Near", day(9)) fails :being_built("A")
+  board.reschedule("A", "Far", day(9))
+  expect board.turbines.get("A")?.install_on == day(9)
+}
