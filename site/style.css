@@ -5,3 +5,24 @@
 
 .shell > main { display: grid; grid-template-columns: minmax(0, 1fr); align-content: start; gap: 1rem; width: 100%; max-width: 92rem; margin-inline: auto; padding: 1.25rem 1.5rem 4rem; }
 h1.brand { margin: 0; font-size: 1.05rem; white-space: nowrap; }
+
+/* A dialog that shows or edits one record. */
+.record { width: min(36rem, 100vw - 1.5rem); max-width: none; }
+.record h2 { margin: 0; outline: 0; overflow-wrap: anywhere; }
+.record .about { margin: 0.2rem 0 1rem; }
+.record footer { display: flex; flex-wrap: wrap; grid-column: 1 / -1; gap: 0.5rem; margin-top: 1rem; }
+.record footer .end { margin-inline-start: auto; }
+
+dialog h3 {
+  margin: 1.1rem 0 0.4rem;
+  color: var(--muted-foreground);
+  font-size: 0.75rem;
+  letter-spacing: 0.06em;
+  text-transform: uppercase;
+}
+
+/* A form in one row that ends in its button, and a form in two columns. */
+.fields { display: flex; flex-flow: row wrap; align-items: end; gap: 0.5rem; margin: 0; }
+.fields > label { flex: 1 1 8rem; min-width: 0; }
+.pairs { display: grid; grid-template-columns: repeat(auto-fit, minmax(13rem, 1fr)); gap: 0.8rem 1rem; }
+.fields > button { align-self: end; }

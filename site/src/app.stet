@@ -8,6 +8,8 @@ import ./sheets
 import ./state
 import ./views/attention { Attention }
 import ./views/regroup { RegroupDialog }
+import ./views/blade { BladeDialog }
+import ./views/new_blade { NewBladeDialog }
 import ./views/lanes { Lanes }
 import ./views/toolbar { Toolbar }
 
@@ -43,6 +45,8 @@ view Page() {
 view OpenSheet() {
   match sheets.current {
     some(:regroup(name)) => <RegroupDialog name={name}/>
+    some(:blade(serial)) => <BladeDialog serial={serial}/>
+    some(:new_blade) => <NewBladeDialog/>
     none => {}
   }
 }

@@ -1,17 +1,48 @@
-// The changes that the coordinator makes straight from the board, each with its questions and its
-// notices.
+// The changes that the coordinator makes, each with its questions and its notices.
 import widgets/dialog
 import widgets/toasts
-import ./rules/blades { Name, Stage }
+import ./rules/blades { Hold, Name, Stage }
 import ./rules/board { Board, Refusal }
 import ./rules/placement { Placement }
 import ./rules/proposal { Proposal }
+import ./rules/schedule
+import ./sheets
 import ./state
 import ./wording
 
+// Makes a change and says so, along with any approval that it has cost. If the change is refused,
+// this says why and returns false.
+pub fn save(done: Str, make_change: pure fn(edit Board) fails Refusal) -> ignorable Bool {
+  before = copy state.board
+  state.change(make_change) catch refusal {
+    refuse(refusal)
+    return false
+  }
+
+  lost = schedule.approvals_lost(before, state.board)
+  if lost.is_empty() {
+    toasts.show(done, kind: :success)
+  } else {
+    toasts.show(
+      "{done} That withdraws the approval of {wording.listed(lost)}.",
+      kind: :warning,
+      duration: 10s,
+    )
+  }
+
+  true
+}
+
 pub fn approve(name: Name) {
-  state.change(board => board.approve(name)) catch refusal { return refuse(refusal) }
-  toasts.show("The set for {name} is approved.", kind: :success)
+  save("The set for {name} is approved.", board => board.approve(name))
+}
+
+// If the hold puts a date at risk, this goes straight on to the ways of rescuing it.
+pub fn hold(serial: Name, reason: Hold) {
+  if not save("{serial} is on hold.", board => board.set_hold(serial, reason)) { return }
+  if state.board.set_of(serial) is some(name) and state.lane_of(name)?.is_at_risk() == true {
+    sheets.open(:regroup(name))
+  }
 }
 
 pub fn regroup(option: Proposal) {

@@ -1,7 +1,7 @@
 // Which dialog is open over the page.
 import ./rules/blades { Name }
 
-pub type Sheet = regroup(turbine: Name)
+pub type Sheet = regroup(turbine: Name) | blade(serial: Name) | new_blade
 
 pub var current: Sheet? = none
 

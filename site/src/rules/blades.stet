@@ -1,6 +1,7 @@
 // What the board knows about one blade, and when blades are close enough to share a rotor.
 import json { Json }
 import time
+import unicode
 
 // Serials and the names of models, sites and turbines are also their keys on the board.
 pub type Name = Text where 1 <= it.size <= 60, "Give a name of up to 60 letters."
@@ -42,6 +43,9 @@ pub data Blade is Json {
   // itself, so this may not be the site of the set that it's in now.
   sent_to: Name? = none,
 }
+
+// Serials are kept in capitals, so that one blade can't be entered twice, and end up in two sets.
+pub fn standard_serial(typed: Str) -> Text { unicode.upper(unicode.trim(typed)) }
 
 pub fn Blade.is_installed(self) -> Bool { @stage == :installed }
 pub fn Blade.is_damaged(self) -> Bool { @hold is some(:damaged) }

@@ -277,7 +277,9 @@ pub fn Board.reschedule(edit self, name: Name, site: Name, install_on: time.Date
 pub fn Board.remove_blade(edit self, serial: Name) {
   @unassign(serial)
   @blades.retain((other, _) => other != serial)
-  prove every other, blade in old @blades { if blade.is_installed() { other != serial } }
+  prove every other, blade in old @blades {
+    if blade.is_installed() { other != serial }
+  }
 }
 
 // The turbine's blades become spares.

@@ -1,14 +1,22 @@
 // The board as it's drawn: each turbine with its blades and its outlook, in the order they're due.
 import time
-import ./blades { Blade, Tolerance }
+import ./blades { Blade, Name, Tolerance }
 import ./board { Board, Turbine }
 import ./forecast { Outlook }
 
-pub data Lane { turbine: Turbine, blades: List<Blade>, tolerance: Tolerance, outlook: Outlook }
+pub data Lane {
+  turbine: Turbine,
+  blades: List<Blade>,
+  tolerance: Tolerance,
+  is_complete: Bool,
+  outlook: Outlook,
+}
 
 pub fn Lane.is_at_risk(self) -> Bool { not @outlook.keeps_date() }
 
-pub fn Lane.can_be_approved(self) -> Bool { not @turbine.is_approved and not @outlook.is_blocked() }
+pub fn Lane.can_be_approved(self) -> Bool {
+  @is_complete and not @turbine.is_approved and @outlook != :damaged
+}
 
 pub fn lanes(board: Board, today: time.Date) -> List<Lane> {
   turbines = board.turbines.values().sorted_by(turbine => turbine.install_on)
@@ -16,12 +24,21 @@ pub fn lanes(board: Board, today: time.Date) -> List<Lane> {
     turbine,
     blades: board.blades_of(turbine),
     tolerance: board.tolerance_of(turbine),
+    is_complete: board.is_complete(turbine.name),
     outlook: forecast.outlook(board, turbine, today),
   })
 }
 
 pub fn spares(board: Board) -> List<Blade> {
   board.blades.values().filter(blade => board.set_of(blade.serial) is none)
+}
+
+// The sets that are on both boards, and are approved only on the first.
+pub fn approvals_lost(before: Board, after: Board) -> List<Name> {
+  before.turbines.keys().filter(name => {
+    before.turbines.get(name)?.is_approved == true
+      and after.turbines.get(name)?.is_approved == false
+  })
 }
 
 // How far apart the lightest and heaviest of some blades are, and likewise their moments.

@@ -88,6 +88,7 @@ button.outlook { height: auto; min-height: 0; border: 0; box-shadow: inset 0 0 0
   overflow-wrap: anywhere;
 }
 
+.blade:hover .serial { text-decoration: underline; }
 .serial { font-weight: 600; }
 .mass { color: var(--muted-foreground); font-size: 0.75rem; font-variant-numeric: tabular-nums; }
 .flag { flex-basis: 100%; color: var(--warning); font-size: 0.75rem; font-weight: 600; }

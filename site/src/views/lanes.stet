@@ -124,6 +124,12 @@ view BladeCard(blade: Blade, site: Text?) {
   <div
     class="blade"
     data-blade={blade.serial}
+    role="button"
+    tabindex="0"
+    aria-label="Open {blade.serial}"
+    on.click={sheets.open(:blade(blade.serial))}
+    on.keydown.enter.prevent={sheets.open(:blade(blade.serial))}
+    on.keydown.space.prevent={sheets.open(:blade(blade.serial))}
     class.damaged={blade.is_damaged()}
     class.held={blade.hold is not none}
   >

@@ -2,14 +2,6 @@
 .cause { margin: 0.2rem 0 1rem; }
 h2 { margin: 0; }
 
-h3 {
-  margin: 1.1rem 0 0.4rem;
-  color: var(--muted-foreground);
-  font-size: 0.75rem;
-  letter-spacing: 0.06em;
-  text-transform: uppercase;
-}
-
 .options { display: grid; grid-template-columns: repeat(auto-fit, minmax(13rem, 1fr)); gap: 0.6rem; }
 
 .option {

@@ -81,7 +81,9 @@ view Details(option: Proposal) {
     <section>
       <h3>"The balance afterward"</h3>
       <Balance option={option}/>
-      <small class="muted">"Each box is the tolerance. Dashed lines are the sets as they are now."</small>
+      <small class="muted">
+        "Each box is the tolerance. Dashed lines are the sets as they are now."
+      </small>
     </section>
   </div>
 }
@@ -89,6 +91,7 @@ view Details(option: Proposal) {
 view Balance(option: Proposal) {
   turbines = option.effects(state.today).map(effect => effect.turbine)
   first = turbines.first() else return
+
   <BalancePlot
     label="The regrouped sets by mass and moment"
     groups={turbines.map(turbine => group_on(option.after, turbine.name))}

@@ -1,5 +1,6 @@
 // The buttons at the top of every screen.
 import icons { Icon }
+import ../sheets
 import ../state
 
 pub view Toolbar() {
@@ -21,6 +22,9 @@ pub view Toolbar() {
       on.click={state.redo_change()}
     >
       <Icon name={icons.redo_2}/>
+    </button>
+    <button aria-label="Add blade" on.click={sheets.open(:new_blade)}>
+      <Icon name={icons.plus}/>"Blade"
     </button>
   </div>
 }

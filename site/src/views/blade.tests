@@ -1,0 +1,96 @@
+import test_tabs { css, open_tab }
+import ../reading { in_lane, is_approved, lane, notice, outlook }
+
+with test_tabs
+
+test "holding a blade for damage goes straight to the regrouping, with its trip back" {
+  tab = open_tab("/")
+  tab.click("Open K-110")
+  tab.click("Hold for damage")
+  expect tab.is_visible("Due Mar 12 at Harrow Ridge. K-110 is damaged.")
+  expect tab.texts(css(".move strong")) == ["K-110", "K-120"]
+  expect tab.texts(css(".total strong")) == ["118 km"]
+}
+
+test "a delay that the date can absorb opens nothing, and a release ends a hold" {
+  tab = open_tab("/")
+  tab.click("Open K-112")
+  tab.click("Hold for delay")
+  expect tab.is_disabled("Undo")
+  tab.type("Can travel from", "2027-03-09")
+  tab.click("Hold for delay")
+  expect outlook(tab, "HR-01") == "On time" and not tab.is_visible("Regroup for HR-01")
+  tab.type("Can travel from", "2027-03-10")
+  tab.click("Hold for delay")
+  expect outlook(tab, "HR-01") == "1 day late" and tab.is_visible("Regroup for HR-01")
+
+  tab.click("Not now")
+  tab.click("Open K-112")
+  tab.click("Release")
+  expect outlook(tab, "HR-01") == "On time" and tab.texts(in_lane("HR-01", ".flag")).is_empty()
+}
+
+test "when no blade matches, the page says so" {
+  tab = open_tab("/")
+  tab.click("Open K-105")
+  tab.click("Hold for damage")
+  expect tab.has_text(css("dialog"), "No chain of up to 4 swaps helps.")
+  tab.click("Close")
+  expect tab.is_visible("No short chain of swaps helps.")
+}
+
+test "a measurement that unbalances a set withdraws its approval, and says so" {
+  tab = open_tab("/")
+  tab.click("Open K-112")
+  tab.type("Mass, kg", "0")
+  tab.click("Save")
+  expect tab.is_disabled("Undo")
+  tab.type("Mass, kg", "21500")
+  tab.click("Save")
+  expect is_approved(tab, "HR-01")
+  tab.type("Mass, kg", "21501")
+  tab.click("Save")
+  expect notice(tab).contains("That withdraws the approval of HR-01.")
+  expect outlook(tab, "HR-01") == "Out of balance" and not is_approved(tab, "HR-01")
+}
+
+test "a blade is moved without dragging, and an installed one has no controls" {
+  tab = open_tab("/")
+  tab.press_in("Open K-105", "enter")
+  tab.type("Stage", "Installed")
+  tab.click("Move")
+  expect tab.is_visible("Remove blade")
+  tab.click("Mark as installed")
+  expect lane(tab, "GM-02") == "tower: K-106; installed: K-104 K-105"
+  expect tab.count(css("dialog form")) == 0 and not tab.is_visible("Remove blade")
+}
+
+test "removing a blade says which set that breaks" {
+  tab = open_tab("/")
+  tab.click("Open K-112")
+  tab.click("Remove blade")
+  expect notice(tab).contains("K-112 is removed. That withdraws the approval of HR-01.")
+  expect lane(tab, "HR-01") == "road: K-110 K-111"
+}
+
+test "a new blade is a spare that the search can use, and can't be entered twice" {
+  tab = open_tab("/")
+  tab.click("Add blade")
+  tab.type("Serial", " k-121 ")
+  tab.type("Mass, kg", "21,410")
+  tab.click("Add")
+  expect tab.is_disabled("Undo")
+  tab.type("Static moment, kg·m", "514800")
+  tab.type("Stage", "Storage yard")
+  tab.click("Add")
+  expect lane(tab, "Spares") == "port: K-120; yard: K-119 P-210 K-121"
+  expect tab.is_visible("Best option: 1 swap and no extra hauling. Rescues GM-03.")
+  expect tab.value("Serial") == "" and tab.is_focused("Serial")
+
+  tab.type("Serial", "k-107")
+  tab.type("Mass, kg", "21410")
+  tab.type("Static moment, kg·m", "514800")
+  tab.click("Add")
+  expect notice(tab).contains("K-107 is already on the board.")
+  expect tab.value("Mass, kg") == "21410"
+}

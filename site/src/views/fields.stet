@@ -1,0 +1,41 @@
+// Fields that several forms share.
+import unicode
+import widgets/toasts
+import ../rules/blades { Mass, Moment, Name }
+
+pub view BalanceFields(edit mass: Mass?, edit moment: Moment?) {
+  <label>"Mass, kg" <input required inputmode="numeric" value={edit @mass}/></label>
+  <label>"Static moment, kg·m" <input required inputmode="numeric" value={edit @moment}/></label>
+}
+
+pub view NameField(label: Str, edit text: Text) {
+  <label>
+    {label} <input
+      id="name"
+      required
+      autofocus
+      autocomplete="off"
+      maxlength="60"
+      value={edit @text}
+    />
+  </label>
+}
+
+pub view Choice(label: Str, names: [Name], edit chosen: Text) {
+  <label>
+    {label}
+    <select required value={edit @chosen}>
+      for name in names { <option value={name}>{name}</option> }
+    </select>
+  </label>
+}
+
+// What was typed in a NameField. If it's blank or too long, this says so and returns none.
+pub fn read_name(typed: Str) -> Name? {
+  name = Name.of(unicode.trim(typed))
+  if name is none {
+    toasts.show("That name is blank, or too long.", kind: :error)
+  }
+
+  name
+}
