@@ -3,7 +3,12 @@
 /* The build works out the page's colors, for light and dark, from this sea blue. */
 @palette { color: #0b6e8f; gray: cool }
 
-.shell > main { display: grid; grid-template-columns: minmax(0, 1fr); align-content: start; gap: 1rem; width: 100%; max-width: 92rem; margin-inline: auto; padding: 1.25rem 1.5rem 4rem; }
+.shell > main { width: 100%; max-width: 92rem; margin-inline: auto; padding: 1.25rem 1.5rem 4rem; }
+.shell > header { gap: 1.5rem; padding-inline: max(1.5rem, (100% - 89rem) / 2); }
+.shell > header [role=tablist] { align-self: stretch; align-items: stretch; margin: 0; border: 0; box-shadow: none; }
+.shell > header [role=tab] { height: auto; }
+.screen { display: grid; grid-template-columns: minmax(0, 1fr); gap: 1rem; margin: 0; padding: 0; }
+.toolbar { --gap: 0.35rem; flex-wrap: nowrap; margin-inline-start: auto; }
 h1.brand { margin: 0; font-size: 1.05rem; white-space: nowrap; }
 
 /* A dialog that shows or edits one record. */

@@ -2,16 +2,19 @@
 import icons { Icon }
 import widgets/dialog
 import widgets/shortcuts
+import widgets/tabs
 import widgets/toasts
 import widgets/tooltips
-import ./sheets
+import ./navigation { Screen }
 import ./state
 import ./views/attention { Attention }
 import ./views/regroup { RegroupDialog }
 import ./views/blade { BladeDialog }
 import ./views/new_blade { NewBladeDialog }
 import ./views/lanes { Lanes }
+import ./views/setup { Setup }
 import ./views/toolbar { Toolbar }
+import ./views/turbine { NewTurbineDialog, TurbineDialog }
 
 type Shortcut = undo | redo
 
@@ -29,11 +32,24 @@ view Page() {
   >
     <header>
       <h1 class="brand"><Icon name={icons.fan}/>"Blade Set Board"</h1>
+      <tabs.Tabs
+        id="screens"
+        aria-label="Screens"
+        items={Screen.all}
+        selected={navigation.screen}
+        on.select={navigation.show(value)}
+      >
+        view label(screen) { {screen.label} }
+      </tabs.Tabs>
       <Toolbar/>
     </header>
     <main>
-      <Attention/>
-      <Lanes/>
+      <tabs.Panel id="screens" class="screen">
+        match navigation.screen {
+          :board => <BoardScreen/>
+          :setup => <Setup/>
+        }
+      </tabs.Panel>
     </main>
     <OpenSheet/>
     <dialog.ConfirmDialog/>
@@ -42,11 +58,18 @@ view Page() {
   </div>
 }
 
+view BoardScreen() {
+  <Attention/>
+  <Lanes/>
+}
+
 view OpenSheet() {
-  match sheets.current {
+  match navigation.sheet {
     some(:regroup(name)) => <RegroupDialog name={name}/>
     some(:blade(serial)) => <BladeDialog serial={serial}/>
     some(:new_blade) => <NewBladeDialog/>
+    some(:turbine(name)) => <TurbineDialog name={name}/>
+    some(:new_turbine) => <NewTurbineDialog/>
     none => {}
   }
 }

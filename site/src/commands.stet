@@ -6,7 +6,7 @@ import ./rules/board { Board, Refusal }
 import ./rules/placement { Placement }
 import ./rules/proposal { Proposal }
 import ./rules/schedule
-import ./sheets
+import ./navigation
 import ./state
 import ./wording
 
@@ -41,7 +41,7 @@ pub fn approve(name: Name) {
 pub fn hold(serial: Name, reason: Hold) {
   if not save("{serial} is on hold.", board => board.set_hold(serial, reason)) { return }
   if state.board.set_of(serial) is some(name) and state.lane_of(name)?.is_at_risk() == true {
-    sheets.open(:regroup(name))
+    navigation.open(:regroup(name))
   }
 }
 

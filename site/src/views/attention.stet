@@ -2,7 +2,7 @@
 import icons { Icon }
 import ../rules/schedule { Lane }
 import ../rules/search { find_regroupings }
-import ../sheets
+import ../navigation
 import ../state
 import ../wording
 
@@ -45,7 +45,7 @@ view Card(lane: Lane) {
     <button
       class.primary={@best is not none}
       aria-label="Review {name}"
-      on.click={sheets.open(:regroup(name))}
+      on.click={navigation.open(:regroup(name))}
     >
       "Review"
     </button>

@@ -4,7 +4,7 @@ import time
 import widgets/dialog
 import ../commands
 import ../rules/blades { Balance, Blade, Mass, Moment, Name, Stage }
-import ../sheets
+import ../navigation
 import ../state
 import ../wording
 import ./fields { BalanceFields }
@@ -12,7 +12,7 @@ import ./fields { BalanceFields }
 pub view BladeDialog(serial: Name) {
   blade = state.board.blades.get(serial)
 
-  <dialog.Dialog class="record" aria-label="Blade {serial}" on.close={sheets.close()}>
+  <dialog.Dialog class="record" aria-label="Blade {serial}" on.close={navigation.close()}>
     <h2 tabindex="-1" autofocus>{serial}</h2>
     if blade is some(found) {
       <Details blade={found} set={state.board.set_of(serial)}/>
@@ -23,7 +23,7 @@ pub view BladeDialog(serial: Name) {
       if blade?.is_installed() == false {
         <button class="ghost danger" on.click={remove(serial)}>"Remove blade"</button>
       }
-      <button class="end" on.click={sheets.close()}>"Close"</button>
+      <button class="end" on.click={navigation.close()}>"Close"</button>
     </footer>
   </dialog.Dialog>
 }
@@ -45,7 +45,9 @@ view Details(blade: Blade, set: Name?) {
 }
 
 fn remove(serial: Name) {
-  if commands.save("{serial} is removed.", board => board.remove_blade(serial)) { sheets.close() }
+  if commands.save("{serial} is removed.", board => board.remove_blade(serial)) {
+    navigation.close()
+  }
 }
 
 view HoldSection(blade: Blade) {

@@ -1,6 +1,7 @@
 // Fields that several forms share.
 import unicode
 import widgets/toasts
+import ../navigation
 import ../rules/blades { Mass, Moment, Name }
 
 pub view BalanceFields(edit mass: Mass?, edit moment: Moment?) {
@@ -8,17 +9,8 @@ pub view BalanceFields(edit mass: Mass?, edit moment: Moment?) {
   <label>"Static moment, kg·m" <input required inputmode="numeric" value={edit @moment}/></label>
 }
 
-pub view NameField(label: Str, edit text: Text) {
-  <label>
-    {label} <input
-      id="name"
-      required
-      autofocus
-      autocomplete="off"
-      maxlength="60"
-      value={edit @text}
-    />
-  </label>
+pub view NameField(label: Str, edit text: Text, ...input) {
+  <label>{label} <input required autocomplete="off" maxlength="60" value={edit @text} .../></label>
 }
 
 pub view Choice(label: Str, names: [Name], edit chosen: Text) {
@@ -28,6 +20,14 @@ pub view Choice(label: Str, names: [Name], edit chosen: Text) {
       for name in names { <option value={name}>{name}</option> }
     </select>
   </label>
+}
+
+// Stands in for a form that would have nothing to choose from.
+pub view SetUpFirst(missing: Str) {
+  <p class="alert">"The board needs {missing} first."</p>
+  <footer>
+    <button class="primary end" on.click={navigation.show(:setup)}>"Go to models and sites"</button>
+  </footer>
 }
 
 // What was typed in a NameField. If it's blank or too long, this says so and returns none.

@@ -31,6 +31,8 @@
 }
 
 .lane-head h3 { margin: 0; font-size: 1rem; }
+.lane-head h3 button { padding: 0; font: inherit; }
+.lane-head h3 button:hover { text-decoration: underline; }
 .lane-head small { color: var(--muted-foreground); }
 .title { display: flex; flex-wrap: wrap; align-items: baseline; gap: 0 0.5rem; }
 .title time { font-size: 0.85rem; }

@@ -4,7 +4,7 @@ import extra/sortable
 import ../commands
 import ../rules/blades { Blade, Name, Stage }
 import ../rules/schedule { Lane }
-import ../sheets
+import ../navigation
 import ../state
 import ../wording
 import ./gauges { Gauges }
@@ -64,7 +64,15 @@ view LaneHead(lane: Lane) {
 
   <div class="lane-head">
     <div class="title">
-      <h3>{turbine.name}</h3>
+      <h3>
+        <button
+          class="plain"
+          aria-label="Open turbine {turbine.name}"
+          on.click={navigation.open(:turbine(turbine.name))}
+        >
+          {turbine.name}
+        </button>
+      </h3>
       <time datetime="{turbine.install_on}">{wording.day(turbine.install_on)}</time>
       <OutlookBadge lane={lane}/>
     </div>
@@ -95,7 +103,7 @@ view OutlookBadge(lane: Lane) {
       class="badge outlook {tone}"
       aria-label="{words}: regroup {name}"
       data-tip="Look for swaps"
-      on.click={sheets.open(:regroup(name))}
+      on.click={navigation.open(:regroup(name))}
     >
       {words}<Icon name={icons.chevron_right}/>
     </button>
@@ -127,9 +135,9 @@ view BladeCard(blade: Blade, site: Text?) {
     role="button"
     tabindex="0"
     aria-label="Open {blade.serial}"
-    on.click={sheets.open(:blade(blade.serial))}
-    on.keydown.enter.prevent={sheets.open(:blade(blade.serial))}
-    on.keydown.space.prevent={sheets.open(:blade(blade.serial))}
+    on.click={navigation.open(:blade(blade.serial))}
+    on.keydown.enter.prevent={navigation.open(:blade(blade.serial))}
+    on.keydown.space.prevent={navigation.open(:blade(blade.serial))}
     class.damaged={blade.is_damaged()}
     class.held={blade.hold is not none}
   >

@@ -2,17 +2,21 @@
 import widgets/dialog
 import ../commands
 import ../rules/blades { Balance, Mass, Moment, Stage, standard_serial }
-import ../sheets
+import ../navigation
 import ../state
-import ./fields { BalanceFields, Choice, NameField, read_name }
+import ./fields { BalanceFields, Choice, NameField, SetUpFirst, read_name }
 
 pub view NewBladeDialog() {
-  <dialog.Dialog class="record" aria-label="Add blades" on.close={sheets.close()}>
+  <dialog.Dialog class="record" aria-label="Add blades" on.close={navigation.close()}>
     <h2>"Add blades"</h2>
     <p class="muted about">
       "Each starts as a spare. Drag it to a turbine, or let the board find it a set."
     </p>
-    <NewBladeForm/>
+    if state.board.models.is_empty() {
+      <SetUpFirst missing="a blade model"/>
+    } else {
+      <NewBladeForm/>
+    }
   </dialog.Dialog>
 }
 
@@ -34,11 +38,11 @@ view NewBladeForm() {
     })
 
     if is_added { (@typed_serial, @mass, @moment) = ("", none, none) }
-    Window.focus("name")
+    Window.focus("serial")
   }
 
   <form class="pairs" on.submit={add()}>
-    <NameField label="Serial" text={edit @typed_serial}/>
+    <NameField id="serial" autofocus label="Serial" text={edit @typed_serial}/>
     <Choice label="Model" names={state.board.models.keys()} chosen={edit @typed_model}/>
     <BalanceFields mass={edit @mass} moment={edit @moment}/>
     <label>
@@ -50,7 +54,7 @@ view NewBladeForm() {
       </select>
     </label>
     <footer>
-      <button type="button" class="end" on.click={sheets.close()}>"Done"</button>
+      <button type="button" class="end" on.click={navigation.close()}>"Done"</button>
       <button class="primary">"Add"</button>
     </footer>
   </form>

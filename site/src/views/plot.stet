@@ -49,7 +49,12 @@ pub view BalancePlot(
     for index, group in groups key group.name {
       <g class="group color-{index % 6 + 1}" data-set={group.name}>
         if not group.blades.is_empty() {
-          <Allowance axes={axes} group={group} tolerance={tolerance}/>
+          <Allowance
+            axes={axes}
+            group={group}
+            tolerance={tolerance}
+            is_named_below={index % 2 == 1}
+          />
         }
         <polygon points={axes.outline(group.blades)}/>
         for blade in group.blades {
@@ -80,14 +85,19 @@ view Grid(axes: Axes) {
   </g>
 }
 
-view Allowance(axes: Axes, group: Group, tolerance: Tolerance) {
+// Neighbors have their names on opposite sides, since their boxes often overlap.
+view Allowance(axes: Axes, group: Group, tolerance: Tolerance, is_named_below: Bool) {
   (across, down) =
     (axes.mass.length_of(F64(tolerance.mass)), axes.moment.length_of(F64(tolerance.moment)))
   x = middle(group.blades.map(blade => axes.x(blade))) - across / 2.0
   y = middle(group.blades.map(blade => axes.y(blade))) - down / 2.0
 
   <rect x={x} y={y} width={across} height={down} rx="3"/>
-  <text class="set-name" x={x} y={y - 4.0}>{group.name}</text>
+  if is_named_below {
+    <text class="set-name" x={x + across} y={y + down + 13.0} text-anchor="end">{group.name}</text>
+  } else {
+    <text class="set-name" x={x} y={y - 4.0}>{group.name}</text>
+  }
 }
 
 fn middle(positions: [F64]) -> F64 {
@@ -108,6 +118,6 @@ view Dot(axes: Axes, blade: Blade, is_named: Bool) {
     data-tip="{blade.serial}: {blade.balance.mass.with_commas()} kg, {blade.balance.moment.with_commas()} kg·m"
   />
   if is_named {
-    <text class="dot-name" x={x + 7.0} y={y + 13.0}>{blade.serial}</text>
+    <text class="dot-name" x={x + 9.0} y={y + 1.0}>{blade.serial}</text>
   }
 }

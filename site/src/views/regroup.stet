@@ -7,19 +7,19 @@ import ../rules/board { Board }
 import ../rules/proposal { Effect, Haul, Proposal }
 import ../rules/schedule { Lane }
 import ../rules/search { Findings, find_regroupings, longest_chain }
-import ../sheets
+import ../navigation
 import ../state
 import ../wording
 import ./plot { BalancePlot, Group }
 
 pub view RegroupDialog(name: Name) {
-  <dialog.Dialog class="regroup" aria-label="Regroup for {name}" on.close={sheets.close()}>
+  <dialog.Dialog class="regroup" aria-label="Regroup for {name}" on.close={navigation.close()}>
     <h2>"Regroup for {name}"</h2>
     if state.lane_of(name) is some(lane) and lane.is_at_risk() {
       <Options lane={lane}/>
     } else {
       <p>"{name} no longer needs regrouping."</p>
-      <footer><button on.click={sheets.close()}>"Close"</button></footer>
+      <footer><button on.click={navigation.close()}>"Close"</button></footer>
     }
   </dialog.Dialog>
 }
@@ -60,7 +60,7 @@ view NoOptions(lane: Lane, longest_tried: Int) {
   <p class="alert">
     "No chain of up to {longest_tried.with_noun("swap", "swaps")} helps. You could add a matching {lane.turbine.model} blade, release a hold, or move the date."
   </p>
-  <footer><button on.click={sheets.close()}>"Close"</button></footer>
+  <footer><button on.click={navigation.close()}>"Close"</button></footer>
 }
 
 view Details(option: Proposal) {
@@ -157,7 +157,7 @@ view Decision(option: Proposal, longest_tried: Int) {
       "Searched chains of up to {longest_tried.with_noun("swap", "swaps")}."
       if longest_tried < longest_chain { " There were too many longer ones to try them all." }
     </small>
-    <button on.click={sheets.close()}>"Not now"</button>
+    <button on.click={navigation.close()}>"Not now"</button>
     <button class="primary" disabled={not is_accepted} on.click={apply(option)}>
       "Apply and approve"
     </button>
@@ -165,6 +165,6 @@ view Decision(option: Proposal, longest_tried: Int) {
 }
 
 fn apply(option: Proposal) {
-  sheets.close()
+  navigation.close()
   commands.regroup(option)
 }

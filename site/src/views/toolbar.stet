@@ -1,6 +1,6 @@
 // The buttons at the top of every screen.
 import icons { Icon }
-import ../sheets
+import ../navigation
 import ../state
 
 pub view Toolbar() {
@@ -23,8 +23,11 @@ pub view Toolbar() {
     >
       <Icon name={icons.redo_2}/>
     </button>
-    <button aria-label="Add blade" on.click={sheets.open(:new_blade)}>
+    <button aria-label="Add blade" on.click={navigation.open(:new_blade)}>
       <Icon name={icons.plus}/>"Blade"
+    </button>
+    <button aria-label="Add turbine" on.click={navigation.open(:new_turbine)}>
+      <Icon name={icons.plus}/>"Turbine"
     </button>
   </div>
 }

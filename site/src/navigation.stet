@@ -1,0 +1,21 @@
+// Which screen is showing, and which dialog is open over it.
+import ./rules/blades { Name }
+
+pub table Screen | label: Str {
+  board          | "Board"
+  setup          | "Models and sites"
+}
+
+pub type Sheet =
+  | regroup(turbine: Name)
+  | blade(serial: Name)
+  | turbine(name: Name)
+  | new_blade
+  | new_turbine
+
+pub var screen = Screen.board
+pub var sheet: Sheet? = none
+
+pub fn show(next: Screen) { (@screen, @sheet) = (next, none) }
+pub fn open(next: Sheet) { @sheet = next }
+pub fn close() { @sheet = none }
