@@ -13,6 +13,7 @@ import ./views/blade { BladeDialog }
 import ./views/new_blade { NewBladeDialog }
 import ./views/lanes { Lanes }
 import ./views/setup { Setup }
+import ./views/skyline { Skyline }
 import ./views/toolbar { Toolbar }
 import ./views/turbine { NewTurbineDialog, TurbineDialog }
 
@@ -59,6 +60,7 @@ view Page() {
 }
 
 view BoardScreen() {
+  <Skyline/>
   <Attention/>
   <Lanes/>
 }
