@@ -8,6 +8,7 @@ import widgets/tooltips
 import ./navigation { Screen }
 import ./state
 import ./views/attention { Attention }
+import ./views/register { Register }
 import ./views/regroup { RegroupDialog }
 import ./views/blade { BladeDialog }
 import ./views/new_blade { NewBladeDialog }
@@ -48,6 +49,7 @@ view Page() {
       <tabs.Panel id="screens" class="screen">
         match navigation.screen {
           :board => <BoardScreen/>
+          :register => <Register/>
           :setup => <Setup/>
         }
       </tabs.Panel>

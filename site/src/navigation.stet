@@ -3,6 +3,7 @@ import ./rules/blades { Name }
 
 pub table Screen | label: Str {
   board          | "Board"
+  register       | "Blades"
   setup          | "Models and sites"
 }
 

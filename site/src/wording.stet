@@ -4,6 +4,7 @@ import time
 import ./rules/blades { Blade, Hold }
 import ./rules/board { Refusal }
 import ./rules/forecast { Outlook }
+import ./rules/manifest { BadLine }
 import ./rules/proposal { Effect, Haul, Proposal }
 import ./rules/schedule { Lane }
 
@@ -53,6 +54,18 @@ pub fn refusal(reason: Refusal) -> Text {
     :being_built(turbine) => "{turbine} has installed blades, so it can't be moved or removed."
     :in_use(name) => "{name} can't be removed while a blade or a turbine uses it."
   }
+}
+
+pub fn bad_line(bad: BadLine) -> Text {
+  problem = match bad.fault {
+    :not_csv => "This can't be read as a row of the table."
+    :no_column(name) => "There's no column called {name}."
+    :bad_cell("serial" | "model") => "The serial or the model is blank, or too long."
+    :bad_cell(column) => "{column} has to be a whole number above 0, in plain digits."
+    :refused(reason) => refusal(reason)
+  }
+
+  "Line {bad.line}: {problem}"
 }
 
 // Why a turbine's date is at risk.

@@ -1,0 +1,73 @@
+// The list of blades as a spreadsheet has it.
+import csv
+import unicode
+import ./blades { Balance, Mass, Moment, Name, standard_serial }
+import ./board { Board, Refusal }
+
+pub const needed_columns: List<Text> = ["serial", "model", "mass_kg", "moment_kgm"]
+
+pub type Fault = not_csv | no_column(name: Text) | bad_cell(column: Text) | refused(Refusal)
+pub data BadLine { line: Int, fault: Fault }
+
+// Adds each row as a spare at the port. Other columns are ignored.
+pub fn add_blades(edit board: Board, text: Str) {
+  add_rows(edit board, text) catch csv.ParseError(error) {
+    fail BadLine { line: error.line, fault: :not_csv }
+  }
+}
+
+fn add_rows(edit board: Board, text: Str) {
+  var reader = csv.named_reader(text, csv.guess_separator(text))
+  reader.rename_columns(name => name.trim().lower_ascii())
+  for column in needed_columns {
+    if not reader.names.has(column) { fail BadLine { line: 1, fault: :no_column(column) } }
+  }
+
+  while reader.next() {
+    if reader.row.all(value => value.is_blank()) { continue }
+    add_row(edit board, reader) catch fault { fail BadLine { line: reader.line, fault } }
+  }
+}
+
+fn add_row(edit board: Board, row: csv.Reader) {
+  serial = Name.of(standard_serial(cell(row, "serial"))) else fail Fault.bad_cell("serial")
+  model = Name.of(cell(row, "model")) else fail Fault.bad_cell("model")
+  mass = Mass.of(number(row, "mass_kg")) else fail Fault.bad_cell("mass_kg")
+  moment = Moment.of(number(row, "moment_kgm")) else fail Fault.bad_cell("moment_kgm")
+  board.add_blade(serial, model, Balance { mass, moment }) catch refusal {
+    fail Fault.refused(refusal)
+  }
+}
+
+fn cell(row: csv.Reader, column: Str) -> Text {
+  unicode.trim(csv.unescape_formula(row.get(column) else ""))
+}
+
+fn number(row: csv.Reader, column: Str) -> Int {
+  cell(row, column).to_int() else fail Fault.bad_cell(column)
+}
+
+pub fn write(board: Board) -> Text {
+  var writer = csv.Writer.for_people(',', [:words, :words])
+  writer.write_row(needed_columns + ["stage", "set", "hold"])
+  for serial, blade in board.blades {
+    hold = match blade.hold {
+      some(:damaged) => "damaged"
+      some(:delayed(until)) => "delayed to {until}"
+      none => ""
+    }
+
+    writer.write_row([
+      serial,
+      blade.model,
+      "{blade.balance.mass}",
+      "{blade.balance.moment}",
+      blade.stage.label,
+      board.set_of(serial) else "",
+      hold,
+    ])
+  }
+
+  // Without this mark, Excel misreads letters that have accents.
+  "\u{feff}{writer.take_text()}"
+}

@@ -1,0 +1,42 @@
+import test_tabs { BrowserTab, css, open_tab }
+import ../reading { lane, notice }
+
+with test_tabs
+
+fn open_register() -> BrowserTab {
+  tab = open_tab("/")
+  tab.click("Blades")
+  tab
+}
+
+fn import_rows(tab: BrowserTab, name: Str, rows: Str) {
+  tab.add_file(name, "text/csv", "serial,model,mass_kg,moment_kgm\n{rows}".bytes)
+  tab.type(css("main input[type=file]"), name)
+}
+
+test "the table has each blade's figures, and opens its dialog" {
+  tab = open_register()
+  expect tab.texts(css("tbody tr:nth-child(9) td"))
+    == ["K-109", "Kestrel 81", "21,412", "514,300", "Storage yard", "GM-03", "Damaged"]
+  tab.click("K-120")
+  expect tab.is_visible("Kestrel 81 · Spare · Port")
+}
+
+test "a file is imported whole or not at all" {
+  tab = open_register()
+  import_rows(tab, "bad.csv", "K-121,Kestrel 81,21410,514800\nK-101,Kestrel 81,1,1")
+  expect notice(tab).contains("Nothing was imported. Line 3: K-101 is already on the board.")
+  expect tab.is_disabled("Undo")
+  import_rows(tab, "good.csv", "K-121,Kestrel 81,21410,514800\nP-211,Osprey 68,14800,296000")
+  expect notice(tab).contains("Imported 2 blades.")
+  tab.click("Board")
+  expect lane(tab, "Spares") == "port: K-120 K-121 P-211; yard: K-119 P-210"
+}
+
+test "the table is exported" {
+  tab = open_register()
+  tab.click("Export CSV")
+  expect tab.downloads().map(file => file.name) == ["blades-2027-03-01.csv"]
+  expect tab.downloads()[0].text().lines()[9]
+    == "K-109,Kestrel 81,21412,514300,Storage yard,GM-03,damaged"
+}
