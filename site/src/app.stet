@@ -8,6 +8,7 @@ import widgets/tooltips
 import ./navigation { Screen }
 import ./state
 import ./views/attention { Attention }
+import ./views/project { FirstSteps, ProjectDialog, Tips }
 import ./views/register { Register }
 import ./views/regroup { RegroupDialog }
 import ./views/blade { BladeDialog }
@@ -64,6 +65,7 @@ view Page() {
 view BoardScreen() {
   <Skyline/>
   <Attention/>
+  if state.board.turbines.is_empty() or state.board.blades.is_empty() { <FirstSteps/> } else { <Tips/> }
   <Lanes/>
 }
 
@@ -74,6 +76,7 @@ view OpenSheet() {
     some(:new_blade) => <NewBladeDialog/>
     some(:turbine(name)) => <TurbineDialog name={name}/>
     some(:new_turbine) => <NewTurbineDialog/>
+    some(:project) => <ProjectDialog/>
     none => {}
   }
 }

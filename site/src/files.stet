@@ -1,7 +1,12 @@
-// Reading the files that the coordinator chooses, and offering others to download.
+// Imports, exports and backups, and starting the board afresh.
 import browser
+import json
+import widgets/dialog
 import widgets/toasts
+import ./navigation
+import ./rules/board { Board }
 import ./rules/manifest
+import ./rules/sample { sample_board }
 import ./state
 import ./wording
 
@@ -19,6 +24,39 @@ pub action import_blades(file: File) {
 
 pub fn export_blades() {
   Files.download(File([manifest.write(state.board)], "blades-{state.today}.csv"))
+}
+
+pub fn download_backup() {
+  Files.download(File([json.encode(state.board)], "blade-board-{state.today}.json"))
+}
+
+// Reading a Board checks all of its claims, so a backup that was edited can't break a rule.
+pub action restore_backup(file: File) {
+  queue if running
+
+  text = await Files.read_text(file) else ""
+  restored = json.try_decode<Board>(text)
+    else return complain("That file isn't a backup of a board, or its sets break the rules.")
+  await replace_board("Replace this board with the backup?", restored)
+}
+
+pub action start_empty() {
+  skip if running
+
+  await replace_board("Replace this board with an empty one?", Board())
+}
+
+pub action start_sample() {
+  skip if running
+
+  await replace_board("Replace this board with the sample?", sample_board(state.today))
+}
+
+fn replace_board(question: Str, next: Board) {
+  detail = "Undo brings it back, but only until this page is closed or reloaded."
+  if not await dialog.confirm(question, detail: detail, accept: "Replace", is_destructive: true) { return }
+  state.change(board => board = next)
+  navigation.show(:board)
 }
 
 fn complain(problem: Str) { toasts.show(problem, kind: :error, duration: 15s) }

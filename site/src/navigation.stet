@@ -13,6 +13,7 @@ pub type Sheet =
   | turbine(name: Name)
   | new_blade
   | new_turbine
+  | project
 
 pub var screen = Screen.board
 pub var sheet: Sheet? = none

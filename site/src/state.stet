@@ -20,6 +20,8 @@ live store = storage.slot("board", @first_board, on.outside_change: @history.cle
 pub live board = @store.value
 pub live lanes = schedule.lanes(@board, @today)
 pub live spares = schedule.spares(@board)
+pub live is_sample = @store.found is none
+pub live is_unreadable = @store.is_unreadable
 pub live can_undo = @history.can_undo()
 pub live can_redo = @history.can_redo()
 

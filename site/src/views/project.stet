@@ -1,0 +1,88 @@
+// Getting started, and looking after the board as a whole.
+import icons { Icon }
+import uploads
+import widgets/dialog
+import ../files
+import ../navigation
+import ../state
+
+pub view ProjectDialog() {
+  <dialog.Dialog class="record" aria-label="Backups and new boards" on.close={navigation.close()}>
+    <h2>"Backups and new boards"</h2>
+    <p class="muted about">
+      "The board is saved in this browser alone. Download a backup to keep it safe, or to pass it on."
+    </p>
+    <div class="pairs">
+      <button on.click={files.download_backup()}>
+        <Icon name={icons.download}/>"Download a backup"
+      </button>
+      <uploads.FileButton
+        accept=".json"
+        multiple={false}
+        on.files={for file in value { files.restore_backup(file) }}
+      >
+        <Icon name={icons.upload}/>"Restore a backup"
+      </uploads.FileButton>
+      <button on.click={files.start_empty()}>
+        <Icon name={icons.file}/>"Start an empty board"
+      </button>
+      <button on.click={files.start_sample()}><Icon name={icons.wind}/>"Load the sample"</button>
+    </div>
+    <footer><button class="end" on.click={navigation.close()}>"Close"</button></footer>
+  </dialog.Dialog>
+}
+
+pub view Tips() {
+  if state.is_unreadable {
+    <p class="alert danger" role="alert">
+      "The board that was saved here can't be read, so this is the sample. If you have a backup, restore it."
+    </p>
+  }
+  <p class="tips muted">
+    <span>
+      "Drag a blade along its row as it travels, or to another row to change its set. Click it to report damage or a delay."
+    </span>
+    if state.is_sample {
+      <span>
+        "This is a sample project. "
+        <button class="link" on.click={files.start_empty()}>"Start your own"</button>
+      </span>
+    }
+  </p>
+}
+
+pub view FirstSteps() {
+  <ol class="steps">
+    <Step
+      is_done={not state.board.models.is_empty() and not state.board.sites.is_empty()}
+      title="Set up a model and a site"
+      on.click={navigation.show(:setup)}
+    >
+      "Give the balance tolerance, and the road from the yard."
+    </Step>
+    <Step
+      is_done={not state.board.blades.is_empty()}
+      title="Enter the blades"
+      on.click={navigation.open(:new_blade)}
+    >
+      "Type each one's measurements, or import them under Blades."
+    </Step>
+    <Step
+      is_done={not state.board.turbines.is_empty()}
+      title="Add the turbines"
+      on.click={navigation.open(:new_turbine)}
+    >
+      "The board then looks for three matching blades for each."
+    </Step>
+  </ol>
+}
+
+view Step(is_done: Bool, title: Str, children: view(), ...button) {
+  <li class="card" class.done={is_done}>
+    <Icon name={if is_done { icons.circle_check } else { icons.circle }}/>
+    <div>
+      <button class="link" ...>{title}</button>
+      <p class="muted">children()</p>
+    </div>
+  </li>
+}
