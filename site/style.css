@@ -31,3 +31,15 @@ dialog h3 {
 .fields > label { flex: 1 1 8rem; min-width: 0; }
 .pairs { display: grid; grid-template-columns: repeat(auto-fit, minmax(13rem, 1fr)); gap: 0.8rem 1rem; }
 .fields > button { align-self: end; }
+
+@media (max-width: 52rem) {
+  .shell > header { position: static; display: flex; flex-wrap: wrap; gap: 0 0.5rem; height: auto; padding: 0.5rem 0.75rem 0; }
+  .shell > header [role=tablist] { order: 1; flex-basis: 100%; min-height: 2.6rem; }
+  .shell > main { padding: 0.75rem 0.75rem 3rem; }
+}
+
+/* The name gives way to the buttons, but is still there for a screen reader. */
+@media (max-width: 34rem) {
+  h1.brand span { position: absolute; width: 1px; height: 1px; overflow: hidden; }
+  .toolbar { --gap: 0.15rem; }
+}

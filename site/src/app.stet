@@ -1,5 +1,4 @@
 // A board that keeps wind turbine blades in balanced sets of three on their way to the towers.
-import icons { Icon }
 import widgets/dialog
 import widgets/shortcuts
 import widgets/tabs
@@ -34,7 +33,9 @@ view Page() {
     on.keydown={if @listener.press(event, keys) is some(shortcut) { run(shortcut) }}
   >
     <header>
-      <h1 class="brand"><Icon name={icons.fan}/>"Blade Set Board"</h1>
+      <h1 class="brand">
+        <img src="/icon.svg" alt="" width="28" height="28"/><span>"Blade Set Board"</span>
+      </h1>
       <tabs.Tabs
         id="screens"
         aria-label="Screens"
@@ -65,7 +66,11 @@ view Page() {
 view BoardScreen() {
   <Skyline/>
   <Attention/>
-  if state.board.turbines.is_empty() or state.board.blades.is_empty() { <FirstSteps/> } else { <Tips/> }
+  if state.board.turbines.is_empty() or state.board.blades.is_empty() {
+    <FirstSteps/>
+  } else {
+    <Tips/>
+  }
   <Lanes/>
 }
 

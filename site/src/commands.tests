@@ -11,6 +11,7 @@ fn open_board() -> BrowserTab {
 }
 
 test "a blade is dragged along its lane, and stays there after a reload" {
+  set_time_limit(120s)
   tab = open_board()
   tab.drag(card("K-112"), cell("HR-01", :tower))
   expect lane(tab, "HR-01") == "road: K-110 K-111; tower: K-112"
@@ -18,7 +19,17 @@ test "a blade is dragged along its lane, and stays there after a reload" {
   expect lane(tab, "HR-01") == "road: K-110 K-111; tower: K-112"
 }
 
+test "a blade is moved by the keys" {
+  set_time_limit(120s)
+  tab = open_board()
+  tab.press_in(css("li:has([data-blade=K-112]) > button"), "space")
+  tab.press("right")
+  tab.press("space")
+  expect lane(tab, "HR-01") == "road: K-110 K-111 K-112"
+}
+
 test "a drag that's given up with Escape changes nothing" {
+  set_time_limit(120s)
   tab = open_board()
   tab.hover(card("K-112"))
   tab.pointer_down()
@@ -30,6 +41,7 @@ test "a drag that's given up with Escape changes nothing" {
 }
 
 test "installing asks first, and then the blade can't be dragged anywhere" {
+  set_time_limit(120s)
   tab = open_board()
   tab.drag(card("K-105"), cell("GM-02", :installed))
   tab.click("Cancel")
@@ -44,6 +56,7 @@ test "installing asks first, and then the blade can't be dragged anywhere" {
 }
 
 test "taking a blade from a complete set says what that does, and can be undone" {
+  set_time_limit(120s)
   tab = open_board()
   tab.drag(card("K-110"), cell("Spares", :road))
   expect tab.has_text(css("dialog"), "That leaves HR-01 incomplete.")
@@ -60,6 +73,7 @@ test "taking a blade from a complete set says what that does, and can be undone"
 }
 
 test "a drop that breaks a rule is refused with the reason, and none of it is kept" {
+  set_time_limit(120s)
   tab = open_board()
   for (serial, target, reason) in [
     ("K-119", cell("GM-03", :yard), "GM-03 already has three blades."),
@@ -82,6 +96,7 @@ test "a balanced set is approved from its lane" {
 }
 
 test "an answer to a question that another tab has overtaken does nothing" {
+  set_time_limit(120s)
   (tab, other) = (open_board(), open_board())
   tab.click("Approve SF-03")
   tab.drag(card("K-105"), cell("Spares", :yard))

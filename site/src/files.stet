@@ -19,7 +19,10 @@ pub action import_blades(file: File) {
     return complain("Nothing was imported. {wording.bad_line(bad_line)}")
   }
 
-  toasts.show("Imported {(state.board.blades.size - before).with_noun("blade", "blades")}.", kind: :success)
+  toasts.show(
+    "Imported {(state.board.blades.size - before).with_noun("blade", "blades")}.",
+    kind: :success,
+  )
 }
 
 pub fn export_blades() {
@@ -54,7 +57,10 @@ pub action start_sample() {
 
 fn replace_board(question: Str, next: Board) {
   detail = "Undo brings it back, but only until this page is closed or reloaded."
-  if not await dialog.confirm(question, detail: detail, accept: "Replace", is_destructive: true) { return }
+  if not await dialog.confirm(question, detail: detail, accept: "Replace", is_destructive: true) {
+    return
+  }
+
   state.change(board => board = next)
   navigation.show(:board)
 }

@@ -33,7 +33,10 @@ view Card(lane: Lane) {
   <li class="risk {wording.tone(lane.outlook)}-risk">
     <Icon name={if lane.outlook is :late(_) { icons.clock_alert } else { icons.triangle_alert }}/>
     <div>
-      <h2>"{name} is due {wording.day(lane.turbine.install_on)}. {wording.trouble(lane)}"</h2>
+      <h2>
+        "{name} is due {wording.day(lane.turbine.install_on)}. "
+        <span>{wording.trouble(lane)}</span>
+      </h2>
       <p>
         if @best is some(option) {
           "Best option: {wording.swaps(option)} and {wording.hauling(option.extra_km())}. {wording.outcome(option, state.today)}."

@@ -96,3 +96,21 @@ button.outlook { height: auto; min-height: 0; border: 0; box-shadow: inset 0 0 0
 .flag { flex-basis: 100%; color: var(--warning); font-size: 0.75rem; font-weight: 600; }
 .damaged .flag { color: var(--destructive); }
 .blade .recall { color: var(--primary-text); }
+
+@media (max-width: 72rem) {
+  .stage-headings, .lane { grid-template-columns: 16.5rem repeat(5, minmax(0, 1fr)); }
+  .stage-headings > div { padding-inline: 0.5rem 0; }
+  .stage-heading :global(svg), .mass { display: none; }
+}
+
+/* There's no room for columns, so each lane's stages run down the page. */
+@media (max-width: 52rem) {
+  .stage-headings { display: none; }
+  .lane { grid-template-columns: minmax(0, 1fr); }
+  .lane + .lane { border-top-width: 4px; }
+  .cell { grid-template-columns: 6.2rem minmax(0, 1fr); border: 0; border-top: 1px dashed var(--border); }
+  .cell-label { display: block; align-self: center; padding-inline-start: 0.9rem; color: var(--muted-foreground); font-size: 0.78rem; }
+  .cell :global(ul) { flex-flow: row wrap; justify-content: start; min-height: 2.3rem; padding: 0.25rem 0.2rem; }
+  .blade { flex-direction: column; padding-block: 0.25rem; padding-inline-end: 0.55rem; }
+  .flag { flex-basis: auto; }
+}

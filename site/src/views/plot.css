@@ -21,3 +21,7 @@ circle { fill: currentColor; stroke: var(--card); stroke-width: 1.5; }
 .set-name, .dot-name { paint-order: stroke; stroke: var(--card); stroke-width: 3px; pointer-events: none; }
 .set-name { fill: color-mix(in oklab, currentColor 70%, var(--foreground)); font-size: 12px; font-weight: 700; }
 .dot-name { fill: var(--foreground); }
+
+@media (max-width: 34rem) {
+  .plot, .set-name { font-size: 14px; }
+}

@@ -81,7 +81,7 @@ view Grid(axes: Axes) {
       <text x={left - 7.0} y={y + 4.0} text-anchor="end">{moment.with_commas()}</text>
     }
     <text class="axis" x="4" y="13">"Moment, kg·m"</text>
-    <text class="axis" x={right} y={height - 5.0} text-anchor="end">"Mass, kg"</text>
+    <text class="axis" x={right} y={height - 4.0} text-anchor="end">"Mass, kg"</text>
   </g>
 }
 
@@ -118,6 +118,6 @@ view Dot(axes: Axes, blade: Blade, is_named: Bool) {
     data-tip="{blade.serial}: {blade.balance.mass.with_commas()} kg, {blade.balance.moment.with_commas()} kg·m"
   />
   if is_named {
-    <text class="dot-name" x={x + 9.0} y={y + 1.0}>{blade.serial}</text>
+    <text class="dot-name" x={x - 8.0} y={y - 6.0} text-anchor="end">{blade.serial}</text>
   }
 }

@@ -40,7 +40,7 @@ pub view Tips() {
   }
   <p class="tips muted">
     <span>
-      "Drag a blade along its row as it travels, or to another row to change its set. Click it to report damage or a delay."
+      "Drag a blade to its next stage, or to another turbine. Click it to report damage or a delay."
     </span>
     if state.is_sample {
       <span>

@@ -1,4 +1,5 @@
 .regroup { width: min(66rem, 100vw - 1.5rem); max-width: none; }
+.regroup:has(.decision) { padding-bottom: 0; }
 .cause { margin: 0.2rem 0 1rem; }
 h2 { margin: 0; }
 
@@ -39,6 +40,13 @@ h2 { margin: 0; }
 .dates .badge { margin-inline-start: auto; }
 .dates .rescued { background: var(--success); color: var(--background); }
 
-.consent { display: flex; align-items: center; gap: 0.6rem; margin-top: 1rem; font-weight: 600; }
-footer { display: flex; flex-wrap: wrap; align-items: center; justify-content: end; gap: 0.5rem; margin-top: 1.1rem; }
+/* The buttons, and any warning, stay in sight however long the chain is. */
+.decision { position: sticky; bottom: 0; padding: 0.1px 0 1.1rem; background: var(--popover); }
+.consent { display: flex; align-items: center; gap: 0.6rem; margin-top: 0.6rem; font-weight: 600; }
+footer { display: flex; flex-wrap: wrap; align-items: center; justify-content: end; gap: 0.5rem; margin-top: 0.7rem; }
 footer small { margin-inline-end: auto; }
+
+@media (max-width: 34rem) {
+  .dates small { order: 1; flex-basis: 100%; }
+  footer small { flex-basis: 100%; }
+}

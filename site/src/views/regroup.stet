@@ -142,26 +142,28 @@ view Decision(option: Proposal, longest_tried: Int) {
 
   is_accepted = @accepted_losses == option.left_incomplete or option.left_incomplete.is_empty()
 
-  if not option.left_incomplete.is_empty() {
-    <label class="alert danger consent">
-      <input
-        type="checkbox"
-        checked={is_accepted}
-        on.change={@accepted_losses = if checked { option.left_incomplete } else { [] }}
-      />
-      "I accept that this leaves {wording.listed(option.left_incomplete)} incomplete."
-    </label>
-  }
-  <footer>
-    <small class="muted">
-      "Searched chains of up to {longest_tried.with_noun("swap", "swaps")}."
-      if longest_tried < longest_chain { " There were too many longer ones to try them all." }
-    </small>
-    <button on.click={navigation.close()}>"Not now"</button>
-    <button class="primary" disabled={not is_accepted} on.click={apply(option)}>
-      "Apply and approve"
-    </button>
-  </footer>
+  <div class="decision">
+    if not option.left_incomplete.is_empty() {
+      <label class="alert danger consent">
+        <input
+          type="checkbox"
+          checked={is_accepted}
+          on.change={@accepted_losses = if checked { option.left_incomplete } else { [] }}
+        />
+        "I accept that this leaves {wording.listed(option.left_incomplete)} incomplete."
+      </label>
+    }
+    <footer>
+      <small class="muted">
+        "Searched chains of up to {longest_tried.with_noun("swap", "swaps")}."
+        if longest_tried < longest_chain { " There were too many longer ones to try them all." }
+      </small>
+      <button on.click={navigation.close()}>"Not now"</button>
+      <button class="primary" disabled={not is_accepted} on.click={apply(option)}>
+        "Apply and approve"
+      </button>
+    </footer>
+  </div>
 }
 
 fn apply(option: Proposal) {

@@ -58,3 +58,10 @@ li { display: grid; flex: 1 0 auto; justify-content: center; margin: 0; }
 }
 
 @keyframes turn { to { rotate: 360deg; } }
+
+@media (max-width: 52rem) {
+  .skyline { flex-direction: column; }
+  .summary { flex-basis: auto; min-height: 0; padding: 1rem 1rem 0; }
+  ol { min-height: 5rem; }
+  .tower svg { width: 4.4rem; height: 6rem; }
+}

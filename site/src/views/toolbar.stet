@@ -29,7 +29,12 @@ pub view Toolbar() {
     <button aria-label="Add turbine" on.click={navigation.open(:new_turbine)}>
       <Icon name={icons.plus}/>"Turbine"
     </button>
-    <button class="ghost icon" aria-label="Backups and new boards" data-tip="Backups and new boards" on.click={navigation.open(:project)}>
+    <button
+      class="ghost icon"
+      aria-label="Backups and new boards"
+      data-tip="Backups and new boards"
+      on.click={navigation.open(:project)}
+    >
       <Icon name={icons.folder_open}/>
     </button>
   </div>
