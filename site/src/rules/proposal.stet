@@ -70,6 +70,10 @@ pub fn Proposal.apply(self, edit board: Board) {
   board = @after
 }
 
+pub fn Proposal.blades_for(self, turbine: Name) -> List<Name> {
+  @swaps.filter(swap => swap.to == turbine).map(swap => swap.serial)
+}
+
 // One swap, as it's shown to the coordinator.
 pub data Haul { blade: Blade, from: Turbine?, to: Turbine?, extra_km: Int }
 

@@ -18,7 +18,7 @@ const options_wanted = 3
 // How many partial chains a search looks at before it settles for the shorter ones.
 const usual_effort = 20_000
 
-// `longest_tried` is the length up to which no chain was passed over for lack of time.
+// Every chain that refills all its sets was considered, up to the length `longest_tried`.
 pub data Findings { options: List<Proposal>, longest_tried: Int }
 
 // The least disruptive ways to mend a set, best first. Those that refill every set come before
@@ -32,7 +32,7 @@ pub fn find_regroupings(
   pool = Pool(board, target, today)
   whole = pool.search(options_wanted, effort)
   room_left = max(1, options_wanted - whole.best.entries.size)
-  borrowing = pool.search(room_left, effort, leaves_short: true)
+  borrowing = pool.search(room_left, effort / 4, leaves_short: true)
 
   var entries = copy whole.best.entries
   for entry in borrowing.best.entries {
@@ -45,7 +45,7 @@ pub fn find_regroupings(
     }
   })
 
-  Findings { options, longest_tried: min(whole.longest_tried, borrowing.longest_tried) }
+  Findings { options, longest_tried: whole.longest_tried }
 }
 
 // The blades and sets of one model, which the search knows by their positions in these lists.
@@ -91,6 +91,8 @@ data Chain {
   touched: List<Size>,
   settled: Size = 0,
   cost: Cost = Cost {},
+  // For each blade, the fewest more links that could refill its set once it's taken.
+  links_after: Frozen<List<Int>>? = none,
 }
 
 fn Chain.has_placed(self, blade: Size) -> Bool { @links.any(link => link.blade == blade) }
@@ -100,7 +102,12 @@ data Search { best: Shortlist, leaves_short: Bool, effort_left: Int, longest_tri
 // Tries every length in turn, so that running out of effort loses only the longest chains.
 fn Pool.search(self, wanted: Size, effort: Int, leaves_short: Bool = false) -> Search {
   var search = Search { best: Shortlist(wanted), leaves_short, effort_left: effort }
-  openings = @openings()
+  openings = if leaves_short {
+    @openings()
+  } else {
+    @openings().filter_map(it => @for_refilling(it))
+  }
+
   for length in 1..=longest_chain {
     for opening in openings { @extend(edit search, opening, length) }
     if search.effort_left < 0 { break }
@@ -122,6 +129,43 @@ fn Pool.openings(self) -> List<Chain> {
   })
 }
 
+// Readies an opening for chains that refill every set. It's none if there are too few loose blades.
+fn Pool.for_refilling(self, opening: Chain) -> Chain? {
+  var loose = List<Size>()
+  for position, blade in @blades {
+    if @is_loose(opening, position) and not blade.is_damaged() { loose.push(position) }
+  }
+
+  gaps = @gaps_in(opening, @target)
+  if loose.size < gaps { return none }
+
+  // With several gaps a set can lose two blades at once, which the distances don't allow for.
+  if gaps != 1 { return opening }
+  Chain { ..opening, links_after: Frozen.of(@distances_from(loose)) }
+}
+
+// Works back from the loose blades to those that they could replace, and so on. This lets the
+// search skip every chain that couldn't end in time, which on a large board is nearly all of them.
+fn Pool.distances_from(self, loose: [Size]) -> List<Int> {
+  var distances = List.filled(@blades.size, longest_chain)
+  var reached: List<Size> = loose
+  for distance in 0..longest_chain {
+    for blade in reached { distances[blade] = distance }
+    var next = List<Size>()
+    for set in @sets {
+      for blade in set.members {
+        if distances[blade] < longest_chain { continue }
+        others = set.members.filter(other => other != blade)
+        if reached.any(it => not others.has(it) and @fits(it, others)) { next.push(blade) }
+      }
+    }
+
+    reached = next
+  }
+
+  distances
+}
+
 fn subsets(items: [Size]) -> List<List<Size>> {
   var found: List<List<Size>> = [[]]
   for item in items { found += found.map(subset => subset + [item]) }
@@ -136,9 +180,8 @@ fn Pool.extend(self, edit search: Search, chain: Chain, links_left: Int) {
     return
   }
 
-  members = @members(chain, set)
-  if members.size == (if set == @target { set_size } else { @sets[set].members.size }) {
-    if @settle(chain, set, members) is some(next) { @extend(edit search, next, links_left) }
+  if @gaps_in(chain, set) == 0 {
+    if @settle(chain, set) is some(next) { @extend(edit search, next, links_left) }
     return
   }
 
@@ -146,15 +189,39 @@ fn Pool.extend(self, edit search: Search, chain: Chain, links_left: Int) {
     @extend(edit search, @leave_short(chain, set), links_left)
   }
 
-  if links_left == 0 { return }
+  @try_each_blade(edit search, chain, set, links_left)
+}
+
+fn Pool.try_each_blade(self, edit search: Search, chain: Chain, set: Size, links_left: Int) {
+  // Each gap that has to be filled needs a link of its own.
+  last_to_fill = if search.leaves_short { chain.settled } else { chain.touched.size - 1 }
+  gaps = chain.touched[chain.settled..last_to_fill + 1].sum(other => @gaps_in(chain, other))
+  if gaps > links_left { return }
+
+  // Taking a blade from a set only moves the gap, so the last links have to be of loose blades.
+  needs_loose = gaps == links_left and not search.leaves_short
+  members = @members(chain, set)
 
   // A set takes its blades in the pool's order, so that no choice is tried twice.
   first = chain.links.last_where(link => link.set == set).map(link => link.blade + 1) else 0
   for blade in first..@blades.size {
+    if needs_loose and not @is_loose(chain, blade) { continue }
+    if chain.links_after is some(needed) and needed[blade] >= links_left { continue }
     if @fits(blade, members) and @is_free(chain, blade) {
       @extend(edit search, @link(chain, blade, set), links_left - 1)
+      if search.effort_left < 0 { return }
     }
   }
+}
+
+fn Pool.is_loose(self, chain: Chain, blade: Size) -> Bool {
+  @homes[blade] is none or chain.released.has(blade)
+}
+
+// The target is filled to three blades, and any other set to as many as it had.
+fn Pool.gaps_in(self, chain: Chain, set: Size) -> Int {
+  wanted = if set == @target { set_size } else { @sets[set].members.size }
+  wanted - @members(chain, set).size
 }
 
 // The blades that a set has at this point in the chain.
@@ -191,9 +258,9 @@ fn Pool.link(self, chain: Chain, blade: Size, set: Size) -> Chain {
 }
 
 // Adds what a refilled set's date costs. It's none if the target would be no better off.
-fn Pool.settle(self, chain: Chain, set: Size, members: [Size]) -> Chain? {
+fn Pool.settle(self, chain: Chain, set: Size) -> Chain? {
   was = @sets[set].outlook
-  blades = members.map(member => @blades[member])
+  blades = @members(chain, set).map(member => @blades[member])
   days_late = max(0, -forecast.days_to_spare_with(@board, blades, @sets[set].turbine, @today))
   var next = Chain { ..chain, settled: chain.settled + 1 }
   if set == @target {

@@ -89,6 +89,26 @@ test "two damaged blades are both replaced, by blades that agree with each other
   expect options(board, "A")[0] == "A2>spare A3>spare Heavy>A S>A"
 }
 
+test "one set can give two blades, and be refilled with two spares" {
+  var board = damaged_yard()
+  board.set_hold("A2", :damaged)
+  add_set(edit board, "B", [108, 109, 118])
+  add_spare(edit board, "S", 125)
+  add_spare(edit board, "T", 126)
+  expect options(board, "A")[0] == "A2>spare A3>spare B1>A B2>A S>B T>B"
+}
+
+test "a chain is still found among thirty sets that nearly all match their neighbors" {
+  var board = damaged_yard()
+  for number in 0..30 {
+    add_set(edit board, "T{number}-", [100 + number, 102 + number, 104 + number])
+  }
+
+  add_spare(edit board, "S", 139)
+  best = find(board, "A").options[0]
+  expect best.left_incomplete.is_empty() and best.swaps.size == 5
+}
+
 test "an empty set is made up from spares, and an unbalanced one drops its odd blade" {
   var board = empty_yard()
   add_set(edit board, "A", [])
@@ -113,5 +133,5 @@ test "a search that runs out of effort still has the short chains, and says how 
   add_spare(edit board, "S", 100)
   findings = find(board, "A", effort: 500)
   expect findings.options[0].swaps.map(swap => swap.serial) == ["A3", "S"]
-  expect findings.longest_tried == 1
+  expect findings.longest_tried == 2
 }

@@ -44,6 +44,7 @@ view Options(lane: Lane) {
       <button class="plain option" aria-pressed={index == shown} on.click={@chosen = index}>
         <small>
           if index == 0 { "Least disruptive" } else { "Option {index + 1}" }
+          " · takes {wording.listed(option.blades_for(lane.turbine.name))}"
         </small>
         <strong>"{wording.swaps(option)}, {wording.hauling(option.extra_km())}"</strong>
         <span class.danger={not option.left_incomplete.is_empty()}>

@@ -18,6 +18,8 @@ test "each date at risk is listed with its cause and its best option" {
 test "the best chain stays in the yard, and applying it rescues the date" {
   tab = open_tab("/")
   tab.click("Review GM-03")
+  expect tab.texts(css(".option small"))
+    == ["Least disruptive · takes K-113", "Option 2 · takes K-110", "Option 3 · takes K-113"]
   expect tab.texts(css(".move strong")) == ["K-109", "K-113", "K-116", "K-119"]
   expect tab.texts(css(".move span"))
     == ["GM-03 → Spares", "HR-02 → GM-03", "HR-03 → HR-02", "Spares → HR-03"]
