@@ -4,9 +4,10 @@ import widgets/dialog
 import ../commands
 import ../rules/blades { Name }
 import ../rules/board { Board }
+import ../rules/chains { longest_chain }
 import ../rules/proposal { Effect, Haul, Proposal }
 import ../rules/schedule { Lane }
-import ../rules/search { Findings, find_regroupings, longest_chain }
+import ../rules/search { Findings, find_regroupings }
 import ../navigation
 import ../state
 import ../wording
