@@ -66,6 +66,7 @@ pub type Board {
   claim every _, blade in @blades {
     if blade.sent_to is some(site) { @sites.has(site) }
   }
+  claim every _, blade in @blades { (blade.sent_to is not none) == blade.stage.has_left_yard() }
   claim every method { keeps_installed(old self, self) }
 
 pub Board is Json
