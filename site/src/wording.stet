@@ -7,8 +7,13 @@ import ./rules/forecast { Outlook }
 import ./rules/manifest { BadLine }
 import ./rules/proposal { Effect, Haul, Proposal }
 import ./rules/schedule { Lane }
+import ./state
 
-pub fn day(date: time.Date) -> Text { locale.date(date, style: :month_and_day) }
+// A date that's far off has its year, which also shows up a year that was mistyped.
+pub fn day(date: time.Date) -> Text {
+  is_near = time.days_between(state.today, date).abs() <= 180
+  locale.date(date, style: if is_near { :month_and_day } else { :medium })
+}
 
 pub fn days(count: Int) -> Text { count.with_noun("day", "days") }
 

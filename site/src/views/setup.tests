@@ -93,3 +93,17 @@ test "moving a date can rescue it, but a turbine that's being built stays at its
   tab.click("Save")
   expect notice(tab).contains("GM-02 has installed blades")
 }
+
+test "a turbine that's at risk can be removed, and a far date shows its year" {
+  tab = open_tab("/")
+  tab.click("Open turbine GM-03")
+  tab.click("Remove turbine")
+  expect tab.count(css(".risk")) == 1
+  expect tab.texts(in_lane("Spares", ".recall"))
+    == ["Recall from Gull Moor", "Recall from Gull Moor"]
+
+  tab.click("Open turbine SF-01")
+  tab.type("Installation date", "2072-03-09")
+  tab.click("Save")
+  expect tab.texts(in_lane("SF-01", "time")) == ["Mar 9, 2072"]
+}
