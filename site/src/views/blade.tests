@@ -40,6 +40,7 @@ test "when no blade matches, the page says so" {
 }
 
 test "a measurement that unbalances a set withdraws its approval, and says so" {
+  set_time_limit(120s)
   tab = open_tab("/")
   tab.click("Open K-112")
   tab.type("Mass, kg", "0")

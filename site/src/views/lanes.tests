@@ -20,5 +20,7 @@ test "a lane shows its outlook, its holds and how much of the tolerance it uses"
     == ["Installed", "On time", "Damaged blade", "6 days late"]
   expect tab.texts(css(".blade .flag")) == ["Damaged", "Delayed to Mar 12"]
   expect tab.texts(in_lane("GM-03", ".gauge")) == ["25 of 60 kg", "800 of 1,200 kg·m"]
+  expect tab.attribute(in_lane("GM-03", ".gauge:first-child .track span"), "style")?.contains("41%")
+    == true
   expect is_approved(tab, "GM-03") and not is_approved(tab, "SF-03")
 }

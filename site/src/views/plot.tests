@@ -4,6 +4,15 @@ fn number(tab: BrowserTab, selector: Str, attribute: Str) -> F64 {
   tab.attribute(css(selector), attribute)?.to_float() else panic("{selector} has no {attribute}")
 }
 
+fn corners(tab: BrowserTab, selector: Str) -> List<Text> {
+  points = tab.attribute(css(selector), "points") else ""
+  points.words().list().map(corner => "{corner}")
+}
+
+fn dot(tab: BrowserTab, serial: Str) -> Text {
+  ["cx", "cy"].map(axis => number(tab, "[data-dot={serial}]", axis).to_fixed(1)).join(",")
+}
+
 fn is_near(a: F64, b: F64) -> Bool { (a - b).abs() < 0.001 }
 
 test "the plot has the new sets to scale, each inside its tolerance" with test_tabs {
@@ -20,4 +29,9 @@ test "the plot has the new sets to scale, each inside its tolerance" with test_t
   expect is_near(number(tab, high, "cx") - number(tab, low, "cx"), across * 52.0 / 60.0)
   expect is_near(number(tab, high, "cy") - number(tab, box, "y"), down * 50.0 / 1200.0)
   expect is_near(number(tab, low, "cy") - number(tab, high, "cy"), down * 1100.0 / 1200.0)
+
+  // GM-03's triangle now ends at K-113, and its dashed one at K-109.
+  expect corners(tab, "[data-set=GM-03] polygon")
+    == ["K-107", "K-108", "K-113"].map(it => dot(tab, it))
+  expect corners(tab, ".grid + .former") == ["K-107", "K-108", "K-109"].map(it => dot(tab, it))
 }

@@ -1,4 +1,4 @@
-import test_tabs { css, open_tab }
+import test_tabs { BrowserTab, css, open_tab }
 import ../reading { in_lane, is_approved, lane, notice, outlook }
 
 with test_tabs
@@ -96,4 +96,47 @@ test "options aren't left on offer once another tab has mended the set" {
   other.click("Review GM-03")
   other.click("Apply and approve")
   expect tab.is_visible("GM-03 no longer needs regrouping.")
+}
+
+fn move_date(tab: BrowserTab, turbine: Str, date: Str) {
+  tab.click("Open turbine {turbine}")
+  tab.type("Installation date", date)
+  tab.click("Save")
+}
+
+test "an option says when it delays another turbine, or comes too late" {
+  tab = open_tab("/")
+
+  // P-203 can't reach a tower before March 15, and nothing can leave the yard and reach Gull Moor
+  // before March 3.
+  move_date(tab, "SF-02", "2027-03-12")
+  move_date(tab, "GM-03", "2027-03-02")
+  expect tab.texts(css(".risk p")) == [
+    "Best option: 3 swaps and no extra hauling. Still misses the date.",
+    "Best option: 2 swaps and no extra hauling. Rescues SF-01, but delays SF-02.",
+  ]
+
+  tab.click("Review SF-01")
+  expect tab.texts(css(".dates .badge")) == ["Rescued", "3 days late"]
+}
+
+test "a blade that's wanted at another tower of the same site is only hauled across it" {
+  set_time_limit(120s)
+  tab = open_tab("/")
+  tab.click("Open K-106")
+  tab.type("Mass, kg", "21370")
+  tab.type("Static moment, kg·m", "514000")
+  tab.click("Save")
+  tab.click("Close")
+
+  // K-106 now suits GM-03, and this spare can take its place.
+  tab.click("Open K-119")
+  tab.type("Mass, kg", "21330")
+  tab.type("Static moment, kg·m", "513000")
+  tab.click("Save")
+  tab.click("Close")
+  move_date(tab, "GM-02", "2027-03-03")
+  tab.click("Review GM-03")
+  expect tab.texts(css(".chain small"))[1] == "At Gull Moor, where it's still wanted."
+  expect tab.texts(css(".chain .km")) == ["+0 km", "+2 km", "+0 km"]
 }
