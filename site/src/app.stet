@@ -29,6 +29,7 @@ view Page() {
   var listener = shortcuts.Listener()
 
   <div
+    id="top"
     class="shell"
     on.keydown={if @listener.press(event, keys) is some(shortcut) { run(shortcut) }}
   >

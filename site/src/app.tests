@@ -25,6 +25,16 @@ test "every screen fits a phone" {
   expect not tab.overflows_horizontally(css("dialog"))
 }
 
+test "another screen starts at its top" {
+  set_time_limit(120s)
+  tab = open_tab("/")
+  tab.resize(1200, 600)
+  tab.scroll_by(css(".skyline h2"), 0.0, 500.0)
+  expect tab.bounding_box(css("main")).y < 0.0
+  tab.click("Models and sites")
+  expect tab.bounding_box(css("main")).y > 0.0
+}
+
 test "random clicking and typing never makes the page panic" {
   set_time_limit(5m)
   open_tab("/").run_random_steps(150)

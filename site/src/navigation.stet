@@ -18,6 +18,10 @@ pub type Sheet =
 pub var screen = Screen.board
 pub var sheet: Sheet? = none
 
-pub fn show(next: Screen) { (@screen, @sheet) = (next, none) }
+pub fn show(next: Screen) {
+  (@screen, @sheet) = (next, none)
+  Window.scroll_to("top")
+}
+
 pub fn open(next: Sheet) { @sheet = next }
 pub fn close() { @sheet = none }

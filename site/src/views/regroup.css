@@ -22,6 +22,7 @@ h2 { margin: 0; }
 .option[aria-pressed=true] { border-color: var(--ring); background: var(--selected); box-shadow: 0 0 0 1px var(--ring); }
 
 .details { display: grid; grid-template-columns: repeat(auto-fit, minmax(min(100%, 24rem), 1fr)); gap: 0 2.25rem; }
+.details :global(.plot) { max-height: max(15rem, 100dvh - 27rem); }
 .chain, .dates { margin: 0; padding: 0; list-style: none; }
 .chain small, .dates small { color: var(--muted-foreground); }
 
