@@ -32,6 +32,8 @@ pub fn Placement.new(before: Board, serial: Name, set: Name?, stage: Stage) -> P
 
 pub fn Placement.apply(self, edit board: Board) {
   claim keeps_installed(old board, board)
+  claim succeeds == (old board == @before)
+  claim if succeeds { board == @after } else { identical(board, old board) }
 
   if board != @before { fail OutOfDate {} }
   board = @after
