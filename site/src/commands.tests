@@ -1,5 +1,5 @@
 import test_tabs { BrowserTab, css, open_tab }
-import ./reading { card, cell, in_lane, is_approved, lane, notice, outlook }
+import ./reading { card, cell, in_lane, is_approved, lane, move_date, notice, outlook }
 
 with test_tabs
 
@@ -106,4 +106,81 @@ test "an answer to a question that another tab has overtaken does nothing" {
   expect notice(tab).contains("The board changed in the meantime")
   expect lane(tab, "GM-02") == "tower: K-106; installed: K-104 K-105"
   expect tab.is_disabled("Undo")
+}
+
+// A turbine's outlook, and then the marks on its blades.
+fn forecast(tab: BrowserTab, name: Str) -> List<Text> {
+  [outlook(tab, name)] + tab.texts(in_lane(name, ".flag"))
+}
+
+// It's two days back from halfway to Harrow Ridge and two out to Gull Moor, with one day to go.
+const coming_back: List<Text> = ["3 days late", "Recall from Harrow Ridge"]
+
+// GM-03 is due tomorrow, and is given K-110, whose truck then leaves Harrow Ridge.
+fn recall_by_road() -> BrowserTab {
+  tab = open_board()
+  tab.drag(card("K-110"), cell("HR-01", :tower))
+  tab.click("Review GM-03")
+  tab.click(css(".option", showing: "236 km"))
+  tab.click("Apply and approve")
+  move_date(tab, "GM-03", "2027-03-02")
+  expect forecast(tab, "GM-03") == ["4 days late", "Recall from Harrow Ridge"]
+  tab.drag(card("K-110"), cell("GM-03", :road))
+  tab
+}
+
+test "a recalled blade keeps its mark on the road, until it has been through the yard" {
+  set_time_limit(120s)
+  tab = recall_by_road()
+  expect forecast(tab, "GM-03") == coming_back
+  tab.reload()
+  expect forecast(tab, "GM-03") == coming_back
+  tab.drag(card("K-110"), cell("GM-03", :yard))
+  expect forecast(tab, "GM-03") == ["1 day late"]
+  tab.drag(card("K-110"), cell("GM-03", :road))
+  expect forecast(tab, "GM-03") == ["On time"]
+}
+
+test "a recalled blade loses its mark at its own tower" {
+  set_time_limit(120s)
+  tab = recall_by_road()
+  tab.drag(card("K-110"), cell("GM-03", :tower))
+  expect forecast(tab, "GM-03") == ["On time"]
+}
+
+test "one move from another site's tower to the road is a recall, however it's made" {
+  set_time_limit(120s)
+  tab = open_board()
+  tab.drag(card("K-110"), cell("HR-01", :tower))
+  tab.drag(card("K-109"), cell("Spares", :yard))
+  tab.click("Take it out")
+  move_date(tab, "GM-03", "2027-03-02")
+
+  tab.drag(card("K-110"), cell("GM-03", :road))
+  tab.click("Take it out")
+  expect forecast(tab, "GM-03") == coming_back
+  tab.click("Undo")
+
+  // The left key goes back a cell at a time, and SF-01's lane lies between the two.
+  tab.press_in(css("li:has([data-blade=K-110]) > button"), "space")
+  for _ in 0..11 { tab.press("left") }
+  tab.press("space")
+  tab.click("Take it out")
+  expect forecast(tab, "GM-03") == coming_back
+  tab.click("Undo")
+
+  tab.click("Open K-110")
+  tab.type("Set", "GM-03 (has 2)")
+  tab.type("Stage", "On the road")
+  tab.click("Move")
+  tab.click("Take it out")
+  expect forecast(tab, "GM-03") == coming_back
+}
+
+test "a blade that goes from its own tower to the road isn't recalled" {
+  set_time_limit(120s)
+  tab = open_board()
+  tab.drag(card("K-105"), cell("GM-02", :road))
+  expect lane(tab, "GM-02") == "road: K-105; tower: K-106; installed: K-104"
+  expect forecast(tab, "GM-02") == ["On time"]
 }

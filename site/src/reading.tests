@@ -1,4 +1,4 @@
-// Helpers that read the board back from the page. Its clock starts on March 1, 2027.
+// Helpers that work the page and read the board back from it. Its clock starts on March 1, 2027.
 import test_tabs { BrowserTab, css }
 import ./rules/blades { Stage }
 
@@ -26,3 +26,9 @@ pub fn cell(name: Str, stage: Stage) -> Text { in_lane(name, "[data-stage={stage
 
 // The newest toast.
 pub fn notice(tab: BrowserTab) -> Text { tab.texts(css(".toast")).first() else "" }
+
+pub fn move_date(tab: BrowserTab, turbine: Str, date: Str) {
+  tab.click("Open turbine {turbine}")
+  tab.type("Installation date", date)
+  tab.click("Save")
+}

@@ -1,5 +1,5 @@
-import test_tabs { BrowserTab, css, open_tab }
-import ../reading { in_lane, is_approved, lane, notice, outlook }
+import test_tabs { css, open_tab }
+import ../reading { in_lane, is_approved, lane, move_date, notice, outlook }
 
 with test_tabs
 
@@ -96,12 +96,6 @@ test "options aren't left on offer once another tab has mended the set" {
   other.click("Review GM-03")
   other.click("Apply and approve")
   expect tab.is_visible("GM-03 no longer needs regrouping.")
-}
-
-fn move_date(tab: BrowserTab, turbine: Str, date: Str) {
-  tab.click("Open turbine {turbine}")
-  tab.type("Installation date", date)
-  tab.click("Save")
 }
 
 test "an option says when it delays another turbine, or comes too late" {
