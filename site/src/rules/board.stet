@@ -68,6 +68,7 @@ pub type Board {
   }
   claim every _, blade in @blades { (blade.sent_to is not none) == blade.stage.has_left_yard() }
   claim every method { keeps_installed(old self, self) }
+  claim every method { takes_no_shortcut(old self, self) }
 
 pub Board is Json
 
@@ -92,6 +93,15 @@ pub spec fn keeps_installed(was: Board, now: Board) -> Bool {
     if blade.is_installed() {
       now.blades.get(serial)?.stage == Stage.installed
         and every name: Name { now.is_in_set(serial, name) == was.is_in_set(serial, name) }
+    }
+  }
+}
+
+// Every road runs through the yard, so no blade gets from one site, or its road, to another's road.
+pub spec fn takes_no_shortcut(was: Board, now: Board) -> Bool {
+  every serial, blade in was.blades {
+    if blade.stage.has_left_yard() and now.blades.get(serial)?.stage == Stage.road {
+      now.blades.get(serial)?.sent_to == blade.sent_to
     }
   }
 }

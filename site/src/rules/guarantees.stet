@@ -1,7 +1,10 @@
 // The owner's rules, restated in plain arithmetic. The board's own claims use the same helpers as
 // its code does, so a slip in one of those would change both. These would still catch it.
+import time
 import ./blades { Blade, Name, Stage, Tolerance }
 import ./board { Board }
+import ./forecast { days_to_arrive }
+import ./placement { Placement }
 import ./proposal { Proposal }
 
 spec fn match_up(a: Blade, b: Blade, model: Name, tolerance: Tolerance) -> Bool {
@@ -47,4 +50,35 @@ pub proof fn installed_blades_stay_put(option: Proposal, serial: Name, name: Nam
     (option.after.turbines.get(name)?.serials.has(serial) == true)
       == (option.before.turbines.get(name)?.serials.has(serial) == true)
   }
+}
+
+// A blade that's at another site, or on its road, still has the whole haul from the yard ahead.
+pub proof fn recalled_blades_come_by_the_yard(
+  board: Board,
+  serial: Name,
+  site: Name,
+  today: time.Date,
+) {
+  claim if board.blades.get(serial) is some(blade)
+      and blade.stage is :road | :tower
+      and blade.sent_to != site
+      and board.sites.get(site) is some(route) {
+    in_yard = Blade { ..blade, stage: :yard, sent_to: none }
+    days_to_arrive(board, blade, site, today) > route.days
+      and days_to_arrive(board, blade, site, today) > days_to_arrive(board, in_yard, site, today)
+  }
+}
+
+// Putting it on a truck doesn't change that, even if it changes sets in the same move.
+pub proof fn a_truck_is_no_shortcut(drop: Placement, serial: Name, site: Name, today: time.Date) {
+  claim if drop.before.blades.get(serial) is some(was)
+      and was.stage == :tower
+      and was.sent_to != site
+      and drop.after.blades.get(serial) is some(now)
+      and now.stage == :road
+      and drop.after.sites.get(site) is some(route) {
+    days_to_arrive(drop.after, now, site, today) > route.days
+  }
+
+  recalled_blades_come_by_the_yard(drop.after, serial, site, today)
 }

@@ -1,16 +1,17 @@
 // What dropping a blade somewhere on the board would do, so that the page can ask first.
 import ./blades { Name, Stage }
-import ./board { Board, Refusal, keeps_installed }
+import ./board { Board, Refusal, keeps_installed, takes_no_shortcut }
 import ./proposal { OutOfDate }
 
 pub type Placement {
-  before: Board,
-  after: Board,
+  pub readonly before: Board,
+  pub readonly after: Board,
   // The complete set that the blade would be taken from, if there is one.
   pub readonly breaks: List<Name>,
   pub readonly installs_on: Name?,
 }
   claim keeps_installed(@before, @after)
+  claim takes_no_shortcut(@before, @after)
   claim every name: Name {
     if @before.is_complete(name) { @after.is_complete(name) or @breaks.has(name) }
   }
