@@ -39,8 +39,8 @@ pub data Blade is Json {
   balance: Balance,
   stage: Stage = :port,
   hold: Hold? = none,
-  // The site that it was sent to, once it has left the yard. A swap doesn't move a blade by
-  // itself, so this may not be the site of the set that it's in now.
+  // The site that it's at, or whose road it's on, once it has left the yard. A swap doesn't move a
+  // blade by itself, so this may not be the site of the set that it's in now.
   sent_to: Name? = none,
 }
 

@@ -222,15 +222,14 @@ pub fn Board.move_to(edit self, serial: Name, stage: Stage) {
 // The site that a blade is at or near once it's at this stage. Fails if it may not go there.
 fn Board.destination(self, blade: Blade, stage: Stage) -> Name? {
   if not stage.has_left_yard() { return none }
-  if @turbine_of(blade.serial) is some(turbine) {
-    if stage == :installed and blade.hold is not none { fail Refusal.held(blade.serial) }
-    if stage == :installed and not turbine.is_approved { fail Refusal.not_approved(turbine.name) }
-    return turbine.site
-  }
 
-  // A spare is only on the road when it's coming back from a site.
-  if stage != :road or blade.sent_to is none { fail Refusal.needs_set(blade.serial) }
-  blade.sent_to
+  // A blade leaves a site by that site's road, wherever it's wanted next.
+  if stage == :road and blade.stage.has_left_yard() { return blade.sent_to }
+
+  turbine = @turbine_of(blade.serial) else fail Refusal.needs_set(blade.serial)
+  if stage == :installed and blade.hold is not none { fail Refusal.held(blade.serial) }
+  if stage == :installed and not turbine.is_approved { fail Refusal.not_approved(turbine.name) }
+  turbine.site
 }
 
 // Puts a blade on hold, or with none releases it. It stays in its set until it's swapped out.

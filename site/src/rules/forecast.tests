@@ -85,3 +85,13 @@ test "a date that has passed is late until the last blade is up" {
   board.move_to("A3", :installed)
   expect outlook_of(board, "A") == :installed
 }
+
+test "a blade that's coming back is halfway to the yard, unless its site wants it again" {
+  var board = blade_at(:tower).0
+  board.assign("A1", "OtherSite")
+  board.move_to("A1", :road)
+  blade = board.blades.get("A1") else panic("it's on the board")
+  expect blade.sent_to == "Far"
+  expect days_to_arrive(board, blade, "Near", day(0)) == 2 + 1
+  expect days_to_arrive(board, blade, "Far", day(0)) == 2
+}
