@@ -148,6 +148,15 @@ test "a recalled blade loses its mark at its own tower" {
   expect forecast(tab, "GM-03") == ["On time"]
 }
 
+test "a chain doesn't say that a blade is going to the site that it's coming back from" {
+  set_time_limit(120s)
+  tab = recall_by_road()
+  tab.click("Open K-110")
+  tab.click("Hold for damage")
+  expect tab.texts(css(".chain small"))[0]
+    == "Damaged. On the road back from Harrow Ridge, so it goes back to the yard."
+}
+
 test "one move from another site's tower to the road is a recall, however it's made" {
   set_time_limit(120s)
   tab = open_board()

@@ -126,7 +126,12 @@ pub fn journey(haul: Haul) -> Text {
   blade = haul.blade
   held = if blade.hold is some(reason) { "{hold(reason)}. " } else { "" }
   sent_to = blade.sent_to else return "{held}Still {blade.stage.whereabouts}."
-  place = if blade.stage == :road { "On the road to {sent_to}" } else { "At {sent_to}" }
+  place = match blade.stage {
+    :road if haul.from?.site == sent_to => "On the road to {sent_to}"
+    :road => "On the road back from {sent_to}"
+    else => "At {sent_to}"
+  }
+
   next = match haul.to?.site {
     some(site) if site == sent_to => "where it's still wanted"
     some(site) => "so it goes back by the yard to {site}"
