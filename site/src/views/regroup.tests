@@ -1,4 +1,4 @@
-import test_tabs { css, open_tab }
+import test_tabs { BrowserTab, css, open_tab }
 import ../reading { in_lane, is_approved, lane, move_date, notice, outlook }
 
 with test_tabs
@@ -20,6 +20,8 @@ test "the best chain stays in the yard, and applying it rescues the date" {
   tab.click("Review GM-03")
   expect tab.texts(css(".option small"))
     == ["Least disruptive · takes K-113", "Option 2 · takes K-110", "Option 3 · takes K-113"]
+  expect tab.texts(css(".option strong"))
+    == ["3 swaps, no extra hauling", "2 swaps, 118 km of extra hauling", "1 swap, no extra hauling"]
   expect tab.texts(css(".move strong")) == ["K-109", "K-113", "K-116", "K-119"]
   expect tab.texts(css(".move span"))
     == ["GM-03 → Spares", "HR-02 → GM-03", "HR-03 → HR-02", "Spares → HR-03"]
@@ -133,4 +135,24 @@ test "a blade that's wanted at another tower of the same site is only hauled acr
   tab.click("Review GM-03")
   expect tab.texts(css(".chain small"))[1] == "At Gull Moor, where it's still wanted."
   expect tab.texts(css(".chain .km")) == ["+0 km", "+2 km", "+0 km"]
+}
+
+// GM-03 then needs two blades, and its dialog opens.
+fn hold_second_blade(tab: BrowserTab) {
+  tab.click("Open K-108")
+  tab.click("Hold for damage")
+}
+
+test "an idle spare is used before a second blade is taken from a set" {
+  tab = open_tab("/")
+  hold_second_blade(tab)
+  expect tab.texts(css(".move strong")) == ["K-108", "K-109", "K-110", "K-113", "K-120"]
+  expect tab.texts(css(".move span"))
+    == ["GM-03 → Spares", "GM-03 → Spares", "HR-01 → GM-03", "HR-02 → GM-03", "Spares → HR-01"]
+  expect tab.texts(css(".option strong"))[0] == "3 swaps, 182 km of extra hauling"
+  expect tab.texts(css(".dates .badge")) == ["Rescued", "On time", "1 blade short"]
+  expect tab.is_disabled("Apply and approve")
+  tab.click("I accept that this leaves HR-02 incomplete.")
+  tab.click("Apply and approve")
+  expect outlook(tab, "HR-02") == "1 blade short"
 }
