@@ -64,11 +64,19 @@ fn all_chains(board: Board, name: Name, so_far: List<Swap>) -> List<List<Swap>> 
 }
 
 // The README's order of preference, read from what the coordinator is shown. It's none for a
-// proposal that leaves a set incomplete or doesn't help A.
+// proposal that puts a set out of balance or doesn't help A.
 fn disruption(option: Proposal) -> List<Int>? {
-  var dates_missed = 0, days_late = 0
-  if not option.left_incomplete.is_empty() { return none }
+  var dates_missed = 0, days_late = 0, due_later = 0
+  turbines = option.after.turbines.values()
+  if turbines.any(it => it.serials.size == 3 and option.left_incomplete.has(it.name)) {
+    return none
+  }
+
   for effect in option.effects(day(0)) {
+    if effect.turbine.name != "A" {
+      due_later += turbines.count(other => other.install_on > effect.turbine.install_on)
+    }
+
     if effect.turbine.name == "A" {
       if effect.now.is_blocked() { return none }
       if not effect.was.is_blocked() and effect.now.days_late() >= effect.was.days_late() {
@@ -84,7 +92,17 @@ fn disruption(option: Proposal) -> List<Int>? {
   }
 
   past_yard = option.hauls().count(haul => haul.blade.stage is :road | :tower)
-  [dates_missed, days_late, past_yard, option.extra_km(), option.swaps.size]
+  missing = turbines.sum(turbine => 3 - turbine.serials.size)
+  [
+    option.left_incomplete.size,
+    dates_missed,
+    days_late,
+    past_yard,
+    option.extra_km(),
+    option.swaps.size,
+    missing,
+    due_later,
+  ]
 }
 
 test "no chain is less disruptive than the first option" (
@@ -115,5 +133,43 @@ test "every option mends the set, and hides no harm" (sets: [DrawnSet; 4], spare
       expect option.left_incomplete.has(name) == (turbine.serials.size < 3)
       expect turbine.is_approved == (turbine.serials.size == 3)
     }
+  }
+}
+
+// A needs two blades, and the sets are alike enough that options often tie until late in the order.
+data YardSet { offset: Step, blades: [Step; 3], due: Step }
+
+fn board_needing_two(sets: [YardSet; 3], spare: Offset) -> Board {
+  var board = empty_yard()
+  add_set(edit board, "A", [100, 100, 100])
+  for serial in ["A1", "A2"] { board.set_hold(serial, :damaged) }
+  for index, name in ["B", "C", "D"] {
+    set = sets[index]
+    masses = set.blades.map(step => 110 + 3 * step + 2 * set.offset)
+    add_set(edit board, name, masses, due: 20 + set.due)
+  }
+
+  add_spare(edit board, "S", 112 + 3 * spare)
+  board
+}
+
+test "options are in the README's order, and none is bettered by using an idle spare" (
+  sets: [YardSet; 3],
+  spare: Offset,
+) {
+  set_time_limit(120s)
+  board = board_needing_two(sets, spare)
+  options = find_regroupings(board, target_of(board), day(0)).options
+  ranks = options.map(option => disruption(option) else panic("an option has to help A"))
+  expect ranks == ranks.sorted()
+
+  first = options.first() else return
+  if first.swaps.any(swap => swap.serial == "S") { return }
+  for index, swap in first.swaps {
+    if swap.to is none { continue }
+    var swaps = copy first.swaps
+    swaps[index].serial = "S"
+    other = Proposal(board, swaps) catch :set_full(_) { continue }
+    if disruption(other) is some(rank) { expect ranks[0] <= rank }
   }
 }
