@@ -34,13 +34,13 @@ Rules 1 and 2 are also checked whenever a saved board or a backup is read. The c
 The rest is only tested:
 
 - **That the page shows what the rules say,** including the warning of rule 4 and the tick that it asks for, and that allowed changes are accepted.
-- **The search.** On small generated boards, its first option is compared with every chain that replaces one held blade. Sets that need several blades are tested by examples. Whatever it finds goes through the proved rules.
+- **The search.** On small generated boards, its first option is compared with every chain that replaces one held blade. On boards where a set needs two, the options are checked to be in order, and the first against using an idle spare instead. Other sets that need several blades are tested by examples. Whatever it finds goes through the proved rules.
 - **The figures** for days and kilometers, the drawings, CSV files, saving, Undo and two tabs at once.
 
 ## What the brief left open
 
 - **Balance** is a blade's mass in kg and its static moment in kg·m, both in whole numbers. Each model has a tolerance for each, and a gap of exactly the tolerance is allowed.
-- **Least disruptive** means, in this order: the fewest sets left short, dates missed, days late, blades moved that have left the yard, extra kilometers and blades moved in all. A tie goes to the chain that disturbs the sets needed last. So three swaps in the yard beat two that turn a truck round.
+- **Least disruptive** means, in this order: the fewest sets left short, dates missed, days late, blades moved that have left the yard, extra kilometers, blades moved in all and blades left missing from sets. A tie after that goes to the chain that disturbs the sets needed last. So three swaps in the yard beat two that turn a truck round.
 - **A chain** has at most four swaps, and never leaves a partly built rotor short. If there are too many chains to try, the shorter ones come first, and the dialog says how far it got. That length is for chains that refill every set. Those that leave one short get less effort.
 - **Every road runs through the yard.** The port is 2 days from it, and a blade on the road counts as halfway. Extra hauling is the way out and back for a blade that's no longer wanted where it was sent, or 2 km between towers of one site. Trucks and cranes aren't scheduled.
 - **A swap changes sets, and moves no truck.** A blade that's at the wrong site, or on its road, is marked "Recall from …". It keeps the mark when it goes from that tower to the road, even in a move that also changes its set. It then counts as halfway back to the yard, with the whole haul to its own site still ahead. The mark goes once the blade is moved to the port, the yard, its own tower or Installed, or is given to a set at the site that it's marked with.

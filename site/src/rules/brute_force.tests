@@ -153,7 +153,7 @@ fn board_needing_two(sets: [YardSet; 3], spare: Offset) -> Board {
   board
 }
 
-test "options are in the README's order, and none is bettered by using an idle spare" (
+test "options are in the README's order, and using an idle spare doesn't beat the first" (
   sets: [YardSet; 3],
   spare: Offset,
 ) {
@@ -163,13 +163,14 @@ test "options are in the README's order, and none is bettered by using an idle s
   ranks = options.map(option => disruption(option) else panic("an option has to help A"))
   expect ranks == ranks.sorted()
 
-  first = options.first() else return
-  if first.swaps.any(swap => swap.serial == "S") { return }
-  for index, swap in first.swaps {
-    if swap.to is none { continue }
-    var swaps = copy first.swaps
-    swaps[index].serial = "S"
-    other = Proposal(board, swaps) catch :set_full(_) { continue }
-    if disruption(other) is some(rank) { expect ranks[0] <= rank }
+  for option in options {
+    if option.swaps.any(swap => swap.serial == "S") { continue }
+    for index, swap in option.swaps {
+      if swap.to is none { continue }
+      var swaps = copy option.swaps
+      swaps[index].serial = "S"
+      other = Proposal(board, swaps) catch :set_full(_) { continue }
+      if disruption(other) is some(rank) { expect ranks[0] <= rank }
+    }
   }
 }

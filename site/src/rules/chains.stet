@@ -184,6 +184,7 @@ pub fn Pool.may_leave_short(self, chain: Chain, set: Size) -> Bool {
 pub fn Pool.leave_short(self, chain: Chain, set: Size) -> Chain {
   var next = Chain { ..chain, settled: chain.settled + 1 }
   next.cost.sets_left_short += 1
+  next.cost.blades_missing += @gaps_in(chain, set)
   if @sets[set].outlook.keeps_date() { next.cost.dates_missed += 1 }
   next
 }

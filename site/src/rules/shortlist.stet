@@ -10,6 +10,8 @@ pub data Cost {
   blades_past_yard: Int = 0,
   extra_km: Int = 0,
   blades_moved: Int = 0,
+  // The blades that are taken from sets and not replaced.
+  blades_missing: Int = 0,
   // Breaks a tie in favor of disturbing the sets that are needed last.
   urgency: Int = 0,
 }
