@@ -156,3 +156,21 @@ test "an idle spare is used before a second blade is taken from a set" {
   tab.click("Apply and approve")
   expect outlook(tab, "HR-02") == "1 blade short"
 }
+
+// What each card says after its heading, such as "Option 2".
+fn cards(tab: BrowserTab) -> List<Text> {
+  tab.texts(css(".option")).map(card => card.cut_text(" · ").1 else panic("a card has a heading"))
+}
+
+test "cards that would read alike name the blade that only they move" {
+  tab = open_tab("/")
+  hold_second_blade(tab)
+  alike = "takes K-110 and K-113 3 swaps, 182 km of extra hauling Rescues GM-03, but leaves HR-02 incomplete"
+  expect cards(tab) == ["K-120", "K-114", "K-115"].map(serial => "{alike} Moves {serial} to HR-01")
+
+  // Cards that already differ say no more.
+  tab.click("Not now")
+  tab.click("Undo")
+  tab.click("Review GM-03")
+  expect cards(tab).size == 3 and not cards(tab).any(card => card.contains("Moves"))
+}
