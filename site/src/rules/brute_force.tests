@@ -1,13 +1,10 @@
 // Compares the search with trying every chain, on generated boards.
 import ./blades { Hold, Name, Stage }
 import ./board { Board, Turbine }
-import ./fixtures { add_set, add_spare, day, empty_yard }
+import ./fixtures { Offset, Step, YardSet, add_set, add_spare, board_needing_two, day, empty_yard }
 import ./proposal { Proposal, Swap }
 import ./search { find_regroupings }
 
-// The ranges are narrow, so that blades often match and dates are often tight.
-type Offset = Int where 0 <= it <= 5
-type Step = Int where 0 <= it <= 2
 type Trouble = no_trouble | delay | damage
 data DrawnBlade { offset: Step, stage: Stage, trouble: Trouble }
 data DrawnSet { offset: Offset, blades: [DrawnBlade; 3], due: Offset, is_near: Bool }
@@ -134,23 +131,6 @@ test "every option mends the set, and hides no harm" (sets: [DrawnSet; 4], spare
       expect turbine.is_approved == (turbine.serials.size == 3)
     }
   }
-}
-
-// A needs two blades, and the sets are alike enough that options often tie until late in the order.
-data YardSet { offset: Step, blades: [Step; 3], due: Step }
-
-fn board_needing_two(sets: [YardSet; 3], spare: Offset) -> Board {
-  var board = empty_yard()
-  add_set(edit board, "A", [100, 100, 100])
-  for serial in ["A1", "A2"] { board.set_hold(serial, :damaged) }
-  for index, name in ["B", "C", "D"] {
-    set = sets[index]
-    masses = set.blades.map(step => 110 + 3 * step + 2 * set.offset)
-    add_set(edit board, name, masses, due: 20 + set.due)
-  }
-
-  add_spare(edit board, "S", 112 + 3 * spare)
-  board
 }
 
 test "options are in the README's order, and using an idle spare doesn't beat the first" (

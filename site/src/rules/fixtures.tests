@@ -59,3 +59,23 @@ pub fn serials_of(board: Board, name: Name) -> Text {
 pub fn is_approved(board: Board, name: Name) -> Bool {
   board.turbines.get(name)?.is_approved == true
 }
+
+// For drawn boards. The ranges are narrow, so that blades often match and dates are often tight.
+pub type Offset = Int where 0 <= it <= 5
+pub type Step = Int where 0 <= it <= 2
+pub data YardSet { offset: Step, blades: [Step; 3], due: Step }
+
+// A needs two blades, and the sets are alike enough that options often tie until late in the order.
+pub fn board_needing_two(sets: [YardSet; 3], spare: Offset) -> Board {
+  var board = empty_yard()
+  add_set(edit board, "A", [100, 100, 100])
+  for serial in ["A1", "A2"] { board.set_hold(serial, :damaged) }
+  for index, name in ["B", "C", "D"] {
+    set = sets[index]
+    masses = set.blades.map(step => 110 + 3 * step + 2 * set.offset)
+    add_set(edit board, name, masses, due: 20 + set.due)
+  }
+
+  add_spare(edit board, "S", 112 + 3 * spare)
+  board
+}

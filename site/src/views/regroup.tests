@@ -1,5 +1,7 @@
-import test_tabs { BrowserTab, css, open_tab }
+import json
+import test_tabs { BrowserTab, css, open_blank_tab, open_tab }
 import ../reading { in_lane, is_approved, lane, move_date, notice, outlook }
+import ../rules/fixtures { Offset, YardSet, board_needing_two }
 
 with test_tabs
 
@@ -173,4 +175,13 @@ test "cards that would read alike name the blade that only they move" {
   tab.click("Undo")
   tab.click("Review GM-03")
   expect cards(tab).size == 3 and not cards(tab).any(card => card.contains("Moves"))
+}
+
+test "no two cards read alike" (sets: [YardSet; 3], spare: Offset) {
+  set_time_limit(5m)
+  tab = open_blank_tab()
+  tab.store(:local, "board", json.encode(board_needing_two(sets, spare)))
+  tab.visit("/")
+  tab.click("Review A")
+  expect Set.of(cards(tab)).size == tab.count(css(".option"))
 }
