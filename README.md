@@ -12,7 +12,7 @@ A transport board that keeps wind turbine blades in balanced sets of three, and 
 The first visit shows a sample project with one damaged blade and one delayed one. Press **Review** on either.
 
 - **Drag a blade** through port, storage yard, on the road, at the tower and installed, or to another turbine. Its handle works by the keys too.
-- **Click a blade** to hold it for damage or delay, move it or correct its measurements. If a hold puts a date at risk, the page offers chains of swaps, each with its extra hauling and the dates that it rescues. The same search fills a set that's empty, short or out of balance.
+- **Click a blade** to hold it for damage or delay, move it or correct its measurements. If a hold puts a date at risk, the page offers chains of swaps, each with its extra hauling and the dates that it rescues. Cards that would read alike name the moves that tell them apart. The same search fills a set that's empty, short or out of balance.
 - **Blades** lists them all, and imports and exports CSV. **Models and sites** has the tolerances and the roads.
 - The folder button downloads or restores a backup, or starts an empty board. Ctrl+Z undoes a change, until the page is reloaded or another tab changes the board.
 

@@ -1,11 +1,11 @@
 // How the page puts the rules' answers into words.
 import locale
 import time
-import ./rules/blades { Blade, Hold }
+import ./rules/blades { Blade, Hold, Name }
 import ./rules/board { Refusal }
 import ./rules/forecast { Outlook }
 import ./rules/manifest { BadLine }
-import ./rules/proposal { Effect, Haul, Proposal }
+import ./rules/proposal { Effect, Haul, Proposal, Swap }
 import ./rules/schedule { Lane }
 import ./state
 
@@ -119,6 +119,21 @@ pub fn outcome(option: Proposal, today: time.Date) -> Text {
   gain = if rescued.is_empty() { "Still misses the date" } else { "Rescues {listed(rescued)}" }
   if harms.is_empty() { return gain }
   "{gain}, {if rescued.is_empty() { "and" } else { "but" }} {listed(harms)}"
+}
+
+// What an option's card says about mending one turbine's set.
+pub data Summary { takes: Text, effort: Text, outcome: Text }
+
+pub fn summary(option: Proposal, turbine: Name, today: time.Date) -> Summary {
+  Summary {
+    takes: "takes {listed(option.blades_for(turbine))}",
+    effort: "{swaps(option)}, {hauling(option.extra_km())}",
+    outcome: outcome(option, today),
+  }
+}
+
+pub fn moves(chain: [Swap]) -> Text {
+  "Moves {listed(chain.map(swap => "{swap.serial} to {swap.to else "the spares"}"))}"
 }
 
 // Where a swapped blade is, and what that means for the trucks.

@@ -41,21 +41,30 @@ view Options(lane: Lane) {
   shown = min(@chosen, @findings.options.size - 1)
 
   <div class="options" role="group" aria-label="Options">
-    for index, option in @findings.options key index {
+    for index in 0..@findings.options.size {
       <button class="plain option" aria-pressed={index == shown} on.click={@chosen = index}>
-        <small>
-          if index == 0 { "Least disruptive" } else { "Option {index + 1}" }
-          " · takes {wording.listed(option.blades_for(lane.turbine.name))}"
-        </small>
-        <strong>"{wording.swaps(option)}, {wording.hauling(option.extra_km())}"</strong>
-        <span class.danger={not option.left_incomplete.is_empty()}>
-          {wording.outcome(option, state.today)}
-        </span>
+        <Card index={index} options={@findings.options} name={lane.turbine.name}/>
       </button>
     }
   </div>
   <Details option={@findings.options[shown]}/>
   <Decision key={shown} option={@findings.options[shown]} longest_tried={@findings.longest_tried}/>
+}
+
+// Cards that would read alike each add the swaps that they don't all make.
+view Card(index: Size, options: [Proposal], name: Name) {
+  option = options.get(index) else return
+  summary = wording.summary(option, name, state.today)
+  alike = options.filter(other => wording.summary(other, name, state.today) == summary)
+  unshared = option.swaps.filter(swap => not alike.all(other => other.swaps.has(swap)))
+
+  <small>
+    if index == 0 { "Least disruptive" } else { "Option {index + 1}" }
+    " · {summary.takes}"
+  </small>
+  <strong>{summary.effort}</strong>
+  <span class.danger={not option.left_incomplete.is_empty()}>{summary.outcome}</span>
+  if not unshared.is_empty() { <span>{wording.moves(unshared)}</span> }
 }
 
 view NoOptions(lane: Lane, longest_tried: Int) {
