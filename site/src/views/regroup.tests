@@ -185,3 +185,14 @@ test "no two cards read alike" (sets: [YardSet; 3], spare: Offset) {
   tab.click("Review A")
   expect Set.of(cards(tab)).size == tab.count(css(".option"))
 }
+
+test "the notice of a hold doesn't cover the dialog's buttons" {
+  set_time_limit(120s)
+  tab = open_tab("/")
+  tab.resize(each(1280, 390), 800)
+  hold_second_blade(tab)
+  expect notice(tab).contains("K-108 is on hold.")
+  for button in ["Not now", "Apply and approve"] {
+    expect not tab.bounding_box(css(".toast")).overlaps(tab.bounding_box(button))
+  }
+}
