@@ -196,3 +196,25 @@ test "the notice of a hold doesn't cover the dialog's buttons" {
     expect not tab.bounding_box(css(".toast")).overlaps(tab.bounding_box(button))
   }
 }
+
+test "a pile of notices covers none of the dialog's controls, in any window" {
+  set_time_limit(5m)
+  tab = open_tab("/")
+  (width, height) = each((1280, 800), (1920, 1080), (768, 1024), (390, 800), (360, 640), (800, 390))
+  tab.resize(width, height)
+
+  // K-108 gives the longest dialog, and K-105 the one that has no options.
+  tab.click("Open {each("K-108", "K-105")}")
+  for mass in ["21400", "21390"] {
+    tab.type("Mass, kg", mass)
+    tab.press("enter")
+  }
+
+  tab.click("Hold for damage")
+  expect tab.count(css(".toast")) == 3
+  notices = tab.bounding_box(css(".toasts"))
+  expect notices.y >= 0.0 and notices.height >= tab.bounding_boxes(css(".toast"))[0].height
+  for control in tab.bounding_boxes(css(".option, .consent, .regroup footer button")) {
+    expect not notices.overlaps(control)
+  }
+}
