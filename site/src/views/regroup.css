@@ -3,7 +3,7 @@
 .cause { margin: 0.2rem 0 1rem; }
 h2 { margin: 0; }
 
-.options { display: grid; grid-template-columns: repeat(auto-fit, minmax(13rem, 1fr)); gap: 0.6rem; }
+.options { display: grid; grid-template-columns: repeat(auto-fit, minmax(13rem, 1fr)); gap: 0.6rem; margin-bottom: 0; }
 
 .option {
   display: grid;
@@ -47,7 +47,17 @@ h2 { margin: 0; }
 footer { display: flex; flex-wrap: wrap; align-items: center; justify-content: end; gap: 0.5rem; margin-top: 0.7rem; }
 footer small { margin-inline-end: auto; }
 
+/* Notices move up beside the heading, clear of every control. Any that don't fit there scroll. */
+:global(:root:has(dialog.regroup) .toasts) {
+  --toasts-inset: 0 0.5rem auto auto;
+  max-height: 6.25rem !important; /* The widget sets its own inline. */
+  padding: 0 0.5rem 0.5rem;
+  overflow-y: auto;
+}
+
 @media (max-width: 34rem) {
+  /* There's no room beside the heading, so this leaves room for one notice above it. */
+  .regroup { top: 2.5rem; max-height: calc(100dvh - 4.5rem); }
   .dates small { order: 1; flex-basis: 100%; }
   footer small { flex-basis: 100%; }
 }
