@@ -27,7 +27,7 @@ These are proved for every board and every change that's made to one:
 5. A blade is installed only from an approved set, and not while it's on hold.
 6. A set that's incomplete, or has a damaged blade, is never forecast to be on time.
 7. A blade that's still at the port or in the yard adds no hauling when it changes sets.
-8. A blade that goes from a tower to the road is on that site's road, even if it changes sets in the same move. Whether it's at the wrong site or on the way back, it's forecast to take longer to reach its tower than it would from the yard.
+8. A blade that goes from a tower to the road is on that site's road, even if it changes sets in the same move. A blade that's at the wrong site, or on its road, is forecast to take longer to reach its own tower than it would from the yard. How much longer, and the turbine's date that follows from it, are only tested.
 
 Rules 1 and 2 are also checked whenever a saved board or a backup is read. The claims are in site/src/rules, where guarantees.stet restates the main ones without the code's helpers.
 
@@ -41,7 +41,7 @@ The rest is only tested:
 
 - **Balance** is a blade's mass in kg and its static moment in kg·m, both in whole numbers. Each model has a tolerance for each, and a gap of exactly the tolerance is allowed.
 - **Least disruptive** means, in this order: the fewest sets left short, dates missed, days late, blades moved that have left the yard, extra kilometers, blades moved in all and blades left missing from sets. A tie after that goes to the chain that disturbs the sets needed last. So three swaps in the yard beat two that turn a truck round.
-- **A chain** has at most four swaps, and never leaves a partly built rotor short. If there are too many chains to try, the shorter ones come first, and the dialog says how far it got. That length is for chains that refill every set. Those that leave one short get less effort.
+- **A chain** has at most four swaps, and never leaves a partly built rotor short. If there are too many chains to try, the shorter ones come first, and the dialog says how far it got. That length is for chains that refill every set. Those that leave one short get less effort, and a set that has been refilled or left short gives no blade later in the same chain.
 - **Every road runs through the yard.** The port is 2 days from it, and a blade on the road counts as halfway. Extra hauling is the way out and back for a blade that's no longer wanted where it was sent, or 2 km between towers of one site. Trucks and cranes aren't scheduled.
 - **A swap changes sets, and moves no truck.** A blade that's at the wrong site, or on its road, is marked "Recall from …". It keeps the mark when it goes from that tower to the road, even in a move that also changes its set. It then counts as halfway back to the yard, with the whole haul to its own site still ahead. The mark goes once the blade is moved to the port, the yard, its own tower or Installed, or is given to a set at the site that it's marked with.
 - **A held blade stays in its set,** which keeps its approval, until it's swapped out. A damaged blade is never offered to a set. A delayed one can travel from the date that you give, so it may be traded to a later turbine.

@@ -124,3 +124,17 @@ test "an installed blade can't be freed by changing or removing its turbine" {
   board.reschedule("A", "Far", day(9))
   expect board.turbines.get("A")?.install_on == day(9)
 }
+
+test "a blade that's on its way back stops counting from that site once it arrives anywhere" {
+  var board = empty_yard()
+  add_set(edit board, "A", [100], stage: :tower)
+  add_set(edit board, "B", [100, 100], site: "Near")
+  board.assign("A1", "B")
+  board.approve("B")
+  board.move_to("A1", :road)
+  expect board.blades.get("A1")?.sent_to == "Far"
+
+  stage = each(Stage.port, :yard, :tower, :installed)
+  board.move_to("A1", stage)
+  expect board.blades.get("A1")?.sent_to == if stage is :port | :yard { none } else { "Near" }
+}
