@@ -67,7 +67,17 @@ pub type Board {
     if blade.sent_to is some(site) { @sites.has(site) }
   }
   claim every _, blade in @blades { (blade.sent_to is not none) == blade.stage.has_left_yard() }
+  // An installed blade is in a set, is at that turbine's site, and isn't on hold.
+  // allow(slow-guard): as above.
+  claim every serial, blade in @blades {
+    if blade.stage == :installed {
+      blade.hold is none and any _, turbine in @turbines {
+        turbine.serials.has(serial) and blade.sent_to == turbine.site
+      }
+    }
+  }
   claim every method { keeps_installed(old self, self) }
+  claim every method { installs_only_approved(old self, self) }
   claim every method { takes_no_shortcut(old self, self) }
 
 pub Board is Json
@@ -93,6 +103,19 @@ pub spec fn keeps_installed(was: Board, now: Board) -> Bool {
     if blade.is_installed() {
       now.blades.get(serial)?.stage == Stage.installed
         and every name: Name { now.is_in_set(serial, name) == was.is_in_set(serial, name) }
+    }
+  }
+}
+
+// Each blade that's newly installed was off hold, and is on a turbine whose approved set had it.
+pub spec fn installs_only_approved(was: Board, now: Board) -> Bool {
+  every serial, blade in now.blades {
+    if blade.stage == :installed and was.blades.get(serial)?.stage != Stage.installed {
+      was.blades.get(serial) is some(waiting)
+        and waiting.hold is none
+        and any name, turbine in was.turbines {
+          turbine.is_approved and turbine.serials.has(serial) and now.is_in_set(serial, name)
+        }
     }
   }
 }

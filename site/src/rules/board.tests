@@ -82,6 +82,25 @@ test "a saved board reads back, unless it breaks a rule" {
   expect json.try_decode<Board>(saved.replace(`["B1"]`, `["B1","A1"]`)) is none
 }
 
+test "a saved board isn't read if an installed blade is a spare, held, or at another site" {
+  var board = empty_yard()
+  add_set(edit board, "A", [100, 100, 100])
+  board.move_to("A1", :installed)
+
+  // A rotor that's partly built may lose its approval, and is still a fair board.
+  board.unassign("A3")
+  saved = json.encode(board)
+  expect json.try_decode<Board>(saved) == board
+
+  (was, now) = each(
+    (`["A1","A2"]`, `["A2"]`),
+    (`"stage":"installed"`, `"stage":"installed","hold":"damaged"`),
+    (`"sent_to":"Far"`, `"sent_to":"Near"`),
+  )
+  expect saved.contains(was)
+  expect json.try_decode<Board>(saved.replace(was, now)) is none
+}
+
 test "a new measurement or tolerance withdraws just the approvals that it breaks" {
   var board = empty_yard()
   add_set(edit board, "A", [100, 105, 110])
