@@ -78,6 +78,7 @@ pub type Board {
   }
   claim every method { keeps_installed(old self, self) }
   claim every method { installs_only_approved(old self, self) }
+  claim every method except [approve] { approves_nothing(old self, self) }
   claim every method { takes_no_shortcut(old self, self) }
 
 pub Board is Json
@@ -101,8 +102,7 @@ fn is_balanced(turbine: Turbine, blades: Map<Name, Blade>, models: Map<Name, Tol
 pub spec fn keeps_installed(was: Board, now: Board) -> Bool {
   every serial, blade in was.blades {
     if blade.is_installed() {
-      now.blades.get(serial)?.stage == Stage.installed
-        and every name: Name { now.is_in_set(serial, name) == was.is_in_set(serial, name) }
+      now.blades.get(serial)?.stage == Stage.installed and stays_in_its_set(was, now, serial)
     }
   }
 }
@@ -129,6 +129,35 @@ pub spec fn takes_no_shortcut(was: Board, now: Board) -> Bool {
   }
 }
 
+// The boards have the same models, sites and turbines, apart from those turbines' sets.
+pub spec fn has_same_plan(was: Board, now: Board) -> Bool {
+  identical(now.models, was.models) and identical(now.sites, was.sites) and every name: Name {
+    now.turbines.get(name)?.model == was.turbines.get(name)?.model
+      and now.turbines.get(name)?.site == was.turbines.get(name)?.site
+      and now.turbines.get(name)?.install_on == was.turbines.get(name)?.install_on
+  }
+}
+
+// The blade is in this set and no other. With none, it's a spare.
+pub spec fn belongs_to(board: Board, serial: Name, set: Name?) -> Bool {
+  board.blades.has(serial) and every name: Name { board.is_in_set(serial, name) == (set == name) }
+}
+
+pub spec fn stays_in_its_set(was: Board, now: Board, serial: Name) -> Bool {
+  every name: Name { now.is_in_set(serial, name) == was.is_in_set(serial, name) }
+}
+
+// Nothing has changed but this blade's set, and the approvals.
+pub spec fn reassigns_only(serial: Name, was: Board, now: Board) -> Bool {
+  identical(now.blades, was.blades)
+    and has_same_plan(was, now)
+    and every other: Name { other == serial or stays_in_its_set(was, now, other) }
+}
+
+pub spec fn approves_nothing(was: Board, now: Board) -> Bool {
+  every name: Name { was.is_approved(name) or not now.is_approved(name) }
+}
+
 pub fn Board.new() -> Board {
   Board { models: Map(), sites: Map(), blades: Map(), turbines: Map() }
 }
@@ -136,6 +165,8 @@ pub fn Board.new() -> Board {
 pub fn Board.is_in_set(self, serial: Name, name: Name) -> Bool {
   @turbines.get(name) is some(turbine) and turbine.serials.has(serial)
 }
+
+pub fn Board.is_approved(self, name: Name) -> Bool { @turbines.get(name)?.is_approved == true }
 
 // Whether the set has three blades that are within the tolerance, as it must to be approved.
 pub fn Board.is_complete(self, name: Name) -> Bool {
@@ -189,11 +220,9 @@ pub fn Board.add_blade(edit self, serial: Name, model: Name, balance: Balance) {
 
 // Makes a blade a spare. The set that it leaves loses its approval.
 pub fn Board.unassign(edit self, serial: Name) {
-  claim if succeeds {
-    every name: Name { not @is_in_set(serial, name) }
-  }
-
-  claim if fails { identical(self, old self) }
+  claim succeeds == ((old @blades).get(serial) is some(blade) and blade.stage != :installed)
+  claim if succeeds { belongs_to(self, serial, none) } else { identical(self, old self) }
+  claim reassigns_only(serial, old self, self)
 
   @check_not_installed(serial)
   name = @set_of(serial) else return
@@ -204,7 +233,9 @@ pub fn Board.unassign(edit self, serial: Name) {
 
 // Puts a blade in a set, taking it out of any other.
 pub fn Board.assign(edit self, serial: Name, name: Name) {
-  claim if succeeds { @is_in_set(serial, name) } else { identical(self, old self) }
+  claim succeeds == ((old self).is_in_set(serial, name) or may_join(old self, serial, name))
+  claim if succeeds { belongs_to(self, serial, name) } else { identical(self, old self) }
+  claim reassigns_only(serial, old self, self)
 
   blade = @blades.get(serial) else fail Refusal.unknown(serial)
   turbine = copy (@turbines.get(name) else fail Refusal.unknown(name))
@@ -213,12 +244,26 @@ pub fn Board.assign(edit self, serial: Name, name: Name) {
   if blade.model != turbine.model { fail Refusal.wrong_model(serial, name) }
   if turbine.serials.size >= set_size { fail Refusal.set_full(name) }
   @unassign(serial)
+  prove @turbines.get(name) == turbine
+  prove every _, other in @turbines { not other.serials.has(serial) }
   @turbines[name] = Turbine { ..turbine, serials: turbine.serials + [serial] }
+}
+
+spec fn may_join(board: Board, serial: Name, name: Name) -> Bool {
+  blade = board.blades.get(serial) else return false
+  turbine = board.turbines.get(name) else return false
+  blade.stage != :installed and blade.model == turbine.model and turbine.serials.size < 3
 }
 
 pub fn Board.approve(edit self, name: Name) {
   claim succeeds == (old self).is_complete(name)
-  claim if succeeds { @turbines.get(name)?.is_approved == true }
+  claim every other: Name {
+    @is_approved(other) == ((old self).is_approved(other) or (succeeds and other == name))
+  }
+
+  claim every other: Name { @is_complete(other) == (old self).is_complete(other) }
+  claim identical(@blades, old @blades) and has_same_plan(old self, self)
+  claim every serial: Name { stays_in_its_set(old self, self, serial) }
 
   if not @is_complete(name) { fail Refusal.not_balanced(name) }
   edit turbine = @turbines.get(name) else panic("a complete set is on the board")

@@ -2,7 +2,10 @@
 // a Proposal, which makes them by the board's own rules and has to own up to what they break.
 import time
 import ./blades { Blade, Name }
-import ./board { Board, Refusal, Turbine, keeps_installed }
+import ./board {
+  Board, Refusal, Turbine, approves_nothing, belongs_to, has_same_plan, keeps_installed,
+  stays_in_its_set,
+}
 import ./forecast { Outlook }
 
 // A blade, and the turbine that it's to go to. With none, it becomes a spare.
@@ -14,6 +17,9 @@ pub type Proposal {
   pub readonly swaps: List<Swap>,
   pub readonly left_incomplete: List<Name>,
 }
+  // Each swap is made, no other blade changes sets, and nothing but the sets changes.
+  claim every swap in @swaps { belongs_to(@after, swap.serial, swap.to) }
+  claim moves_only(@swaps, @before, @after)
   claim keeps_installed(@before, @after)
   // Every set that was complete either still is, or is named.
   claim every name: Name {
@@ -22,29 +28,66 @@ pub type Proposal {
   // No set is named that's complete afterward.
   claim every name in @left_incomplete { not @after.is_complete(name) }
 
+spec fn moves_only(swaps: [Swap], was: Board, now: Board) -> Bool {
+  identical(now.blades, was.blades) and has_same_plan(was, now) and every serial: Name {
+    (any swap in swaps { swap.serial == serial }) or stays_in_its_set(was, now, serial)
+  }
+}
+
+// Only one of a blade's swaps could be made, though both would be shown.
+pub data ListedTwice { serial: Name }
+
 // The board has changed since the proposal was made.
 pub data OutOfDate {}
 
 // Works out the board after these swaps. Each set that was approved is approved again if it's still
 // complete, and so is `mended`, the set that the swaps are for.
 pub fn Proposal.new(before: Board, swaps: List<Swap>, mended: Name? = none) -> Proposal {
+  claim if succeeds { identical(result.before, before) and result.swaps == swaps }
+  claim if succeeds {
+    every name: Name {
+      result.after.is_approved(name)
+        == ((before.is_approved(name) or mended == name) and result.after.is_complete(name))
+    }
+  }
+
+  for at, swap in swaps {
+    if swaps[..at].any(earlier => earlier.serial == swap.serial) {
+      fail ListedTwice { serial: swap.serial }
+    }
+  }
+
   var after = copy before
 
   // Every blade is taken out first, so that two full sets can trade.
-  for swap in swaps {
-    invariant keeps_installed(before, after)
+  for at, swap in swaps {
+    invariant keeps_installed(before, after) and moves_only(swaps, before, after)
+    invariant approves_nothing(before, after)
+    invariant every done in swaps[..at] { belongs_to(after, done.serial, none) }
 
     after.unassign(swap.serial)
   }
 
-  for swap in swaps {
-    invariant keeps_installed(before, after)
+  for at, swap in swaps {
+    invariant keeps_installed(before, after) and moves_only(swaps, before, after)
+    invariant approves_nothing(before, after)
+    invariant every i in 0..swaps.size {
+      belongs_to(after, swaps[i].serial, if i < at { swaps[i].to } else { none })
+    }
 
     if swap.to is some(name) { after.assign(swap.serial, name) }
   }
 
   for name, turbine in before.turbines {
-    invariant keeps_installed(before, after)
+    invariant keeps_installed(before, after) and moves_only(swaps, before, after)
+    invariant every swap in swaps { belongs_to(after, swap.serial, swap.to) }
+    invariant every other: Name {
+      if (before.is_approved(other) or mended == other) and after.is_complete(other) {
+        _rest.has(other) or after.is_approved(other)
+      } else {
+        not after.is_approved(other)
+      }
+    }
 
     if (turbine.is_approved or mended == name) and after.is_complete(name) { after.approve(name) }
   }
@@ -78,6 +121,12 @@ pub fn Proposal.blades_for(self, turbine: Name) -> List<Name> {
 pub data Haul { blade: Blade, from: Turbine?, to: Turbine?, extra_km: Int }
 
 pub fn Proposal.hauls(self) -> List<Haul> {
+  claim result.size == @swaps.size and every i, haul in result {
+    haul.blade == @before.blades.get(@swaps[i].serial)
+      and belongs_to(@before, haul.blade.serial, haul.from?.name)
+      and haul.to?.name == @swaps[i].to
+  }
+
   @swaps.map(swap => {
     blade = @before.blades.get(swap.serial) else panic("a swapped blade is on the board")
     (from, to) = (@before.turbine_of(swap.serial), @after.turbine_of(swap.serial))
@@ -99,6 +148,11 @@ pub fn Effect.is_delay(self) -> Bool {
 
 // Has each turbine whose set changes, earliest first.
 pub fn Proposal.effects(self, today: time.Date) -> List<Effect> {
+  claim every name, turbine in @after.turbines {
+    @before.turbines.get(name)?.serials == turbine.serials
+      or any effect in result { effect.turbine == turbine }
+  }
+
   var effects = List<Effect>()
   for name, turbine in @after.turbines {
     earlier = @before.turbines.get(name) else panic("a swap adds no turbine")

@@ -58,3 +58,10 @@ test "a proposal isn't applied twice, or to a board that has changed" {
   proposal.apply(edit board)
   expect proposal.apply(edit board) fails OutOfDate {}
 }
+
+test "a proposal can't list a blade twice, since only one of those swaps could be made" {
+  board = one_damaged(120)
+  twice =
+    each(borrow + [Swap { serial: "B1", to: none }], [Swap { serial: "B1", to: "B" }] + borrow)
+  expect Proposal(board, twice) fails ListedTwice { serial: "B1" }
+}
