@@ -249,7 +249,7 @@ pub fn Board.assign(edit self, serial: Name, name: Name) {
   @turbines[name] = Turbine { ..turbine, serials: turbine.serials + [serial] }
 }
 
-spec fn may_join(board: Board, serial: Name, name: Name) -> Bool {
+pub spec fn may_join(board: Board, serial: Name, name: Name) -> Bool {
   blade = board.blades.get(serial) else return false
   turbine = board.turbines.get(name) else return false
   blade.stage != :installed and blade.model == turbine.model and turbine.serials.size < 3
@@ -272,7 +272,17 @@ pub fn Board.approve(edit self, name: Name) {
 
 // Records where a blade now is.
 pub fn Board.move_to(edit self, serial: Name, stage: Stage) {
+  claim succeeds == may_move(old self, serial, stage)
   claim if succeeds { @blades.get(serial)?.stage == stage } else { identical(self, old self) }
+
+  // A blade that's at a tower, or sets out from the port or the yard, is sent to its own site.
+  claim if succeeds and (stage == :tower or (old @blades).get(serial)?.sent_to is none) {
+    every _, turbine in @turbines {
+      if turbine.serials.has(serial) and stage is :road | :tower {
+        @blades.get(serial)?.sent_to == turbine.site
+      }
+    }
+  }
 
   // Nothing goes up a tower while it's held, or from a set that isn't approved.
   claim if succeeds and stage == :installed {
@@ -285,6 +295,21 @@ pub fn Board.move_to(edit self, serial: Name, stage: Stage) {
   blade = @blades.get(serial) else fail Refusal.unknown(serial)
   sent_to = @destination(blade, stage)
   @blades[serial] = Blade { ..blade, stage, sent_to }
+}
+
+spec fn may_move(board: Board, serial: Name, stage: Stage) -> Bool {
+  blade = board.blades.get(serial) else return false
+  has_set = any _, turbine in board.turbines { turbine.serials.has(serial) }
+  is_approved = any _, turbine in board.turbines {
+    turbine.serials.has(serial) and turbine.is_approved
+  }
+
+  blade.stage != :installed and match stage {
+    :port | :yard => true
+    :road => has_set or blade.stage is :road | :tower
+    :tower => has_set
+    :installed => is_approved and blade.hold is none
+  }
 }
 
 // The site that a blade is at or near once it's at this stage. Fails if it may not go there.

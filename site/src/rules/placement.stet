@@ -1,6 +1,9 @@
 // What dropping a blade somewhere on the board would do, so that the page can ask first.
-import ./blades { Name, Stage }
-import ./board { Board, Refusal, keeps_installed, takes_no_shortcut }
+import ./blades { Blade, Name, Stage }
+import ./board {
+  Board, Refusal, belongs_to, has_same_plan, installs_only_approved, keeps_installed, may_join,
+  stays_in_its_set, takes_no_shortcut,
+}
 import ./proposal { OutOfDate }
 
 pub type Placement {
@@ -11,13 +14,51 @@ pub type Placement {
   pub readonly installs_on: Name?,
 }
   claim keeps_installed(@before, @after)
+  claim installs_only_approved(@before, @after)
   claim takes_no_shortcut(@before, @after)
   claim every name: Name {
     if @before.is_complete(name) { @after.is_complete(name) or @breaks.has(name) }
   }
+  claim every name in @breaks { @before.is_complete(name) and not @after.is_complete(name) }
+  // It names a turbine exactly when it would install a blade on it.
+  claim every name: Name {
+    (@installs_on == name) == any serial, blade in @after.blades {
+      blade.stage == :installed
+        and @before.blades.get(serial)?.stage != Stage.installed
+        and @after.is_in_set(serial, name)
+    }
+  }
 
 // With no set, the blade becomes a spare.
 pub fn Placement.new(before: Board, serial: Name, set: Name?, stage: Stage) -> Placement {
+  // The blade ends up where it was dropped, with its measurements and any hold.
+  claim if succeeds {
+    belongs_to(result.after, serial, set)
+      and before.blades.get(serial) is some(was)
+      and result.after.blades.get(serial) is some(now)
+      and now == Blade { ..was, stage, sent_to: now.sent_to }
+  }
+
+  // Nothing else moves.
+  claim if succeeds {
+    identical(result.before, before) and has_same_plan(before, result.after) and every other: Name {
+      other == serial
+        or (result.after.blades.get(other) == before.blades.get(other)
+          and stays_in_its_set(before, result.after, other))
+    }
+  }
+
+  // A drop into a set with room for it is accepted, and so is a spare at the port or the yard.
+  claim if before.blades.get(serial) is some(was) and was.stage != :installed {
+    match set {
+      some(name) => if stage != :installed
+          and (before.is_in_set(serial, name) or may_join(before, serial, name)) {
+        succeeds
+      }
+      none => if stage is :port | :yard { succeeds }
+    }
+  }
+
   blade = before.blades.get(serial) else fail Refusal.unknown(serial)
   var after = copy before
   if set is some(name) { after.assign(serial, name) } else { after.unassign(serial) }
