@@ -4,7 +4,10 @@ import widgets/shortcuts
 import widgets/tabs
 import widgets/toasts
 import widgets/tooltips
+import ./commands
 import ./navigation { Screen }
+import ./rules/placement
+import ./rules/proposal
 import ./state
 import ./views/attention { Attention }
 import ./views/project { FirstSteps, ProjectDialog, Tips }
@@ -17,6 +20,24 @@ import ./views/setup { Setup }
 import ./views/skyline { Skyline }
 import ./views/toolbar { Toolbar }
 import ./views/turbine { NewTurbineDialog, TurbineDialog }
+
+// Only these four save a board. The first keeps the rules for changes, and the rest replace it all.
+claim never uses Storage.set except [
+  state.change,
+  state.start_over,
+  state.undo_change,
+  state.redo_change,
+]
+
+// A board is replaced, or a blade dropped, only once the coordinator has been asked.
+claim before state.start_over(_) { dialog.confirm returned true }
+
+claim before placement.Placement.apply(drop, _) {
+  commands.confirm_drop(placement: drop) returned true
+}
+
+// A chain is applied only by the button of the dialog that shows what it breaks.
+claim never uses proposal.Proposal.apply except [regroup.apply]
 
 type Shortcut = undo | redo
 

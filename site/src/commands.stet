@@ -61,20 +61,33 @@ pub action place(serial: Name, set: Name?, stage: Stage) {
   queue if running
 
   placement = Placement(state.board, serial, set, stage) catch refusal { return refuse(refusal) }
-  for broken in placement.breaks {
-    if not await confirm_breaking(serial, broken) { return }
-  }
-
-  if placement.installs_on is some(turbine) and not await confirm_installing(serial, turbine) {
-    return
-  }
-
+  if not await confirm_drop(serial, placement) { return }
   state.change(board => placement.apply(edit board)) catch _ {
     toasts.show(wording.out_of_date, kind: :error)
   }
 }
 
+// Asks about each set that a drop breaks, and about installing. Most drops need no question.
+fn confirm_drop(serial: Str, placement: Placement) -> Bool {
+  claim if result {
+    every name in placement.breaks { confirm_breaking(turbine: name) returned true }
+  }
+
+  claim if result and placement.installs_on is some(name) {
+    confirm_installing(turbine: name) returned true
+  }
+
+  for broken in placement.breaks {
+    if not await confirm_breaking(serial, broken) { return false }
+  }
+
+  turbine = placement.installs_on else return true
+  await confirm_installing(serial, turbine)
+}
+
 fn confirm_breaking(serial: Str, turbine: Str) -> Bool {
+  claim if result { dialog.confirm returned true }
+
   await dialog.confirm(
     "Take {serial} out of {turbine}?",
     detail: "That leaves {turbine} incomplete. It can't be installed until it has a third blade and is approved.",
@@ -84,6 +97,8 @@ fn confirm_breaking(serial: Str, turbine: Str) -> Bool {
 }
 
 fn confirm_installing(serial: Str, turbine: Str) -> Bool {
+  claim if result { dialog.confirm returned true }
+
   await dialog.confirm(
     "Mark {serial} as installed on {turbine}?",
     detail: "An installed blade can't be moved or given to another set.",

@@ -61,7 +61,7 @@ fn replace_board(question: Str, next: Board) {
     return
   }
 
-  state.change(board => board = next)
+  state.start_over(next)
   navigation.show(:board)
 }
 

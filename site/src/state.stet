@@ -3,7 +3,7 @@ import locale
 import storage
 import time
 import extra/undo
-import ./rules/board { Board }
+import ./rules/board { Board, may_follow }
 import ./rules/sample { sample_board }
 import ./rules/schedule { Lane }
 
@@ -28,13 +28,26 @@ pub live can_redo = @history.can_redo()
 pub fn lane_of(name: Str) -> Lane? { @lanes.first_where(lane => lane.turbine.name == name) }
 
 // Makes a change as one step for Undo. If any of it fails, none of it is kept.
+// Each caller has to prove that its change keeps the rules, because of the `require` in `advance`.
 pub fn change<E>(make_change: pure fn(edit Board) fails E) {
   before = @store.change(saved => {
     var changed = copy saved
     make_change(edit changed)
-    replace(edit saved, changed)
+    advance(edit saved, changed)
   })
 
+  if before != @board { @history.record(before) }
+}
+
+fn advance(edit saved: Board, take changed: Board) -> Board {
+  proved require may_follow(saved, changed)
+
+  replace(edit saved, changed)
+}
+
+// Puts another board in this one's place, as one step for Undo. The rules for changes don't apply.
+pub fn start_over(next: Board) {
+  before = @store.change(saved => replace(edit saved, next))
   if before != @board { @history.record(before) }
 }
 

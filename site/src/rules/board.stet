@@ -98,6 +98,11 @@ fn is_balanced(turbine: Turbine, blades: Map<Name, Blade>, models: Map<Name, Tol
   tolerance.allows(a, b) and tolerance.allows(b, c) and tolerance.allows(a, c)
 }
 
+// The rules about how a board may change.
+pub spec fn may_follow(was: Board, now: Board) -> Bool {
+  keeps_installed(was, now) and installs_only_approved(was, now) and takes_no_shortcut(was, now)
+}
+
 // Each blade that was installed still is, on the same turbine and on no other.
 pub spec fn keeps_installed(was: Board, now: Board) -> Bool {
   every serial, blade in was.blades {

@@ -1,7 +1,7 @@
 // The list of blades as a spreadsheet has it.
 import csv
 import unicode
-import ./blades { Balance, Mass, Moment, Name, standard_serial }
+import ./blades { Balance, Mass, Moment, Name, Stage, standard_serial }
 import ./board { Board, Refusal }
 
 pub const needed_columns: List<Text> = ["serial", "model", "mass_kg", "moment_kgm"]
@@ -11,8 +11,21 @@ pub data BadLine { line: Int, fault: Fault }
 
 // Adds each row as a spare at the port. Other columns are ignored.
 pub fn add_blades(edit board: Board, text: Str) {
+  claim only_adds_spares(old board, board)
+
   add_rows(edit board, text) catch csv.ParseError(error) {
     fail BadLine { line: error.line, fault: :not_csv }
+  }
+}
+
+// Every blade and set is as it was, and any new blade is at the port.
+spec fn only_adds_spares(was: Board, now: Board) -> Bool {
+  identical(now.turbines, was.turbines) and every serial: Name {
+    if was.blades.has(serial) {
+      now.blades.get(serial) == was.blades.get(serial)
+    } else {
+      (now.blades.get(serial)?.stage else :port) == Stage.port
+    }
   }
 }
 
@@ -24,6 +37,8 @@ fn add_rows(edit board: Board, text: Str) {
   }
 
   while reader.next() {
+    invariant only_adds_spares(old board, board)
+
     if reader.row.all(value => value.is_blank()) { continue }
     add_row(edit board, reader) catch fault { fail BadLine { line: reader.line, fault } }
   }

@@ -1,8 +1,8 @@
 // What dropping a blade somewhere on the board would do, so that the page can ask first.
 import ./blades { Blade, Name, Stage }
 import ./board {
-  Board, Refusal, belongs_to, has_same_plan, installs_only_approved, keeps_installed, may_join,
-  stays_in_its_set, takes_no_shortcut,
+  Board, Refusal, belongs_to, has_same_plan, installs_only_approved, keeps_installed, may_follow,
+  may_join, stays_in_its_set, takes_no_shortcut,
 }
 import ./proposal { OutOfDate }
 
@@ -73,10 +73,14 @@ pub fn Placement.new(before: Board, serial: Name, set: Name?, stage: Stage) -> P
 }
 
 pub fn Placement.apply(self, edit board: Board) {
-  claim keeps_installed(old board, board)
+  claim may_follow(old board, board)
   claim succeeds == (old board == @before)
   claim if succeeds { board == @after } else { identical(board, old board) }
 
   if board != @before { fail OutOfDate {} }
+  prove every name: Name { board.turbines.get(name) == @before.turbines.get(name) }
+  prove every serial: Name { board.blades.get(serial) == @before.blades.get(serial) }
+  prove keeps_installed(board, @after)
+  prove installs_only_approved(board, @after)
   board = @after
 }

@@ -3,7 +3,7 @@
 import time
 import ./blades { Blade, Name }
 import ./board {
-  Board, Refusal, Turbine, approves_nothing, belongs_to, has_same_plan, keeps_installed,
+  Board, Refusal, Turbine, approves_nothing, belongs_to, has_same_plan, keeps_installed, may_follow,
   stays_in_its_set,
 }
 import ./forecast { Outlook }
@@ -105,7 +105,7 @@ fn is_set_back(before: Board, after: Board, name: Name) -> Bool {
 fn blade_count(board: Board, name: Name) -> Int { board.turbines.get(name)?.serials.size else 0 }
 
 pub fn Proposal.apply(self, edit board: Board) {
-  claim keeps_installed(old board, board)
+  claim may_follow(old board, board)
   claim succeeds == (old board == @before)
   claim if succeeds { board == @after } else { identical(board, old board) }
 
