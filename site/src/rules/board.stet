@@ -103,11 +103,11 @@ pub spec fn may_follow(was: Board, now: Board) -> Bool {
   keeps_installed(was, now) and installs_only_approved(was, now) and takes_no_shortcut(was, now)
 }
 
-// Each blade that was installed still is, on the same turbine and on no other.
+// Each blade that was installed is just as it was, on the same turbine and on no other.
 pub spec fn keeps_installed(was: Board, now: Board) -> Bool {
   every serial, blade in was.blades {
     if blade.is_installed() {
-      now.blades.get(serial)?.stage == Stage.installed and stays_in_its_set(was, now, serial)
+      now.blades.get(serial) == blade and stays_in_its_set(was, now, serial)
     }
   }
 }

@@ -2,8 +2,8 @@
 // its code does, so a slip in one of those would change both. These would still catch it.
 import time
 import ./blades { Blade, Name, Stage, Tolerance }
-import ./board { Board }
-import ./forecast { days_to_arrive }
+import ./board { Board, Turbine, may_follow }
+import ./forecast { days_to_arrive, extra_km, outlook }
 import ./placement { Placement }
 import ./proposal { Proposal }
 
@@ -45,10 +45,85 @@ pub proof fn no_set_is_broken_in_silence(option: Proposal, name: Name) {
   complete_means_three_that_match(option.after, name)
 }
 
+pub proof fn no_drop_breaks_a_set_in_silence(drop: Placement, name: Name) {
+  claim drop.breaks.has(name)
+    == (has_three_that_match(drop.before, name) and not has_three_that_match(drop.after, name))
+
+  complete_means_three_that_match(drop.before, name)
+  complete_means_three_that_match(drop.after, name)
+}
+
+// Whatever the change, nothing goes up a tower unless it matches the other two blades for it.
+pub proof fn only_matched_blades_go_up(was: Board, now: Board, serial: Name, name: Name) {
+  claim if may_follow(was, now)
+      and was.blades.get(serial)?.stage != Stage.installed
+      and now.blades.get(serial)?.stage == Stage.installed
+      and now.turbines.get(name)?.serials.has(serial) == true {
+    has_three_that_match(was, name)
+      and was.turbines.get(name)?.serials.has(serial) == true
+      and was.blades.get(serial)?.hold is none
+  }
+
+  approved_sets_match(was, name)
+}
+
+// Whatever the change, an installed blade is still up, on the same turbine at the same site.
+pub proof fn nothing_comes_down(was: Board, now: Board, serial: Name, name: Name) {
+  claim if may_follow(was, now)
+      and was.blades.get(serial)?.stage == Stage.installed
+      and was.turbines.get(name) is some(turbine)
+      and turbine.serials.has(serial) {
+    now.blades.get(serial)?.stage == Stage.installed
+      and now.turbines.get(name)?.serials.has(serial) == true
+      and now.turbines.get(name)?.site == turbine.site
+  }
+}
+
 pub proof fn installed_blades_stay_put(option: Proposal, serial: Name, name: Name) {
   claim if option.before.blades.get(serial)?.stage == Stage.installed {
     (option.after.turbines.get(name)?.serials.has(serial) == true)
       == (option.before.turbines.get(name)?.serials.has(serial) == true)
+  }
+}
+
+// Nobody books a crane for a set that doesn't match, or whose blades can't all be there that day.
+pub proof fn on_time_means_ready(board: Board, name: Name, today: time.Date) {
+  claim if board.turbines.get(name) is some(turbine)
+      and outlook(board, turbine, today) is :on_time(_) {
+    has_three_that_match(board, name) and every serial in turbine.serials {
+      board.blades.get(serial) is some(blade)
+        and blade.hold is not some(:damaged)
+        and days_to_arrive(board, blade, turbine.site, today)
+          <= time.days_between(today, turbine.install_on)
+    }
+  }
+
+  complete_means_three_that_match(board, name)
+}
+
+// A blade that's held up, or hasn't set out, still has all of that wait and that road ahead.
+pub proof fn no_blade_comes_early(board: Board, serial: Name, site: Name, today: time.Date) {
+  claim if board.blades.get(serial) is some(blade) and board.sites.get(site) is some(route) {
+    waiting = if blade.hold is some(:delayed(until)) {
+      max(0, time.days_between(today, until))
+    } else {
+      0
+    }
+
+    days = days_to_arrive(board, blade, site, today)
+    match blade.stage {
+      :port => days == waiting + 2 + route.days
+      :yard => days == waiting + route.days
+      :road => days > waiting
+      :tower => days >= waiting
+      :installed => days == 0
+    }
+  }
+}
+
+pub proof fn swaps_in_the_yard_are_free(board: Board, serial: Name, from: Turbine?, to: Turbine?) {
+  claim if board.blades.get(serial) is some(blade) and blade.stage is :port | :yard {
+    extra_km(board, blade, from, to) == 0
   }
 }
 

@@ -19,6 +19,9 @@ pub fn Lane.can_be_approved(self) -> Bool {
 }
 
 pub fn lanes(board: Board, today: time.Date) -> List<Lane> {
+  claim is_permutation(result.map(lane => lane.turbine), board.turbines.values())
+  claim every lane in result { lane.outlook == forecast.outlook(board, lane.turbine, today) }
+
   turbines = board.turbines.values().sorted_by(turbine => turbine.install_on)
   turbines.map(turbine => Lane {
     turbine,
