@@ -40,7 +40,9 @@ fn drawn_board(sets: [DrawnSet; 4], spares: [Offset; 2]) -> Board {
   board
 }
 
-fn target_of(board: Board) -> Turbine { board.turbines.get("A") else panic("A is on the board") }
+pub fn target_of(board: Board) -> Turbine {
+  board.turbines.get("A") else panic("A is on the board")
+}
 
 // Every way to fill the gap in `name` with one blade, and then the gap that leaves, and so on.
 fn all_chains(board: Board, name: Name, so_far: List<Swap>) -> List<List<Swap>> {
@@ -62,8 +64,8 @@ fn all_chains(board: Board, name: Name, so_far: List<Swap>) -> List<List<Swap>> 
 
 // The README's order of preference, read from what the coordinator is shown. It's none for a
 // proposal that puts a set out of balance or doesn't help A.
-fn disruption(option: Proposal) -> List<Int>? {
-  var dates_missed = 0, days_late = 0, due_later = 0
+pub fn disruption(option: Proposal) -> List<Int>? {
+  var dates_missed = 0, days_late = 0, due_later = 0, due_after_short = 0
   turbines = option.after.turbines.values()
   if turbines.any(it => it.serials.size == 3 and option.left_incomplete.has(it.name)) {
     return none
@@ -71,7 +73,9 @@ fn disruption(option: Proposal) -> List<Int>? {
 
   for effect in option.effects(day(0)) {
     if effect.turbine.name != "A" {
-      due_later += turbines.count(other => other.install_on > effect.turbine.install_on)
+      later = turbines.count(other => other.install_on > effect.turbine.install_on)
+      due_later += later
+      if option.left_incomplete.has(effect.turbine.name) { due_after_short += later }
     }
 
     if effect.turbine.name == "A" {
@@ -99,6 +103,7 @@ fn disruption(option: Proposal) -> List<Int>? {
     option.swaps.size,
     missing,
     due_later,
+    due_after_short,
   ]
 }
 

@@ -51,6 +51,7 @@ pub data Chain {
   links: List<Link> = [],
   touched: List<Size>,
   settled: Size = 0,
+  left_short: List<Size> = [],
   cost: Cost = Cost {},
   // For each blade, the fewest more links that could refill its set once it's taken.
   links_after: Frozen<List<Int>>? = none,
@@ -141,14 +142,18 @@ pub fn Pool.is_free(self, chain: Chain, blade: Size) -> Bool {
   if chain.has_placed(blade) { return false }
   if chain.released.has(blade) { return chain.settled > 0 }
   home = @homes[blade] else return true
-  not chain.touched[..chain.settled + 1].has(home)
+
+  // A set that's short anyway can give again. One that has been refilled has to stay that way.
+  chain.left_short.has(home) or not chain.touched[..chain.settled + 1].has(home)
 }
 
 pub fn Pool.link(self, chain: Chain, blade: Size, set: Size) -> Chain {
   var next = Chain { ..chain, links: chain.links + [Link { blade, set }] }
   next.cost.extra_km += @extra_km(blade, set)
   if not chain.released.has(blade) { @count_move(edit next.cost, blade) }
-  if @homes[blade] is some(home) and not chain.touched.has(home) {
+  home = @homes[blade] else return next
+  if chain.left_short.has(home) { next.cost.blades_missing += 1 }
+  if not chain.touched.has(home) {
     next.touched.push(home)
     next.cost.urgency += @sets[home].urgency
   }
@@ -182,9 +187,10 @@ pub fn Pool.may_leave_short(self, chain: Chain, set: Size) -> Bool {
 }
 
 pub fn Pool.leave_short(self, chain: Chain, set: Size) -> Chain {
-  var next = Chain { ..chain, settled: chain.settled + 1 }
+  var next = Chain { ..chain, settled: chain.settled + 1, left_short: chain.left_short + [set] }
   next.cost.sets_left_short += 1
   next.cost.blades_missing += @gaps_in(chain, set)
+  next.cost.urgency_left_short += @sets[set].urgency
   if @sets[set].outlook.keeps_date() { next.cost.dates_missed += 1 }
   next
 }

@@ -1,5 +1,5 @@
 import ./blades { Name }
-import ./fixtures { add_set, add_spare, day, empty_yard }
+import ./fixtures { add_set, add_spare, day, empty_yard, serials_of }
 
 fn find(board: Board, name: Name, effort: Int = usual_effort) -> Findings {
   find_regroupings(
@@ -96,6 +96,26 @@ test "one set can give two blades, and be refilled with two spares" {
   add_spare(edit board, "S", 125)
   add_spare(edit board, "T", 126)
   expect options(board, "A")[0] == "A2>spare A3>spare B1>A B2>A S>B T>B"
+}
+
+test "a set that's left short also refills another, whichever of them was entered first" {
+  var board = empty_yard()
+  add_set(edit board, "A", [100, 100, 100])
+  for serial in ["A1", "A2"] { board.set_hold(serial, :damaged) }
+
+  // Only B1 and C1 suit A. B2 can take C1's place, but no blade of C can take B1's.
+  for name in each(["B", "C"], ["C", "B"]) {
+    add_set(edit board, name, if name == "B" { [108, 115, 111] } else { [110, 120, 120] })
+  }
+
+  board.remeasure("B3", fixtures.weighing(111, moment: 5100))
+  for serial in ["C2", "C3"] {
+    board.remeasure(serial, fixtures.weighing(120, moment: 4950))
+  }
+
+  best = find(board, "A").options[0]
+  expect best.left_incomplete == ["B"]
+  expect ["A", "B", "C"].map(name => serials_of(best.after, name)) == ["A3 B1 C1", "B3", "B2 C2 C3"]
 }
 
 test "a chain is still found among thirty sets that nearly all match their neighbors" {

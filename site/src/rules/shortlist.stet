@@ -14,6 +14,8 @@ pub data Cost {
   blades_missing: Int = 0,
   // Breaks a tie in favor of disturbing the sets that are needed last.
   urgency: Int = 0,
+  // If that ties too, it's those sets that should be the ones left short.
+  urgency_left_short: Int = 0,
 }
 
 pub Cost is Ordered

@@ -1,0 +1,197 @@
+// Compares the search with every chain that README.md allows, on boards where any set may be empty,
+// short, out of balance, late or held. It doesn't follow gaps from set to set, as the search does.
+// It tries each way of handing out a few blades, and keeps those that turn out to be chains.
+import random
+import ./blades { Blade, Name, Stage }
+import ./board { Board }
+import ./brute_force { disruption, target_of }
+import ./fixtures { add_set, add_spare, day, empty_yard, weighing }
+import ./forecast { Outlook }
+import ./proposal { Proposal, Swap }
+import ./search { find_regroupings }
+
+const most_swaps = 4
+
+// A is the set to mend, and the others have trouble less often.
+fn drawn_board(seed: Int) -> Board {
+  var rng = random.new(seed), board = empty_yard()
+  mass_range = [12, 20, 30][rng.below(3)]
+  for name in ["A", "B", "C", "D"][..3 + rng.below(2)] {
+    lightest = 100 + rng.below(mass_range)
+    masses = List.filled_by(3, _ => lightest + rng.below(11))
+    add_set(edit board, name, masses, due: 2 + rng.below(9), site: ["Near", "Far"][rng.below(2)])
+    serials = List.filled_by(3, index => Name("{name}{index + 1}"))
+    stages: List<Stage> = [:port, :yard, :yard, :yard, :yard, :road, :road, :tower, :installed]
+    for serial in serials { board.move_to(serial, stages[rng.below(stages.size)]) }
+    for serial in serials {
+      if board.blades.get(serial)?.stage == Stage.installed { continue }
+      match rng.below(if name == "A" { 7 } else { 30 }) {
+        0 => board.set_hold(serial, :damaged)
+        1 => board.set_hold(serial, :delayed(day(rng.below(10))))
+        2 => board.remove_blade(serial)
+        3 => board.unassign(serial)
+        4 => board.remeasure(serial, weighing(90 + rng.below(50), moment: 4940 + rng.below(180)))
+        else => {}
+      }
+    }
+  }
+
+  for number in 0..rng.below(3) { add_spare(edit board, "S{number}", 100 + rng.below(40)) }
+  board
+}
+
+// Sets are known by their positions on the board, where A is first.
+data Handover { blade: Blade, from: Size?, to: Size }
+
+fn all_handovers(board: Board) -> List<Handover> {
+  var handovers = List<Handover>()
+  turbines = board.turbines.values()
+  for to in 0..turbines.size {
+    for serial, blade in board.blades {
+      if blade.stage == :installed or blade.hold is some(:damaged) { continue }
+      from = turbines.find_where(turbine => turbine.serials.has(serial))
+      if from != to { handovers.push(Handover { blade, from, to }) }
+    }
+  }
+
+  handovers
+}
+
+fn agree(a: Blade, b: Blade) -> Bool {
+  (a.balance.mass - b.balance.mass).abs() <= 10
+    and (a.balance.moment - b.balance.moment).abs() <= 100
+}
+
+fn all_chains(board: Board) -> List<List<Swap>> {
+  var chains = List<List<Swap>>(), chosen = List<Handover>()
+  choose_more(board, all_handovers(board), edit chosen, edit chains)
+  chains
+}
+
+fn choose_more(
+  board: Board,
+  handovers: [Handover],
+  edit chosen: List<Handover>,
+  edit chains: List<List<Swap>>,
+) {
+  for at, next in handovers {
+    if chosen.is_empty() and next.to != 0 { return }
+    if chosen.any(it => it.blade.serial == next.blade.serial) { continue }
+    if chosen.any(it => it.to == next.to and not agree(it.blade, next.blade)) { continue }
+    chosen.push(next)
+    if is_fair_to_others(board, chosen) { chains += ways_to_finish(board, chosen) }
+    if chosen.size < most_swaps {
+      choose_more(board, handovers[at + 1..], edit chosen, edit chains)
+    }
+
+    _ = chosen.pop()
+  }
+}
+
+// Each set but A gets a matching blade for each that it gives, or else gets none and isn't partly
+// built. No two of them trade with each other.
+fn is_fair_to_others(board: Board, chosen: [Handover]) -> Bool {
+  for set in 1..board.turbines.size {
+    gets = chosen.count(it => it.to == set)
+    if gets != 0 and gets != chosen.count(it => it.from == set) { return false }
+  }
+
+  for set, turbine in board.turbines.values() {
+    if set == 0 or not chosen.any(it => it.from == set) { continue }
+    arriving = chosen.filter(it => it.to == set)
+    kept = board.blades_of(turbine).filter(blade => not chosen.any(it => it.blade == blade))
+    if arriving.is_empty() and kept.any(blade => blade.stage == :installed) { return false }
+    for arrival in arriving {
+      if not kept.all(blade => agree(blade, arrival.blade)) { return false }
+      if chosen.any(it => it.from == set and it.to != 0 and arrival.from == it.to) { return false }
+    }
+  }
+
+  true
+}
+
+// Each way for A to send blades to the spares, so that it ends with three that agree.
+fn ways_to_finish(board: Board, chosen: [Handover]) -> List<List<Swap>> {
+  names = board.turbines.keys()
+  swaps = chosen.map(it => Swap { serial: it.blade.serial, to: names[it.to] })
+  left = board.blades_of(target_of(board)).filter(blade => not chosen.any(it => it.blade == blade))
+  var ways = List<List<Swap>>()
+  for choice in 0..1 << left.size {
+    var set = chosen.filter(it => it.to == 0).map(it => it.blade), way = copy swaps
+    var drops_installed = false
+    for bit, blade in left {
+      if (choice >> bit) % 2 == 0 {
+        set.push(blade)
+      } else {
+        way.push(Swap { serial: blade.serial, to: none })
+        if blade.stage == :installed { drops_installed = true }
+      }
+    }
+
+    if set.size == 3 and not drops_installed and set.all(a => set.all(b => agree(a, b))) {
+      ways.push(way)
+    }
+  }
+
+  ways
+}
+
+fn is_same_chain(a: [Swap], b: [Swap]) -> Bool { a.size == b.size and a.all(swap => b.has(swap)) }
+
+fn compare_with_every_chain(seed: Int) {
+  board = drawn_board(seed)
+  chains = all_chains(board)
+  least = chains.filter_map(swaps => disruption(Proposal(board, swaps))).min()
+  options = find_regroupings(board, target_of(board), day(0)).options
+  ranks = options.map(option => disruption(option) else panic("an option has to help A"))
+  expect ranks.first() == least
+  expect ranks == ranks.sorted()
+  expect options.all(option => chains.any(chain => is_same_chain(chain, option.swaps)))
+  expect options.all(option => option.after.is_approved("A"))
+}
+
+// A slip may show on only one board in a hundred, so this many are always tried.
+const fixed_boards = 2000
+
+test "the first option is the best of every chain, whatever is wrong with the set" {
+  set_time_limit(5m)
+  compare_with_every_chain(each(0..fixed_boards))
+}
+
+test "the first option is the best of every chain on new boards too" (seed: Int) {
+  set_time_limit(120s)
+  compare_with_every_chain(seed)
+}
+
+test "the boards have sets to mend of every kind" {
+  set_time_limit(120s)
+  var mended = List<Outlook>()
+  for seed in 0..fixed_boards {
+    board = drawn_board(seed)
+    if not find_regroupings(board, target_of(board), day(0)).options.is_empty() {
+      mended.push(forecast.outlook(board, target_of(board), day(0)))
+    }
+  }
+
+  kinds: List<Outlook> = [:short(3), :short(2), :short(1), :unbalanced, :damaged, :late(1)]
+  for kind in kinds { expect mended.count(outlook => outlook == kind) >= 10 }
+}
+
+test "a search that's cut short has tried every refilling chain of the length that it reports" (
+  seed: Int,
+) {
+  set_time_limit(120s)
+  board = drawn_board(seed)
+  ranked = all_chains(board).filter_map(swaps => {
+    rank = try disruption(Proposal(board, swaps))
+    if rank[0] > 0 { none } else { (swaps.count(swap => swap.to is not none), rank) }
+  })
+
+  for effort in [10, 30, 100, 300] {
+    findings = find_regroupings(board, target_of(board), day(0), effort: effort)
+    for (length, rank) in ranked {
+      if length > findings.longest_tried { continue }
+      expect disruption(findings.options[0]) is some(found) and found <= rank
+    }
+  }
+}
