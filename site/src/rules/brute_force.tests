@@ -1,7 +1,9 @@
 // Compares the search with trying every chain, on generated boards.
 import ./blades { Hold, Name, Stage }
-import ./board { Board, Turbine }
-import ./fixtures { Offset, Step, YardSet, add_set, add_spare, board_needing_two, day, empty_yard }
+import ./board { Board }
+import ./fixtures {
+  Offset, Step, YardSet, add_set, add_spare, board_needing_two, day, empty_yard, target_of,
+}
 import ./proposal { Proposal, Swap }
 import ./search { find_regroupings }
 
@@ -38,10 +40,6 @@ fn drawn_board(sets: [DrawnSet; 4], spares: [Offset; 2]) -> Board {
   for index, name in ["A", "B", "C", "D"] { add_drawn(edit board, name, sets[index], index == 0) }
   for index, offset in spares { add_spare(edit board, "S{index}", 100 + 6 * offset) }
   board
-}
-
-pub fn target_of(board: Board) -> Turbine {
-  board.turbines.get("A") else panic("A is on the board")
 }
 
 // Every way to fill the gap in `name` with one blade, and then the gap that leaves, and so on.

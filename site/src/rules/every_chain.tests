@@ -1,44 +1,15 @@
 // Compares the search with every chain that README.md allows, on boards where any set may be empty,
 // short, out of balance, late or held. It doesn't follow gaps from set to set, as the search does.
 // It tries each way of handing out a few blades, and keeps those that turn out to be chains.
-import random
-import ./blades { Blade, Name, Stage }
+import ./blades { Blade }
 import ./board { Board }
-import ./brute_force { disruption, target_of }
-import ./fixtures { add_set, add_spare, day, empty_yard, weighing }
+import ./brute_force { disruption }
+import ./fixtures { day, target_of, troubled_board }
 import ./forecast { Outlook }
 import ./proposal { Proposal, Swap }
 import ./search { find_regroupings }
 
 const most_swaps = 4
-
-// A is the set to mend, and the others have trouble less often.
-fn drawn_board(seed: Int) -> Board {
-  var rng = random.new(seed), board = empty_yard()
-  mass_range = [12, 20, 30][rng.below(3)]
-  for name in ["A", "B", "C", "D"][..3 + rng.below(2)] {
-    lightest = 100 + rng.below(mass_range)
-    masses = List.filled_by(3, _ => lightest + rng.below(11))
-    add_set(edit board, name, masses, due: 2 + rng.below(9), site: ["Near", "Far"][rng.below(2)])
-    serials = List.filled_by(3, index => Name("{name}{index + 1}"))
-    stages: List<Stage> = [:port, :yard, :yard, :yard, :yard, :road, :road, :tower, :installed]
-    for serial in serials { board.move_to(serial, stages[rng.below(stages.size)]) }
-    for serial in serials {
-      if board.blades.get(serial)?.stage == Stage.installed { continue }
-      match rng.below(if name == "A" { 7 } else { 30 }) {
-        0 => board.set_hold(serial, :damaged)
-        1 => board.set_hold(serial, :delayed(day(rng.below(10))))
-        2 => board.remove_blade(serial)
-        3 => board.unassign(serial)
-        4 => board.remeasure(serial, weighing(90 + rng.below(50), moment: 4940 + rng.below(180)))
-        else => {}
-      }
-    }
-  }
-
-  for number in 0..rng.below(3) { add_spare(edit board, "S{number}", 100 + rng.below(40)) }
-  board
-}
 
 // Sets are known by their positions on the board, where A is first.
 data Handover { blade: Blade, from: Size?, to: Size }
@@ -139,7 +110,7 @@ fn ways_to_finish(board: Board, chosen: [Handover]) -> List<List<Swap>> {
 fn is_same_chain(a: [Swap], b: [Swap]) -> Bool { a.size == b.size and a.all(swap => b.has(swap)) }
 
 fn compare_with_every_chain(seed: Int) {
-  board = drawn_board(seed)
+  board = troubled_board(seed)
   chains = all_chains(board)
   least = chains.filter_map(swaps => disruption(Proposal(board, swaps))).min()
   options = find_regroupings(board, target_of(board), day(0)).options
@@ -167,7 +138,7 @@ test "the boards have sets to mend of every kind" {
   set_time_limit(120s)
   var mended = List<Outlook>()
   for seed in 0..fixed_boards {
-    board = drawn_board(seed)
+    board = troubled_board(seed)
     if not find_regroupings(board, target_of(board), day(0)).options.is_empty() {
       mended.push(forecast.outlook(board, target_of(board), day(0)))
     }
@@ -181,7 +152,7 @@ test "a search that's cut short has tried every refilling chain of the length th
   seed: Int,
 ) {
   set_time_limit(120s)
-  board = drawn_board(seed)
+  board = troubled_board(seed)
   ranked = all_chains(board).filter_map(swaps => {
     rank = try disruption(Proposal(board, swaps))
     if rank[0] > 0 { none } else { (swaps.count(swap => swap.to is not none), rank) }

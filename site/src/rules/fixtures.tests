@@ -1,7 +1,8 @@
 // Small boards for the tests of the rules.
+import random
 import time
 import ./blades { Balance, Name, Stage, Tolerance }
-import ./board { Board, Route }
+import ./board { Board, Route, Turbine }
 
 // Tests count days from this one.
 pub fn day(number: Int) -> time.Date {
@@ -77,5 +78,37 @@ pub fn board_needing_two(sets: [YardSet; 3], spare: Offset) -> Board {
   }
 
   add_spare(edit board, "S", 112 + 3 * spare)
+  board
+}
+
+pub fn target_of(board: Board) -> Turbine {
+  board.turbines.get("A") else panic("A is on the board")
+}
+
+// A is the set to mend, and the others have trouble less often.
+pub fn troubled_board(seed: Int) -> Board {
+  var rng = random.new(seed), board = empty_yard()
+  mass_range = [12, 20, 30][rng.below(3)]
+  for name in ["A", "B", "C", "D"][..3 + rng.below(2)] {
+    lightest = 100 + rng.below(mass_range)
+    masses = List.filled_by(3, _ => lightest + rng.below(11))
+    add_set(edit board, name, masses, due: 2 + rng.below(9), site: ["Near", "Far"][rng.below(2)])
+    serials = List.filled_by(3, index => Name("{name}{index + 1}"))
+    stages: List<Stage> = [:port, :yard, :yard, :yard, :yard, :road, :road, :tower, :installed]
+    for serial in serials { board.move_to(serial, stages[rng.below(stages.size)]) }
+    for serial in serials {
+      if board.blades.get(serial)?.stage == Stage.installed { continue }
+      match rng.below(if name == "A" { 7 } else { 30 }) {
+        0 => board.set_hold(serial, :damaged)
+        1 => board.set_hold(serial, :delayed(day(rng.below(10))))
+        2 => board.remove_blade(serial)
+        3 => board.unassign(serial)
+        4 => board.remeasure(serial, weighing(90 + rng.below(50), moment: 4940 + rng.below(180)))
+        else => {}
+      }
+    }
+  }
+
+  for number in 0..rng.below(3) { add_spare(edit board, "S{number}", 100 + rng.below(40)) }
   board
 }

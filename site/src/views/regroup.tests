@@ -1,7 +1,11 @@
 import json
 import test_tabs { BrowserTab, css, open_blank_tab, open_tab }
 import ../reading { in_lane, is_approved, lane, move_date, notice, outlook }
-import ../rules/fixtures { Offset, YardSet, board_needing_two }
+import ../rules/board { Board }
+import ../rules/fixtures {
+  Offset, YardSet, add_set, board_needing_two, day, empty_yard, target_of, troubled_board,
+}
+import ../rules/forecast
 
 with test_tabs
 
@@ -81,6 +85,76 @@ test "an option that leaves a set incomplete says so, and waits for a tick" {
   tab.click("Apply and approve")
   expect outlook(tab, "HR-02") == "1 blade short" and not is_approved(tab, "HR-02")
   expect tab.is_visible("HR-02 is due Mar 16. It needs 1 more blade.")
+}
+
+// Opens the options for the turbine A.
+fn review(board: Board) -> BrowserTab {
+  tab = open_blank_tab()
+  tab.store(:local, "board", json.encode(board))
+  tab.visit("/")
+  tab.click(in_lane("A", "button.outlook"))
+  tab
+}
+
+// B and C each have one blade that suits A's installed one, and nothing could take its place.
+fn with_two_lenders(damaged: [Text]) -> Board {
+  var board = empty_yard()
+  add_set(edit board, "A", [100, 100, 100])
+  board.move_to("A3", :installed)
+  add_set(edit board, "B", [105, 115, 115], due: 25)
+  add_set(edit board, "C", [95, 85, 85], due: 30)
+  for serial in damaged { board.set_hold(serial, :damaged) }
+  board
+}
+
+test "an option that leaves two sets incomplete names both, wherever it's described" {
+  tab = review(with_two_lenders(["A1", "A2"]))
+  expect tab.texts(css(".risk p"))
+    == ["Best option: 2 swaps and no extra hauling. Rescues A, but leaves B and C incomplete."]
+  expect tab.texts(css(".option span")) == ["Rescues A, but leaves B and C incomplete"]
+  expect tab.texts(css(".consent")) == ["I accept that this leaves B and C incomplete."]
+}
+
+test "a tick for one set doesn't count for another, if the option changes under it" {
+  tab = review(with_two_lenders(["A1"]))
+  tab.click("I accept that this leaves C incomplete.")
+  expect not tab.is_disabled("Apply and approve")
+  move_date(open_tab("/"), "B", "2027-05-01")
+  expect not tab.is_checked("I accept that this leaves B incomplete.")
+  expect tab.is_disabled("Apply and approve")
+}
+
+fn saved_board(tab: BrowserTab) -> Board {
+  json.try_decode<Board>(tab.stored(:local, "board") else "") else panic("a board is saved")
+}
+
+test "what's saved is what the chosen option showed, and it named each set that it broke" {
+  set_time_limit(5m)
+  seed = each(0..40)
+  before = troubled_board(seed)
+  if forecast.outlook(before, target_of(before), day(0)).keeps_date() { return }
+  tab = review(before)
+  count = tab.count(css(".option"))
+  if count == 0 { return }
+  tab.click(css(".option:nth-child({seed % count + 1})"))
+  serials = tab.texts(css(".move strong"))
+  shown = tab.texts(css(".move span"))
+  consent = tab.texts(css(".consent")).join("")
+  if not consent.is_empty() { tab.click(consent) }
+  tab.click("Apply and approve")
+
+  after = saved_board(tab)
+  for serial in before.blades.keys() {
+    (from, to) = (before.set_of(serial) else "Spares", after.set_of(serial) else "Spares")
+    expect serials.find(serial).map(at => shown[at])
+      == if from == to { none } else { "{from} → {to}" }
+  }
+
+  for name in before.turbines.keys() {
+    if before.is_complete(name) {
+      expect consent.contains(" {name}") == not after.is_complete(name)
+    }
+  }
 }
 
 test "a delayed blade is traded to a later turbine" {
@@ -179,10 +253,7 @@ test "cards that would read alike name the blade that only they move" {
 
 test "no two cards read alike" (sets: [YardSet; 3], spare: Offset) {
   set_time_limit(5m)
-  tab = open_blank_tab()
-  tab.store(:local, "board", json.encode(board_needing_two(sets, spare)))
-  tab.visit("/")
-  tab.click("Review A")
+  tab = review(board_needing_two(sets, spare))
   expect Set.of(cards(tab)).size == tab.count(css(".option"))
 }
 
