@@ -159,6 +159,13 @@ pub spec fn reassigns_only(serial: Name, was: Board, now: Board) -> Bool {
     and every other: Name { other == serial or stays_in_its_set(was, now, other) }
 }
 
+// No set has changed, and nor has any other blade.
+spec fn alters_only(serial: Name, was: Board, now: Board) -> Bool {
+  identical(now.turbines, was.turbines) and every other: Name {
+    other == serial or now.blades.get(other) == was.blades.get(other)
+  }
+}
+
 pub spec fn approves_nothing(was: Board, now: Board) -> Bool {
   every name: Name { was.is_approved(name) or not now.is_approved(name) }
 }
@@ -218,6 +225,13 @@ pub fn Board.add_turbine(edit self, name: Name, model: Name, site: Name, install
 
 // A new blade is a spare at the port.
 pub fn Board.add_blade(edit self, serial: Name, model: Name, balance: Balance) {
+  claim succeeds == (not (old @blades).has(serial) and @models.has(model))
+  claim if succeeds {
+    @blades.get(serial) == Blade { serial, model, balance } and alters_only(serial, old self, self)
+  } else {
+    identical(self, old self)
+  }
+
   if @blades.has(serial) { fail Refusal.name_taken(serial) }
   if not @models.has(model) { fail Refusal.unknown(model) }
   @blades[serial] = Blade { serial, model, balance }
@@ -278,6 +292,7 @@ pub fn Board.approve(edit self, name: Name) {
 // Records where a blade now is.
 pub fn Board.move_to(edit self, serial: Name, stage: Stage) {
   claim succeeds == may_move(old self, serial, stage)
+  claim alters_only(serial, old self, self)
   claim if succeeds { @blades.get(serial)?.stage == stage } else { identical(self, old self) }
 
   // A blade that's at a tower, or sets out from the port or the yard, is sent to its own site.

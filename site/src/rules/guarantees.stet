@@ -32,8 +32,6 @@ pub proof fn complete_means_three_that_match(board: Board, name: Name) {
 
 pub proof fn approved_sets_match(board: Board, name: Name) {
   claim if board.turbines.get(name)?.is_approved == true { has_three_that_match(board, name) }
-
-  complete_means_three_that_match(board, name)
 }
 
 pub proof fn no_set_is_broken_in_silence(option: Proposal, name: Name) {
@@ -41,6 +39,7 @@ pub proof fn no_set_is_broken_in_silence(option: Proposal, name: Name) {
     has_three_that_match(option.after, name)
   }
 
+  // The type claims this of `is_complete`, which means the same on both boards.
   complete_means_three_that_match(option.before, name)
   complete_means_three_that_match(option.after, name)
 }
@@ -49,6 +48,7 @@ pub proof fn no_drop_breaks_a_set_in_silence(drop: Placement, name: Name) {
   claim drop.breaks.has(name)
     == (has_three_that_match(drop.before, name) and not has_three_that_match(drop.after, name))
 
+  // The type claims this of `is_complete`, which means the same on both boards.
   complete_means_three_that_match(drop.before, name)
   complete_means_three_that_match(drop.after, name)
 }
@@ -154,6 +154,4 @@ pub proof fn a_truck_is_no_shortcut(drop: Placement, serial: Name, site: Name, t
       and drop.after.sites.get(site) is some(route) {
     days_to_arrive(drop.after, now, site, today) > route.days
   }
-
-  recalled_blades_come_by_the_yard(drop.after, serial, site, today)
 }

@@ -62,7 +62,6 @@ pub fn Proposal.new(before: Board, swaps: List<Swap>, mended: Name? = none) -> P
   // Every blade is taken out first, so that two full sets can trade.
   for at, swap in swaps {
     invariant keeps_installed(before, after) and moves_only(swaps, before, after)
-    invariant approves_nothing(before, after)
     invariant every done in swaps[..at] { belongs_to(after, done.serial, none) }
 
     after.unassign(swap.serial)
@@ -125,6 +124,10 @@ pub fn Proposal.hauls(self) -> List<Haul> {
     haul.blade == @before.blades.get(@swaps[i].serial)
       and belongs_to(@before, haul.blade.serial, haul.from?.name)
       and haul.to?.name == @swaps[i].to
+  }
+
+  claim every haul in result {
+    if haul.blade.stage is :port | :yard { haul.extra_km == 0 }
   }
 
   @swaps.map(swap => {
