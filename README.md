@@ -22,26 +22,35 @@ These are proved for every board and every change that's made to one:
 
 1. An approved set has exactly three blades of one model, and no two of them differ by more than the tolerance, in mass or in moment. So a new measurement or tolerance that breaks a set withdraws its approval.
 2. No blade is in two sets, or twice in one.
-3. An installed blade stays installed, on the same turbine. Undo, Redo, restoring a backup and starting a new board are outside this rule, since they replace the whole board. Undo is how to take back an installation that was recorded by mistake.
-4. A proposed swap names every set that was complete and that it would leave incomplete, and so does a drag. Complete means three blades within the tolerance. Neither is applied if the board has changed since it was worked out.
-5. A blade is installed only from an approved set, and not while it's on hold.
-6. A set that's incomplete, or has a damaged blade, is never forecast to be on time.
+3. An installed blade is in a set, at that turbine's site, and isn't on hold. It stays installed, on the same turbine and with the same measurements.
+4. A proposed swap names every set that was complete and that it would leave incomplete, and so does a drag. Complete means three blades within the tolerance. Neither is applied if the board has changed since it was worked out. A drag is applied only after a yes for each set that it breaks, and for a blade that it installs.
+5. A blade is installed only from an approved set, on that set's turbine, and not while it's on hold.
+6. A set that's incomplete, or has a damaged blade, is never forecast to be on time. Nor is one with a blade that's forecast to arrive after its date. A blade at the port or in the yard is forecast to take the whole of any delay and of the road ahead.
 7. A blade that's still at the port or in the yard adds no hauling when it changes sets.
 8. A blade that goes from a tower to the road is on that site's road, even if it changes sets in the same move. A blade that's at the wrong site, or on its road, is forecast to take longer to reach its own tower than it would from the yard. How much longer, and the turbine's date that follows from it, are only tested.
+9. Applying a chain makes each swap that it lists, and changes nothing else but approvals. A set is approved afterward exactly if it's complete, and either was approved or is the one that the chain was made for.
+10. A drag puts the blade in the set and at the stage that were asked for, and moves no other blade. Short of installing, a blade that isn't installed is always accepted at any stage of its own set, or of one of its model that has room.
 
-Rules 1 and 2 are also checked whenever a saved board or a backup is read. The claims are in site/src/rules, where guarantees.stet restates the main ones without the code's helpers.
+Where the proofs stop:
+
+- **Replacing the board.** Undo, Redo, restoring a backup and starting a new board replace all of it, so they can take an installed blade down, or bring one in. Undo is how to take back an installation that was recorded by mistake. It's proved that a backup or a new board comes in only after a yes.
+- **Saving.** Every other handler, including one that's added later, has to save by `state.change`, and to prove there that it keeps rules 3, 5 and 8. That function and the three beside it, which replace the board, are only tested. These claims rest on Stet's experimental model of a page.
+- **Reading.** Rules 1 and 2, and the first sentence of rule 3, are checked at run time whenever a saved board or a backup is read. One that breaks them isn't opened.
+- **Panics.** The claims are about calls that return, and none says that the page never panics.
+
+Most claims are in site/src/rules, where guarantees.stet restates the main ones as harms that can't happen, with its own arithmetic for balance. Those about handlers are in app.stet, state.stet and commands.stet.
 
 The rest is only tested:
 
-- **That the page shows what the rules say,** including the warning of rule 4 and the tick that it asks for, and that allowed changes are accepted.
-- **The search.** On small generated boards, its first option is compared with every chain that replaces one held blade. On boards where a set needs two, the options are checked to be in order, and the first against using an idle spare instead. Other sets that need several blades are tested by examples. Whatever it finds goes through the proved rules.
-- **The figures** for days and kilometers, the drawings, CSV files, saving, Undo and two tabs at once.
+- **That the page shows what the rules say, and asks them the right thing.** That includes which cell a blade was dropped on, the words of rule 4's warnings, and the tick that a chain needs. On generated boards, the swaps and the warning that the dialog shows are compared with what it then saves.
+- **The search.** On 2,000 small generated boards and more, its first option is compared with every chain, as that's defined below. There any set may be empty, short, out of balance, late or held, and a chain may leave sets short. The other options are checked to be chains and in order, but not to be the next best. A search that's cut short is checked against the length that it reports. Large boards have only examples. Whatever it finds goes through the proved rules.
+- **The other figures** for days and kilometers, the drawings, CSV files, Undo and two tabs at once.
 
 ## What the brief left open
 
 - **Balance** is a blade's mass in kg and its static moment in kg·m, both in whole numbers. Each model has a tolerance for each, and a gap of exactly the tolerance is allowed.
-- **Least disruptive** means, in this order: the fewest sets left short, dates missed, days late, blades moved that have left the yard, extra kilometers, blades moved in all and blades left missing from sets. A tie after that goes to the chain that disturbs the sets needed last. So three swaps in the yard beat two that turn a truck round.
-- **A chain** has at most four swaps, and never leaves a partly built rotor short. If there are too many chains to try, the shorter ones come first, and the dialog says how far it got. That length is for chains that refill every set. Those that leave one short get less effort, and a set that has been refilled or left short gives no blade later in the same chain.
+- **Least disruptive** means, in this order: the fewest sets left short, dates missed, days late, blades moved that have left the yard, extra kilometers, blades moved in all and blades left missing from sets. A tie after that goes to the chain that disturbs the sets needed last, and then to the one whose short sets are needed last. So three swaps in the yard beat two that turn a truck round.
+- **A chain** has at most four swaps, and only the set that it's for sends blades to the spares. Each other set gets a matching blade for each that it gives, or else gets none and is left short, which a partly built rotor never is. No two of those sets trade with each other. If there are too many chains to try, the shorter ones come first, and the dialog says how far it got. That length is for chains that refill every set. Those that leave one short get less effort, so on a large board the best of them may be missed.
 - **Every road runs through the yard.** The port is 2 days from it, and a blade on the road counts as halfway. Extra hauling is the way out and back for a blade that's no longer wanted where it was sent, or 2 km between towers of one site. Trucks and cranes aren't scheduled.
 - **A swap changes sets, and moves no truck.** A blade that's at the wrong site, or on its road, is marked "Recall from …". It keeps the mark when it goes from that tower to the road, even in a move that also changes its set. It then counts as halfway back to the yard, with the whole haul to its own site still ahead. The mark goes once the blade is moved to the port, the yard, its own tower or Installed, or is given to a set at the site that it's marked with.
 - **A held blade stays in its set,** which keeps its approval, until it's swapped out. A damaged blade is never offered to a set. A delayed one can travel from the date that you give, so it may be traded to a later turbine.
