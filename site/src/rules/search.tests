@@ -155,3 +155,22 @@ test "a search that runs out of effort still has the short chains, and says how 
   expect findings.options[0].swaps.map(swap => swap.serial) == ["A3", "S"]
   expect findings.longest_tried == 2
 }
+
+test "the set that can lend in time is found behind twenty that can't" {
+  var board = empty_yard()
+  add_set(edit board, "A", [100, 100, 100], due: 4, stage: :port)
+  for number in 0..20 {
+    add_set(edit board, "T{number}-", [100, 100, 100], stage: :port)
+  }
+
+  add_set(edit board, "Y", [100, 100, 100])
+  expect options(board, "A").first() == "A1>spare A2>spare A3>spare Y1>A Y2>A Y3>A (Y short)"
+}
+
+test "three spares in the yard are found behind ninety that would come too late" {
+  var board = empty_yard()
+  add_set(edit board, "A", [], due: 4)
+  for number in 0..90 { board.add_blade("P{number}", "K", fixtures.weighing(100)) }
+  for serial in ["X", "Y", "Z"] { add_spare(edit board, serial, 100) }
+  expect options(board, "A").first() == "X>A Y>A Z>A"
+}
