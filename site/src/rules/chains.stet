@@ -45,11 +45,12 @@ pub fn Pool.new(board: Board, target: Turbine, today: time.Date) -> Pool {
 
 pub data Link { blade: Size, set: Size }
 
-// Sets are filled in the order of `touched`, where the first `settled` of them are done with.
+// Sets are filled in the order of `to_fill`, where the first `settled` of them are done with. Each
+// other set that has given a blade is in `left_short`.
 pub data Chain {
   released: List<Size>,
   links: List<Link> = [],
-  touched: List<Size>,
+  to_fill: List<Size>,
   settled: Size = 0,
   left_short: List<Size> = [],
   cost: Cost = Cost {},
@@ -58,6 +59,7 @@ pub data Chain {
 }
 
 fn Chain.has_placed(self, blade: Size) -> Bool { @links.any(link => link.blade == blade) }
+fn Chain.has_touched(self, set: Size) -> Bool { @to_fill.has(set) or @left_short.has(set) }
 
 // Each way for the target to give up blades, so that those it keeps are sound and agree.
 pub fn Pool.openings(self) -> List<Chain> {
@@ -65,7 +67,7 @@ pub fn Pool.openings(self) -> List<Chain> {
   subsets(members.filter(blade => not @blades[blade].is_installed())).filter_map(released => {
     kept = members.filter(blade => not released.has(blade))
     if not kept.all(blade => not @blades[blade].is_damaged() and @fits(blade, kept)) { return none }
-    var chain = Chain { released, touched: [@target] }
+    var chain = Chain { released, to_fill: [@target] }
     for blade in released { @count_move(edit chain.cost, blade) }
     chain
   })
@@ -114,7 +116,13 @@ fn subsets(items: [Size]) -> List<List<Size>> {
   found
 }
 
-pub fn Pool.is_loose(self, chain: Chain, blade: Size) -> Bool {
+// Whether taking this blade would open a gap that has to be filled.
+pub fn Pool.needs_replacing(self, chain: Chain, blade: Size) -> Bool {
+  home = @homes[blade] else return false
+  not chain.released.has(blade) and not chain.left_short.has(home)
+}
+
+fn Pool.is_loose(self, chain: Chain, blade: Size) -> Bool {
   @homes[blade] is none or chain.released.has(blade)
 }
 
@@ -144,20 +152,21 @@ pub fn Pool.is_free(self, chain: Chain, blade: Size) -> Bool {
   home = @homes[blade] else return true
 
   // A set that's short anyway can give again. One that has been refilled has to stay that way.
-  chain.left_short.has(home) or not chain.touched[..chain.settled + 1].has(home)
+  not chain.to_fill[..chain.settled + 1].has(home)
 }
 
-pub fn Pool.link(self, chain: Chain, blade: Size, set: Size) -> Chain {
+// Gives the blade to the set. The set that it came from is refilled later, unless it's left short.
+pub fn Pool.link(self, chain: Chain, blade: Size, set: Size, leaves_short: Bool = false) -> Chain {
   var next = Chain { ..chain, links: chain.links + [Link { blade, set }] }
   next.cost.extra_km += @extra_km(blade, set)
   if not chain.released.has(blade) { @count_move(edit next.cost, blade) }
   home = @homes[blade] else return next
-  if chain.left_short.has(home) { next.cost.blades_missing += 1 }
-  if not chain.touched.has(home) {
-    next.touched.push(home)
+  if not chain.has_touched(home) {
     next.cost.urgency += @sets[home].urgency
+    if leaves_short { @leave_short(edit next, home) } else { next.to_fill.push(home) }
   }
 
+  if next.left_short.has(home) { next.cost.blades_missing += 1 }
   next
 }
 
@@ -179,20 +188,28 @@ pub fn Pool.settle(self, chain: Chain, set: Size) -> Chain? {
   next
 }
 
-// A rotor that's partly built is never left short, since it couldn't be finished.
-pub fn Pool.may_leave_short(self, chain: Chain, set: Size) -> Bool {
-  set != @target
-    and not chain.links.any(link => link.set == set)
-    and not @sets[set].members.any(member => @blades[member].is_installed())
+// No chain that grows from this one costs less, since a set is at least as late as the blades that
+// it has so far. It's none if those already keep the target from being any better off.
+pub fn Pool.least_cost(self, chain: Chain) -> Cost? {
+  set = chain.to_fill.get(chain.settled) else return chain.cost
+  var cost = (try @settle(chain, set)).cost
+  if set == @target { cost.blades_moved += @gaps_in(chain, set) }
+  cost
 }
 
-pub fn Pool.leave_short(self, chain: Chain, set: Size) -> Chain {
-  var next = Chain { ..chain, settled: chain.settled + 1, left_short: chain.left_short + [set] }
-  next.cost.sets_left_short += 1
-  next.cost.blades_missing += @gaps_in(chain, set)
-  next.cost.urgency_left_short += @sets[set].urgency
-  if @sets[set].outlook.keeps_date() { next.cost.dates_missed += 1 }
-  next
+// Whether to leave a set short is decided as it gives its first blade. A rotor that's partly built
+// never is, since it couldn't be finished.
+pub fn Pool.may_leave_short(self, chain: Chain, blade: Size) -> Bool {
+  home = @homes[blade] else return false
+  not chain.has_touched(home)
+    and not @sets[home].members.any(member => @blades[member].is_installed())
+}
+
+fn Pool.leave_short(self, edit chain: Chain, set: Size) {
+  chain.left_short.push(set)
+  chain.cost.sets_left_short += 1
+  chain.cost.urgency_left_short += @sets[set].urgency
+  if @sets[set].outlook.keeps_date() { chain.cost.dates_missed += 1 }
 }
 
 // The blades that were released and that no set took become spares.

@@ -7,7 +7,7 @@ import time
 import ./board { Board, Turbine }
 import ./chains { Chain, Pool, longest_chain }
 import ./proposal { Proposal }
-import ./shortlist { Shortlist }
+import ./shortlist { Cost, Shortlist }
 
 const options_wanted = 3
 
@@ -56,7 +56,7 @@ fn run_search(pool: Pool, wanted: Size, effort: Int, leaves_short: Bool = false)
   }
 
   for length in 1..=longest_chain {
-    for opening in openings { search.extend(pool, opening, length) }
+    search.try_cheapest_first(pool, openings, length)
     if search.effort_left < 0 { break }
     search.longest_tried = length
   }
@@ -64,44 +64,56 @@ fn run_search(pool: Pool, wanted: Size, effort: Int, leaves_short: Bool = false)
   search
 }
 
+// A cheap chain that's found early rules out most others, and is in hand if the effort runs out.
+fn Search.try_cheapest_first(edit self, pool: Pool, chains: [Chain], links_left: Int) {
+  @effort_left -= chains.size
+  var ranked = List<(Cost, Size)>()
+  for position, chain in chains {
+    if pool.least_cost(chain) is some(cost) { ranked.push((cost, position)) }
+  }
+
+  for (cost, position) in ranked.sorted() {
+    if @effort_left < 0 or not @best.has_room_for(cost) { return }
+    @extend(pool, chains[position], links_left)
+  }
+}
+
 fn Search.extend(edit self, pool: Pool, chain: Chain, links_left: Int) {
-  @effort_left -= 1
-  if @effort_left < 0 or not @best.has_room_for(chain.cost) { return }
-  set = chain.touched.get(chain.settled) else {
+  set = chain.to_fill.get(chain.settled) else {
     if @leaves_short == (chain.cost.sets_left_short > 0) { @best.offer(pool.finish(chain)) }
     return
   }
 
-  if pool.gaps_in(chain, set) == 0 {
-    if pool.settle(chain, set) is some(next) { @extend(pool, next, links_left) }
-    return
+  if pool.gaps_in(chain, set) > 0 {
+    @try_cheapest_first(pool, @next_links(pool, chain, set, links_left), links_left - 1)
+  } else if pool.settle(chain, set) is some(next) {
+    @try_cheapest_first(pool, [next], links_left)
   }
-
-  if @leaves_short and pool.may_leave_short(chain, set) {
-    @extend(pool, pool.leave_short(chain, set), links_left)
-  }
-
-  @try_each_blade(pool, chain, set, links_left)
 }
 
-fn Search.try_each_blade(edit self, pool: Pool, chain: Chain, set: Size, links_left: Int) {
+// Each way to give the set one more blade, that leaves enough links to end the chain.
+fn Search.next_links(self, pool: Pool, chain: Chain, set: Size, links_left: Int) -> List<Chain> {
   // Each gap that has to be filled needs a link of its own.
-  last_to_fill = if @leaves_short { chain.settled } else { chain.touched.size - 1 }
-  gaps = chain.touched[chain.settled..last_to_fill + 1].sum(other => pool.gaps_in(chain, other))
-  if gaps > links_left { return }
-
-  // Taking a blade from a set only moves the gap, so the last links have to be of loose blades.
-  needs_loose = gaps == links_left and not @leaves_short
+  gaps = chain.to_fill[chain.settled..].sum(other => pool.gaps_in(chain, other))
+  if gaps > links_left { return [] }
   members = pool.members(chain, set)
+  var longer = List<Chain>()
 
   // A set takes its blades in the pool's order, so that no choice is tried twice.
   first = chain.links.last_where(link => link.set == set).map(link => link.blade + 1) else 0
   for blade in first..pool.blades.size {
-    if needs_loose and not pool.is_loose(chain, blade) { continue }
     if chain.links_after is some(needed) and needed[blade] >= links_left { continue }
-    if pool.fits(blade, members) and pool.is_free(chain, blade) {
-      @extend(pool, pool.link(chain, blade, set), links_left - 1)
-      if @effort_left < 0 { return }
+    if not pool.fits(blade, members) or not pool.is_free(chain, blade) { continue }
+
+    // Taking a blade that needs replacing only moves the gap, so there has to be a link to spare.
+    if gaps < links_left or not pool.needs_replacing(chain, blade) {
+      longer.push(pool.link(chain, blade, set))
+    }
+
+    if @leaves_short and pool.may_leave_short(chain, blade) {
+      longer.push(pool.link(chain, blade, set, leaves_short: true))
     }
   }
+
+  longer
 }
