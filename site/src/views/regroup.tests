@@ -124,6 +124,30 @@ test "a tick for one set doesn't count for another, if the option changes under 
   expect tab.is_disabled("Apply and approve")
 }
 
+test "a search that gives up doesn't say that no chain helps" {
+  set_time_limit(120s)
+  var board = empty_yard()
+  add_set(edit board, "A", [100, 100, 100])
+  board.set_hold("A3", :damaged)
+
+  // These can pass blades round for ever, but are partly built, so no chain can end at one.
+  for number in 0..80 {
+    add_set(edit board, "T{number}-", [100, 100, 100], due: 30)
+    board.move_to("T{number}-1", :installed)
+  }
+
+  // X1, Y1 and Z1 could each move along one set, which would rescue A and leave Z short.
+  for (name, lightest) in [("X", 110), ("Y", 126), ("Z", 142)] {
+    add_set(edit board, name, [lightest, lightest + 8, lightest + 8])
+  }
+
+  for serial in ["X2", "Y2"] { board.move_to(serial, :installed) }
+  expect review(board).has_text(
+    css("dialog .alert"),
+    "No chain of up to 2 swaps helps. There were too many longer ones to try them all.",
+  )
+}
+
 fn saved_board(tab: BrowserTab) -> Board {
   json.try_decode<Board>(tab.stored(:local, "board") else "") else panic("a board is saved")
 }
