@@ -148,21 +148,19 @@ test "the boards have sets to mend of every kind" {
   for kind in kinds { expect mended.count(outlook => outlook == kind) >= 10 }
 }
 
-test "a search that's cut short has tried every refilling chain of the length that it reports" (
-  seed: Int,
-) {
+test "a search that's cut short has tried every chain of the length that it reports" (seed: Int) {
   set_time_limit(120s)
   board = troubled_board(seed)
   ranked = all_chains(board).filter_map(swaps => {
-    rank = try disruption(Proposal(board, swaps))
-    if rank[0] > 0 { none } else { (swaps.count(swap => swap.to is not none), rank) }
+    (swaps.count(swap => swap.to is not none), try disruption(Proposal(board, swaps)))
   })
 
   for effort in [10, 30, 100, 300] {
     findings = find_regroupings(board, target_of(board), day(0), effort: effort)
     for (length, rank) in ranked {
       if length > findings.longest_tried { continue }
-      expect disruption(findings.options[0]) is some(found) and found <= rank
+      first = findings.options.first()
+      expect first is some(option) and disruption(option) is some(found) and found <= rank
     }
   }
 }
