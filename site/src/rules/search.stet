@@ -14,7 +14,7 @@ const options_wanted = 3
 // How many partial chains a search looks at before it settles for the shorter ones.
 const usual_effort = 20_000
 
-// Every chain that refills all its sets was considered, up to the length `longest_tried`.
+// Every chain of up to `longest_tried` swaps that could have been the first option was considered.
 pub data Findings { options: List<Proposal>, longest_tried: Int }
 
 // The least disruptive ways to mend a set, best first. Those that refill every set come before
@@ -28,7 +28,11 @@ pub fn find_regroupings(
   pool = Pool(board, target, today)
   whole = run_search(pool, options_wanted, effort)
   room_left = max(1, options_wanted - whole.best.entries.size)
-  borrowing = run_search(pool, room_left, effort / 4, leaves_short: true)
+
+  // A chain that leaves a set short can only come first if no other was found.
+  needs_to_borrow = whole.best.entries.is_empty()
+  share = max(effort / 4, if needs_to_borrow { whole.effort_left } else { 0 })
+  borrowing = run_search(pool, room_left, share, leaves_short: true)
 
   var entries = copy whole.best.entries
   for entry in borrowing.best.entries {
@@ -41,7 +45,13 @@ pub fn find_regroupings(
     }
   })
 
-  Findings { options, longest_tried: whole.longest_tried }
+  longest_tried = if needs_to_borrow {
+    min(whole.longest_tried, borrowing.longest_tried)
+  } else {
+    whole.longest_tried
+  }
+
+  Findings { options, longest_tried }
 }
 
 data Search { best: Shortlist, leaves_short: Bool, effort_left: Int, longest_tried: Int = 0 }

@@ -69,9 +69,15 @@ view Card(index: Size, options: [Proposal], name: Name) {
 
 view NoOptions(lane: Lane, longest_tried: Int) {
   <p class="alert">
-    "No chain of up to {longest_tried.with_noun("swap", "swaps")} helps. You could add a matching {lane.turbine.model} blade, release a hold, or move the date."
+    "No chain of up to {longest_tried.with_noun("swap", "swaps")} helps."
+    <CutShort longest_tried={longest_tried}/>
+    " You could add a matching {lane.turbine.model} blade, release a hold, or move the date."
   </p>
   <footer><button on.click={navigation.close()}>"Close"</button></footer>
+}
+
+view CutShort(longest_tried: Int) {
+  if longest_tried < longest_chain { " There were too many longer ones to try them all." }
 }
 
 view Details(option: Proposal) {
@@ -167,7 +173,7 @@ view Decision(option: Proposal, longest_tried: Int) {
     <footer>
       <small class="muted">
         "Searched chains of up to {longest_tried.with_noun("swap", "swaps")}."
-        if longest_tried < longest_chain { " There were too many longer ones to try them all." }
+        <CutShort longest_tried={longest_tried}/>
       </small>
       <button on.click={navigation.close()}>"Not now"</button>
       <button class="primary" disabled={not is_accepted} on.click={apply(option)}>
