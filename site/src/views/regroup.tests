@@ -3,7 +3,8 @@ import test_tabs { BrowserTab, css, open_blank_tab, open_tab }
 import ../reading { in_lane, is_approved, lane, move_date, notice, outlook }
 import ../rules/board { Board }
 import ../rules/fixtures {
-  Offset, YardSet, add_set, board_needing_two, day, empty_yard, target_of, troubled_board,
+  Offset, YardSet, add_set, add_spare, board_needing_two, day, empty_yard, target_of,
+  troubled_board,
 }
 import ../rules/forecast
 
@@ -214,6 +215,21 @@ test "an option says when it delays another turbine, or comes too late" {
 
   tab.click("Review SF-01")
   expect tab.texts(css(".dates .badge")) == ["Rescued", "3 days late"]
+}
+
+test "an option that rescues only another turbine says that this one still misses its date" {
+  var board = empty_yard()
+  add_set(edit board, "A", [100, 100, 100], due: 2)
+  board.set_hold("A3", :damaged)
+
+  // B1 is what makes B late, and is the only blade that suits A.
+  add_set(edit board, "B", [110, 118, 118], due: 4)
+  board.move_to("B1", :port)
+  add_spare(edit board, "S", 120)
+  tab = review(board)
+  outcome = "Still misses the date, but rescues B"
+  expect tab.texts(css(".risk p"))[0] == "Best option: 2 swaps and no extra hauling. {outcome}."
+  expect tab.texts(css(".option span"))[0] == outcome
 }
 
 test "a blade that's wanted at another tower of the same site is only hauled across it" {
