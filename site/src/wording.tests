@@ -1,0 +1,41 @@
+import ./rules/forecast
+import ./rules/fixtures { target_of, troubled_board }
+import ./rules/search { find_regroupings }
+
+// The turbines that a sentence names after this verb, and before the next.
+fn named_after(sentence: Str, verb: Str) -> List<Text> {
+  words = sentence.replace(",", "").replace("Rescues", "rescues").words().list()
+  start = words.find(verb) else return []
+  rest = words[start + 1..]
+  end = rest.find_where(word => word is "rescues" | "leaves" | "delays") else rest.size
+  rest[..end].filter(word => word.size == 1).map(word => Text(word)).sorted()
+}
+
+test "a card says whether its turbine keeps its date, and names each one that gains or loses" {
+  set_time_limit(120s)
+  (board, today) = (troubled_board(each(0..2000)), fixtures.day(0))
+  for option in find_regroupings(board, target_of(board), today).options {
+    said = summary(option, "A", today).outcome
+    var rescued = List<Text>(), delayed = List<Text>()
+    for name, turbine in option.after.turbines {
+      earlier = board.turbines.get(name) else panic("a swap adds no turbine")
+      (was, now) =
+        (forecast.outlook(board, earlier, today), forecast.outlook(option.after, turbine, today))
+      if name == "A" {
+        expect said.starts_with("Still misses the date") == (now is not :on_time(_))
+      }
+
+      match (was, now) {
+        (:on_time(_), :on_time(_)) => {}
+        (_, :on_time(_)) => rescued.push(name)
+        (:on_time(_), :late(_)) => delayed.push(name)
+        (:late(before), :late(after)) if after > before => delayed.push(name)
+        else => {}
+      }
+    }
+
+    expect named_after(said, "rescues") == rescued
+    expect named_after(said, "delays") == delayed
+    expect named_after(said, "leaves") == option.left_incomplete
+  }
+}
