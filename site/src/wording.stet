@@ -105,8 +105,8 @@ pub fn hauling(km: Int) -> Text {
   if km == 0 { "no extra hauling" } else { "{km.with_commas()} km of extra hauling" }
 }
 
-// What an option does to the dates, with any harm that it does.
-pub fn outcome(option: Proposal, today: time.Date) -> Text {
+// What an option does to the date of the turbine that it's for, and to the others.
+pub fn outcome(option: Proposal, turbine: Name, today: time.Date) -> Text {
   effects = option.effects(today)
   rescued = effects.filter(effect => effect.is_rescue()).map(effect => effect.turbine.name)
   delayed = effects.filter(effect => effect.is_delay()).map(effect => effect.turbine.name)
@@ -116,9 +116,12 @@ pub fn outcome(option: Proposal, today: time.Date) -> Text {
   }
 
   if not delayed.is_empty() { harms.push("delays {listed(delayed)}") }
-  gain = if rescued.is_empty() { "Still misses the date" } else { "Rescues {listed(rescued)}" }
-  if harms.is_empty() { return gain }
-  "{gain}, {if rescued.is_empty() { "and" } else { "but" }} {listed(harms)}"
+  if rescued.has(turbine) { return "Rescues {listed(rescued)}{clause("but", harms)}" }
+  "Still misses the date{clause("and", harms)}{clause("but rescues", rescued)}"
+}
+
+fn clause(lead: Str, items: [Text]) -> Text {
+  if items.is_empty() { "" } else { ", {lead} {listed(items)}" }
 }
 
 // What an option's card says about mending one turbine's set.
@@ -128,7 +131,7 @@ pub fn summary(option: Proposal, turbine: Name, today: time.Date) -> Summary {
   Summary {
     takes: "takes {listed(option.blades_for(turbine))}",
     effort: "{swaps(option)}, {hauling(option.extra_km())}",
-    outcome: outcome(option, today),
+    outcome: outcome(option, turbine, today),
   }
 }
 

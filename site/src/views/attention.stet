@@ -39,7 +39,7 @@ view Card(lane: Lane) {
       </h2>
       <p>
         if @best is some(option) {
-          "Best option: {wording.swaps(option)} and {wording.hauling(option.extra_km())}. {wording.outcome(option, state.today)}."
+          "Best option: {wording.swaps(option)} and {wording.hauling(option.extra_km())}. {wording.outcome(option, name, state.today)}."
         } else {
           "No short chain of swaps helps."
         }
