@@ -39,3 +39,35 @@ test "what's written has every blade, and reads back" {
   ]
   expect read(write(board)).blades.keys() == ["A1", "=007"]
 }
+
+// The ways that each part of one serial can be spelled, which all read alike.
+const spellings: List<List<Text>> = [
+  ["", " ", "\u{a0}", "\u{200e}", "\u{200b} "],
+  ["Å", "å", "A\u{30a}", "a\u{30a}", "\u{212b}"],
+  ["-", "\u{2010}", "\u{2011}", "\u{2013}", "\u{2212}", "-\u{ad}"],
+  ["7", "\u{ff17}"],
+  [" ", "  ", "\u{a0}", "\t", " \u{2060} "],
+  ["B", "b", "\u{ff22}", "B\u{200b}"],
+]
+
+fn spell(choices: [u8; 6]) -> Name {
+  Name(List.filled_by(6, part => spellings[part][choices[part] % spellings[part].size]).join(""))
+}
+
+// The first is added as it's spelled, as it could be on a board that was saved or restored.
+test "a blade isn't added twice, however its serial is spelled" (first: [u8; 6], second: [u8; 6]) {
+  var board = empty_yard()
+  board.add_blade(spell(first), "K", weighing(100))
+  expect board.add_blade(spell(second), "K", weighing(100)) fails :name_taken(_)
+  expect add_blades(edit board, "{header}{spell(second)},K,1,1") fails BadLine {
+    fault: :refused(:name_taken(_)),
+    ..,
+  }
+
+  // Serials that read differently are different blades.
+  for other in ["A-7 B", "Å-7B", "Å7 B", "Å-07 B"] {
+    add_blades(edit board, "{header}{other},K,1,1")
+  }
+
+  expect board.blades.size == 5
+}
