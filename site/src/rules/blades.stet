@@ -44,8 +44,24 @@ pub data Blade is Json {
   sent_to: Name? = none,
 }
 
-// Serials are kept in capitals, so that one blade can't be entered twice, and end up in two sets.
-pub fn standard_serial(typed: Str) -> Text { unicode.upper(unicode.trim(typed)) }
+// A serial in capitals, with plain dashes and spaces and nothing hidden. Pasted text can spell one
+// in many ways that read alike, and a blade that was entered twice could end up in two sets.
+pub fn standard_serial(typed: Str) -> Text {
+  var plain = ""
+  for character in unicode.nfkd(typed).chars {
+    if not unicode.is_default_ignorable(character) {
+      plain.push_char(if is_dash(character) { '-' } else { character })
+    }
+  }
+
+  unicode.nfc(unicode.upper(unicode.words(plain).join(" ")))
+}
+
+fn is_dash(character: Char) -> Bool {
+  character == minus_sign or unicode.category(character) == :dash_punctuation
+}
+
+const minus_sign: Char = '\u{2212}'
 
 pub fn Blade.is_installed(self) -> Bool { @stage == :installed }
 pub fn Blade.is_damaged(self) -> Bool { @hold is some(:damaged) }

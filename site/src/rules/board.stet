@@ -2,7 +2,7 @@
 // read a Board but can't write its fields, so the claims on it hold everywhere on the page.
 import json { Json }
 import time
-import ./blades { Balance, Blade, Hold, Name, Stage, Tolerance }
+import ./blades { Balance, Blade, Hold, Name, Stage, Tolerance, standard_serial }
 
 pub const set_size = 3
 
@@ -225,14 +225,21 @@ pub fn Board.add_turbine(edit self, name: Name, model: Name, site: Name, install
 
 // A new blade is a spare at the port.
 pub fn Board.add_blade(edit self, serial: Name, model: Name, balance: Balance) {
-  claim succeeds == (not (old @blades).has(serial) and @models.has(model))
+  spec is_new = every other, _ in old @blades { standard_serial(other) != standard_serial(serial) }
+  claim succeeds == (is_new and @models.has(model))
+  claim if succeeds { not (old @blades).has(serial) }
   claim if succeeds {
     @blades.get(serial) == Blade { serial, model, balance } and alters_only(serial, old self, self)
   } else {
     identical(self, old self)
   }
 
-  if @blades.has(serial) { fail Refusal.name_taken(serial) }
+  // A board that was saved or restored may have serials that aren't in the standard form.
+  standard = standard_serial(serial)
+  for other, _ in @blades {
+    if standard_serial(other) == standard { fail Refusal.name_taken(other) }
+  }
+
   if not @models.has(model) { fail Refusal.unknown(model) }
   @blades[serial] = Blade { serial, model, balance }
 }
