@@ -9,9 +9,13 @@ fn open_register() -> BrowserTab {
   tab
 }
 
-fn import_rows(tab: BrowserTab, name: Str, rows: Str) {
-  tab.add_file(name, "text/csv", "serial,model,mass_kg,moment_kgm\n{rows}".bytes)
+fn import_file(tab: BrowserTab, name: Str, text: Str) {
+  tab.add_file(name, "text/csv", text.bytes)
   tab.type(css("main input[type=file]"), name)
+}
+
+fn import_rows(tab: BrowserTab, name: Str, rows: Str) {
+  import_file(tab, name, "serial,model,mass_kg,moment_kgm\n{rows}")
 }
 
 test "the table has each blade's figures, and opens its dialog" {
@@ -39,4 +43,19 @@ test "the table is exported" {
   expect tab.downloads().map(file => file.name) == ["blades-2027-03-01.csv"]
   expect tab.downloads()[0].text().lines()[9]
     == "K-109,Kestrel 81,21412,514300,Storage yard,GM-03,damaged"
+}
+
+test "an exported list doesn't bring a damaged or an installed blade back as a sound spare" {
+  tab = open_register()
+  tab.click("Export CSV")
+
+  // The serials are changed, so that the same board can take them.
+  lines = tab.downloads()[0].text().replace("K-1", "X-1").lines().map(line => Text(line))
+  import_file(tab, "installed.csv", "{lines[0]}\n{lines[1]}")
+  expect notice(tab).contains("Nothing was imported. Line 2: X-101 is listed as installed")
+  import_file(tab, "damaged.csv", "{lines[0]}\n{lines[9]}")
+  expect notice(tab).contains("Imported 1 blade.")
+  tab.click("Board")
+  expect tab.texts(css("[data-blade=X-109] .flag")) == ["Damaged"]
+  expect tab.is_visible("Best option: 3 swaps and no extra hauling. Rescues GM-03.")
 }
