@@ -1,4 +1,4 @@
-import ./fixtures { add_set, add_spare, day, empty_yard, weighing }
+import ./fixtures { add_set, add_spare, day, empty_yard, troubled_board, weighing }
 
 const header = "serial,model,mass_kg,moment_kgm\n"
 
@@ -38,6 +38,18 @@ test "what's written has every blade, and reads back" {
     `"'=007","K","102","5000","Storage yard","",""`,
   ]
   expect read(write(board)).blades.keys() == ["A1", "=007"]
+}
+
+test "an export reads back with every measurement and hold, unless it has an installed blade" (
+  seed: Int,
+) {
+  board = troubled_board(seed)
+  if board.blades.any((_, blade) => blade.stage == :installed) {
+    expect read(write(board)) fails BadLine { .. }
+  } else {
+    expect read(write(board)).blades.values().map(it => (it.serial, it.model, it.balance, it.hold))
+      == board.blades.values().map(it => (it.serial, it.model, it.balance, it.hold))
+  }
 }
 
 // The ways that each part of one serial can be spelled, which all read alike.
