@@ -66,7 +66,9 @@ pub fn bad_line(bad: BadLine) -> Text {
     :not_csv => "This can't be read as a row of the table."
     :no_column(name) => "There's no column called {name}."
     :bad_cell("serial" | "model") => "The serial or the model is blank, or too long."
+    :bad_cell("hold") => `A hold has to be blank, "damaged" or like "delayed to 2027-03-31".`
     :bad_cell(column) => "{column} has to be a whole number above 0, in plain digits."
+    :installed(serial) => "{serial} is listed as installed, so it can't become a spare. To move a whole board, use a backup."
     :refused(reason) => refusal(reason)
   }
 

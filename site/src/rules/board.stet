@@ -354,6 +354,14 @@ fn Board.destination(self, blade: Blade, stage: Stage) -> Name? {
 
 // Puts a blade on hold, or with none releases it. It stays in its set until it's swapped out.
 pub fn Board.set_hold(edit self, serial: Name, hold: Hold?) {
+  claim succeeds == ((old @blades).get(serial) is some(blade) and blade.stage != :installed)
+  claim alters_only(serial, old self, self)
+  claim if succeeds {
+    (old @blades).get(serial) is some(was) and @blades.get(serial) == Blade { ..was, hold }
+  } else {
+    identical(self, old self)
+  }
+
   @check_not_installed(serial)
   edit blade = @blades.get(serial) else fail Refusal.unknown(serial)
   blade.hold = hold

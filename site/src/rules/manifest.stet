@@ -1,15 +1,27 @@
 // The list of blades as a spreadsheet has it.
 import csv
+import time
 import unicode
-import ./blades { Balance, Mass, Moment, Name, Stage, standard_serial }
+import ./blades { Balance, Hold, Mass, Moment, Name, Stage, standard_serial }
 import ./board { Board, Refusal }
 
 pub const needed_columns: List<Text> = ["serial", "model", "mass_kg", "moment_kgm"]
 
-pub type Fault = not_csv | no_column(name: Text) | bad_cell(column: Text) | refused(Refusal)
+// How a hold is written.
+const damaged = "damaged"
+const delayed_to = "delayed to "
+
+pub type Fault =
+  | not_csv
+  | no_column(name: Text)
+  | bad_cell(column: Text)
+  | installed(serial: Text)
+  | refused(Refusal)
+
 pub data BadLine { line: Int, fault: Fault }
 
-// Adds each row as a spare at the port. Other columns are ignored.
+// Adds each row as a spare at the port. The search may offer any sound spare, so a row keeps its
+// hold, and one that's listed as installed is refused. Other columns are ignored.
 pub fn add_blades(edit board: Board, text: Str) {
   claim only_adds_spares(old board, board)
 
@@ -37,19 +49,36 @@ fn add_rows(edit board: Board, text: Str) {
   }
 
   while reader.next() {
+    invariant only_adds_spares(old board, board)
+
     if reader.row.all(value => value.is_blank()) { continue }
     add_row(edit board, reader) catch fault { fail BadLine { line: reader.line, fault } }
   }
 }
 
 fn add_row(edit board: Board, row: csv.Reader) {
+  claim only_adds_spares(old board, board)
+
   serial = Name.of(standard_serial(cell(row, "serial"))) else fail Fault.bad_cell("serial")
   model = Name.of(cell(row, "model")) else fail Fault.bad_cell("model")
   mass = Mass.of(number(row, "mass_kg")) else fail Fault.bad_cell("mass_kg")
   moment = Moment.of(number(row, "moment_kgm")) else fail Fault.bad_cell("moment_kgm")
-  board.add_blade(serial, model, Balance { mass, moment }) catch refusal {
+  hold = read_hold(cell(row, "hold").lower_ascii())
+  {
+    board.add_blade(serial, model, Balance { mass, moment })
+    board.set_hold(serial, hold)
+  } catch refusal {
     fail Fault.refused(refusal)
   }
+
+  if cell(row, "stage").equals_no_case_ascii(Stage.installed.label) { fail Fault.installed(serial) }
+}
+
+fn read_hold(text: Str) -> Hold? {
+  if text.is_empty() { return none }
+  if text == damaged { return :damaged }
+  date = text.strip_prefix(delayed_to) else fail Fault.bad_cell("hold")
+  :delayed(time.Date.parse(date) else fail Fault.bad_cell("hold"))
 }
 
 fn cell(row: csv.Reader, column: Str) -> Text {
@@ -65,8 +94,8 @@ pub fn write(board: Board) -> Text {
   writer.write_row(needed_columns + ["stage", "set", "hold"])
   for serial, blade in board.blades {
     hold = match blade.hold {
-      some(:damaged) => "damaged"
-      some(:delayed(until)) => "delayed to {until}"
+      some(:damaged) => damaged
+      some(:delayed(until)) => "{delayed_to}{until}"
       none => ""
     }
 

@@ -25,6 +25,10 @@ test "a mistake is reported with its line" {
 
   expect read("{header}A,Z,1,1") fails BadLine { line: 2, fault: :refused(:unknown("Z")) }
   expect read("{header}\"A,K,1,1") fails BadLine { line: 2, fault: :not_csv }
+  for hold in ["cracked", "delayed to May"] {
+    expect read("hold,{header}{hold},A,K,1,1") fails BadLine { line: 2, fault: :bad_cell("hold") }
+  }
+
   expect read("") fails BadLine { line: 1, .. }
 }
 
@@ -45,7 +49,7 @@ test "an export reads back with every measurement and hold, unless it has an ins
 ) {
   board = troubled_board(seed)
   if board.blades.any((_, blade) => blade.stage == :installed) {
-    expect read(write(board)) fails BadLine { .. }
+    expect read(write(board)) fails BadLine { fault: :installed(_), .. }
   } else {
     expect read(write(board)).blades.values().map(it => (it.serial, it.model, it.balance, it.hold))
       == board.blades.values().map(it => (it.serial, it.model, it.balance, it.hold))

@@ -58,6 +58,6 @@ pub view Register() {
     }
   </DataTable>
   <small class="muted">
-    "A file to import needs the columns {wording.listed(manifest.needed_columns)}. Its blades are added as spares at the port."
+    "A file to import needs the columns {wording.listed(manifest.needed_columns)}. Its blades are added as spares at the port, with any hold that it gives them."
   </small>
 }
