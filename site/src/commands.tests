@@ -193,3 +193,30 @@ test "a blade that goes from its own tower to the road isn't recalled" {
   expect lane(tab, "GM-02") == "road: K-105; tower: K-106; installed: K-104"
   expect forecast(tab, "GM-02") == ["On time"]
 }
+
+fn install(tab: BrowserTab, serial: Str) {
+  tab.click("Open {serial}")
+  tab.type("Stage", "Installed")
+  tab.click("Move")
+  tab.click("Mark as installed")
+  tab.click("Close")
+}
+
+test "one Undo too many asks before it takes an installed blade down" {
+  tab = open_tab("/")
+  install(tab, "K-105")
+  tab.click("Approve SF-03")
+  for _ in 0..2 { tab.press("ctrl+z") }
+  expect not is_approved(tab, "SF-03")
+  expect lane(tab, "GM-02") == "tower: K-106; installed: K-104 K-105"
+  expect tab.has_text(css("dialog"), "Undo the installation of K-105?")
+  tab.click("Cancel")
+  expect lane(tab, "GM-02") == "tower: K-106; installed: K-104 K-105"
+  expect not tab.is_disabled("Redo")
+
+  tab.click("Undo")
+  tab.click("Undo it")
+  expect lane(tab, "GM-02") == "tower: K-105 K-106; installed: K-104"
+  tab.click("Redo")
+  expect lane(tab, "GM-02") == "tower: K-106; installed: K-104 K-105"
+}
