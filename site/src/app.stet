@@ -6,6 +6,7 @@ import widgets/toasts
 import widgets/tooltips
 import ./commands
 import ./navigation { Screen }
+import ./rules/board { keeps_installed }
 import ./rules/placement
 import ./rules/proposal
 import ./state
@@ -21,13 +22,9 @@ import ./views/skyline { Skyline }
 import ./views/toolbar { Toolbar }
 import ./views/turbine { NewTurbineDialog, TurbineDialog }
 
-// Only these four save a board. The first keeps the rules for changes, and the rest replace it all.
-claim never uses Storage.set except [
-  state.change,
-  state.start_over,
-  state.undo_change,
-  state.redo_change,
-]
+// Only these three save a board. The first keeps the rules for changes, and the rest replace it
+// all.
+claim never uses Storage.set except [state.change, state.start_over, state.take_step]
 
 // A board is replaced, or a blade dropped, only once the coordinator has been asked.
 claim before state.start_over(_) { dialog.confirm returned true }
@@ -36,14 +33,17 @@ claim before placement.Placement.apply(drop, _) {
   commands.confirm_drop(placement: drop) returned true
 }
 
+// Nor does Undo or Redo disturb an installed blade without a yes.
+claim before state.take_step(step) {
+  keeps_installed(step.before, step.after) or dialog.confirm returned true
+}
+
 // A chain is applied only by the button of the dialog that shows what it breaks.
 claim never uses proposal.Proposal.apply except [regroup.apply]
 
-type Shortcut = undo | redo
-
 const keys = [
-  shortcuts.Command { id: Shortcut.undo, label: "Undo", keys: "mod+z" },
-  shortcuts.Command { id: Shortcut.redo, label: "Redo", keys: "mod+shift+z" },
+  shortcuts.Command { id: state.Direction.undo, label: "Undo", keys: "mod+z" },
+  shortcuts.Command { id: state.Direction.redo, label: "Redo", keys: "mod+shift+z" },
 ]
 
 view Page() {
@@ -52,7 +52,7 @@ view Page() {
   <div
     id="top"
     class="shell"
-    on.keydown={if @listener.press(event, keys) is some(shortcut) { run(shortcut) }}
+    on.keydown={if @listener.press(event, keys) is some(direction) { commands.retrace(direction) }}
   >
     <header>
       <h1 class="brand">
@@ -105,12 +105,5 @@ view OpenSheet() {
     some(:new_turbine) => <NewTurbineDialog/>
     some(:project) => <ProjectDialog/>
     none => {}
-  }
-}
-
-fn run(shortcut: Shortcut) {
-  match shortcut {
-    :undo => state.undo_change()
-    :redo => state.redo_change()
   }
 }

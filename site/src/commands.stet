@@ -106,4 +106,12 @@ fn confirm_installing(serial: Str, turbine: Str) -> Bool {
   )
 }
 
+// Undoes a change, or redoes one.
+pub action retrace(direction: state.Direction) {
+  skip if running
+
+  step = state.next_step(direction) else return
+  if not state.take_step(step) { toasts.show(wording.out_of_date, kind: :error) }
+}
+
 fn refuse(refusal: Refusal) { toasts.show(wording.refusal(refusal), kind: :error) }

@@ -51,14 +51,38 @@ pub fn start_over(next: Board) {
   if before != @board { @history.record(before) }
 }
 
-pub fn undo_change() {
-  var shown = copy @board
-  if @history.undo(edit shown) { @store.set(shown) }
+pub table Direction | label: Str {
+  undo              | "Undo"
+  redo              | "Redo"
 }
 
-pub fn redo_change() {
-  var shown = copy @board
-  if @history.redo(edit shown) { @store.set(shown) }
+// What Undo or Redo would do, so that the page can ask first.
+pub type Step { direction: Direction, pub readonly before: Board, pub readonly after: Board }
+
+pub fn next_step(direction: Direction) -> Step? {
+  var trial = copy @history, after = copy @board
+  if not retrace(edit trial, direction, edit after) { return none }
+  Step { direction, before: @board, after }
+}
+
+// Does nothing, and returns false, if the board has changed since the step was worked out.
+pub fn take_step(step: Step) -> Bool {
+  is_taken = @store.change(saved => {
+    is_current = saved == step.before
+    if is_current { saved = step.after }
+    is_current
+  })
+
+  var shown = copy step.before
+  if is_taken { _ = retrace(edit @history, step.direction, edit shown) }
+  is_taken
+}
+
+fn retrace(edit steps: undo.History<Board>, direction: Direction, edit shown: Board) -> Bool {
+  match direction {
+    :undo => steps.undo(edit shown)
+    :redo => steps.redo(edit shown)
+  }
 }
 
 // A board may be left open overnight.

@@ -1,5 +1,6 @@
 // The buttons at the top of every screen.
 import icons { Icon }
+import ../commands
 import ../navigation
 import ../state
 
@@ -10,7 +11,7 @@ pub view Toolbar() {
       aria-label="Undo"
       data-tip="Undo"
       disabled={not state.can_undo}
-      on.click={state.undo_change()}
+      on.click={commands.retrace(:undo)}
     >
       <Icon name={icons.undo_2}/>
     </button>
@@ -19,7 +20,7 @@ pub view Toolbar() {
       aria-label="Redo"
       data-tip="Redo"
       disabled={not state.can_redo}
-      on.click={state.redo_change()}
+      on.click={commands.retrace(:redo)}
     >
       <Icon name={icons.redo_2}/>
     </button>
