@@ -111,7 +111,25 @@ pub action retrace(direction: state.Direction) {
   skip if running
 
   step = state.next_step(direction) else return
+  blades = schedule.taken_down(step.before, step.after)
+  if not blades.is_empty() and not await confirm_taking_down(direction, blades) { return }
   if not state.take_step(step) { toasts.show(wording.out_of_date, kind: :error) }
+}
+
+fn confirm_taking_down(direction: state.Direction, serials: [Name]) -> Bool {
+  // Replacing the board can take down a whole farm.
+  blades = if serials.size > 3 { "{serials.size} blades" } else { wording.listed(serials) }
+  (question, accept) = match direction {
+    :undo => ("Undo the installation of {blades}?", "Undo it")
+    :redo => ("Redo a change that takes down {blades}?", "Redo it")
+  }
+
+  await dialog.confirm(
+    question,
+    detail: "A blade that's no longer marked as installed can be given to another set.",
+    accept: accept,
+    is_destructive: true,
+  )
 }
 
 fn refuse(refusal: Refusal) { toasts.show(wording.refusal(refusal), kind: :error) }

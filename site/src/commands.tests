@@ -220,3 +220,24 @@ test "one Undo too many asks before it takes an installed blade down" {
   tab.click("Redo")
   expect lane(tab, "GM-02") == "tower: K-106; installed: K-104 K-105"
 }
+
+test "a yes to Undo does nothing once another tab has changed the board" {
+  (tab, other) = (open_tab("/"), open_tab("/"))
+  install(tab, "K-105")
+  tab.click("Undo")
+  install(other, "K-106")
+  tab.click("Undo it")
+  expect notice(tab).contains("The board changed in the meantime")
+  expect lane(tab, "GM-02") == "installed: K-104 K-105 K-106"
+}
+
+test "Redo asks too, before it replaces a board that has installed blades" {
+  tab = open_tab("/")
+  tab.click("Start your own")
+  tab.click("Replace")
+  tab.click("Undo")
+  tab.click("Redo")
+  expect tab.has_text(css("dialog"), "Redo a change that takes down 4 blades?")
+  tab.click("Redo it")
+  expect tab.is_visible("No turbines yet")
+}

@@ -51,10 +51,7 @@ pub fn start_over(next: Board) {
   if before != @board { @history.record(before) }
 }
 
-pub table Direction | label: Str {
-  undo              | "Undo"
-  redo              | "Redo"
-}
+pub type Direction = undo | redo
 
 // What Undo or Redo would do, so that the page can ask first.
 pub type Step { direction: Direction, pub readonly before: Board, pub readonly after: Board }

@@ -1,7 +1,7 @@
 // The board as it's drawn: each turbine with its blades and its outlook, in the order they're due.
 import time
 import ./blades { Blade, Name, Tolerance }
-import ./board { Board, Turbine }
+import ./board { Board, Turbine, keeps_installed }
 import ./forecast { Outlook }
 
 pub data Lane {
@@ -42,6 +42,21 @@ pub fn approvals_lost(before: Board, after: Board) -> List<Name> {
     before.turbines.get(name)?.is_approved == true
       and after.turbines.get(name)?.is_approved == false
   })
+}
+
+// The blades that are installed on the first board, and aren't just the same on the second.
+pub fn taken_down(before: Board, after: Board) -> List<Name> {
+  claim result.is_empty() == keeps_installed(before, after)
+
+  var serials = List<Name>()
+  for serial, blade in before.blades {
+    if blade.is_installed()
+        and (after.blades.get(serial) != blade or after.set_of(serial) != before.set_of(serial)) {
+      serials.push(serial)
+    }
+  }
+
+  serials
 }
 
 // How far apart the lightest and heaviest of some blades are, and likewise their moments.
