@@ -1,7 +1,7 @@
 // When blades reach their towers, and what it costs to send one somewhere else. Every road runs
 // through the storage yard, and a blade that's on the road is taken to be halfway along it.
 import time
-import ./blades { Blade, Hold, Name }
+import ./blades { Blade, Hold, Name, Stage }
 import ./board { Board, Route, Turbine, set_size }
 
 pub const port_to_yard_days = 2
@@ -32,6 +32,12 @@ pub fn outlook(board: Board, turbine: Turbine, today: time.Date) -> Outlook {
   claim if result is :on_time(_) { board.is_complete(turbine.name) }
   claim if result is :on_time(_) {
     board.blades_of(turbine).all(blade => not blade.is_damaged())
+  }
+
+  // Nor is a turbine passed off as finished.
+  claim if result == :installed {
+    turbine.serials.size >= 3
+      and every serial in turbine.serials { board.blades.get(serial)?.stage == Stage.installed }
   }
 
   set = board.blades_of(turbine)

@@ -1,4 +1,3 @@
-import ./blades { Stage }
 import ./fixtures { add_set, day, empty_yard }
 
 fn outlook_of(board: Board, name: Name) -> Outlook {

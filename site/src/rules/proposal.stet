@@ -142,7 +142,14 @@ pub fn Proposal.extra_km(self) -> Int { @hauls().sum(haul => haul.extra_km) }
 // What a proposal does to one turbine's date. `turbine` is as it would be afterward.
 pub data Effect { turbine: Turbine, was: Outlook, now: Outlook }
 
-pub fn Effect.is_rescue(self) -> Bool { @now.keeps_date() and not @was.keeps_date() }
+pub fn Effect.is_rescue(self) -> Bool {
+  claim if result {
+    @now is :on_time(_) | :installed and @was is not :on_time(_) | :installed
+  }
+
+  @now.keeps_date() and not @was.keeps_date()
+}
+
 pub fn Effect.is_loss(self) -> Bool { @was.keeps_date() and not @now.keeps_date() }
 
 pub fn Effect.is_delay(self) -> Bool {
@@ -156,8 +163,13 @@ pub fn Proposal.effects(self, today: time.Date) -> List<Effect> {
       or any effect in result { effect.turbine == turbine }
   }
 
+  // What's promised is what the board will forecast once the swaps are made.
+  claim every effect in result { is_forecast(effect, @before, @after, today) }
+
   var effects = List<Effect>()
   for name, turbine in @after.turbines {
+    invariant every effect in effects { is_forecast(effect, @before, @after, today) }
+
     earlier = @before.turbines.get(name) else panic("a swap adds no turbine")
     if earlier.serials == turbine.serials { continue }
     was = forecast.outlook(@before, earlier, today)
@@ -165,4 +177,11 @@ pub fn Proposal.effects(self, today: time.Date) -> List<Effect> {
   }
 
   effects.sorted_by(effect => effect.turbine.install_on)
+}
+
+spec fn is_forecast(effect: Effect, before: Board, after: Board, today: time.Date) -> Bool {
+  after.turbines.get(effect.turbine.name) == effect.turbine
+    and effect.now == forecast.outlook(after, effect.turbine, today)
+    and before.turbines.get(effect.turbine.name) is some(earlier)
+    and effect.was == forecast.outlook(before, earlier, today)
 }
