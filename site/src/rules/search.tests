@@ -174,3 +174,12 @@ test "three spares in the yard are found behind ninety that would come too late"
   for serial in ["X", "Y", "Z"] { add_spare(edit board, serial, 100) }
   expect options(board, "A").first() == "X>A Y>A Z>A"
 }
+
+test "a chain that displaces several others doesn't let worse ones in" {
+  // Here the best chain is found late, and moves only blades that the three before it all moved.
+  found = find(fixtures.troubled_board(27_943), "A").options
+  expect found.size == 3
+  for option in found {
+    expect option.effects(day(0)).any(effect => effect.turbine.name == "A" and effect.is_rescue())
+  }
+}
