@@ -109,14 +109,33 @@ fn ways_to_finish(board: Board, chosen: [Handover]) -> List<List<Swap>> {
 
 fn is_same_chain(a: [Swap], b: [Swap]) -> Bool { a.size == b.size and a.all(swap => b.has(swap)) }
 
+// The ranks of the best three that refill every set, without any that moves all of a better one's
+// blades.
+fn best_that_refill(ranked: [(List<Int>, List<Swap>)]) -> List<List<Int>> {
+  var ranks = List<List<Int>>(), kept = List<List<Swap>>()
+  for (rank, swaps) in ranked.sorted_by(it => it.0) {
+    if rank[0] > 0 or kept.size == 3 { break }
+    if kept.any(better => better.all(swap => swaps.any(it => it.serial == swap.serial))) {
+      continue
+    }
+
+    ranks.push(rank)
+    kept.push(swaps)
+  }
+
+  ranks
+}
+
 fn compare_with_every_chain(seed: Int) {
   board = troubled_board(seed)
   chains = all_chains(board)
-  least = chains.filter_map(swaps => disruption(Proposal(board, swaps))).min()
+  ranked = chains.filter_map(swaps => (try disruption(Proposal(board, swaps)), swaps))
+  least = ranked.map(it => it.0).min()
   options = find_regroupings(board, target_of(board), day(0)).options
   ranks = options.map(option => disruption(option) else panic("an option has to help A"))
   expect ranks.first() == least
   expect ranks == ranks.sorted()
+  expect ranks.filter(rank => rank[0] == 0) == best_that_refill(ranked)
   expect options.all(option => chains.any(chain => is_same_chain(chain, option.swaps)))
   expect options.all(option => option.after.is_approved("A"))
 }
@@ -127,6 +146,10 @@ const fixed_boards = 2000
 test "the first option is the best of every chain, whatever is wrong with the set" {
   set_time_limit(5m)
   compare_with_every_chain(each(0..fixed_boards))
+}
+
+test "the options are still the best where one chain displaces several" {
+  compare_with_every_chain(27_943)
 }
 
 test "the first option is the best of every chain on new boards too" (seed: Int) {
