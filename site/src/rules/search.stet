@@ -54,7 +54,13 @@ pub fn find_regroupings(
   Findings { options, longest_tried }
 }
 
-data Search { best: Shortlist, leaves_short: Bool, effort_left: Int, longest_tried: Int = 0 }
+data Search {
+  best: Shortlist,
+  leaves_short: Bool,
+  effort_left: Int,
+  longest_tried: Int = 0,
+  has_freed_room: Bool = false,
+}
 
 // Tries every length in turn, so that running out of effort loses only the longest chains.
 fn run_search(pool: Pool, wanted: Size, effort: Int, leaves_short: Bool = false) -> Search {
@@ -69,6 +75,11 @@ fn run_search(pool: Pool, wanted: Size, effort: Int, leaves_short: Bool = false)
     search.try_cheapest_first(pool, openings, length)
     if search.effort_left < 0 { break }
     search.longest_tried = length
+  }
+
+  // One chain can displace several, and so make room for some that were passed over.
+  while replace(edit search.has_freed_room, false) and search.effort_left >= 0 {
+    search.try_cheapest_first(pool, openings, longest_chain)
   }
 
   search
@@ -90,7 +101,9 @@ fn Search.try_cheapest_first(edit self, pool: Pool, chains: [Chain], links_left:
 
 fn Search.extend(edit self, pool: Pool, chain: Chain, links_left: Int) {
   set = chain.to_fill.get(chain.settled) else {
+    listed = @best.entries.size
     if @leaves_short == (chain.cost.sets_left_short > 0) { @best.offer(pool.finish(chain)) }
+    if @best.entries.size < listed { @has_freed_room = true }
     return
   }
 
