@@ -241,3 +241,12 @@ test "Redo asks too, before it replaces a board that has installed blades" {
   tab.click("Redo it")
   expect tab.is_visible("No turbines yet")
 }
+
+test "Undo still works while the browser has no room to save" {
+  tab = open_tab("/")
+  tab.set_storage_full(true)
+  tab.click("Approve SF-03")
+  expect is_approved(tab, "SF-03") and tab.has_text(css("[role=alert]"), "couldn't be saved")
+  tab.click("Undo")
+  expect not is_approved(tab, "SF-03")
+}
