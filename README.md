@@ -7,25 +7,35 @@ A transport board that keeps wind turbine blades in balanced sets of three, and 
     stet test           # runs the tests, some of them in Chromium
     stet release        # writes the site to site/dist
 
+## Questions for the owner
+
+1. **May a chain send another set's sound blade to the spares?** Today it can't. Say that B lends a blade, and no spare matches both that it keeps, though two spares match one of them. The page then offers to leave B incomplete, when three swaps would keep every set whole. Allowing that, and trades between two other sets, gave a better first option on 12 of 1,354 drawn boards, and saved a set on 3. It would break up more sets, and large boards would be cut short sooner.
+2. **Is four swaps enough?** If a ship delays all three of a set's blades, trading them for a later turbine's takes six. So the page offers to leave that turbine short, and it has to be refilled by a second chain.
+3. **Can a blade be both delayed and damaged?** Today it has one hold. Holding a delayed blade for damage forgets the delay, so releasing it can show "On time" for a blade that's still at sea. Keeping both would change what's saved.
+4. **How should a mistaken installation be corrected?** Undo does it after a yes, but only until the page is reloaded. After that it takes a backup. Refusing Undo would keep "never reassigned" to the letter, and make every slip permanent.
+5. **Should a damaged blade stop the other two from being installed?** Today its set stays approved, so they can go up, and its replacement then has to match them.
+6. **Should removing a blade or a turbine ask first?** Today it's one click, which Undo reverses. The notice names the set that a removed blade breaks only if that set was approved.
+7. **Is this storage safe enough?** A browser that's killed can lose its last minute of changes. Stet's `:unsent` area wouldn't, but saved boards would have to be moved to it. And a saved board that can't be read is replaced at the next change. Its text is kept under the key "board.unread", but the page has no way to download it, and only the Board screen warns of it.
+
 ## Using it
 
 The first visit shows a sample project with one damaged blade and one delayed one. Press **Review** on either.
 
 - **Drag a blade** through port, storage yard, on the road, at the tower and installed, or to another turbine. Its handle works by the keys too.
 - **Click a blade** to hold it for damage or delay, move it or correct its measurements. If a hold puts a date at risk, the page offers chains of swaps, each with its extra hauling and the dates that it rescues. Cards that would read alike name the moves that tell them apart. The same search fills a set that's empty, short or out of balance.
-- **Blades** lists them all, and imports and exports CSV. **Models and sites** has the tolerances and the roads.
-- The folder button downloads or restores a backup, or starts an empty board. Ctrl+Z undoes a change, until the page is reloaded or another tab changes the board.
+- **Blades** lists them all, and imports and exports CSV. An imported blade is a spare at the port, and keeps its hold. A file is refused if it lists a blade as installed, or has a hold that can't be read. **Models and sites** has the tolerances and the roads.
+- The folder button downloads or restores a backup, or starts an empty board. Ctrl+Z undoes a change, until the page is reloaded or another tab changes the board. It asks first if that would take down an installed blade.
 
 ## The rules, and what's proved
 
 These are proved for every board and every change that's made to one:
 
 1. An approved set has exactly three blades of one model, and no two of them differ by more than the tolerance, in mass or in moment. So a new measurement or tolerance that breaks a set withdraws its approval.
-2. No blade is in two sets, or twice in one.
+2. No blade is in two sets, or twice in one. A blade is added only if no serial on the board has the same standard form. Which spellings share a form is only tested.
 3. An installed blade is in a set, at that turbine's site, and isn't on hold. It stays installed, on the same turbine and with the same measurements.
 4. A proposed swap names every set that was complete and that it would leave incomplete, and so does a drag. Complete means three blades within the tolerance. Neither is applied if the board has changed since it was worked out. A drag is applied only after a yes for each set that it breaks, and for a blade that it installs.
 5. A blade is installed only from an approved set, on that set's turbine, and not while it's on hold.
-6. A set that's incomplete, or has a damaged blade, is never forecast to be on time. Nor is one with a blade that's forecast to arrive after its date. A blade at the port or in the yard is forecast to take the whole of any delay and of the road ahead.
+6. A set that's incomplete, or has a damaged blade, is never forecast to be on time. Nor is one with a blade that's forecast to arrive after its date. A blade at the port or in the yard is forecast to take the whole of any delay and of the road ahead. A turbine is called installed only if all three of its blades are. A chain counts a date as rescued only if it was at risk, and the board that the chain makes has it on time or installed.
 7. A blade that's still at the port or in the yard adds no hauling when it changes sets.
 8. A blade that goes from a tower to the road is on that site's road, even if it changes sets in the same move. A blade that's at the wrong site, or on its road, is forecast to take longer to reach its own tower than it would from the yard. How much longer, and the turbine's date that follows from it, are only tested.
 9. Applying a chain makes each swap that it lists, and changes nothing else but approvals. A set is approved afterward exactly if it's complete, and either was approved or is the one that the chain was made for.
@@ -33,9 +43,9 @@ These are proved for every board and every change that's made to one:
 
 Where the proofs stop:
 
-- **Replacing the board.** Undo, Redo, restoring a backup and starting a new board replace all of it, so they can take an installed blade down, or bring one in. Undo is how to take back an installation that was recorded by mistake. It's proved that a backup or a new board comes in only after a yes.
-- **Saving.** Every other handler, including one that's added later, has to save by `state.change`, and to prove there that it keeps rules 3, 5 and 8. That function and the three beside it, which replace the board, are only tested. These claims rest on Stet's experimental model of a page.
-- **Reading.** Rules 1 and 2, and the first sentence of rule 3, are checked at run time whenever a saved board or a backup is read. One that breaks them isn't opened.
+- **Replacing the board.** Undo, Redo, restoring a backup and starting a new board replace all of it, so they can take an installed blade down, or bring one in. It's proved that a backup or a new board comes in only after a yes, and so does an Undo or a Redo that disturbs an installed blade. What the question says is only tested.
+- **Saving.** Every other handler, including one that's added later, has to save by `state.change`, and to prove there that it keeps rules 3, 5 and 8. That function and the two beside it, which replace the board, are only tested. These claims rest on Stet's experimental model of a page.
+- **Reading.** Rules 1 and 2, and the first sentence of rule 3, are checked at run time whenever a saved board or a backup is read. One that breaks them isn't opened. Serials are compared there just as they're spelled, so a board that already has one blade under two spellings still opens.
 - **Panics.** The claims are about calls that return, and none says that the page never panics.
 
 Most claims are in site/src/rules, where guarantees.stet restates the main ones as harms that can't happen, with its own arithmetic for balance. Those about handlers are in app.stet, state.stet and commands.stet.
@@ -43,19 +53,19 @@ Most claims are in site/src/rules, where guarantees.stet restates the main ones 
 The rest is only tested:
 
 - **That the page shows what the rules say, and asks them the right thing.** That includes which cell a blade was dropped on, the words of rule 4's warnings, and the tick that a chain needs. On generated boards, the swaps and the warning that the dialog shows are compared with what it then saves.
-- **The search.** On 2,000 small generated boards and more, its first option is compared with every chain, as that's defined below. There any set may be empty, short, out of balance, late or held, and a chain may leave sets short. The other options are checked to be chains and in order, but not to be the next best. A search that's cut short is checked against the length that it reports. Large boards have only examples. Whatever it finds goes through the proved rules.
-- **The other figures** for days and kilometers, the drawings, CSV files, Undo and two tabs at once.
+- **The search.** On 2,000 small generated boards and more, its first option is compared with every chain, as that's defined below. There any set may be empty, short, out of balance, late or held, and a chain may leave sets short. The other options are checked to be chains and in order, and those that refill every set to be the next best. A search that's cut short is checked against the length that it reports. On drawn farms of up to 50 sets or 120 spares, the first option is compared only with borrowing from one set or taking spares from the yard. Whatever it finds goes through the proved rules.
+- **The other figures** for days and kilometers, the drawings, CSV files, which board Undo brings back, and two tabs at once.
 
 ## What the brief left open
 
 - **Balance** is a blade's mass in kg and its static moment in kg·m, both in whole numbers. Each model has a tolerance for each, and a gap of exactly the tolerance is allowed.
 - **Least disruptive** means, in this order: the fewest sets left short, dates missed, days late, blades moved that have left the yard, extra kilometers, blades moved in all and blades left missing from sets. A tie after that goes to the chain that disturbs the sets needed last, and then to the one whose short sets are needed last. So three swaps in the yard beat two that turn a truck round.
-- **A chain** has at most four swaps, and only the set that it's for sends blades to the spares. Each other set gets a matching blade for each that it gives, or else gets none and is left short, which a partly built rotor never is. No two of those sets trade with each other. If there are too many chains to try, the shorter ones come first, and the dialog says how far it got. That length is for chains that refill every set. Those that leave one short get less effort, so on a large board the best of them may be missed.
+- **A chain** has at most four swaps, and only the set that it's for sends blades to the spares. Each other set gets a matching blade for each that it gives, or else gets none and is left short, which a partly built rotor never is. No two of those sets trade with each other. If there are too many chains to try, the shorter ones come first, and the dialog says how far it got. No chain of that length or less beats the first option, but a longer one may. If some chain refills every set, those that leave one short get less effort, so on a large board the best of them may be missed.
 - **Every road runs through the yard.** The port is 2 days from it, and a blade on the road counts as halfway. Extra hauling is the way out and back for a blade that's no longer wanted where it was sent, or 2 km between towers of one site. Trucks and cranes aren't scheduled.
 - **A swap changes sets, and moves no truck.** A blade that's at the wrong site, or on its road, is marked "Recall from …". It keeps the mark when it goes from that tower to the road, even in a move that also changes its set. It then counts as halfway back to the yard, with the whole haul to its own site still ahead. The mark goes once the blade is moved to the port, the yard, its own tower or Installed, or is given to a set at the site that it's marked with.
 - **A held blade stays in its set,** which keeps its approval, until it's swapped out. A damaged blade is never offered to a set. A delayed one can travel from the date that you give, so it may be traded to a later turbine.
 - **Applying a chain approves the set that it's for,** and keeps the approval of each other set that's still complete.
-- **Serials are kept in capitals,** so that one blade can't be entered twice. To change a name, a serial or the model of a blade or a turbine, remove the record and add it again.
+- **Serials are kept in a standard form,** so that one blade can't be entered twice. That's in capitals, with plain dashes, single spaces and no hidden characters. K-101 and K101 are different blades, and so are serials with look-alike letters from different alphabets. To change a name, a serial or the model of a blade or a turbine, remove the record and add it again.
 
 ## The code
 
