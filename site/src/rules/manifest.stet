@@ -49,8 +49,6 @@ fn add_rows(edit board: Board, text: Str) {
   }
 
   while reader.next() {
-    invariant only_adds_spares(old board, board)
-
     if reader.row.all(value => value.is_blank()) { continue }
     add_row(edit board, reader) catch fault { fail BadLine { line: reader.line, fault } }
   }

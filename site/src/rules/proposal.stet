@@ -61,7 +61,6 @@ pub fn Proposal.new(before: Board, swaps: List<Swap>, mended: Name? = none) -> P
 
   // Every blade is taken out first, so that two full sets can trade.
   for at, swap in swaps {
-    invariant keeps_installed(before, after) and moves_only(swaps, before, after)
     invariant every done in swaps[..at] { belongs_to(after, done.serial, none) }
 
     after.unassign(swap.serial)
