@@ -106,3 +106,13 @@ test "a serial that's pasted with another dash or a hidden character is still th
   expect notice(tab).contains("K-101 is already on the board.")
   expect lane(tab, "Spares") == "port: K-120; yard: K-119 P-210"
 }
+
+test "a delayed blade is still delayed after it's held for damage and released" {
+  tab = open_tab("/")
+  tab.click("Open P-203")
+  tab.click("Hold for damage")
+  tab.click("Not now")
+  tab.click("Open P-203")
+  tab.click(css(".held.danger button"))
+  expect outlook(tab, "SF-01") == "6 days late"
+}
