@@ -66,6 +66,10 @@ const minus_sign: Char = '\u{2212}'
 pub fn Blade.is_installed(self) -> Bool { @stage == :installed }
 pub fn Blade.is_damaged(self) -> Bool { @hold is some(:damaged) }
 
+pub fn Blade.delayed_until(self) -> time.Date? {
+  if @hold is some(:delayed(until)) { until } else { none }
+}
+
 pub fn Tolerance.allows(self, a: Balance, b: Balance) -> Bool {
   claim result
     == (max(a.mass, b.mass) - min(a.mass, b.mass) <= @mass

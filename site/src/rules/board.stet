@@ -80,6 +80,7 @@ pub type Board {
   claim every method { installs_only_approved(old self, self) }
   claim every method except [approve] { approves_nothing(old self, self) }
   claim every method { takes_no_shortcut(old self, self) }
+  claim every method { keeps_other_hold(old self, self) }
 
 pub Board is Json
 
@@ -100,7 +101,10 @@ fn is_balanced(turbine: Turbine, blades: Map<Name, Blade>, models: Map<Name, Tol
 
 // The rules about how a board may change.
 pub spec fn may_follow(was: Board, now: Board) -> Bool {
-  keeps_installed(was, now) and installs_only_approved(was, now) and takes_no_shortcut(was, now)
+  keeps_installed(was, now)
+    and installs_only_approved(was, now)
+    and takes_no_shortcut(was, now)
+    and keeps_other_hold(was, now)
 }
 
 // Each blade that was installed is just as it was, on the same turbine and on no other.
@@ -130,6 +134,15 @@ pub spec fn takes_no_shortcut(was: Board, now: Board) -> Bool {
   every serial, blade in was.blades {
     if blade.stage.has_left_yard() and now.blades.get(serial)?.stage == Stage.road {
       now.blades.get(serial)?.sent_to == blade.sent_to
+    }
+  }
+}
+
+// If a blade's hold for damage changes, its delay doesn't, and the other way round.
+pub spec fn keeps_other_hold(was: Board, now: Board) -> Bool {
+  every serial, blade in was.blades {
+    if now.blades.get(serial) is some(later) {
+      later.is_damaged() == blade.is_damaged() or later.delayed_until() == blade.delayed_until()
     }
   }
 }

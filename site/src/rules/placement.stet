@@ -1,8 +1,8 @@
 // What dropping a blade somewhere on the board would do, so that the page can ask first.
 import ./blades { Blade, Name, Stage }
 import ./board {
-  Board, Refusal, belongs_to, has_same_plan, installs_only_approved, keeps_installed, may_follow,
-  may_join, stays_in_its_set, takes_no_shortcut,
+  Board, Refusal, belongs_to, has_same_plan, installs_only_approved, keeps_installed,
+  keeps_other_hold, may_follow, may_join, stays_in_its_set, takes_no_shortcut,
 }
 import ./proposal { OutOfDate }
 
@@ -16,6 +16,7 @@ pub type Placement {
   claim keeps_installed(@before, @after)
   claim installs_only_approved(@before, @after)
   claim takes_no_shortcut(@before, @after)
+  claim keeps_other_hold(@before, @after)
   claim every name: Name {
     if @before.is_complete(name) { @after.is_complete(name) or @breaks.has(name) }
   }
