@@ -11,7 +11,6 @@ A transport board that keeps wind turbine blades in balanced sets of three, and 
 
 1. **May a chain send another set's sound blade to the spares?** Today it can't. Say that B lends a blade, and no spare matches both that it keeps, though two spares match one of them. The page then offers to leave B incomplete, when three swaps would keep every set whole. Allowing that, and trades between two other sets, gave a better first option on 12 of 1,354 drawn boards, and saved a set on 3. It would break up more sets, and large boards would be cut short sooner.
 2. **Is four swaps enough?** If a ship delays all three of a set's blades, trading them for a later turbine's takes six. So the page offers to leave that turbine short, and it has to be refilled by a second chain.
-3. **Can a blade be both delayed and damaged?** Today it has one hold. Holding a delayed blade for damage forgets the delay, so releasing it can show "On time" for a blade that's still at sea. Keeping both would change what's saved.
 4. **How should a mistaken installation be corrected?** Undo does it after a yes, but only until the page is reloaded. After that it takes a backup. Refusing Undo would keep "never reassigned" to the letter, and make every slip permanent.
 5. **Should a damaged blade stop the other two from being installed?** Today its set stays approved, so they can go up, and its replacement then has to match them.
 6. **Should removing a blade or a turbine ask first?** Today it's one click, which Undo reverses. The notice names the set that a removed blade breaks only if that set was approved.
@@ -23,7 +22,7 @@ The first visit shows a sample project with one damaged blade and one delayed on
 
 - **Drag a blade** through port, storage yard, on the road, at the tower and installed, or to another turbine. Its handle works by the keys too.
 - **Click a blade** to hold it for damage or delay, move it or correct its measurements. If a hold puts a date at risk, the page offers chains of swaps, each with its extra hauling and the dates that it rescues. Cards that would read alike name the moves that tell them apart. The same search fills a set that's empty, short or out of balance.
-- **Blades** lists them all, and imports and exports CSV. An imported blade is a spare at the port, and keeps its hold. A file is refused if it lists a blade as installed, or has a hold that can't be read. **Models and sites** has the tolerances and the roads.
+- **Blades** lists them all, and imports and exports CSV. An imported blade is a spare at the port, and keeps its holds, which are written like `damaged`, `delayed to 2027-03-12` or `damaged and delayed to 2027-03-12`. A file is refused if it lists a blade as installed, or has a hold that can't be read. **Models and sites** has the tolerances and the roads.
 - The folder button downloads or restores a backup, or starts an empty board. Ctrl+Z undoes a change, until the page is reloaded or another tab changes the board. It asks first if that would take down an installed blade.
 
 ## The rules, and what's proved
@@ -40,11 +39,12 @@ These are proved for every board and every change that's made to one:
 8. A blade that goes from a tower to the road is on that site's road, even if it changes sets in the same move. A blade that's at the wrong site, or on its road, is forecast to take longer to reach its own tower than it would from the yard. How much longer, and the turbine's date that follows from it, are only tested.
 9. Applying a chain makes each swap that it lists, and changes nothing else but approvals. A set is approved afterward exactly if it's complete, and either was approved or is the one that the chain was made for.
 10. A drag puts the blade in the set and at the stage that were asked for, and moves no other blade. Short of installing, a blade that isn't installed is always accepted at any stage of its own set, or of one of its model that has room.
+11. Adding or releasing one of a blade's holds never changes the other.
 
 Where the proofs stop:
 
 - **Replacing the board.** Undo, Redo, restoring a backup and starting a new board replace all of it, so they can take an installed blade down, or bring one in. It's proved that a backup or a new board comes in only after a yes, and so does an Undo or a Redo that disturbs an installed blade. What the question says is only tested.
-- **Saving.** Every other handler, including one that's added later, has to save by `state.change`, and to prove there that it keeps rules 3, 5 and 8. That function and the two beside it, which replace the board, are only tested. These claims rest on Stet's experimental model of a page.
+- **Saving.** Every other handler, including one that's added later, has to save by `state.change`, and to prove there that it keeps rules 3, 5, 8 and 11. That function and the two beside it, which replace the board, are only tested. These claims rest on Stet's experimental model of a page.
 - **Reading.** Rules 1 and 2, and the first sentence of rule 3, are checked at run time whenever a saved board or a backup is read. One that breaks them isn't opened. Serials are compared there just as they're spelled, so a board that already has one blade under two spellings still opens.
 - **Panics.** The claims are about calls that return, and none says that the page never panics.
 
@@ -63,6 +63,7 @@ The rest is only tested:
 - **A chain** has at most four swaps, and only the set that it's for sends blades to the spares. Each other set gets a matching blade for each that it gives, or else gets none and is left short, which a partly built rotor never is. No two of those sets trade with each other. If there are too many chains to try, the shorter ones come first, and the dialog says how far it got. No chain of that length or less beats the first option, but a longer one may. If some chain refills every set, those that leave one short get less effort, so on a large board the best of them may be missed.
 - **Every road runs through the yard.** The port is 2 days from it, and a blade on the road counts as halfway. Extra hauling is the way out and back for a blade that's no longer wanted where it was sent, or 2 km between towers of one site. Trucks and cranes aren't scheduled.
 - **A swap changes sets, and moves no truck.** A blade that's at the wrong site, or on its road, is marked "Recall from …". It keeps the mark when it goes from that tower to the road, even in a move that also changes its set. It then counts as halfway back to the yard, with the whole haul to its own site still ahead. The mark goes once the blade is moved to the port, the yard, its own tower or Installed, or is given to a set at the site that it's marked with.
+- **A blade can be both damaged and delayed.** Each hold is added and released by itself, and both are shown. While it's damaged, it's treated as any damaged blade is.
 - **A held blade stays in its set,** which keeps its approval, until it's swapped out. A damaged blade is never offered to a set. A delayed one can travel from the date that you give, so it may be traded to a later turbine.
 - **Applying a chain approves the set that it's for,** and keeps the approval of each other set that's still complete.
 - **Serials are kept in a standard form,** so that one blade can't be entered twice. That's in capitals, with plain dashes, single spaces and no hidden characters. K-101 and K101 are different blades, and so are serials with look-alike letters from different alphabets. To change a name, a serial or the model of a blade or a turbine, remove the record and add it again.

@@ -1,7 +1,8 @@
 // The changes that the coordinator makes, each with its questions and its notices.
+import time
 import widgets/dialog
 import widgets/toasts
-import ./rules/blades { Hold, Name, Stage }
+import ./rules/blades { Name, Stage }
 import ./rules/board { Board, Refusal }
 import ./rules/placement { Placement }
 import ./rules/proposal { Proposal }
@@ -37,9 +38,16 @@ pub fn approve(name: Name) {
   save("The set for {name} is approved.", board => board.approve(name))
 }
 
-// If the hold puts a date at risk, this goes straight on to the ways of rescuing it.
-pub fn hold(serial: Name, reason: Hold) {
-  if not save("{serial} is on hold.", board => board.set_hold(serial, reason)) { return }
+pub fn hold_for_damage(serial: Name) {
+  if save("{serial} is on hold.", board => board.set_damaged(serial, true)) { offer_rescue(serial) }
+}
+
+pub fn hold_for_delay(serial: Name, until: time.Date) {
+  if save("{serial} is on hold.", board => board.set_delay(serial, until)) { offer_rescue(serial) }
+}
+
+// If a hold puts a date at risk, the page goes straight on to the ways of rescuing it.
+fn offer_rescue(serial: Name) {
   if state.board.set_of(serial) is some(name) and state.lane_of(name)?.is_at_risk() == true {
     navigation.open(:regroup(name))
   }

@@ -1,7 +1,7 @@
 // How the page puts the rules' answers into words.
 import locale
 import time
-import ./rules/blades { Blade, Hold, Name }
+import ./rules/blades { Blade, Name }
 import ./rules/board { Refusal }
 import ./rules/forecast { Outlook }
 import ./rules/manifest { BadLine }
@@ -36,11 +36,15 @@ pub table tone(forecast: Outlook) -> Literal {
   else        => "danger"
 }
 
-pub fn hold(reason: Hold) -> Text {
-  match reason {
-    :damaged => "Damaged"
-    :delayed(until) => "Delayed to {day(until)}"
-  }
+pub const damage = "Damaged"
+
+pub fn delay(until: time.Date) -> Text { "Delayed to {day(until)}" }
+
+pub fn holds(blade: Blade) -> List<Text> {
+  var words = List<Text>()
+  if blade.is_damaged() { words.push(damage) }
+  if blade.delayed_until() is some(until) { words.push(delay(until)) }
+  words
 }
 
 pub const out_of_date = "The board changed in the meantime, so nothing was done. Please try again."
@@ -66,7 +70,7 @@ pub fn bad_line(bad: BadLine) -> Text {
     :not_csv => "This can't be read as a row of the table."
     :no_column(name) => "There's no column called {name}."
     :bad_cell("serial" | "model") => "The serial or the model is blank, or too long."
-    :bad_cell("hold") => `A hold has to be blank, "damaged" or like "delayed to 2027-03-31".`
+    :bad_cell("hold") => `A hold has to be blank, "damaged", or like "delayed to 2027-03-31" or "damaged and delayed to 2027-03-31".`
     :bad_cell(column) => "{column} has to be a whole number above 0, in plain digits."
     :installed(serial) => "{serial} is listed as installed, so it can't become a spare. To move a whole board, use a backup."
     :refused(reason) => refusal(reason)
@@ -77,7 +81,7 @@ pub fn bad_line(bad: BadLine) -> Text {
 
 // Why a turbine's date is at risk.
 pub fn trouble(lane: Lane) -> Text {
-  delayed = lane.blades.filter(blade => blade.hold is some(:delayed(_)))
+  delayed = lane.blades.filter(blade => blade.delayed_until() is not none)
   match lane.outlook {
     :damaged => "{subject(lane.blades.filter(blade => blade.is_damaged()))} damaged."
     :late(count) if not delayed.is_empty() =>
@@ -144,7 +148,7 @@ pub fn moves(chain: [Swap]) -> Text {
 // Where a swapped blade is, and what that means for the trucks.
 pub fn journey(haul: Haul) -> Text {
   blade = haul.blade
-  held = if blade.hold is some(reason) { "{hold(reason)}. " } else { "" }
+  held = holds(blade).map(hold => "{hold}. ").join("")
   sent_to = blade.sent_to else return "{held}Still {blade.stage.whereabouts}."
   place = match blade.stage {
     :road if haul.from?.site == sent_to => "On the road to {sent_to}"

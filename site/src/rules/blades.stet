@@ -30,8 +30,15 @@ pub Stage is Json
 pub fn Stage.has_left_yard(self) -> Bool { self is :road | :tower | :installed }
 
 // A damaged blade can't be used at all. A delayed one can travel on from its date.
-pub type Hold = damaged | delayed(until: time.Date)
+pub type Hold = damaged | delayed(until: time.Date) | damaged_and_delayed(until: time.Date)
 pub Hold is Json
+
+pub table hold_for(is_damaged: Bool, delayed_until: time.Date?) -> Hold? {
+  false | none        => none
+  true  | none        => :damaged
+  false | some(until) => :delayed(until)
+  true  | some(until) => :damaged_and_delayed(until)
+}
 
 pub data Blade is Json {
   key serial: Name,
@@ -64,10 +71,10 @@ fn is_dash(character: Char) -> Bool {
 const minus_sign: Char = '\u{2212}'
 
 pub fn Blade.is_installed(self) -> Bool { @stage == :installed }
-pub fn Blade.is_damaged(self) -> Bool { @hold is some(:damaged) }
+pub fn Blade.is_damaged(self) -> Bool { @hold is some(:damaged | :damaged_and_delayed(_)) }
 
 pub fn Blade.delayed_until(self) -> time.Date? {
-  if @hold is some(:delayed(until)) { until } else { none }
+  if @hold is some(:delayed(until) | :damaged_and_delayed(until)) { until } else { none }
 }
 
 pub fn Tolerance.allows(self, a: Balance, b: Balance) -> Bool {

@@ -2,7 +2,7 @@
 // read a Board but can't write its fields, so the claims on it hold everywhere on the page.
 import json { Json }
 import time
-import ./blades { Balance, Blade, Hold, Name, Stage, Tolerance, standard_serial }
+import ./blades { Balance, Blade, Name, Stage, Tolerance, hold_for, standard_serial }
 
 pub const set_size = 3
 
@@ -365,19 +365,43 @@ fn Board.destination(self, blade: Blade, stage: Stage) -> Name? {
   turbine.site
 }
 
-// Puts a blade on hold, or with none releases it. It stays in its set until it's swapped out.
-pub fn Board.set_hold(edit self, serial: Name, hold: Hold?) {
+// Holds a blade for damage, or releases that hold. It stays in its set until it's swapped out.
+pub fn Board.set_damaged(edit self, serial: Name, is_damaged: Bool) {
   claim succeeds == ((old @blades).get(serial) is some(blade) and blade.stage != :installed)
-  claim alters_only(serial, old self, self)
   claim if succeeds {
-    (old @blades).get(serial) is some(was) and @blades.get(serial) == Blade { ..was, hold }
+    alters_only_holds(serial, old self, self) and @blades.get(serial)?.is_damaged() == is_damaged
   } else {
     identical(self, old self)
   }
 
+  claim @blades.get(serial)?.delayed_until() == (old @blades).get(serial)?.delayed_until()
+
   @check_not_installed(serial)
   edit blade = @blades.get(serial) else fail Refusal.unknown(serial)
-  blade.hold = hold
+  blade.hold = hold_for(is_damaged, blade.delayed_until())
+}
+
+// Holds a blade until a date, or with none releases that hold.
+pub fn Board.set_delay(edit self, serial: Name, until: time.Date?) {
+  claim succeeds == ((old @blades).get(serial) is some(blade) and blade.stage != :installed)
+  claim if succeeds {
+    alters_only_holds(serial, old self, self) and @blades.get(serial)?.delayed_until() == until
+  } else {
+    identical(self, old self)
+  }
+
+  claim @blades.get(serial)?.is_damaged() == (old @blades).get(serial)?.is_damaged()
+
+  @check_not_installed(serial)
+  edit blade = @blades.get(serial) else fail Refusal.unknown(serial)
+  blade.hold = hold_for(blade.is_damaged(), until)
+}
+
+spec fn alters_only_holds(serial: Name, was: Board, now: Board) -> Bool {
+  alters_only(serial, was, now)
+    and was.blades.get(serial) is some(blade)
+    and now.blades.get(serial) is some(later)
+    and later == Blade { ..blade, hold: later.hold }
 }
 
 // Corrects a blade's measurements. Its set stays approved only if it's still within the tolerance.

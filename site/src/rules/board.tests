@@ -41,10 +41,10 @@ test "only a blade of an approved set is installed, and not while it's held" {
   var board = empty_yard()
   add_set(edit board, "A", [100, 100, 100])
   add_set(edit board, "B", [100, 100])
-  board.set_hold("A1", :delayed(day(3)))
+  board.set_delay("A1", day(3))
   expect board.move_to("A1", :installed) fails :held("A1")
   expect board.move_to("B1", :installed) fails :not_approved("B")
-  board.set_hold("A1", none)
+  board.set_delay("A1", none)
   board.move_to("A1", :installed)
 }
 
@@ -56,7 +56,7 @@ test "an installed blade stays where it is" {
   expect board.assign("A1", "B") fails :installed("A1")
   expect board.unassign("A1") fails :installed("A1")
   expect board.move_to("A1", :tower) fails :installed("A1")
-  expect board.set_hold("A1", :damaged) fails :installed("A1")
+  expect board.set_damaged("A1", true) fails :installed("A1")
 }
 
 test "a spare isn't sent out, but one at a site can be brought back" {

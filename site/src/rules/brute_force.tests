@@ -1,5 +1,5 @@
 // Compares the search with trying every chain, on generated boards.
-import ./blades { Hold, Name, Stage }
+import ./blades { Name, Stage }
 import ./board { Board }
 import ./fixtures {
   Offset, Step, YardSet, add_set, add_spare, board_needing_two, day, empty_yard, target_of,
@@ -24,13 +24,18 @@ fn add_drawn(edit board: Board, name: Name, set: DrawnSet, is_target: Bool) {
     serial: Name = "{name}{index + 1}"
     if is_target and index == 0 {
       board.move_to(serial, if blade.stage == :installed { :yard } else { blade.stage })
-      board.set_hold(serial, if blade.trouble == :delay { :delayed(day(6)) } else { :damaged })
+      if blade.trouble == :delay {
+        board.set_delay(serial, day(6))
+      } else {
+        board.set_damaged(serial, true)
+      }
+
       continue
     }
 
     board.move_to(serial, blade.stage)
-    if blade.trouble == :delay and blade.stage == :port { board.set_hold(serial, :delayed(day(3))) }
-    if blade.trouble == :damage and blade.stage == :road { board.set_hold(serial, :damaged) }
+    if blade.trouble == :delay and blade.stage == :port { board.set_delay(serial, day(3)) }
+    if blade.trouble == :damage and blade.stage == :road { board.set_damaged(serial, true) }
   }
 }
 

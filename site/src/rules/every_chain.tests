@@ -19,7 +19,10 @@ fn all_handovers(board: Board) -> List<Handover> {
   turbines = board.turbines.values()
   for to in 0..turbines.size {
     for serial, blade in board.blades {
-      if blade.stage == :installed or blade.hold is some(:damaged) { continue }
+      if blade.stage == :installed or blade.hold is some(:damaged | :damaged_and_delayed(_)) {
+        continue
+      }
+
       from = turbines.find_where(turbine => turbine.serials.has(serial))
       if from != to { handovers.push(Handover { blade, from, to }) }
     }

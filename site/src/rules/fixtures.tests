@@ -70,7 +70,7 @@ pub data YardSet { offset: Step, blades: [Step; 3], due: Step }
 pub fn board_needing_two(sets: [YardSet; 3], spare: Offset) -> Board {
   var board = empty_yard()
   add_set(edit board, "A", [100, 100, 100])
-  for serial in ["A1", "A2"] { board.set_hold(serial, :damaged) }
+  for serial in ["A1", "A2"] { board.set_damaged(serial, true) }
   for index, name in ["B", "C", "D"] {
     set = sets[index]
     masses = set.blades.map(step => 110 + 3 * step + 2 * set.offset)
@@ -99,8 +99,8 @@ pub fn troubled_board(seed: Int) -> Board {
     for serial in serials {
       if board.blades.get(serial)?.stage == Stage.installed { continue }
       match rng.below(if name == "A" { 7 } else { 30 }) {
-        0 => board.set_hold(serial, :damaged)
-        1 => board.set_hold(serial, :delayed(day(rng.below(10))))
+        0 => board.set_damaged(serial, true)
+        1 => board.set_delay(serial, day(rng.below(10)))
         2 => board.remove_blade(serial)
         3 => board.unassign(serial)
         4 => board.remeasure(serial, weighing(90 + rng.below(50), moment: 4940 + rng.below(180)))
@@ -110,5 +110,11 @@ pub fn troubled_board(seed: Int) -> Board {
   }
 
   for number in 0..rng.below(3) { add_spare(edit board, "S{number}", 100 + rng.below(40)) }
+  for blade in board.blades.values() {
+    if blade.is_damaged() and rng.below(3) == 0 {
+      board.set_delay(blade.serial, day(rng.below(10)))
+    }
+  }
+
   board
 }

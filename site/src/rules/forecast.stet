@@ -1,7 +1,7 @@
 // When blades reach their towers, and what it costs to send one somewhere else. Every road runs
 // through the storage yard, and a blade that's on the road is taken to be halfway along it.
 import time
-import ./blades { Blade, Hold, Name, Stage }
+import ./blades { Blade, Name, Stage }
 import ./board { Board, Route, Turbine, set_size }
 
 pub const port_to_yard_days = 2
@@ -58,7 +58,7 @@ pub fn days_to_spare_with(board: Board, set: [Blade], turbine: Turbine, today: t
 // The days from today until a blade could be at a tower of this site, if it isn't damaged.
 pub fn days_to_arrive(board: Board, blade: Blade, site: Name, today: time.Date) -> Int {
   if blade.is_installed() { return 0 }
-  waiting = if blade.hold is some(:delayed(until)) { time.days_between(today, until) } else { 0 }
+  waiting = if blade.delayed_until() is some(until) { time.days_between(today, until) } else { 0 }
   max(0, waiting) + days_of_travel(board, blade, site)
 }
 

@@ -54,13 +54,13 @@ test "a date is kept if the slowest blade arrives on the day" {
   var board = empty_yard()
   add_set(edit board, "A", [100, 100, 100], due: 5)
   expect outlook_of(board, "A") == :on_time(2)
-  board.set_hold("A2", :delayed(day(2)))
+  board.set_delay("A2", day(2))
   expect outlook_of(board, "A") == :on_time(0)
-  board.set_hold("A2", :delayed(day(3)))
+  board.set_delay("A2", day(3))
   expect outlook_of(board, "A") == :late(1)
 
   // A delay that has run out doesn't bring the blade any sooner.
-  for serial in ["A1", "A2", "A3"] { board.set_hold(serial, :delayed(day(-9))) }
+  for serial in ["A1", "A2", "A3"] { board.set_delay(serial, day(-9)) }
   expect outlook_of(board, "A") == :on_time(2)
 }
 
@@ -69,7 +69,7 @@ test "a set that's short, unbalanced or damaged has no date" {
   add_set(edit board, "A", [100])
   add_set(edit board, "B", [100, 100, 111])
   add_set(edit board, "C", [100, 100, 100])
-  board.set_hold("C3", :damaged)
+  board.set_damaged("C3", true)
   expect outlook_of(board, "A") == :short(2)
   expect outlook_of(board, "B") == :unbalanced
   expect outlook_of(board, "C") == :damaged

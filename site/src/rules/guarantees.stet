@@ -92,7 +92,7 @@ pub proof fn on_time_means_ready(board: Board, name: Name, today: time.Date) {
       and outlook(board, turbine, today) is :on_time(_) {
     has_three_that_match(board, name) and every serial in turbine.serials {
       board.blades.get(serial) is some(blade)
-        and blade.hold is not some(:damaged)
+        and blade.hold is none | some(:delayed(_))
         and days_to_arrive(board, blade, turbine.site, today)
           <= time.days_between(today, turbine.install_on)
     }
@@ -104,7 +104,7 @@ pub proof fn on_time_means_ready(board: Board, name: Name, today: time.Date) {
 // A blade that's held up, or hasn't set out, still has all of that wait and that road ahead.
 pub proof fn no_blade_comes_early(board: Board, serial: Name, site: Name, today: time.Date) {
   claim if board.blades.get(serial) is some(blade) and board.sites.get(site) is some(route) {
-    waiting = if blade.hold is some(:delayed(until)) {
+    waiting = if blade.hold is some(:delayed(until) | :damaged_and_delayed(until)) {
       max(0, time.days_between(today, until))
     } else {
       0

@@ -24,8 +24,8 @@ fn farm(seed: Int, mishap: Mishap, set_count: Int, spare_count: Int) -> Board {
   )
   for serial in target_of(board).serials {
     match (mishap, serial) {
-      (:one_damaged, "A1") | (:two_damaged, "A1" | "A2") => board.set_hold(serial, :damaged)
-      (:one_delayed, "A1") | (:all_delayed, _) => board.set_hold(serial, :delayed(day(8)))
+      (:one_damaged, "A1") | (:two_damaged, "A1" | "A2") => board.set_damaged(serial, true)
+      (:one_delayed, "A1") | (:all_delayed, _) => board.set_delay(serial, day(8))
       else => {}
     }
   }

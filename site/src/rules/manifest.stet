@@ -2,7 +2,7 @@
 import csv
 import time
 import unicode
-import ./blades { Balance, Hold, Mass, Moment, Name, Stage, standard_serial }
+import ./blades { Balance, Mass, Moment, Name, Stage, standard_serial }
 import ./board { Board, Refusal }
 
 pub const needed_columns: List<Text> = ["serial", "model", "mass_kg", "moment_kgm"]
@@ -10,6 +10,7 @@ pub const needed_columns: List<Text> = ["serial", "model", "mass_kg", "moment_kg
 // How a hold is written.
 const damaged = "damaged"
 const delayed_to = "delayed to "
+const damaged_and_delayed_to = "damaged and delayed to "
 
 pub type Fault =
   | not_csv
@@ -21,7 +22,7 @@ pub type Fault =
 pub data BadLine { line: Int, fault: Fault }
 
 // Adds each row as a spare at the port. The search may offer any sound spare, so a row keeps its
-// hold, and one that's listed as installed is refused. Other columns are ignored.
+// holds, and one that's listed as installed is refused. Other columns are ignored.
 pub fn add_blades(edit board: Board, text: Str) {
   claim only_adds_spares(old board, board)
 
@@ -61,10 +62,11 @@ fn add_row(edit board: Board, row: csv.Reader) {
   model = Name.of(cell(row, "model")) else fail Fault.bad_cell("model")
   mass = Mass.of(number(row, "mass_kg")) else fail Fault.bad_cell("mass_kg")
   moment = Moment.of(number(row, "moment_kgm")) else fail Fault.bad_cell("moment_kgm")
-  hold = read_hold(cell(row, "hold").lower_ascii())
+  (is_damaged, delayed_until) = read_holds(cell(row, "hold").lower_ascii())
   {
     board.add_blade(serial, model, Balance { mass, moment })
-    board.set_hold(serial, hold)
+    board.set_damaged(serial, is_damaged)
+    board.set_delay(serial, delayed_until)
   } catch refusal {
     fail Fault.refused(refusal)
   }
@@ -72,12 +74,15 @@ fn add_row(edit board: Board, row: csv.Reader) {
   if cell(row, "stage").equals_no_case_ascii(Stage.installed.label) { fail Fault.installed(serial) }
 }
 
-fn read_hold(text: Str) -> Hold? {
-  if text.is_empty() { return none }
-  if text == damaged { return :damaged }
-  date = text.strip_prefix(delayed_to) else fail Fault.bad_cell("hold")
-  :delayed(time.Date.parse(date) else fail Fault.bad_cell("hold"))
+// Whether a blade is damaged, and the date that it's delayed to.
+fn read_holds(text: Str) -> (Bool, time.Date?) {
+  if text.is_empty() { return (false, none) }
+  if text == damaged { return (true, none) }
+  if text.strip_prefix(delayed_to) is some(date) { return (false, read_delay(date)) }
+  (true, read_delay(text.strip_prefix(damaged_and_delayed_to) else fail Fault.bad_cell("hold")))
 }
+
+fn read_delay(date: Str) -> time.Date { time.Date.parse(date) else fail Fault.bad_cell("hold") }
 
 fn cell(row: csv.Reader, column: Str) -> Text {
   unicode.trim(csv.unescape_formula(row.get(column) else ""))
@@ -94,6 +99,7 @@ pub fn write(board: Board) -> Text {
     hold = match blade.hold {
       some(:damaged) => damaged
       some(:delayed(until)) => "{delayed_to}{until}"
+      some(:damaged_and_delayed(until)) => "{damaged_and_delayed_to}{until}"
       none => ""
     }
 

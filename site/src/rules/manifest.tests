@@ -25,7 +25,7 @@ test "a mistake is reported with its line" {
 
   expect read("{header}A,Z,1,1") fails BadLine { line: 2, fault: :refused(:unknown("Z")) }
   expect read("{header}\"A,K,1,1") fails BadLine { line: 2, fault: :not_csv }
-  for hold in ["cracked", "delayed to May"] {
+  for hold in ["cracked", "delayed to May", "damaged and", "damaged and delayed to May"] {
     expect read("hold,{header}{hold},A,K,1,1") fails BadLine { line: 2, fault: :bad_cell("hold") }
   }
 
@@ -35,7 +35,7 @@ test "a mistake is reported with its line" {
 test "what's written has every blade, and reads back" {
   var board = empty_yard()
   add_set(edit board, "A", [101], stage: :road)
-  board.set_hold("A1", :delayed(day(2)))
+  board.set_delay("A1", day(2))
   add_spare(edit board, "=007", 102)
   expect write(board).lines()[1..] == [
     "A1,K,101,5000,On the road,A,delayed to 2027-03-03",

@@ -7,7 +7,7 @@ fn one_damaged(spare_mass: Int) -> Board {
     add_set(edit board, "A", [100, 100, 100], due: 4, stage: :tower)
     add_set(edit board, "B", [100, 110, 110], due: 9, site: "Near")
     add_spare(edit board, "S", spare_mass)
-    board.set_hold("A3", :damaged)
+    board.set_damaged("A3", true)
   } catch e {
     panic("{e}")
   }

@@ -77,8 +77,8 @@ fn build(today: time.Date) -> Board {
   // The last set is left for the visitor to approve.
   for (name, _, _, _) in turbines[..turbines.size - 1] { board.approve(name) }
   for (serial, _, _, _, _, stage) in manifest { board.move_to(serial, stage) }
-  board.set_hold("K-109", :damaged)
-  board.set_hold("P-203", :delayed(days_after(today, 11)))
+  board.set_damaged("K-109", true)
+  board.set_delay("P-203", days_after(today, 11))
   board
 }
 

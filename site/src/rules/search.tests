@@ -23,7 +23,7 @@ fn damaged_yard() -> Board {
   var board = empty_yard()
   {
     add_set(edit board, "A", [100, 105, 100], due: 10)
-    board.set_hold("A3", :damaged)
+    board.set_damaged("A3", true)
   } catch e {
     panic("{e}")
   }
@@ -35,7 +35,7 @@ test "a spare that fits is taken, unless it's damaged or of another model" {
   var board = damaged_yard()
   add_spare(edit board, "Heavy", 111)
   add_spare(edit board, "Cracked", 100)
-  board.set_hold("Cracked", :damaged)
+  board.set_damaged("Cracked", true)
   board.add_blade("Other", "O", fixtures.weighing(100))
   expect options(board, "A").is_empty()
   add_spare(edit board, "S", 110)
@@ -58,7 +58,7 @@ test "a delayed blade is traded to a set that can wait for it" {
   add_set(edit board, "A", [100, 105, 110], due: 5)
   add_set(edit board, "Soon", [108, 114, 115], due: 9)
   add_set(edit board, "Later", [109, 114, 115], due: 10)
-  board.set_hold("A3", :delayed(day(7)))
+  board.set_delay("A3", day(7))
 
   // Soon can't wait for A3, so borrowing from it takes a third swap.
   expect options(board, "A")[..2] == ["Later1>A A3>Later", "Soon1>A Later2>Soon A3>Later"]
@@ -81,7 +81,7 @@ test "a partly built rotor gives up no installed blade, and is never left short"
 
 test "two damaged blades are both replaced, by blades that agree with each other" {
   var board = damaged_yard()
-  board.set_hold("A2", :damaged)
+  board.set_damaged("A2", true)
   add_spare(edit board, "Light", 91)
   add_spare(edit board, "Heavy", 109)
   expect options(board, "A").is_empty()
@@ -91,7 +91,7 @@ test "two damaged blades are both replaced, by blades that agree with each other
 
 test "one set can give two blades, and be refilled with two spares" {
   var board = damaged_yard()
-  board.set_hold("A2", :damaged)
+  board.set_damaged("A2", true)
   add_set(edit board, "B", [108, 109, 118])
   add_spare(edit board, "S", 125)
   add_spare(edit board, "T", 126)
@@ -101,7 +101,7 @@ test "one set can give two blades, and be refilled with two spares" {
 test "a set that's left short also refills another, whichever of them was entered first" {
   var board = empty_yard()
   add_set(edit board, "A", [100, 100, 100])
-  for serial in ["A1", "A2"] { board.set_hold(serial, :damaged) }
+  for serial in ["A1", "A2"] { board.set_damaged(serial, true) }
 
   // Only B1 and C1 suit A. B2 can take C1's place, but no blade of C can take B1's.
   for name in each(["B", "C"], ["C", "B"]) {

@@ -53,34 +53,49 @@ fn remove(serial: Name) {
 view HoldSection(blade: Blade) {
   var until: time.Date? = none
 
-  fn release() {
+  fn release_damage() {
     serial = blade.serial
-    commands.save("{serial} is released.", board => board.set_hold(serial, none))
+    commands.save(
+      "{serial} is no longer held for damage.",
+      board => board.set_damaged(serial, false),
+    )
+  }
+
+  fn release_delay() {
+    serial = blade.serial
+    commands.save("{serial} is no longer held for delay.", board => board.set_delay(serial, none))
   }
 
   <h3>"Hold"</h3>
-  if blade.hold is some(hold) {
-    <div
-      class="alert held"
-      class.danger={blade.is_damaged()}
-      class.warning={not blade.is_damaged()}
-    >
-      <strong>{wording.hold(hold)}</strong>
-      <button class="small" on.click={release()}>"Release"</button>
+  if blade.is_damaged() {
+    <div class="alert held danger">
+      <strong>{wording.damage}</strong>
+      <button class="small" aria-label="Release the damage" on.click={release_damage()}>
+        "Release"
+      </button>
     </div>
   }
-  if blade.is_damaged() { return }
+  if blade.delayed_until() is some(date) {
+    <div class="alert held warning">
+      <strong>{wording.delay(date)}</strong>
+      <button class="small" aria-label="Release the delay" on.click={release_delay()}>
+        "Release"
+      </button>
+    </div>
+  }
   <form
     class="fields"
-    on.submit={if @until is some(date) { commands.hold(blade.serial, :delayed(date)) }}
+    on.submit={if @until is some(date) { commands.hold_for_delay(blade.serial, date) }}
   >
     <label>
       "Can travel from" <input type="date" required min="{state.today}" value={edit @until}/>
     </label>
     <button><Icon name={icons.clock_alert}/>"Hold for delay"</button>
-    <button type="button" class="damage" on.click={commands.hold(blade.serial, :damaged)}>
-      <Icon name={icons.triangle_alert}/>"Hold for damage"
-    </button>
+    if not blade.is_damaged() {
+      <button type="button" class="damage" on.click={commands.hold_for_damage(blade.serial)}>
+        <Icon name={icons.triangle_alert}/>"Hold for damage"
+      </button>
+    }
   </form>
 }
 

@@ -1,4 +1,4 @@
-import test_tabs { css, open_tab }
+import test_tabs { BrowserTab, css, open_tab }
 import ../reading { in_lane, is_approved, lane, notice, outlook }
 
 with test_tabs
@@ -26,7 +26,7 @@ test "a delay that the date can absorb opens nothing, and a release ends a hold"
 
   tab.click("Not now")
   tab.click("Open K-112")
-  tab.click("Release")
+  tab.click("Release the delay")
   expect outlook(tab, "HR-01") == "On time" and tab.texts(in_lane("HR-01", ".flag")).is_empty()
 }
 
@@ -113,6 +113,52 @@ test "a delayed blade is still delayed after it's held for damage and released" 
   tab.click("Hold for damage")
   tab.click("Not now")
   tab.click("Open P-203")
-  tab.click(css(".held.danger button"))
+  tab.click("Release the damage")
   expect outlook(tab, "SF-01") == "6 days late"
+}
+
+// Holds the delayed P-203 for damage too, which opens the options for SF-01.
+fn hold_for_both() -> BrowserTab {
+  tab = open_tab("/")
+  tab.click("Open P-203")
+  tab.click("Hold for damage")
+  tab
+}
+
+const both_holds: List<Text> = ["Damaged", "Delayed to Mar 12"]
+
+test "both holds are shown wherever one would be, also after a reload" {
+  tab = hold_for_both()
+  expect tab.texts(css(".chain small"))[0] == "Damaged. Delayed to Mar 12. Still at the port."
+  expect tab.texts(css(".move span"))[0] == "SF-01 → Spares"
+  tab.reload()
+  expect tab.texts(in_lane("SF-01", ".flag")) == both_holds
+  expect outlook(tab, "SF-01") == "Damaged blade"
+  expect tab.count(css("[data-tower=SF-01] .damaged.delayed")) == 1
+  expect tab.is_visible("1 turbine installed · 2 blades on hold")
+  tab.click("Blades")
+  expect tab.is_visible("Damaged · Delayed to Mar 12")
+  tab.click("P-203")
+  expect tab.texts(css("dialog .held strong")) == both_holds
+}
+
+test "a damaged blade is still damaged once its delay is released" {
+  tab = hold_for_both()
+  tab.click("Not now")
+  tab.click("Open P-203")
+  tab.click("Release the delay")
+  expect outlook(tab, "SF-01") == "Damaged blade"
+  expect tab.texts(in_lane("SF-01", ".flag")) == ["Damaged"]
+}
+
+test "a damaged blade can be held for delay, which counts once the damage is released" {
+  tab = open_tab("/")
+  tab.click("Open K-109")
+  tab.type("Can travel from", "2027-03-08")
+  tab.click("Hold for delay")
+  expect outlook(tab, "GM-03") == "Damaged blade"
+  tab.click("Not now")
+  tab.click("Open K-109")
+  tab.click("Release the damage")
+  expect outlook(tab, "GM-03") == "4 days late"
 }

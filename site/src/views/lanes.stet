@@ -143,7 +143,7 @@ view BladeCard(blade: Blade, site: Text?) {
   >
     <strong class="serial">{blade.serial}</strong>
     <span class="mass">"{blade.balance.mass.with_commas()} kg"</span>
-    if blade.hold is some(hold) { <span class="flag">{wording.hold(hold)}</span> }
+    for hold in wording.holds(blade) { <span class="flag">{hold}</span> }
     if blade.sent_to is some(sent_to) and site != sent_to and not blade.is_installed() {
       <span class="flag recall">"Recall from {sent_to}"</span>
     }

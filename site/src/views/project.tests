@@ -66,6 +66,28 @@ test "a backup is restored in another browser, unless it breaks a rule" {
   expect is_approved(other, "SF-03")
 }
 
+// The sample, as it was saved when a blade could have only one hold.
+const first_backup: Str = embed "first_backup.json"
+
+test "a board or a backup from an earlier version opens with just the holds that it had" {
+  tab = open_blank_tab()
+  if each(true, false) {
+    tab.store(:local, "board", first_backup)
+    tab.visit("/")
+  } else {
+    tab.visit("/")
+    tab.click("Start your own")
+    tab.click("Replace")
+    tab.click("Backups and new boards")
+    restore(tab, "backup.json", first_backup)
+    tab.click("Replace")
+  }
+
+  expect not tab.is_visible("Start your own")
+  expect tab.texts(css(".blade.held .serial")) == ["K-109", "P-203"]
+  expect tab.texts(css(".flag")) == ["Damaged", "Delayed to Mar 12"]
+}
+
 test "replacing the board can be declined, or undone" {
   tab = open_tab("/")
   tab.click("Approve SF-03")

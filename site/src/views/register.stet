@@ -20,7 +20,7 @@ live rows = state.board.blades.map((serial, blade) => Row {
   moment: blade.balance.moment,
   stage: blade.stage.label,
   set: state.board.set_of(serial) else "Spare",
-  hold: blade.hold.map(hold => wording.hold(hold)) else "",
+  hold: wording.holds(blade).join(" · "),
 })
 
 pub view Register() {

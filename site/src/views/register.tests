@@ -59,3 +59,22 @@ test "an exported list doesn't bring a damaged or an installed blade back as a s
   expect tab.texts(css("[data-blade=X-109] .flag")) == ["Damaged"]
   expect tab.is_visible("Best option: 3 swaps and no extra hauling. Rescues GM-03.")
 }
+
+test "a blade that's damaged and delayed is exported and imported with both holds" {
+  tab = open_register()
+  tab.click("P-203")
+  tab.click("Hold for damage")
+  tab.click("Not now")
+  tab.click("Export CSV")
+  expect tab.downloads()[0].text().lines()[23]
+    == "P-203,Osprey 68,14855,296900,Port,SF-01,damaged and delayed to 2027-03-12"
+
+  import_file(
+    tab,
+    "both.csv",
+    "serial,model,mass_kg,moment_kgm,hold\nP-301,Osprey 68,14850,296800,damaged and delayed to 2027-03-12",
+  )
+  tab.click("Board")
+  expect lane(tab, "Spares") == "port: K-120 P-301; yard: K-119 P-210"
+  expect tab.texts(css("[data-blade=P-301] .flag")) == ["Damaged", "Delayed to Mar 12"]
+}

@@ -104,7 +104,7 @@ fn with_two_lenders(damaged: [Text]) -> Board {
   board.move_to("A3", :installed)
   add_set(edit board, "B", [105, 115, 115], due: 25)
   add_set(edit board, "C", [95, 85, 85], due: 30)
-  for serial in damaged { board.set_hold(serial, :damaged) }
+  for serial in damaged { board.set_damaged(serial, true) }
   board
 }
 
@@ -129,7 +129,7 @@ test "a search that gives up doesn't say that no chain helps" {
   set_time_limit(120s)
   var board = empty_yard()
   add_set(edit board, "A", [100, 100, 100])
-  board.set_hold("A3", :damaged)
+  board.set_damaged("A3", true)
 
   // These can pass blades round for ever, but are partly built, so no chain can end at one.
   for number in 0..80 {
@@ -220,7 +220,7 @@ test "an option says when it delays another turbine, or comes too late" {
 test "an option that rescues only another turbine says that this one still misses its date" {
   var board = empty_yard()
   add_set(edit board, "A", [100, 100, 100], due: 2)
-  board.set_hold("A3", :damaged)
+  board.set_damaged("A3", true)
 
   // B1 is what makes B late, and is the only blade that suits A.
   add_set(edit board, "B", [110, 118, 118], due: 4)

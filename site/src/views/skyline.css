@@ -42,6 +42,7 @@ li { display: grid; flex: 1 0 auto; justify-content: center; margin: 0; }
 .missing { fill: none; stroke: #ffb3ab; stroke-width: 0.9; stroke-dasharray: 2.5 2.5; }
 .damaged { fill: #ff6b5e; stroke: #ffd9d4; stroke-width: 0.9; }
 .delayed { fill: #ffc247; stroke: #fff0c9; stroke-width: 0.9; }
+.damaged.delayed { fill: #ff6b5e; stroke: #ffc247; stroke-width: 2.4; }
 
 .plate { padding: 0.1rem 0.5rem; border-radius: 1rem; font-size: 0.75rem; white-space: nowrap; }
 .danger-tower .plate { background: #c5281c; }

@@ -76,6 +76,7 @@ fn look_of(slot: Blade?) -> Literal {
   match blade.hold {
     some(:damaged) => "damaged"
     some(:delayed(_)) => "delayed"
+    some(:damaged_and_delayed(_)) => "damaged delayed"
     none => if blade.is_installed() { "fitted" } else { "coming" }
   }
 }
