@@ -1,4 +1,5 @@
 import ./blades { Name }
+import ./board { Route }
 import ./fixtures { add_set, add_spare, day, empty_yard, serials_of }
 
 fn find(board: Board, name: Name, effort: Int = usual_effort) -> Findings {
@@ -182,4 +183,27 @@ test "a chain that displaces several others doesn't let worse ones in" {
   for option in found {
     expect option.effects(day(0)).any(effect => effect.turbine.name == "A" and effect.is_rescue())
   }
+}
+
+// For the owner's cases, there's one site, 50 km and a day from the yard. A, B and C are due on
+// March 5, 20 and 25.
+fn one_site(sets: [List<Int>], spares: [Int], damaged: [Text]) -> Board {
+  var board = empty_yard()
+  board.add_site("Site", Route { km: 50, days: 1 })
+  for index, masses in sets {
+    add_set(edit board, ["A", "B", "C"][index], masses, due: [4, 19, 24][index], site: "Site")
+  }
+
+  for index, mass in spares { add_spare(edit board, "S{index + 1}", mass) }
+  for serial in damaged { board.set_damaged(serial, true) }
+  board
+}
+
+fn first_km(board: Board) -> Int { find(board, "A").options[0].extra_km() }
+
+test "a set with a damaged blade trades the other two for a whole set" {
+  var board = one_site([[100, 100, 100], [150, 150, 150]], [], ["A3"])
+  for serial in ["A1", "A2", "B1", "B2", "B3"] { board.move_to(serial, :tower) }
+  expect options(board, "A")[0] == "A3>spare B1>A B2>A B3>A A1>B A2>B (B short)"
+  expect first_km(board) == 10
 }

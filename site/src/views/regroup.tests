@@ -193,6 +193,26 @@ test "a delayed blade is traded to a later turbine" {
   expect (outlook(tab, "SF-01"), outlook(tab, "SF-02")) == ("On time", "On time")
 }
 
+test "a set whose blades are all delayed is traded for a later turbine's" {
+  tab = open_tab("/")
+  for serial in ["P-201", "P-202"] {
+    tab.click("Open {serial}")
+    tab.type("Can travel from", "2027-03-12")
+    tab.click("Hold for delay")
+    tab.click("Not now")
+  }
+
+  tab.click("Review SF-01")
+  expect cards(tab)[0] == "takes P-207, P-208 and P-209 6 swaps, no extra hauling Rescues SF-01"
+  expect tab.texts(css(".move strong")) == ["P-207", "P-208", "P-209", "P-201", "P-202", "P-203"]
+  expect tab.texts(css(".move span"))
+    == List.filled(3, Text("SF-03 → SF-01")) + List.filled(3, Text("SF-01 → SF-03"))
+  expect tab.texts(css(".dates small")) == [5, 12].map(days => "Ready with {days} days to spare")
+  tab.click("Apply and approve")
+  expect is_approved(tab, "SF-01") and not is_approved(tab, "SF-03")
+  expect (outlook(tab, "SF-01"), outlook(tab, "SF-03")) == ("On time", "On time")
+}
+
 test "options aren't left on offer once another tab has mended the set" {
   (tab, other) = (open_tab("/"), open_tab("/"))
   tab.click("Review GM-03")
