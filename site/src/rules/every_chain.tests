@@ -1,6 +1,6 @@
-// Compares the search with every chain that README.md allows, on boards where any set may be empty,
-// short, out of balance, late or held. It doesn't follow gaps from set to set, as the search does.
-// It tries each way of handing out a few blades, and keeps those that turn out to be chains.
+// Compares the search with every chain and trade that README.md allows, on boards where any set may
+// be empty, short, out of balance, late or held. It doesn't follow gaps from set to set, as the
+// search does. It tries each way of handing out a few blades, and keeps those that are chains.
 import ./blades { Blade }
 import ./board { Board }
 import ./brute_force { disruption }
@@ -110,6 +110,25 @@ fn ways_to_finish(board: Board, chosen: [Handover]) -> List<List<Swap>> {
   ways
 }
 
+// A takes all of one complete set. It gives that set its undamaged blades, if they agree, and sends
+// the rest to the spares. Neither has an installed blade, and the other has no damaged one.
+pub fn all_trades(board: Board) -> List<List<Swap>> {
+  own = board.blades_of(target_of(board))
+  sound = own.filter(blade => not blade.is_damaged())
+  var trades = List<List<Swap>>()
+  for name, turbine in board.turbines {
+    theirs = board.blades_of(turbine)
+    if name == "A" or not board.is_complete(name) { continue }
+    if (own + theirs).any(blade => blade.stage == :installed) { continue }
+    if theirs.any(blade => blade.is_damaged()) { continue }
+    if not sound.all(a => sound.all(b => agree(a, b))) { continue }
+    given = own.map(it => Swap { serial: it.serial, to: if sound.has(it) { name } else { none } })
+    trades.push(given + theirs.map(blade => Swap { serial: blade.serial, to: "A" }))
+  }
+
+  trades
+}
+
 fn is_same_chain(a: [Swap], b: [Swap]) -> Bool { a.size == b.size and a.all(swap => b.has(swap)) }
 
 // The ranks of the best three that refill every set, without any that moves all of a better one's
@@ -131,7 +150,7 @@ fn best_that_refill(ranked: [(List<Int>, List<Swap>)]) -> List<List<Int>> {
 
 fn compare_with_every_chain(seed: Int) {
   board = troubled_board(seed)
-  chains = all_chains(board)
+  chains = all_chains(board) + all_trades(board)
   ranked = chains.filter_map(swaps => (try disruption(Proposal(board, swaps)), swaps))
   least = ranked.map(it => it.0).min()
   options = find_regroupings(board, target_of(board), day(0)).options
@@ -189,4 +208,13 @@ test "a search that's cut short has tried every chain of the length that it repo
       expect first is some(option) and disruption(option) is some(found) and found <= rank
     }
   }
+}
+
+test "every trade is tried, however little effort is left for chains" {
+  set_time_limit(120s)
+  board = troubled_board(each(0..fixed_boards))
+  least =
+    all_trades(board).filter_map(swaps => disruption(Proposal(board, swaps))).min() else return
+  first = find_regroupings(board, target_of(board), day(0), effort: 0).options.first()
+  expect first is some(option) and disruption(option) is some(found) and found <= least
 }

@@ -4,6 +4,7 @@ import random
 import ./blades { Blade, Name, Stage }
 import ./board { Board }
 import ./brute_force { disruption }
+import ./every_chain { all_trades }
 import ./fixtures { add_set, add_spare, day, empty_yard, target_of }
 import ./proposal { Proposal, Swap }
 import ./search { find_regroupings }
@@ -71,11 +72,12 @@ fn plain_remedies(board: Board) -> List<List<Swap>> {
   remedies
 }
 
-test "on a large farm, no plain remedy is less disruptive than the first option" {
+test "on a large farm, no plain remedy or trade is less disruptive than the first option" {
   set_time_limit(5m)
   (set_count, spare_count) = each((30, 0), (30, 4), (10, 120), (50, 0))
   board = farm(each(0..3), Mishap.all[each(0..Mishap.all.size)], set_count, spare_count)
-  ranks = plain_remedies(board).filter_map(swaps => disruption(Proposal(board, swaps)))
+  remedies = plain_remedies(board) + all_trades(board)
+  ranks = remedies.filter_map(swaps => disruption(Proposal(board, swaps)))
   least = ranks.min() else panic("some set or spare always suits A")
   first = find_regroupings(board, target_of(board), day(0)).options.first()
   expect first is some(option) and disruption(option) is some(found) and found <= least
