@@ -67,10 +67,41 @@ pub fn Pool.openings(self) -> List<Chain> {
   subsets(members.filter(blade => not @blades[blade].is_installed())).filter_map(released => {
     kept = members.filter(blade => not released.has(blade))
     if not kept.all(blade => not @blades[blade].is_damaged() and @fits(blade, kept)) { return none }
-    var chain = Chain { released, to_fill: [@target] }
-    for blade in released { @count_move(edit chain.cost, blade) }
-    chain
+    @opening(released)
   })
+}
+
+fn Pool.opening(self, released: [Size]) -> Chain {
+  var chain = Chain { released, to_fill: [@target] }
+  for blade in released { @count_move(edit chain.cost, blade) }
+  chain
+}
+
+// Each way for the target to take the whole of another set, and give it all of its own sound
+// blades.
+pub fn Pool.trades(self) -> List<Chain> {
+  own = @sets[@target].members
+  sound = own.filter(blade => not @blades[blade].is_damaged())
+  if @is_being_built(@target) or not sound.all(blade => @fits(blade, sound)) { return [] }
+  leaves_short = sound.size < set_size
+  var trades = List<Chain>()
+  for set, other in @sets {
+    if set == @target or other.outlook.is_blocked() or @is_being_built(set) { continue }
+    var chain = @opening(own)
+    for blade in other.members {
+      chain = @link(chain, blade, @target, leaves_short: leaves_short)
+    }
+
+    chain = @settle(chain, @target) else continue
+    for blade in sound { chain = @link(chain, blade, set) }
+    trades.push(if leaves_short { chain } else { @settle(chain, set) else continue })
+  }
+
+  trades
+}
+
+fn Pool.is_being_built(self, set: Size) -> Bool {
+  @sets[set].members.any(member => @blades[member].is_installed())
 }
 
 // Readies an opening for chains that refill every set. It's none if there are too few loose blades.
@@ -160,6 +191,7 @@ pub fn Pool.link(self, chain: Chain, blade: Size, set: Size, leaves_short: Bool 
   var next = Chain { ..chain, links: chain.links + [Link { blade, set }] }
   next.cost.extra_km += @extra_km(blade, set)
   if not chain.released.has(blade) { @count_move(edit next.cost, blade) }
+  if chain.left_short.has(set) { next.cost.blades_missing -= 1 }
   home = @homes[blade] else return next
   if not chain.has_touched(home) {
     next.cost.urgency += @sets[home].urgency
@@ -201,8 +233,7 @@ pub fn Pool.least_cost(self, chain: Chain) -> Cost? {
 // never is, since it couldn't be finished.
 pub fn Pool.may_leave_short(self, chain: Chain, blade: Size) -> Bool {
   home = @homes[blade] else return false
-  not chain.has_touched(home)
-    and not @sets[home].members.any(member => @blades[member].is_installed())
+  not chain.has_touched(home) and not @is_being_built(home)
 }
 
 fn Pool.leave_short(self, edit chain: Chain, set: Size) {

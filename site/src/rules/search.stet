@@ -1,6 +1,7 @@
 // Looks for short chains of swaps that mend a set. The set gives up the blades that are in its way,
 // and takes others that match the ones it keeps. Each set that gave a blade is then refilled in the
-// same way, until the chain ends at a spare or at a blade that the first set gave up.
+// same way, until the chain ends at a spare or at a blade that the first set gave up. Trades of one
+// whole set for another take more swaps, but there are few enough of them to try them all.
 //
 // Nothing here is trusted. Every chain is turned into a Proposal, which keeps the rules.
 import time
@@ -14,7 +15,8 @@ const options_wanted = 3
 // How many partial chains a search looks at before it settles for the shorter ones.
 const usual_effort = 20_000
 
-// Every chain of up to `longest_tried` swaps that could have been the first option was considered.
+// Every trade, and every chain of up to `longest_tried` swaps, that could have been the first
+// option was considered.
 pub data Findings { options: List<Proposal>, longest_tried: Int }
 
 // The least disruptive ways to mend a set, best first. Those that refill every set come before
@@ -71,6 +73,9 @@ fn run_search(pool: Pool, wanted: Size, effort: Int, leaves_short: Bool = false)
     pool.openings().filter_map(it => pool.for_refilling(it))
   }
 
+  trades = pool.trades()
+  for trade in trades { search.offer(pool, trade) }
+
   for length in 1..=longest_chain {
     search.try_cheapest_first(pool, openings, length)
     if search.effort_left < 0 { break }
@@ -79,6 +84,7 @@ fn run_search(pool: Pool, wanted: Size, effort: Int, leaves_short: Bool = false)
 
   // One chain can displace several, and so make room for some that were passed over.
   while replace(edit search.has_freed_room, false) and search.effort_left >= 0 {
+    for trade in trades { search.offer(pool, trade) }
     search.try_cheapest_first(pool, openings, longest_chain)
   }
 
@@ -100,18 +106,18 @@ fn Search.try_cheapest_first(edit self, pool: Pool, chains: [Chain], links_left:
 }
 
 fn Search.extend(edit self, pool: Pool, chain: Chain, links_left: Int) {
-  set = chain.to_fill.get(chain.settled) else {
-    listed = @best.entries.size
-    if @leaves_short == (chain.cost.sets_left_short > 0) { @best.offer(pool.finish(chain)) }
-    if @best.entries.size < listed { @has_freed_room = true }
-    return
-  }
-
+  set = chain.to_fill.get(chain.settled) else return @offer(pool, chain)
   if pool.gaps_in(chain, set) > 0 {
     @try_cheapest_first(pool, @next_links(pool, chain, set, links_left), links_left - 1)
   } else if pool.settle(chain, set) is some(next) {
     @try_cheapest_first(pool, [next], links_left)
   }
+}
+
+fn Search.offer(edit self, pool: Pool, chain: Chain) {
+  listed = @best.entries.size
+  if @leaves_short == (chain.cost.sets_left_short > 0) { @best.offer(pool.finish(chain)) }
+  if @best.entries.size < listed { @has_freed_room = true }
 }
 
 // Each way to give the set one more blade, that leaves enough links to end the chain.

@@ -165,6 +165,10 @@ test "the set that can lend in time is found behind twenty that can't" {
   }
 
   add_set(edit board, "Y", [100, 100, 100])
+  expect options(board, "A").first() == "Y1>A Y2>A Y3>A A1>Y A2>Y A3>Y"
+
+  // Blades that don't agree can't be traded.
+  board.remeasure("A1", fixtures.weighing(80))
   expect options(board, "A").first() == "A1>spare A2>spare A3>spare Y1>A Y2>A Y3>A (Y short)"
 }
 

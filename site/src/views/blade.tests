@@ -34,7 +34,10 @@ test "when no blade matches, the page says so" {
   tab = open_tab("/")
   tab.click("Open K-105")
   tab.click("Hold for damage")
-  expect tab.has_text(css("dialog"), "No chain of up to 4 swaps helps.")
+  expect tab.has_text(
+    css("dialog"),
+    "No chain of up to 4 swaps helps. No trade of whole sets helps.",
+  )
   tab.click("Close")
   expect tab.is_visible("No short chain of swaps helps.")
 }

@@ -71,6 +71,7 @@ view NoOptions(lane: Lane, longest_tried: Int) {
   <p class="alert">
     "No chain of up to {longest_tried.with_noun("swap", "swaps")} helps."
     <CutShort longest_tried={longest_tried}/>
+    " No trade of whole sets helps."
     " You could add a matching {lane.turbine.model} blade, release a hold, or move the date."
   </p>
   <footer><button on.click={navigation.close()}>"Close"</button></footer>
@@ -174,6 +175,7 @@ view Decision(option: Proposal, longest_tried: Int) {
       <small class="muted">
         "Searched chains of up to {longest_tried.with_noun("swap", "swaps")}."
         <CutShort longest_tried={longest_tried}/>
+        " Every trade of whole sets was tried."
       </small>
       <button on.click={navigation.close()}>"Not now"</button>
       <button class="primary" disabled={not is_accepted} on.click={apply(option)}>

@@ -142,7 +142,9 @@ test "a search that gives up doesn't say that no chain helps" {
     add_set(edit board, name, [lightest, lightest + 8, lightest + 8])
   }
 
+  // None of the three can be traded whole.
   for serial in ["X2", "Y2"] { board.move_to(serial, :installed) }
+  board.set_damaged("Z2", true)
   expect review(board).has_text(
     css("dialog .alert"),
     "No chain of up to 2 swaps helps. There were too many longer ones to try them all.",
@@ -207,6 +209,8 @@ test "a set whose blades are all delayed is traded for a later turbine's" {
   expect tab.texts(css(".move strong")) == ["P-207", "P-208", "P-209", "P-201", "P-202", "P-203"]
   expect tab.texts(css(".move span"))
     == List.filled(3, Text("SF-03 → SF-01")) + List.filled(3, Text("SF-01 → SF-03"))
+  expect tab.texts(css(".decision small"))
+    == ["Searched chains of up to 4 swaps. Every trade of whole sets was tried."]
   expect tab.texts(css(".dates small")) == [5, 12].map(days => "Ready with {days} days to spare")
   tab.click("Apply and approve")
   expect is_approved(tab, "SF-01") and not is_approved(tab, "SF-03")
@@ -226,7 +230,7 @@ test "an option says when it delays another turbine, or comes too late" {
 
   // P-203 can't reach a tower before March 15, and nothing can leave the yard and reach Gull Moor
   // before March 3.
-  move_date(tab, "SF-02", "2027-03-12")
+  for name in ["SF-02", "SF-03"] { move_date(tab, name, "2027-03-12") }
   move_date(tab, "GM-03", "2027-03-02")
   expect tab.texts(css(".risk p")) == [
     "Best option: 3 swaps and no extra hauling. Still misses the date.",
