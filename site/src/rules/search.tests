@@ -211,3 +211,21 @@ test "a set with a damaged blade trades the other two for a whole set" {
   expect options(board, "A")[0] == "A3>spare B1>A B2>A B3>A A1>B A2>B (B short)"
   expect first_km(board) == 10
 }
+
+test "another set sends a sound blade to the spares, so that it stays whole" {
+  board = one_site([[100, 100, 100], [110, 115, 120]], [128, 130], ["A3"])
+  expect options(board, "A")[0] == "A3>spare B2>spare B1>A S1>B S2>B"
+}
+
+test "two other sets trade with each other, so that both stay whole" {
+  board = one_site([[100, 100, 100], [110, 115, 120], [124, 116, 114]], [130], ["A3"])
+  expect options(board, "A")[0] == "A3>spare B1>A C1>B S1>B B2>C"
+}
+
+test "a set that's left short gets a blade back" {
+  var board = one_site([[100, 100, 100], [115, 116, 108]], [124], ["A2", "A3"])
+  board.move_to("A1", :tower)
+  expect options(board, "A")[0] == "A2>spare A3>spare B1>A B2>A S1>A A1>B (B short)"
+  expect first_km(board) == 2
+  expect find(board, "A").options[0].effects(day(0))[1].now == :short(1)
+}
