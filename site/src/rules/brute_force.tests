@@ -158,9 +158,6 @@ test "options are in the README's order, and using an idle spare doesn't beat th
       var swaps = copy option.swaps
       swaps[index].serial = "S"
       other = Proposal(board, swaps) catch :set_full(_) { continue }
-
-      // Only a trade gives blades to a set that it leaves short.
-      if other.left_incomplete.any(name => not other.blades_for(name).is_empty()) { continue }
       if disruption(other) is some(rank) { expect ranks[0] <= rank }
     }
   }

@@ -53,7 +53,7 @@ fn choose_more(
     if chosen.any(it => it.blade.serial == next.blade.serial) { continue }
     if chosen.any(it => it.to == next.to and not agree(it.blade, next.blade)) { continue }
     chosen.push(next)
-    if is_fair_to_others(board, chosen) { chains += ways_to_finish(board, chosen) }
+    chains += ways_to_finish(board, chosen)
     if chosen.size < most_swaps {
       choose_more(board, handovers[at + 1..], edit chosen, edit chains)
     }
@@ -62,48 +62,47 @@ fn choose_more(
   }
 }
 
-// Each set but A gets a matching blade for each that it gives, or else gets none and isn't partly
-// built. No two of them trade with each other.
-fn is_fair_to_others(board: Board, chosen: [Handover]) -> Bool {
-  for set in 1..board.turbines.size {
-    gets = chosen.count(it => it.to == set)
-    if gets != 0 and gets != chosen.count(it => it.from == set) { return false }
-  }
-
-  for set, turbine in board.turbines.values() {
-    if set == 0 or not chosen.any(it => it.from == set) { continue }
-    arriving = chosen.filter(it => it.to == set)
-    kept = board.blades_of(turbine).filter(blade => not chosen.any(it => it.blade == blade))
-    if arriving.is_empty() and kept.any(blade => blade.stage == :installed) { return false }
-    for arrival in arriving {
-      if not kept.all(blade => agree(blade, arrival.blade)) { return false }
-      if chosen.any(it => it.from == set and it.to != 0 and arrival.from == it.to) { return false }
-    }
-  }
-
-  true
-}
-
-// Each way for A to send blades to the spares, so that it ends with three that agree.
+// Each way to add blades that go to the spares, so that every set ends as it may.
 fn ways_to_finish(board: Board, chosen: [Handover]) -> List<List<Swap>> {
   names = board.turbines.keys()
-  swaps = chosen.map(it => Swap { serial: it.blade.serial, to: names[it.to] })
-  left = board.blades_of(target_of(board)).filter(blade => not chosen.any(it => it.blade == blade))
+  var ways: List<List<Swap>> = [
+    chosen.map(it => Swap { serial: it.blade.serial, to: names[it.to] }),
+  ]
+  for set, turbine in board.turbines.values() {
+    if not chosen.any(it => it.to == set or it.from == set) { continue }
+    endings = ways_to_end(board.blades_of(turbine), chosen, set)
+    if endings.is_empty() { return [] }
+    ways = ways.flat_map(way => endings.map(ending => way + ending))
+  }
+
+  ways
+}
+
+// What one set may send to the spares. A ends with three that agree. Any other set ends with as
+// many as it had, or else with fewer, if it isn't partly built and sends none to the spares. A
+// blade that joins a set matches all that the set ends with.
+fn ways_to_end(had: [Blade], chosen: [Handover], set: Size) -> List<List<Swap>> {
+  arriving = chosen.filter(it => it.to == set).map(it => it.blade)
+  left = had.filter(blade => not chosen.any(it => it.blade.serial == blade.serial))
   var ways = List<List<Swap>>()
   for choice in 0..1 << left.size {
-    var set = chosen.filter(it => it.to == 0).map(it => it.blade), way = copy swaps
-    var drops_installed = false
+    var ends_with = copy arriving, dropped = List<Blade>()
     for bit, blade in left {
-      if (choice >> bit) % 2 == 0 {
-        set.push(blade)
-      } else {
-        way.push(Swap { serial: blade.serial, to: none })
-        if blade.stage == :installed { drops_installed = true }
-      }
+      if (choice >> bit) % 2 == 0 { ends_with.push(blade) } else { dropped.push(blade) }
     }
 
-    if set.size == 3 and not drops_installed and set.all(a => set.all(b => agree(a, b))) {
-      ways.push(way)
+    is_allowed = if set == 0 {
+      ends_with.size == 3 and ends_with.all(a => ends_with.all(b => agree(a, b)))
+    } else if ends_with.size < had.size {
+      dropped.is_empty() and not had.any(blade => blade.stage == :installed)
+    } else {
+      ends_with.size == had.size
+    }
+
+    if is_allowed
+        and not dropped.any(blade => blade.stage == :installed)
+        and arriving.all(a => ends_with.all(b => agree(a, b))) {
+      ways.push(dropped.map(blade => Swap { serial: blade.serial, to: none }))
     }
   }
 
