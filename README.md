@@ -9,7 +9,6 @@ A transport board that keeps wind turbine blades in balanced sets of three, and 
 
 ## Questions for the owner
 
-1. **May a chain send another set's sound blade to the spares?** Today it can't. Say that B lends a blade, and no spare matches both that it keeps, though two spares match one of them. The page then offers to leave B incomplete, when three swaps would keep every set whole. Allowing that, and trades between two other sets, gave a better first option on 12 of 1,354 drawn boards, and saved a set on 3. It would break up more sets, and large boards would be cut short sooner.
 4. **How should a mistaken installation be corrected?** Undo does it after a yes, but only until the page is reloaded. After that it takes a backup. Refusing Undo would keep "never reassigned" to the letter, and make every slip permanent.
 5. **Should a damaged blade stop the other two from being installed?** Today its set stays approved, so they can go up, and its replacement then has to match them.
 6. **Should removing a blade or a turbine ask first?** Today it's one click, which Undo reverses. The notice names the set that a removed blade breaks only if that set was approved.
@@ -59,7 +58,8 @@ The rest is only tested:
 
 - **Balance** is a blade's mass in kg and its static moment in kg·m, both in whole numbers. Each model has a tolerance for each, and a gap of exactly the tolerance is allowed.
 - **Least disruptive** means, in this order: the fewest sets left short, dates missed, days late, blades moved that have left the yard, extra kilometers, blades moved in all and blades left missing from sets. A tie after that goes to the chain that disturbs the sets needed last, and then to the one whose short sets are needed last. So three swaps in the yard beat two that turn a truck round.
-- **A chain** has at most four swaps, and only the set that it's for sends blades to the spares. Each other set gets a matching blade for each that it gives, or else gets none and is left short, which a partly built rotor never is. No two of those sets trade with each other. If there are too many chains to try, the shorter ones come first, and the dialog says how far it got. No chain of that length or less beats the first option, but a longer one may. If some chain refills every set, those that leave one short get less effort, so on a large board the best of them may be missed.
+- **A chain** has at most four swaps, each of which puts a blade in a set. A blade that joins a set matches all that the set ends with. No other set ends with more blades than it had. One that ends with as many may send its own to the spares, and two may trade with each other. One that's left short may get some back, but sends none to the spares, and is never a partly built rotor.
+- **If there are too many chains to try,** the shorter ones come first, and the dialog says how far it got. No chain of that length or less beats the first option, but a longer one may. Plain chains, in which each other set only replaces what it gives or is left short, have an allowance of their own, so the rest never crowd them out. The options can therefore be longer than the length that was searched in full. If some option refills every set, those that leave one short get less effort, so the best of them may be missed.
 - **A trade of whole sets** may take five or six swaps. The set takes all three blades of one other set, which must be complete. It gives that set all of its own undamaged blades, which must agree with each other, and its damaged ones go to the spares. Neither set may have an installed blade, and the other may have no damaged one. Every trade is tried, however large the board, and ranked with the chains in the same order.
 - **Every road runs through the yard.** The port is 2 days from it, and a blade on the road counts as halfway. Extra hauling is the way out and back for a blade that's no longer wanted where it was sent, or 2 km between towers of one site. Trucks and cranes aren't scheduled.
 - **A swap changes sets, and moves no truck.** A blade that's at the wrong site, or on its road, is marked "Recall from …". It keeps the mark when it goes from that tower to the road, even in a move that also changes its set. It then counts as halfway back to the yard, with the whole haul to its own site still ahead. The mark goes once the blade is moved to the port, the yard, its own tower or Installed, or is given to a set at the site that it's marked with.

@@ -66,12 +66,20 @@ fn all_chains(board: Board, name: Name, so_far: List<Swap>) -> List<List<Swap>> 
 }
 
 // The README's order of preference, read from what the coordinator is shown. It's none for a
-// proposal that puts a set out of balance or doesn't help A.
+// proposal that gives a set a blade that doesn't match, or doesn't help A.
 pub fn disruption(option: Proposal) -> List<Int>? {
   var dates_missed = 0, days_late = 0, due_later = 0, due_after_short = 0
   turbines = option.after.turbines.values()
   if turbines.any(it => it.serials.size == 3 and option.left_incomplete.has(it.name)) {
     return none
+  }
+
+  for haul in option.hauls() {
+    to = haul.to else continue
+    tolerance = option.after.tolerance_of(to)
+    if not option.after.blades_of(to).all(it => tolerance.allows(it.balance, haul.blade.balance)) {
+      return none
+    }
   }
 
   for effect in option.effects(day(0)) {

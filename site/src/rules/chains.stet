@@ -11,32 +11,59 @@ pub const longest_chain = 4
 
 // The blades and sets of one model, which the search knows by their positions in these lists.
 pub data Pool {
-  board: Board,
-  today: time.Date,
   tolerance: Tolerance,
   blades: List<Blade>,
   homes: List<Size?>,
+  spares: List<Size>,
   sets: List<PoolSet>,
   target: Size,
+  // For each site, and then for each blade.
+  trips: List<List<Trip>>,
+  km_to_spares: List<Int>,
 }
 
-pub data PoolSet { turbine: Turbine, members: List<Size>, outlook: Outlook, urgency: Int }
+pub data PoolSet {
+  turbine: Turbine,
+  members: List<Size>,
+  outlook: Outlook,
+  urgency: Int,
+  site: Size,
+  days_left: Int,
+}
+
+pub data Trip { days: Int, extra_km: Int }
 
 pub fn Pool.new(board: Board, target: Turbine, today: time.Date) -> Pool {
   blades = board.blades.values().filter(blade => blade.model == target.model)
   turbines = board.turbines.values().filter(turbine => turbine.model == target.model)
+
+  // A trip is the same to any turbine of a site, so the first stands for them all.
+  firsts = board.sites.keys().filter_map(site => turbines.first_where(it => it.site == site))
   sets = turbines.map(turbine => PoolSet {
     turbine,
     members: turbine.serials.filter_map(serial => blades.find_where(it => it.serial == serial)),
     outlook: forecast.outlook(board, turbine, today),
     urgency: turbines.count(other => other.install_on > turbine.install_on),
+    site: firsts.find_where(it => it.site == turbine.site) else panic("its site is on the board"),
+    days_left: time.days_between(today, turbine.install_on),
   })
 
+  var homes = List<Size?>.filled(blades.size, none)
+  for position, set in sets {
+    for member in set.members { homes[member] = position }
+  }
+
+  positions = List.filled_by(blades.size, at => Size(at))
+  owners = homes.map(home => home.map(set => turbines[set]))
   Pool {
-    board,
-    today,
     tolerance: board.tolerance_of(target),
-    homes: blades.map(blade => turbines.find_where(it => it.serials.has(blade.serial))),
+    trips: firsts.map(first => positions.map(at => Trip {
+      days: forecast.days_to_arrive(board, blades[at], first.site, today),
+      extra_km: forecast.extra_km(board, blades[at], owners[at], copy first),
+    })),
+    km_to_spares: positions.map(at => forecast.extra_km(board, blades[at], owners[at], none)),
+    spares: positions.filter(at => homes[at] is none),
+    homes,
     blades,
     sets,
     target: turbines.find_where(it => it.name == target.name) else panic("no such turbine"),
@@ -46,19 +73,25 @@ pub fn Pool.new(board: Board, target: Turbine, today: time.Date) -> Pool {
 pub data Link { blade: Size, set: Size }
 
 // Sets are filled in the order of `to_fill`, where the first `settled` of them are done with. Each
-// other set that has given a blade is in `left_short`.
+// other set that has given a blade is in `left_short`. A blade that's released has left its set
+// before any other has taken it, and goes to the spares if none does.
 pub data Chain {
-  released: List<Size>,
+  released: List<Size> = [],
   links: List<Link> = [],
   to_fill: List<Size>,
   settled: Size = 0,
   left_short: List<Size> = [],
   cost: Cost = Cost {},
+  // A set takes its blades in the pool's order, so that no choice is tried twice.
+  first_choice: Size = 0,
+  has_detour: Bool = false,
   // For each blade, the fewest more links that could refill its set once it's taken.
   links_after: Frozen<List<Int>>? = none,
 }
 
-fn Chain.has_placed(self, blade: Size) -> Bool { @links.any(link => link.blade == blade) }
+pub fn Chain.leaves_short(self) -> Bool { not @left_short.is_empty() }
+pub fn Chain.has_placed(self, blade: Size) -> Bool { @links.any(link => link.blade == blade) }
+fn Chain.has_moved(self, blade: Size) -> Bool { @released.has(blade) or @has_placed(blade) }
 fn Chain.has_touched(self, set: Size) -> Bool { @to_fill.has(set) or @left_short.has(set) }
 
 // Each way for the target to give up blades, so that those it keeps are sound and agree.
@@ -72,8 +105,12 @@ pub fn Pool.openings(self) -> List<Chain> {
 }
 
 fn Pool.opening(self, released: [Size]) -> Chain {
-  var chain = Chain { released, to_fill: [@target] }
-  for blade in released { @count_move(edit chain.cost, blade) }
+  @release(Chain { to_fill: [@target] }, released)
+}
+
+pub fn Pool.release(self, take chain: Chain, blades: [Size]) -> Chain {
+  chain.released.extend(blades)
+  for blade in blades { @count_move(edit chain.cost, blade) }
   chain
 }
 
@@ -104,19 +141,23 @@ fn Pool.is_being_built(self, set: Size) -> Bool {
   @sets[set].members.any(member => @blades[member].is_installed())
 }
 
-// Readies an opening for chains that refill every set. It's none if there are too few loose blades.
-pub fn Pool.for_refilling(self, opening: Chain) -> Chain? {
-  var loose = List<Size>()
-  for position, blade in @blades {
-    if @is_loose(opening, position) and not blade.is_damaged() { loose.push(position) }
-  }
+// Whether there are enough loose blades for a chain that refills every set.
+pub fn Pool.could_refill(self, opening: Chain) -> Bool {
+  @loose_blades(opening).size >= @gaps_in(opening, @target)
+}
 
-  gaps = @gaps_in(opening, @target)
-  if loose.size < gaps { return none }
+pub fn Pool.all_blades(self) -> List<Size> { List.filled_by(@blades.size, at => Size(at)) }
 
+// The sound blades that are spares or have been released, in the pool's order.
+pub fn Pool.loose_blades(self, chain: Chain) -> List<Size> {
+  (@spares + chain.released).filter(blade => not @blades[blade].is_damaged()).sorted()
+}
+
+// Readies an opening for chains that refill every set, and have no detour.
+pub fn Pool.with_distances(self, opening: Chain) -> Chain {
   // With several gaps a set can lose two blades at once, which the distances don't allow for.
-  if gaps != 1 { return opening }
-  Chain { ..opening, links_after: Frozen.of(@distances_from(loose)) }
+  if @gaps_in(opening, @target) != 1 { return opening }
+  Chain { ..opening, links_after: Frozen.of(@distances_from(@loose_blades(opening))) }
 }
 
 // Works back from the loose blades to those that they could replace, and so on. This lets the
@@ -141,7 +182,7 @@ fn Pool.distances_from(self, loose: [Size]) -> List<Int> {
   distances
 }
 
-fn subsets(items: [Size]) -> List<List<Size>> {
+pub fn subsets(items: [Size]) -> List<List<Size>> {
   var found: List<List<Size>> = [[]]
   for item in items { found += found.map(subset => subset + [item]) }
   found
@@ -153,22 +194,26 @@ pub fn Pool.needs_replacing(self, chain: Chain, blade: Size) -> Bool {
   not chain.released.has(blade) and not chain.left_short.has(home)
 }
 
-fn Pool.is_loose(self, chain: Chain, blade: Size) -> Bool {
-  @homes[blade] is none or chain.released.has(blade)
-}
-
 // The target is filled to three blades, and any other set to as many as it had.
 pub fn Pool.gaps_in(self, chain: Chain, set: Size) -> Int {
   wanted = if set == @target { set_size } else { @sets[set].members.size }
-  wanted - @members(chain, set).size
+  leaving = @sets[set].members.count(blade => chain.has_moved(blade))
+  wanted - @sets[set].members.size + leaving - chain.links.count(link => link.set == set)
+}
+
+// The gaps in all the sets that are still to be filled.
+pub fn Pool.open_gaps(self, chain: Chain) -> Int {
+  chain.to_fill[chain.settled..].sum(set => @gaps_in(chain, set))
+}
+
+// The blades of its own that a set still has.
+pub fn Pool.kept(self, chain: Chain, set: Size) -> List<Size> {
+  @sets[set].members.filter(blade => not chain.has_moved(blade))
 }
 
 // The blades that a set has at this point in the chain.
 pub fn Pool.members(self, chain: Chain, set: Size) -> List<Size> {
-  kept = @sets[set].members.filter(
-    blade => not chain.released.has(blade) and not chain.has_placed(blade)
-  )
-  kept + chain.links.filter(link => link.set == set).map(link => link.blade)
+  @kept(chain, set) + chain.links.filter(link => link.set == set).map(link => link.blade)
 }
 
 pub fn Pool.fits(self, blade: Size, members: [Size]) -> Bool {
@@ -179,52 +224,67 @@ pub fn Pool.fits(self, blade: Size, members: [Size]) -> Bool {
 pub fn Pool.is_free(self, chain: Chain, blade: Size) -> Bool {
   if @blades[blade].is_installed() or @blades[blade].is_damaged() { return false }
   if chain.has_placed(blade) { return false }
-  if chain.released.has(blade) { return chain.settled > 0 }
   home = @homes[blade] else return true
+  if chain.released.has(blade) { return home != chain.to_fill[chain.settled] }
 
   // A set that's short anyway can give again. One that has been refilled has to stay that way.
   not chain.to_fill[..chain.settled + 1].has(home)
 }
 
 // Gives the blade to the set. The set that it came from is refilled later, unless it's left short.
-pub fn Pool.link(self, chain: Chain, blade: Size, set: Size, leaves_short: Bool = false) -> Chain {
-  var next = Chain { ..chain, links: chain.links + [Link { blade, set }] }
-  next.cost.extra_km += @extra_km(blade, set)
-  if not chain.released.has(blade) { @count_move(edit next.cost, blade) }
-  if chain.left_short.has(set) { next.cost.blades_missing -= 1 }
-  home = @homes[blade] else return next
+pub fn Pool.link(
+  self,
+  take chain: Chain,
+  blade: Size,
+  set: Size,
+  leaves_short: Bool = false,
+) -> Chain {
+  chain.links.push(Link { blade, set })
+  chain.first_choice = blade + 1
+  chain.cost.extra_km += @extra_km(blade, set)
+  if not chain.released.has(blade) { @count_move(edit chain.cost, blade) }
+  if chain.left_short.has(set) { chain.cost.blades_missing -= 1 }
+  home = @homes[blade] else return chain
   if not chain.has_touched(home) {
-    next.cost.urgency += @sets[home].urgency
-    if leaves_short { @leave_short(edit next, home) } else { next.to_fill.push(home) }
+    chain.cost.urgency += @sets[home].urgency
+    if leaves_short { @leave_short(edit chain, home) } else { chain.to_fill.push(home) }
   }
 
-  if next.left_short.has(home) { next.cost.blades_missing += 1 }
-  next
+  if chain.left_short.has(home) { chain.cost.blades_missing += 1 }
+  chain
 }
 
 // Adds what a refilled set's date costs. It's none if the target would be no better off.
-pub fn Pool.settle(self, chain: Chain, set: Size) -> Chain? {
+pub fn Pool.settle(self, take chain: Chain, set: Size) -> Chain? {
+  chain.cost = try @cost_with_date(chain, set)
+  chain.settled += 1
+  chain.first_choice = 0
+  chain
+}
+
+fn Pool.cost_with_date(self, chain: Chain, set: Size) -> Cost? {
   was = @sets[set].outlook
-  blades = @members(chain, set).map(member => @blades[member])
-  days_late = max(0, -forecast.days_to_spare_with(@board, blades, @sets[set].turbine, @today))
-  var next = Chain { ..chain, settled: chain.settled + 1 }
+  trips = @trips[@sets[set].site]
+  longest = @members(chain, set).map(member => trips[member].days).max() else 0
+  days_late = max(0, longest - @sets[set].days_left)
+  var cost = chain.cost
   if set == @target {
     if not was.is_blocked() and days_late >= was.days_late() { return none }
-    if days_late > 0 { next.cost.dates_missed += 1 }
-    next.cost.days_late += days_late
+    if days_late > 0 { cost.dates_missed += 1 }
+    cost.days_late += days_late
   } else if not was.is_blocked() {
-    if days_late > 0 and was.keeps_date() { next.cost.dates_missed += 1 }
-    next.cost.days_late += max(0, days_late - was.days_late())
+    if days_late > 0 and was.keeps_date() { cost.dates_missed += 1 }
+    cost.days_late += max(0, days_late - was.days_late())
   }
 
-  next
+  cost
 }
 
 // No chain that grows from this one costs less, since a set is at least as late as the blades that
 // it has so far. It's none if those already keep the target from being any better off.
 pub fn Pool.least_cost(self, chain: Chain) -> Cost? {
   set = chain.to_fill.get(chain.settled) else return chain.cost
-  var cost = (try @settle(chain, set)).cost
+  var cost = try @cost_with_date(chain, set)
   if set == @target { cost.blades_moved += @gaps_in(chain, set) }
   cost
 }
@@ -264,9 +324,9 @@ fn Pool.count_move(self, edit cost: Cost, blade: Size) {
   if @blades[blade].stage.has_left_yard() { cost.blades_past_yard += 1 }
 }
 
-// A damaged blade goes back to the yard in every chain, so its trip can't tell them apart.
-fn Pool.extra_km(self, blade: Size, to: Size?) -> Int {
-  if @blades[blade].is_damaged() { return 0 }
-  from = @homes[blade].map(home => @sets[home].turbine)
-  forecast.extra_km(@board, @blades[blade], from, to.map(set => @sets[set].turbine))
+// The target's damaged blades go back to the yard in every chain, so their trips can't tell one
+// from another.
+pub fn Pool.extra_km(self, blade: Size, to: Size?) -> Int {
+  if @blades[blade].is_damaged() and @homes[blade] == @target { return 0 }
+  if to is some(set) { @trips[@sets[set].site][blade].extra_km } else { @km_to_spares[blade] }
 }

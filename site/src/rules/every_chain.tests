@@ -4,7 +4,7 @@
 import ./blades { Blade }
 import ./board { Board }
 import ./brute_force { disruption }
-import ./fixtures { day, target_of, troubled_board }
+import ./fixtures { day, ladder_board, target_of, troubled_board }
 import ./forecast { Outlook }
 import ./proposal { Proposal, Swap }
 import ./search { find_regroupings }
@@ -36,14 +36,17 @@ fn agree(a: Blade, b: Blade) -> Bool {
     and (a.balance.moment - b.balance.moment).abs() <= 100
 }
 
+data Rotor { name: Text, blades: List<Blade> }
+
 fn all_chains(board: Board) -> List<List<Swap>> {
+  sets = board.turbines.map((name, turbine) => Rotor { name, blades: board.blades_of(turbine) })
   var chains = List<List<Swap>>(), chosen = List<Handover>()
-  choose_more(board, all_handovers(board), edit chosen, edit chains)
+  choose_more(sets, all_handovers(board), edit chosen, edit chains)
   chains
 }
 
 fn choose_more(
-  board: Board,
+  sets: [Rotor],
   handovers: [Handover],
   edit chosen: List<Handover>,
   edit chains: List<List<Swap>>,
@@ -53,9 +56,9 @@ fn choose_more(
     if chosen.any(it => it.blade.serial == next.blade.serial) { continue }
     if chosen.any(it => it.to == next.to and not agree(it.blade, next.blade)) { continue }
     chosen.push(next)
-    chains += ways_to_finish(board, chosen)
+    chains += ways_to_finish(sets, chosen)
     if chosen.size < most_swaps {
-      choose_more(board, handovers[at + 1..], edit chosen, edit chains)
+      choose_more(sets, handovers[at + 1..], edit chosen, edit chains)
     }
 
     _ = chosen.pop()
@@ -63,45 +66,36 @@ fn choose_more(
 }
 
 // Each way to add blades that go to the spares, so that every set ends as it may.
-fn ways_to_finish(board: Board, chosen: [Handover]) -> List<List<Swap>> {
-  names = board.turbines.keys()
-  var ways: List<List<Swap>> = [
-    chosen.map(it => Swap { serial: it.blade.serial, to: names[it.to] }),
-  ]
-  for set, turbine in board.turbines.values() {
-    if not chosen.any(it => it.to == set or it.from == set) { continue }
-    endings = ways_to_end(board.blades_of(turbine), chosen, set)
+fn ways_to_finish(sets: [Rotor], chosen: [Handover]) -> List<List<Swap>> {
+  var ways: List<List<Swap>> = [[]]
+  for at, set in sets {
+    if not chosen.any(it => it.to == at or it.from == at) { continue }
+    endings = ways_to_end(set.blades, chosen, at)
     if endings.is_empty() { return [] }
     ways = ways.flat_map(way => endings.map(ending => way + ending))
   }
 
-  ways
+  ways.map(way => way + chosen.map(it => Swap { serial: it.blade.serial, to: sets[it.to].name }))
 }
 
 // What one set may send to the spares. A ends with three that agree. Any other set ends with as
 // many as it had, or else with fewer, if it isn't partly built and sends none to the spares. A
 // blade that joins a set matches all that the set ends with.
 fn ways_to_end(had: [Blade], chosen: [Handover], set: Size) -> List<List<Swap>> {
-  arriving = chosen.filter(it => it.to == set).map(it => it.blade)
   left = had.filter(blade => not chosen.any(it => it.blade.serial == blade.serial))
+  surplus = left.size + chosen.count(it => it.to == set) - if set == 0 { 3 } else { had.size }
+  if surplus < 0 and (set == 0 or had.any(blade => blade.stage == :installed)) { return [] }
   var ways = List<List<Swap>>()
   for choice in 0..1 << left.size {
-    var ends_with = copy arriving, dropped = List<Blade>()
+    if choice.count_ones() != max(0, surplus) { continue }
+    var kept = List<Blade>(), dropped = List<Blade>()
     for bit, blade in left {
-      if (choice >> bit) % 2 == 0 { ends_with.push(blade) } else { dropped.push(blade) }
+      if (choice >> bit) % 2 == 0 { kept.push(blade) } else { dropped.push(blade) }
     }
 
-    is_allowed = if set == 0 {
-      ends_with.size == 3 and ends_with.all(a => ends_with.all(b => agree(a, b)))
-    } else if ends_with.size < had.size {
-      dropped.is_empty() and not had.any(blade => blade.stage == :installed)
-    } else {
-      ends_with.size == had.size
-    }
-
-    if is_allowed
-        and not dropped.any(blade => blade.stage == :installed)
-        and arriving.all(a => ends_with.all(b => agree(a, b))) {
+    if dropped.any(blade => blade.stage == :installed) { continue }
+    if set == 0 and not kept.all(a => kept.all(b => agree(a, b))) { continue }
+    if chosen.all(it => it.to != set or kept.all(blade => agree(blade, it.blade))) {
       ways.push(dropped.map(blade => Swap { serial: blade.serial, to: none }))
     }
   }
@@ -147,14 +141,31 @@ fn best_that_refill(ranked: [(List<Int>, List<Swap>)]) -> List<List<Int>> {
   ranks
 }
 
-fn compare_with_every_chain(seed: Int) {
-  board = troubled_board(seed)
-  chains = all_chains(board) + all_trades(board)
-  ranked = chains.filter_map(swaps => (try disruption(Proposal(board, swaps)), swaps))
-  least = ranked.map(it => it.0).min()
+// A chain's rank is at least this, which is far quicker to work out.
+fn rank_floor(board: Board, swaps: [Swap]) -> List<Int> {
+  left_short = board.turbines.count((name, turbine) => {
+    swaps.count(it => turbine.serials.has(it.serial)) > swaps.count(it => it.to == name)
+  })
+
+  past_yard = swaps.count(it => board.blades.get(it.serial)?.stage is some(:road | :tower))
+  [left_short, 0, 0, past_yard, 0, swaps.size]
+}
+
+// No chain that ranks after this could be the first option, or among the best three that refill.
+fn last_rank_that_matters(ranks: [List<Int>]) -> List<Int> {
+  if ranks.get(2) is some(third) and third[0] == 0 { return third }
+  first = ranks.first() else return [Int.max_value()]
+  if first[0] == 0 { [1] } else { first }
+}
+
+fn compare_with_every_chain(board: Board) {
   options = find_regroupings(board, target_of(board), day(0)).options
   ranks = options.map(option => disruption(option) else panic("an option has to help A"))
-  expect ranks.first() == least
+  chains = all_chains(board) + all_trades(board)
+  last = last_rank_that_matters(ranks)
+  rivals = chains.filter(swaps => rank_floor(board, swaps) <= last)
+  ranked = rivals.filter_map(swaps => (try disruption(Proposal(board, swaps)), swaps))
+  expect ranks.first() == ranked.map(it => it.0).min()
   expect ranks == ranks.sorted()
   expect ranks.filter(rank => rank[0] == 0) == best_that_refill(ranked)
   expect options.all(option => chains.any(chain => is_same_chain(chain, option.swaps)))
@@ -165,17 +176,41 @@ fn compare_with_every_chain(seed: Int) {
 const fixed_boards = 2000
 
 test "the first option is the best of every chain, whatever is wrong with the set" {
-  set_time_limit(5m)
-  compare_with_every_chain(each(0..fixed_boards))
+  set_time_limit(10m)
+  compare_with_every_chain(troubled_board(each(0..fixed_boards)))
 }
 
 test "the options are still the best where one chain displaces several" {
-  compare_with_every_chain(27_943)
+  compare_with_every_chain(troubled_board(27_943))
 }
 
 test "the first option is the best of every chain on new boards too" (seed: Int) {
+  set_time_limit(5m)
+  compare_with_every_chain(troubled_board(seed))
+}
+
+const fixed_ladders = 1000
+
+test "the first option is the best of every chain where few blades match" {
+  set_time_limit(10m)
+  compare_with_every_chain(ladder_board(each(0..fixed_ladders)))
+}
+
+test "on those boards, the first option takes detours of every kind" {
   set_time_limit(120s)
-  compare_with_every_chain(seed)
+  var sends_to_spares = 0, trades = 0, gives_back = 0
+  for seed in 0..fixed_ladders {
+    board = ladder_board(seed)
+    option = find_regroupings(board, target_of(board), day(0)).options.first() else continue
+    if option.swaps.count(swap => swap.to is not none) > most_swaps { continue }
+    moves = option.hauls().map(haul => (haul.from?.name else "", haul.to?.name else ""))
+    others = moves.filter(((from, to)) => from is not "A" | "" and to != "A")
+    if others.any(((_, to)) => to == "") { sends_to_spares += 1 }
+    if others.any(((from, to)) => others.has((to, from))) { trades += 1 }
+    if moves.any(((_, to)) => option.left_incomplete.any(name => name == to)) { gives_back += 1 }
+  }
+
+  expect sends_to_spares >= 10 and trades >= 10 and gives_back >= 10
 }
 
 test "the boards have sets to mend of every kind" {
@@ -193,8 +228,8 @@ test "the boards have sets to mend of every kind" {
 }
 
 test "a search that's cut short has tried every chain of the length that it reports" (seed: Int) {
-  set_time_limit(120s)
-  board = troubled_board(seed)
+  set_time_limit(10m)
+  board = each(troubled_board(seed), ladder_board(seed))
   ranked = all_chains(board).filter_map(swaps => {
     (swaps.count(swap => swap.to is not none), try disruption(Proposal(board, swaps)))
   })

@@ -118,3 +118,26 @@ pub fn troubled_board(seed: Int) -> Board {
 
   board
 }
+
+// Each set is heavier than the last and spans most of the tolerance, and the spares are heavier
+// still. So a blade seldom matches both that another set would keep.
+pub fn ladder_board(seed: Int) -> Board {
+  var rng = random.new(seed), board = empty_yard()
+  stages: List<Stage> = [:yard, :yard, :road, :tower]
+  for rung, name in ["A", "B", "C", "D"][..3 + rng.below(2)] {
+    lightest = [100, 107, 113, 119][rung] + rng.below(4)
+    masses: List<Int> = if rung == 0 {
+      [100, 100, 100]
+    } else {
+      [lightest, lightest + rng.below(11), lightest + 8 + rng.below(3)]
+    }
+
+    site: Name = ["Near", "Far"][rng.below(2)]
+    add_set(edit board, name, masses, due: 4 + 5 * rung, site: site, stage: stages[rng.below(4)])
+  }
+
+  if rng.below(3) == 0 { board.set_delay("A3", day(6)) } else { board.set_damaged("A3", true) }
+  if rng.below(4) == 0 { board.set_damaged(["A2", "B2", "C1"][rng.below(3)], true) }
+  for number in 0..1 + rng.below(3) { add_spare(edit board, "S{number}", 122 + rng.below(12)) }
+  board
+}

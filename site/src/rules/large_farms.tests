@@ -82,3 +82,23 @@ test "on a large farm, no plain remedy or trade is less disruptive than the firs
   first = find_regroupings(board, target_of(board), day(0)).options.first()
   expect first is some(option) and disruption(option) is some(found) and found <= least
 }
+
+// The only spares are heavier than any set, so chains are long, and some searches are cut short.
+// These ranks are what the search found when it tried only plain chains.
+test "detours don't crowd out the plain chains that a large farm has" {
+  set_time_limit(120s)
+  (seed, plain) = each(
+    (0, [0, 0, 0, 0, 0, 4, 0, 5, 0]),
+    (6, [0, 0, 0, 0, 0, 3, 0, 12, 0]),
+    (10, [0, 0, 0, 1, 30, 6, 0, 40, 0]),
+    (13, [0, 1, 1, 0, 0, 6, 0, 9, 0]),
+    (15, [0, 0, 0, 0, 0, 5, 0, 35, 0]),
+    (16, [1, 1, 0, 0, 0, 4, 2, 0, 0]),
+  )
+  var board = farm(seed, Mishap.all[seed % 3], 50, 0)
+  heaviest =
+    board.blades.values().map(blade => Int(blade.balance.mass)).max() else panic("no blades")
+  for extra in [4, 7] { add_spare(edit board, "H{extra}", heaviest + extra) }
+  first = find_regroupings(board, target_of(board), day(0)).options.first()
+  expect first is some(option) and disruption(option) is some(found) and found[..] <= plain[..]
+}

@@ -1,14 +1,16 @@
 // Looks for short chains of swaps that mend a set. The set gives up the blades that are in its way,
 // and takes others that match the ones it keeps. Each set that gave a blade is then refilled in the
-// same way, until the chain ends at a spare or at a blade that the first set gave up. Trades of one
-// whole set for another take more swaps, but there are few enough of them to try them all.
+// same way, until the chain ends at a spare or at a blade that the first set gave up. Chains that
+// take a detour are tried after those plain ones. Trades of one whole set for another take more
+// swaps, but there are few enough of them to try them all.
 //
 // Nothing here is trusted. Every chain is turned into a Proposal, which keeps the rules.
 import time
 import ./board { Board, Turbine }
 import ./chains { Chain, Pool, longest_chain }
+import ./detours
 import ./proposal { Proposal }
-import ./shortlist { Cost, Shortlist }
+import ./shortlist { Cost, Entry, Shortlist }
 
 const options_wanted = 3
 
@@ -28,16 +30,21 @@ pub fn find_regroupings(
   effort: Int = usual_effort,
 ) -> Findings {
   pool = Pool(board, target, today)
-  whole = run_search(pool, options_wanted, effort)
-  room_left = max(1, options_wanted - whole.best.entries.size)
+  whole = run_search(pool, options_wanted, Effort { plain: effort, detours: effort / 4 })
+  room_left = max(1, options_wanted - whole.entries.size)
 
   // A chain that leaves a set short can only come first if no other was found.
-  needs_to_borrow = whole.best.entries.is_empty()
-  share = max(effort / 4, if needs_to_borrow { whole.effort_left } else { 0 })
+  needs_to_borrow = whole.entries.is_empty()
+  share = if needs_to_borrow {
+    Effort { plain: max(effort / 4, whole.plain_effort_left), detours: effort / 4 }
+  } else {
+    Effort { plain: effort / 4, detours: effort / 16 }
+  }
+
   borrowing = run_search(pool, room_left, share, leaves_short: true)
 
-  var entries = copy whole.best.entries
-  for entry in borrowing.best.entries {
+  var entries = copy whole.entries
+  for entry in borrowing.entries {
     if entries.all(better => entry.cost.is_alternative_to(better.cost)) { entries.push(entry) }
   }
 
@@ -56,91 +63,124 @@ pub fn find_regroupings(
   Findings { options, longest_tried }
 }
 
-data Search {
-  best: Shortlist,
-  leaves_short: Bool,
-  effort_left: Int,
-  longest_tried: Int = 0,
-  has_freed_room: Bool = false,
+// There are far more chains with detours, so plain ones have an allowance that those can't use up.
+data Effort { plain: Int, detours: Int }
+
+data Outcome { entries: List<Entry>, longest_tried: Int, plain_effort_left: Int }
+
+fn run_search(pool: Pool, wanted: Size, effort: Effort, leaves_short: Bool = false) -> Outcome {
+  trades = pool.trades().filter(trade => trade.leaves_short() == leaves_short)
+  openings = pool.openings().filter(opening => leaves_short or pool.could_refill(opening))
+  plain_openings = openings.map(it => if leaves_short { it } else { pool.with_distances(it) })
+  var plain = Search { leaves_short, takes_detours: false, effort_left: effort.plain }
+  var roundabout = Search { leaves_short, takes_detours: true, effort_left: effort.detours }
+  var best = Shortlist(wanted)
+  loop {
+    for trade in trades { best.offer(pool.finish(trade)) }
+    plain.try_each_length(pool, edit best, plain_openings)
+    roundabout.try_each_length(pool, edit best, openings)
+
+    // One chain can displace several, and so make room for some that were passed over.
+    if not replace(edit best.has_freed_room, false) { break }
+  }
+
+  Outcome {
+    entries: best.entries,
+    longest_tried: min(plain.longest_tried, roundabout.longest_tried),
+    plain_effort_left: plain.effort_left,
+  }
 }
 
+// A search for one kind of chain.
+data Search { leaves_short: Bool, takes_detours: Bool, effort_left: Int, longest_tried: Int = 0 }
+
 // Tries every length in turn, so that running out of effort loses only the longest chains.
-fn run_search(pool: Pool, wanted: Size, effort: Int, leaves_short: Bool = false) -> Search {
-  var search = Search { best: Shortlist(wanted), leaves_short, effort_left: effort }
-  openings = if leaves_short {
-    pool.openings()
-  } else {
-    pool.openings().filter_map(it => pool.for_refilling(it))
-  }
-
-  trades = pool.trades()
-  for trade in trades { search.offer(pool, trade) }
-
+fn Search.try_each_length(edit self, pool: Pool, edit best: Shortlist, openings: [Chain]) {
   for length in 1..=longest_chain {
-    search.try_cheapest_first(pool, openings, length)
-    if search.effort_left < 0 { break }
-    search.longest_tried = length
+    @try_cheapest_first(pool, edit best, openings, length)
+    if @effort_left < 0 { return }
+    @longest_tried = max(@longest_tried, length)
   }
-
-  // One chain can displace several, and so make room for some that were passed over.
-  while replace(edit search.has_freed_room, false) and search.effort_left >= 0 {
-    for trade in trades { search.offer(pool, trade) }
-    search.try_cheapest_first(pool, openings, longest_chain)
-  }
-
-  search
 }
 
 // A cheap chain that's found early rules out most others, and is in hand if the effort runs out.
-fn Search.try_cheapest_first(edit self, pool: Pool, chains: [Chain], links_left: Int) {
+fn Search.try_cheapest_first(
+  edit self,
+  pool: Pool,
+  edit best: Shortlist,
+  chains: [Chain],
+  links_left: Int,
+) {
   @effort_left -= chains.size
   var ranked = List<(Cost, Size)>()
   for position, chain in chains {
-    if pool.least_cost(chain) is some(cost) { ranked.push((cost, position)) }
+    if @least_cost(pool, chain) is some(cost) { ranked.push((cost, position)) }
   }
 
   for (cost, position) in ranked.sorted() {
-    if @effort_left < 0 or not @best.has_room_for(cost) { return }
-    @extend(pool, chains[position], links_left)
+    if @effort_left < 0 or not best.has_room_for(cost) { return }
+    @extend(pool, edit best, chains[position], links_left)
   }
 }
 
-fn Search.extend(edit self, pool: Pool, chain: Chain, links_left: Int) {
-  set = chain.to_fill.get(chain.settled) else return @offer(pool, chain)
+fn Search.least_cost(self, pool: Pool, chain: Chain) -> Cost? {
+  if not @takes_detours { return pool.least_cost(chain) }
+  detours.least_cost(pool, chain, leaves_short: @leaves_short)
+}
+
+fn Search.extend(edit self, pool: Pool, edit best: Shortlist, chain: Chain, links_left: Int) {
+  set = chain.to_fill.get(chain.settled) else {
+    if @leaves_short == chain.leaves_short() and detours.may_end(pool, chain) {
+      best.offer(pool.finish(chain))
+    }
+
+    if @takes_detours and links_left > 0 {
+      longer = detours.rehomings(pool, chain, links_left)
+      @try_cheapest_first(pool, edit best, longer, links_left - 1)
+    }
+
+    return
+  }
+
   if pool.gaps_in(chain, set) > 0 {
-    @try_cheapest_first(pool, @next_links(pool, chain, set, links_left), links_left - 1)
+    @try_cheapest_first(pool, edit best, @next_links(pool, chain, set, links_left), links_left - 1)
   } else if pool.settle(chain, set) is some(next) {
-    @try_cheapest_first(pool, [next], links_left)
-  }
-}
+    ways: List<Chain> = if @takes_detours {
+      detours.releases(pool, next, links_left)
+    } else {
+      [next]
+    }
 
-fn Search.offer(edit self, pool: Pool, chain: Chain) {
-  listed = @best.entries.size
-  if @leaves_short == (chain.cost.sets_left_short > 0) { @best.offer(pool.finish(chain)) }
-  if @best.entries.size < listed { @has_freed_room = true }
+    @try_cheapest_first(pool, edit best, ways, links_left)
+  }
 }
 
 // Each way to give the set one more blade, that leaves enough links to end the chain.
 fn Search.next_links(self, pool: Pool, chain: Chain, set: Size, links_left: Int) -> List<Chain> {
-  // Each gap that has to be filled needs a link of its own.
-  gaps = chain.to_fill[chain.settled..].sum(other => pool.gaps_in(chain, other))
-  if gaps > links_left { return [] }
+  // Each gap that has to be filled needs a link of its own, and so does a detour.
+  spoken_for = pool.open_gaps(chain) + if @takes_detours and not chain.has_detour { 1 } else { 0 }
+  if spoken_for > links_left { return [] }
   members = pool.members(chain, set)
   var longer = List<Chain>()
 
-  // A set takes its blades in the pool's order, so that no choice is tried twice.
-  first = chain.links.last_where(link => link.set == set).map(link => link.blade + 1) else 0
-  for blade in first..pool.blades.size {
+  // Taking a blade that needs replacing only moves the gap, so there has to be a link to spare.
+  has_link_to_spare = spoken_for < links_left
+  choices = if has_link_to_spare or @leaves_short {
+    pool.all_blades()
+  } else {
+    pool.loose_blades(chain)
+  }
+
+  for blade in choices {
+    if blade < chain.first_choice { continue }
     if chain.links_after is some(needed) and needed[blade] >= links_left { continue }
     if not pool.fits(blade, members) or not pool.is_free(chain, blade) { continue }
-
-    // Taking a blade that needs replacing only moves the gap, so there has to be a link to spare.
-    if gaps < links_left or not pool.needs_replacing(chain, blade) {
-      longer.push(pool.link(chain, blade, set))
+    if has_link_to_spare or not pool.needs_replacing(chain, blade) {
+      longer.push(pool.link(copy chain, blade, set))
     }
 
     if @leaves_short and pool.may_leave_short(chain, blade) {
-      longer.push(pool.link(chain, blade, set, leaves_short: true))
+      longer.push(pool.link(copy chain, blade, set, leaves_short: true))
     }
   }
 

@@ -169,7 +169,7 @@ test "the set that can lend in time is found behind twenty that can't" {
 
   // Blades that don't agree can't be traded.
   board.remeasure("A1", fixtures.weighing(80))
-  expect options(board, "A").first() == "A1>spare A2>spare A3>spare Y1>A Y2>A Y3>A (Y short)"
+  expect options(board, "A").first() == "A2>spare A3>spare Y1>A Y2>A Y3>A A1>Y (Y short)"
 }
 
 test "three spares in the yard are found behind ninety that would come too late" {
@@ -228,4 +228,16 @@ test "a set that's left short gets a blade back" {
   expect options(board, "A")[0] == "A2>spare A3>spare B1>A B2>A S1>A A1>B (B short)"
   expect first_km(board) == 2
   expect find(board, "A").options[0].effects(day(0))[1].now == :short(1)
+}
+
+test "another set takes a delayed blade that's already at its site, to save the haul back" {
+  var board = one_site([[100, 100, 100], [100, 100, 100]], [100], [])
+  board.move_to("A3", :tower)
+  board.set_delay("A3", day(10))
+  expect options(board, "A")[0] == "B1>A A3>B"
+
+  // Now none of B's blades could be at A in time.
+  for serial in ["B1", "B2", "B3"] { board.set_delay(serial, day(10)) }
+  expect options(board, "A")[0] == "B1>spare S1>A A3>B"
+  expect first_km(board) == 2
 }

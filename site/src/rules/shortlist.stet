@@ -1,8 +1,8 @@
 // How disruptive a chain of swaps is, and the few best chains that have been found so far.
 import ./proposal { Swap }
 
-// Costs are compared field by field, from the top. No field is ever negative, so a chain only gets
-// dearer as it grows.
+// Costs are compared field by field, from the top. No field is ever negative, and a chain only gets
+// dearer as it grows, unless a short set gets a blade back.
 pub data Cost {
   sets_left_short: Int = 0,
   dates_missed: Int = 0,
@@ -37,7 +37,11 @@ fn Entry.beats(self, other: Entry) -> Bool {
 }
 
 // The cheapest comes first.
-pub type Shortlist { pub readonly entries: List<Entry>, room: Size }
+pub type Shortlist {
+  pub readonly entries: List<Entry>,
+  room: Size,
+  pub has_freed_room: Bool = false,
+}
 
 pub fn Shortlist.new(room: Size) -> Shortlist { Shortlist { entries: [], room } }
 
@@ -47,6 +51,7 @@ pub fn Shortlist.has_room_for(self, cost: Cost) -> Bool {
 
 pub fn Shortlist.offer(edit self, entry: Entry) {
   if @entries.any(listed => listed.beats(entry)) { return }
+  if @entries.count(listed => entry.beats(listed)) > 1 { @has_freed_room = true }
   @entries.retain(listed => not entry.beats(listed))
   @entries.insert(@entries.count(listed => listed.cost <= entry.cost), entry)
   @entries.truncate(@room)
