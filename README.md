@@ -38,6 +38,7 @@ These are proved for every board and every change that's made to one:
 9. Applying a chain makes each swap that it lists, and changes nothing else but approvals. A set is approved afterward exactly if it's complete, and either was approved or is the one that the chain was made for.
 10. A drag puts the blade in the set and at the stage that were asked for, and moves no other blade. Short of installing, a blade that isn't installed is always accepted at any stage of its own set, or of one of its model that has room.
 11. Adding or releasing one of a blade's holds never changes the other.
+12. No chain or trade moves an installed blade, or gives a set a damaged one. That's checked as each option is made, and the page would panic before it showed one that did.
 
 Where the proofs stop:
 

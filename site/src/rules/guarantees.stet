@@ -86,6 +86,13 @@ pub proof fn installed_blades_stay_put(option: Proposal, serial: Name, name: Nam
   }
 }
 
+// No option brings a damaged blade into a set, whether or not it's delayed too.
+pub proof fn no_damaged_blade_is_offered(option: Proposal, serial: Name, name: Name) {
+  claim if option.after.is_in_set(serial, name) and not option.before.is_in_set(serial, name) {
+    option.after.blades.get(serial) is some(blade) and blade.hold is none | some(:delayed(_))
+  }
+}
+
 // Nobody books a crane for a set that doesn't match, or whose blades can't all be there that day.
 pub proof fn on_time_means_ready(board: Board, name: Name, today: time.Date) {
   claim if board.turbines.get(name) is some(turbine)

@@ -21,6 +21,7 @@ pub type Proposal {
   claim every swap in @swaps { belongs_to(@after, swap.serial, swap.to) }
   claim moves_only(@swaps, @before, @after)
   claim keeps_installed(@before, @after)
+  claim every swap in @swaps { swap.to is none or not is_damaged(@before, swap.serial) }
   // Every set that was complete either still is, or is named.
   claim every name: Name {
     if @before.is_complete(name) { @after.is_complete(name) or @left_incomplete.has(name) }
@@ -33,6 +34,11 @@ spec fn moves_only(swaps: [Swap], was: Board, now: Board) -> Bool {
     (any swap in swaps { swap.serial == serial }) or stays_in_its_set(was, now, serial)
   }
 }
+
+fn is_damaged(board: Board, serial: Name) -> Bool { board.blades.get(serial)?.is_damaged() == true }
+
+// A damaged blade can only be swapped to the spares.
+pub data Damaged { serial: Name }
 
 // Only one of a blade's swaps could be made, though both would be shown.
 pub data ListedTwice { serial: Name }
@@ -54,6 +60,10 @@ pub fn Proposal.new(before: Board, swaps: List<Swap>, mended: Name? = none) -> P
   for at, swap in swaps {
     if swaps[..at].any(earlier => earlier.serial == swap.serial) {
       fail ListedTwice { serial: swap.serial }
+    }
+
+    if swap.to is not none and is_damaged(before, swap.serial) {
+      fail Damaged { serial: swap.serial }
     }
   }
 

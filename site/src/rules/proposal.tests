@@ -49,6 +49,14 @@ test "a proposal can't take an installed blade" {
   expect Proposal(board, chain) fails :installed("B1")
 }
 
+test "a proposal can't give a set a damaged blade, though it can give it a delayed one" {
+  var board = one_damaged(120)
+  board.set_delay("S", day(2))
+  expect Proposal(board, chain).left_incomplete.is_empty()
+  board.set_damaged("S", true)
+  expect Proposal(board, chain) fails Damaged { serial: "S" }
+}
+
 test "a proposal isn't applied twice, or to a board that has changed" {
   var board = one_damaged(120)
   proposal = Proposal(board, chain)
