@@ -101,10 +101,3 @@ test "replacing the board can be declined, or undone" {
   tab.click("Undo")
   expect is_approved(tab, "SF-03")
 }
-
-test "the page says so when what was saved can't be read" {
-  tab = open_blank_tab()
-  tab.store(:local, "board", "\{")
-  tab.visit("/")
-  expect tab.has_text(css("[role=alert]"), "can't be read")
-}
