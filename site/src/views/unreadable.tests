@@ -1,4 +1,4 @@
-import test_tabs { BrowserTab, css, open_blank_tab }
+import test_tabs { BrowserTab, css, open_blank_tab, open_tab, wait }
 import ../reading { lane }
 
 with test_tabs
@@ -44,4 +44,79 @@ test "an unreadable board is warned of and can be downloaded, until it's discard
   tab.reload()
   expect warnings_on_each_screen(tab) == [0, 0, 0]
   expect tab.stored(:local, "board") == working and lane(tab, "HR-01") == "road: K-110 K-111"
+}
+
+type Ruin = cut_short | empty | breaks_a_rule
+
+table text_of(ruin: Ruin) -> Str {
+  :cut_short     => "\u{feff} \{\"é\r\n"
+  :empty         => ""
+  :breaks_a_rule => `{"models":{"":{"mass":1,"moment":1}},"sites":{},"blades":{},"turbines":{}}`
+}
+
+type Event = spoil(Ruin) | change | undo | start_empty | reload | discard_first | decline
+type Events = List<Event> where it.size <= 10
+
+// Downloads each board that the page warns of.
+fn texts_on_offer(tab: BrowserTab) -> List<Text> {
+  earlier = tab.downloads().size
+  for number in 1..=warnings(tab) { tab.click(button_of(number, "Download it")) }
+  tab.downloads()[earlier..].map(file => file.text())
+}
+
+fn button_of(number: Int, label: Str) -> Text {
+  css(".unreadable:nth-of-type({number}) button", text: label)
+}
+
+fn site_names(tab: BrowserTab) -> List<Text> { tab.texts(css(".site h3")) }
+
+test "whatever happens, each unreadable board is on offer until it's discarded" (events: Events) {
+  set_time_limit(5m)
+  tab = open_tab("/")
+  tab.click("Models and sites")
+  var kept = List<Text>()
+  for number, event in events {
+    match event {
+      :spoil(ruin) => {
+        // The page can't keep one that something else writes over.
+        if tab.stored(:local, "board") is some(saved) and kept.has(saved) { continue }
+        text = Text(text_of(ruin))
+        if not kept.has(text) { kept.push(text) }
+        tab.store(:local, "board", text)
+        wait(1s)
+      }
+      :change => {
+        tab.type("New site's name", "Site {number}")
+        tab.type("Distance, km", "9")
+        tab.type("Days to haul", "1")
+        tab.click("Add site")
+      }
+      :undo => if not tab.is_disabled("Undo") {
+        tab.click("Undo")
+        if tab.is_visible("Undo it") { tab.click("Undo it") }
+      }
+      :start_empty => {
+        for label in ["Backups and new boards", "Start an empty board", "Replace"] {
+          tab.click(label)
+        }
+
+        expect warnings(tab) == kept.size
+        tab.click("Models and sites")
+      }
+      :reload => {
+        tab.reload()
+        tab.click("Models and sites")
+      }
+      :discard_first | :decline => if texts_on_offer(tab).first() is some(text) {
+        sites = site_names(tab)
+        tab.click(button_of(1, "Discard it"))
+        tab.click(if event == :decline { "Cancel" } else { "Discard" })
+        if event != :decline { kept.retain(other => other != text) }
+        expect site_names(tab) == sites
+      }
+    }
+
+    expect warnings(tab) == kept.size
+    expect texts_on_offer(tab).sorted() == kept.sorted()
+  }
 }
