@@ -12,7 +12,6 @@ A transport board that keeps wind turbine blades in balanced sets of three, and 
 4. **How should a mistaken installation be corrected?** Undo does it after a yes, but only until the page is reloaded. After that it takes a backup. Refusing Undo would keep "never reassigned" to the letter, and make every slip permanent.
 5. **Should a damaged blade stop the other two from being installed?** Today its set stays approved, so they can go up, and its replacement then has to match them.
 6. **Should removing a blade or a turbine ask first?** Today it's one click, which Undo reverses. The notice names the set that a removed blade breaks only if that set was approved.
-7. **Is this storage safe enough?** A browser that's killed can lose its last minute of changes. Stet's `:unsent` area wouldn't, but saved boards would have to be moved to it. And a saved board that can't be read is replaced at the next change. Its text is kept under the key "board.unread", but the page has no way to download it, and only the Board screen warns of it.
 
 ## Using it
 
@@ -22,6 +21,8 @@ The first visit shows a sample project with one damaged blade and one delayed on
 - **Click a blade** to hold it for damage or delay, move it or correct its measurements. If a hold puts a date at risk, the page offers chains of swaps, each with its extra hauling and the dates that it rescues. Cards that would read alike name the moves that tell them apart. The same search fills a set that's empty, short or out of balance.
 - **Blades** lists them all, and imports and exports CSV. An imported blade is a spare at the port, and keeps its holds, which are written like `damaged`, `delayed to 2027-03-12` or `damaged and delayed to 2027-03-12`. A file is refused if it lists a blade as installed, or has a hold that can't be read. **Models and sites** has the tolerances and the roads.
 - The folder button downloads or restores a backup, or starts an empty board. Ctrl+Z undoes a change, until the page is reloaded or another tab changes the board. It asks first if that would take down an installed blade.
+- **A saved board that can't be read is kept.** Every screen warns of it, through changes and reloads, and offers its text to download, exactly as it was saved. It goes only when you discard it and say yes. If there are several, each has its own warning.
+- A browser that's killed can lose the last minute of changes.
 
 ## The rules, and what's proved
 

@@ -21,10 +21,14 @@ import ./views/setup { Setup }
 import ./views/skyline { Skyline }
 import ./views/toolbar { Toolbar }
 import ./views/turbine { NewTurbineDialog, TurbineDialog }
+import ./views/unreadable { UnreadableWarnings }
 
-// Only these three save a board. The first keeps the rules for changes, and the rest replace it
-// all.
-claim never uses Storage.set except [state.change, state.start_over, state.take_step]
+// Only these four save a board. The first keeps the rules for changes, the next two replace it all,
+// and the last saves it as it is.
+claim never uses Storage.set except [state.change, state.start_over, state.take_step, state.discard_unreadable]
+
+// A board that can't be read is discarded only after a yes.
+claim before state.discard_unreadable(_) { dialog.confirm returned true }
 
 // A board is replaced, or a blade dropped, only once the coordinator has been asked.
 claim before state.start_over(_) { dialog.confirm returned true }
@@ -70,6 +74,7 @@ view Page() {
       <Toolbar/>
     </header>
     <main>
+      <UnreadableWarnings/>
       <tabs.Panel id="screens" class="screen">
         match navigation.screen {
           :board => <BoardScreen/>

@@ -33,6 +33,23 @@ pub fn download_backup() {
   Files.download(File([json.encode(state.board)], "blade-board-{state.today}.json"))
 }
 
+pub fn download_unreadable(text: Str) {
+  Files.download(File([text], "unreadable-board-{state.today}.txt"))
+}
+
+pub action discard_unreadable(text: Text) {
+  skip if running
+
+  if await dialog.confirm(
+    "Discard the unreadable board?",
+    detail: "It can't be brought back, so download it first if you may need it. The board that you're working on stays as it is.",
+    accept: "Discard",
+    is_destructive: true,
+  ) {
+    state.discard_unreadable(text)
+  }
+}
+
 // Reading a Board checks all of its claims, so a backup that was edited can't break a rule.
 pub action restore_backup(file: File) {
   queue if running

@@ -6,6 +6,7 @@ import extra/undo
 import ./rules/board { Board, may_follow }
 import ./rules/sample { sample_board }
 import ./rules/schedule { Lane }
+import ./unreadable
 
 pub var today = local_today()
 
@@ -15,13 +16,12 @@ var first_board = sample_board(local_today())
 var history = undo.History<Board>.new(max_steps: 100)
 
 // Undo would erase what another tab has done, so that tab's change ends the history.
-live store = storage.slot("board", @first_board, on.outside_change: @history.clear())
+live store = storage.slot(unreadable.board_key, @first_board, on.outside_change: @history.clear())
 
 pub live board = @store.value
 pub live lanes = schedule.lanes(@board, @today)
 pub live spares = schedule.spares(@board)
 pub live is_sample = @store.found is none
-pub live is_unreadable = @store.is_unreadable
 pub live can_undo = @history.can_undo()
 pub live can_redo = @history.can_redo()
 
@@ -30,6 +30,7 @@ pub fn lane_of(name: Str) -> Lane? { @lanes.first_where(lane => lane.turbine.nam
 // Makes a change as one step for Undo. If any of it fails, none of it is kept.
 // Each caller has to prove that its change keeps the rules, because of the `require` in `advance`.
 pub fn change<E>(make_change: pure fn(edit Board) fails E) {
+  unreadable.protect()
   before = @store.change(saved => {
     var changed = copy saved
     make_change(edit changed)
@@ -47,6 +48,7 @@ fn advance(edit saved: Board, take changed: Board) -> Board {
 
 // Puts another board in this one's place, as one step for Undo. The rules for changes don't apply.
 pub fn start_over(next: Board) {
+  unreadable.protect()
   before = @store.change(saved => replace(edit saved, next))
   if before != @board { @history.record(before) }
 }
@@ -64,6 +66,7 @@ pub fn next_step(direction: Direction) -> Step? {
 
 // Does nothing, and returns false, if the board has changed since the step was worked out.
 pub fn take_step(step: Step) -> Bool {
+  unreadable.protect()
   is_taken = @store.change(saved => {
     is_current = saved == step.before
     if is_current { saved = step.after }
@@ -79,6 +82,16 @@ fn retrace(edit steps: undo.History<Board>, direction: Direction, edit shown: Bo
   match direction {
     :undo => steps.undo(edit shown)
     :redo => steps.redo(edit shown)
+  }
+}
+
+// The unreadable text may be where the board should be, and then the one that's showing is saved.
+pub fn discard_unreadable(text: Str) {
+  unsaved = if @store.is_unreadable { @store.found } else { none }
+  unreadable.erase(text)
+  if unsaved is some(shown) {
+    unreadable.protect()
+    @store.set(shown)
   }
 }
 

@@ -33,11 +33,6 @@ pub view ProjectDialog() {
 }
 
 pub view Tips() {
-  if state.is_unreadable {
-    <p class="alert danger" role="alert">
-      "The board that was saved here can't be read, so this is the sample. If you have a backup, restore it."
-    </p>
-  }
   <p class="tips muted">
     <span>
       "Drag a blade to its next stage, or to another turbine. Click it to report damage or a delay."

@@ -1,5 +1,5 @@
 import test_tabs { BrowserTab, css, open_blank_tab, open_tab, wait }
-import ../reading { lane }
+import ../reading { is_approved, lane }
 
 with test_tabs
 
@@ -59,6 +59,7 @@ type Events = List<Event> where it.size <= 10
 
 // Downloads each board that the page warns of.
 fn texts_on_offer(tab: BrowserTab) -> List<Text> {
+  wait(2s)  // Chromium drops any download after the tenth in a burst.
   earlier = tab.downloads().size
   for number in 1..=warnings(tab) { tab.click(button_of(number, "Download it")) }
   tab.downloads()[earlier..].map(file => file.text())
@@ -86,9 +87,10 @@ test "whatever happens, each unreadable board is on offer until it's discarded" 
         wait(1s)
       }
       :change => {
-        tab.type("New site's name", "Site {number}")
-        tab.type("Distance, km", "9")
-        tab.type("Days to haul", "1")
+        for at, value in ["Site {number}", "9", "1"] {
+          tab.type(css("[aria-label='New site'] label:nth-of-type({at + 1}) input"), value)
+        }
+
         tab.click("Add site")
       }
       :undo => if not tab.is_disabled("Undo") {
@@ -119,4 +121,46 @@ test "whatever happens, each unreadable board is on offer until it's discarded" 
     expect warnings(tab) == kept.size
     expect texts_on_offer(tab).sorted() == kept.sorted()
   }
+}
+
+test "a second unreadable board doesn't take the first one's place" {
+  tab = open_with_saved("first")
+  tab.click("Approve SF-03")
+  tab.store(:local, "board", "second")
+  tab.reload()
+  tab.click("Approve SF-03")
+  tab.reload()
+  expect texts_on_offer(tab).sorted() == ["first", "second"]
+}
+
+test "a board that an earlier version set aside is on offer" {
+  tab = open_blank_tab()
+  tab.store(:local, "board.unread", "old")
+  tab.visit("/")
+  expect texts_on_offer(tab) == ["old"]
+}
+
+test "a discard before any change is for good, in every tab" {
+  tab = open_with_saved("lost")
+  other = open_tab("/")
+  tab.click("Discard it")
+  other.click("Discard it")
+  tab.click("Discard")
+  other.click("Discard")
+  expect warnings(tab) == 0 and warnings(other) == 0
+  tab.reload()
+  expect warnings(tab) == 0 and tab.is_visible("Start your own")
+}
+
+test "a change that had no room to be saved neither loses the unreadable board, nor is lost with it" {
+  tab = open_with_saved("lost")
+  tab.set_storage_full(true)
+  tab.click("Approve SF-03")
+  expect texts_on_offer(tab) == ["lost"] and tab.stored(:local, "board") == "lost"
+  tab.set_storage_full(false)
+  tab.click("Discard it")
+  tab.click("Discard")
+  expect is_approved(tab, "SF-03") and not tab.is_disabled("Undo")
+  tab.reload()
+  expect is_approved(tab, "SF-03") and warnings(tab) == 0
 }
