@@ -10,7 +10,6 @@ A transport board that keeps wind turbine blades in balanced sets of three, and 
 ## Questions for the owner
 
 4. **How should a mistaken installation be corrected?** Undo does it after a yes, but only until the page is reloaded. After that it takes a backup. Refusing Undo would keep "never reassigned" to the letter, and make every slip permanent.
-5. **Should a damaged blade stop the other two from being installed?** Today its set stays approved, so they can go up, and its replacement then has to match them.
 6. **Should removing a blade or a turbine ask first?** Today it's one click, which Undo reverses. The notice names the set that a removed blade breaks only if that set was approved.
 
 ## Using it
@@ -67,6 +66,7 @@ The rest is only tested:
 - **A swap changes sets, and moves no truck.** A blade that's at the wrong site, or on its road, is marked "Recall from …". It keeps the mark when it goes from that tower to the road, even in a move that also changes its set. It then counts as halfway back to the yard, with the whole haul to its own site still ahead. The mark goes once the blade is moved to the port, the yard, its own tower or Installed, or is given to a set at the site that it's marked with.
 - **A blade can be both damaged and delayed.** Each hold is added and released by itself, and both are shown. While it's damaged, it's treated as any damaged blade is.
 - **A held blade stays in its set,** which keeps its approval, until it's swapped out. A damaged blade is never offered to a set. A delayed one can travel from the date that you give, so it may be traded to a later turbine.
+- **A damaged blade doesn't stop the other two from being installed.** The question before installing names it, and says that its replacement will have to match what's installed.
 - **Applying a chain approves the set that it's for,** and keeps the approval of each other set that's still complete.
 - **Serials are kept in a standard form,** so that one blade can't be entered twice. That's in capitals, with plain dashes, single spaces and no hidden characters. K-101 and K101 are different blades, and so are serials with look-alike letters from different alphabets. To change a name, a serial or the model of a blade or a turbine, remove the record and add it again.
 

@@ -90,7 +90,7 @@ fn confirm_drop(serial: Str, placement: Placement) -> Bool {
   }
 
   turbine = placement.installs_on else return true
-  await confirm_installing(serial, turbine)
+  await confirm_installing(serial, turbine, schedule.damaged_in(placement.after, turbine))
 }
 
 fn confirm_breaking(serial: Str, turbine: Str) -> Bool {
@@ -104,12 +104,12 @@ fn confirm_breaking(serial: Str, turbine: Str) -> Bool {
   )
 }
 
-fn confirm_installing(serial: Str, turbine: Str) -> Bool {
+fn confirm_installing(serial: Str, turbine: Str, damaged: [Name]) -> Bool {
   claim if result { dialog.confirm returned true }
 
   await dialog.confirm(
     "Mark {serial} as installed on {turbine}?",
-    detail: "An installed blade can't be moved or given to another set.",
+    detail: "{wording.damage_to_match(damaged)}An installed blade can't be moved or given to another set.",
     accept: "Mark as installed",
   )
 }

@@ -202,6 +202,32 @@ fn install(tab: BrowserTab, serial: Str) {
   tab.click("Close")
 }
 
+// The question that installing this blade brings up.
+fn question_for(tab: BrowserTab, serial: Str) -> Text {
+  tab.click("Open {serial}")
+  tab.type("Stage", "Installed")
+  tab.click("Move")
+  tab.texts(css("dialog")).first_where(text => text.starts_with("Mark {serial}")) else ""
+}
+
+test "the question before installing names the set's damaged blade, which doesn't stop it" {
+  tab = open_tab("/")
+  expect question_for(tab, "K-107")
+    .contains("K-109 is damaged, and its replacement will have to match what's installed.")
+  tab.click("Mark as installed")
+  expect lane(tab, "GM-03") == "yard: K-109; road: K-108; installed: K-107"
+}
+
+test "the question names every damaged blade of that set, and no other" {
+  tab = open_tab("/")
+  plain = question_for(tab, "K-105")
+  expect plain.contains("An installed blade can't be moved") and not plain.contains("damage")
+  for label in ["Cancel", "Close", "Open K-108", "Hold for damage", "Not now"] { tab.click(label) }
+  expect question_for(tab, "K-107").contains(
+    "K-108 and K-109 are damaged, and their replacements will have to match what's installed."
+  )
+}
+
 test "one Undo too many asks before it takes an installed blade down" {
   tab = open_tab("/")
   install(tab, "K-105")

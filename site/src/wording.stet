@@ -97,6 +97,15 @@ fn subject(blades: [Blade]) -> Text {
   "{listed(blades.map(blade => blade.serial))} {if blades.size == 1 { "is" } else { "are" }}"
 }
 
+// What to know before installing a blade whose set has these damaged ones.
+pub fn damage_to_match(serials: [Name]) -> Text {
+  match serials.size {
+    0 => ""
+    1 => "{listed(serials)} is damaged, and its replacement will have to match what's installed. "
+    else => "{listed(serials)} are damaged, and their replacements will have to match what's installed. "
+  }
+}
+
 // Such as "A, B and C".
 pub fn listed(names: [Text]) -> Text {
   if names.size < 2 { return names.join("") }

@@ -36,6 +36,11 @@ pub fn spares(board: Board) -> List<Blade> {
   board.blades.values().filter(blade => board.set_of(blade.serial) is none)
 }
 
+pub fn damaged_in(board: Board, name: Name) -> List<Name> {
+  turbine = board.turbines.get(name) else return []
+  board.blades_of(turbine).filter(blade => blade.is_damaged()).map(blade => blade.serial)
+}
+
 // The sets that are on both boards, and are approved only on the first.
 pub fn approvals_lost(before: Board, after: Board) -> List<Name> {
   before.turbines.keys().filter(name => {
