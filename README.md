@@ -7,11 +7,6 @@ A transport board that keeps wind turbine blades in balanced sets of three, and 
     stet test           # runs the tests, some of them in Chromium
     stet release        # writes the site to site/dist
 
-## Questions for the owner
-
-4. **How should a mistaken installation be corrected?** Undo does it after a yes, but only until the page is reloaded. After that it takes a backup. Refusing Undo would keep "never reassigned" to the letter, and make every slip permanent.
-6. **Should removing a blade or a turbine ask first?** Today it's one click, which Undo reverses. The notice names the set that a removed blade breaks only if that set was approved.
-
 ## Using it
 
 The first visit shows a sample project with one damaged blade and one delayed one. Press **Review** on either.
@@ -19,7 +14,7 @@ The first visit shows a sample project with one damaged blade and one delayed on
 - **Drag a blade** through port, storage yard, on the road, at the tower and installed, or to another turbine. Its handle works by the keys too.
 - **Click a blade** to hold it for damage or delay, move it or correct its measurements. If a hold puts a date at risk, the page offers chains of swaps, each with its extra hauling and the dates that it rescues. Cards that would read alike name the moves that tell them apart. The same search fills a set that's empty, short or out of balance.
 - **Blades** lists them all, and imports and exports CSV. An imported blade is a spare at the port, and keeps its holds, which are written like `damaged`, `delayed to 2027-03-12` or `damaged and delayed to 2027-03-12`. A file is refused if it lists a blade as installed, or has a hold that can't be read. **Models and sites** has the tolerances and the roads.
-- The folder button downloads or restores a backup, or starts an empty board. Ctrl+Z undoes a change, until the page is reloaded or another tab changes the board. It asks first if that would take down an installed blade.
+- The folder button downloads or restores a backup, or starts an empty board. Ctrl+Z undoes a change, until the page is reloaded or another tab changes the board. It asks first if that would take down an installed blade, and after a yes it does.
 - **A saved board that can't be read is kept.** Every screen warns of it, through changes and reloads, and offers its text to download, exactly as it was saved. It goes only when you discard it and say yes. If there are several, each has its own warning.
 - A browser that's killed can lose the last minute of changes.
 
@@ -67,6 +62,7 @@ The rest is only tested:
 - **A blade can be both damaged and delayed.** Each hold is added and released by itself, and both are shown. While it's damaged, it's treated as any damaged blade is.
 - **A held blade stays in its set,** which keeps its approval, until it's swapped out. A damaged blade is never offered to a set. A delayed one can travel from the date that you give, so it may be traded to a later turbine.
 - **A damaged blade doesn't stop the other two from being installed.** The question before installing names it, and says that its replacement will have to match what's installed.
+- **Removing a blade or a turbine** needs no question. The notice names any complete set that a removed blade leaves incomplete, approved or not.
 - **Applying a chain approves the set that it's for,** and keeps the approval of each other set that's still complete.
 - **Serials are kept in a standard form,** so that one blade can't be entered twice. That's in capitals, with plain dashes, single spaces and no hidden characters. K-101 and K101 are different blades, and so are serials with look-alike letters from different alphabets. To change a name, a serial or the model of a blade or a turbine, remove the record and add it again.
 

@@ -11,27 +11,31 @@ import ./navigation
 import ./state
 import ./wording
 
-// Makes a change and says so, along with any approval that it has cost. If the change is refused,
-// this says why and returns false.
-pub fn save(done: Str, make_change: pure fn(edit Board) fails Refusal) -> ignorable Bool {
+// Makes a change and says so, along with any approval that it has cost and any other warning. If the
+// change is refused, this says why and returns false.
+pub fn save(done: Str, make_change: pure fn(edit Board) fails Refusal, warning: Text? = none) -> ignorable Bool {
   before = copy state.board
   state.change(make_change) catch refusal {
     refuse(refusal)
     return false
   }
 
+  var warnings = List<Text>()
   lost = schedule.approvals_lost(before, state.board)
-  if lost.is_empty() {
+  if not lost.is_empty() { warnings.push("That withdraws the approval of {wording.listed(lost)}.") }
+  if warning is some(words) { warnings.push(words) }
+  if warnings.is_empty() {
     toasts.show(done, kind: :success)
   } else {
-    toasts.show(
-      "{done} That withdraws the approval of {wording.listed(lost)}.",
-      kind: :warning,
-      duration: 10s,
-    )
+    toasts.show("{done} {warnings.join(" ")}", kind: :warning, duration: 10s)
   }
 
   true
+}
+
+pub fn remove_blade(serial: Name) -> Bool {
+  warning: Text? = if state.board.set_of(serial) is some(name) and state.board.is_complete(name) { "{name} is left incomplete." } else { none }
+  save("{serial} is removed.", board => board.remove_blade(serial), warning: warning)
 }
 
 pub fn approve(name: Name) {

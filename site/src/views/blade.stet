@@ -45,9 +45,7 @@ view Details(blade: Blade, set: Name?) {
 }
 
 fn remove(serial: Name) {
-  if commands.save("{serial} is removed.", board => board.remove_blade(serial)) {
-    navigation.close()
-  }
+  if commands.remove_blade(serial) { navigation.close() }
 }
 
 view HoldSection(blade: Blade) {

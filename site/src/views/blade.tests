@@ -73,8 +73,22 @@ test "removing a blade says which set that breaks" {
   tab = open_tab("/")
   tab.click("Open K-112")
   tab.click("Remove blade")
-  expect notice(tab).contains("K-112 is removed. That withdraws the approval of HR-01.")
+  expect notice(tab)
+    .contains("K-112 is removed. That withdraws the approval of HR-01. HR-01 is left incomplete.")
   expect lane(tab, "HR-01") == "road: K-110 K-111"
+}
+
+test "removing a blade names its set if that was complete, approved or not" {
+  tab = open_tab("/")
+  for (serial, words) in [
+    ("P-207", "P-207 is removed. SF-03 is left incomplete."),
+    ("P-208", "P-208 is removed."),
+    ("P-210", "P-210 is removed."),
+  ] {
+    tab.click("Open {serial}")
+    tab.click("Remove blade")
+    expect notice(tab) == "{words} ×"
+  }
 }
 
 test "a new blade is a spare that the search can use, and can't be entered twice" {
