@@ -12,7 +12,7 @@ A transport board that keeps wind turbine blades in balanced sets of three, and 
 The first visit shows a sample project with one damaged blade and one delayed one. Press **Review** on either.
 
 - **Drag a blade** through port, storage yard, on the road, at the tower and installed, or to another turbine. Its handle works by the keys too.
-- **Click a blade** to hold it for damage or delay, move it or correct its measurements. If a hold puts a date at risk, the page offers chains of swaps, each with its extra hauling and the dates that it rescues. Cards that would read alike name the moves that tell them apart. The same search fills a set that's empty, short or out of balance.
+- **Click a blade** to hold it for damage or delay, move it or correct its measurements. If a hold puts a date at risk, the page offers chains of swaps and trades of whole sets, each with its extra hauling and the dates that it rescues. Cards that would read alike name the moves that tell them apart. The same search fills a set that's empty, short or out of balance.
 - **Blades** lists them all, and imports and exports CSV. An imported blade is a spare at the port, and keeps its holds, which are written like `damaged`, `delayed to 2027-03-12` or `damaged and delayed to 2027-03-12`. A file is refused if it lists a blade as installed, or has a hold that can't be read. **Models and sites** has the tolerances and the roads.
 - The folder button downloads or restores a backup, or starts an empty board. Ctrl+Z undoes a change, until the page is reloaded or another tab changes the board. It asks first if that would take down an installed blade, and after a yes it does.
 - **A saved board that can't be read is kept.** Every screen warns of it, through changes and reloads, and offers its text to download, exactly as it was saved. It goes only when you discard it and say yes. If there are several, each has its own warning.
@@ -33,12 +33,13 @@ These are proved for every board and every change that's made to one:
 9. Applying a chain makes each swap that it lists, and changes nothing else but approvals. A set is approved afterward exactly if it's complete, and either was approved or is the one that the chain was made for.
 10. A drag puts the blade in the set and at the stage that were asked for, and moves no other blade. Short of installing, a blade that isn't installed is always accepted at any stage of its own set, or of one of its model that has room.
 11. Adding or releasing one of a blade's holds never changes the other.
-12. No chain or trade moves an installed blade, or gives a set a damaged one. That's checked as each option is made, and the page would panic before it showed one that did.
+12. No option moves an installed blade, or gives a set a damaged one. That holds because every option is checked as it's made, and the search panics if one fails. Here and above, a trade of whole sets counts as a chain.
 
 Where the proofs stop:
 
 - **Replacing the board.** Undo, Redo, restoring a backup and starting a new board replace all of it, so they can take an installed blade down, or bring one in. It's proved that a backup or a new board comes in only after a yes, and so does an Undo or a Redo that disturbs an installed blade. What the question says is only tested.
-- **Saving.** Every other handler, including one that's added later, has to save by `state.change`, and to prove there that it keeps rules 3, 5, 8 and 11. That function and the two beside it, which replace the board, are only tested. These claims rest on Stet's experimental model of a page.
+- **Saving.** Every other handler, including one that's added later, has to save by `state.change`, and to prove there that it keeps rules 3, 5, 8 and 11. That function is only tested, and so are the three beside it, which replace the board or discard an unreadable one. These claims rest on Stet's experimental model of a page.
+- **Unreadable boards.** It's proved that one is discarded only after a yes. That it's kept until then is only tested. If a second one turns up while the browser's storage is too full for a copy of the first, it can take the first one's place.
 - **Reading.** Rules 1 and 2, and the first sentence of rule 3, are checked at run time whenever a saved board or a backup is read. One that breaks them isn't opened. Serials are compared there just as they're spelled, so a board that already has one blade under two spellings still opens.
 - **Panics.** The claims are about calls that return, and none says that the page never panics.
 
@@ -46,8 +47,8 @@ Most claims are in site/src/rules, where guarantees.stet restates the main ones 
 
 The rest is only tested:
 
-- **That the page shows what the rules say, and asks them the right thing.** That includes which cell a blade was dropped on, the words of rule 4's warnings, and the tick that a chain needs. On generated boards, the swaps and the warning that the dialog shows are compared with what it then saves.
-- **The search.** On 2,000 small generated boards and more, its first option is compared with every chain, as that's defined below. There any set may be empty, short, out of balance, late or held, and a chain may leave sets short. The other options are checked to be chains and in order, and those that refill every set to be the next best. A search that's cut short is checked against the length that it reports. On drawn farms of up to 50 sets or 120 spares, the first option is compared only with borrowing from one set or taking spares from the yard. Whatever it finds goes through the proved rules.
+- **That the page shows what the rules say, and asks them the right thing.** That includes which cell a blade was dropped on, the words of rule 4's warnings, which hold a button releases, what the question before installing and the notice of a removal name, and the tick that a chain needs. On generated boards, the swaps and the warning that the dialog shows are compared with what it then saves.
+- **The search.** On 3,000 small generated boards and more, its first option is compared with every chain and trade, as those are defined below. There any set may be empty, short, out of balance, late or held, and a chain may leave sets short. The other options are checked to be chains or trades and in order, and those that refill every set to be the next best. A search that's cut short is checked against the length that it reports. On drawn farms of up to 50 sets or 120 spares, the first option is compared only with every trade, with borrowing from one set and with taking spares from the yard. On six more, it's compared with what plain chains alone gave. Whatever it finds goes through the proved rules.
 - **The other figures** for days and kilometers, the drawings, CSV files, which board Undo brings back, and two tabs at once.
 
 ## What the brief left open
@@ -68,6 +69,6 @@ The rest is only tested:
 
 ## The code
 
-site/src/rules has the board, the forecast and the search, with no page in them. state.stet holds the one board, commands.stet and files.stet change it, wording.stet has the shared sentences, and views/ draws it.
+site/src/rules has the board, the forecast and the search, with no page in them. In the search, chains.stet has the steps of a plain chain, and detours.stet has the rest. state.stet holds the one board, commands.stet and files.stet change it, unreadable.stet keeps those that can't be read, wording.stet has the shared sentences, and views/ draws it.
 
 The page uses Stet's look, icons, sortable, data_table, undo, uploads, dialog, toasts, tabs, tooltips and shortcuts. The lanes aren't a data_table, since their cells are lists to drag between. Models, sites and sets are chosen from plain selects and not a combobox, since those lists are short. There's no menu, since the only candidate has a file chooser and needs a line of explanation, which suit a dialog.
