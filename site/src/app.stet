@@ -25,7 +25,12 @@ import ./views/unreadable { UnreadableWarnings }
 
 // Only these four save a board. The first keeps the rules for changes, the next two replace it all,
 // and the last saves it as it is.
-claim never uses Storage.set except [state.change, state.start_over, state.take_step, state.discard_unreadable]
+claim never uses Storage.set except [
+  state.change,
+  state.start_over,
+  state.take_step,
+  state.discard_unreadable,
+]
 
 // A board that can't be read is discarded only after a yes.
 claim before state.discard_unreadable(_) { dialog.confirm returned true }

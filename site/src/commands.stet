@@ -11,9 +11,13 @@ import ./navigation
 import ./state
 import ./wording
 
-// Makes a change and says so, along with any approval that it has cost and any other warning. If the
-// change is refused, this says why and returns false.
-pub fn save(done: Str, make_change: pure fn(edit Board) fails Refusal, warning: Text? = none) -> ignorable Bool {
+// Makes a change and says so, along with any approval that it has cost and any other warning. If
+// the change is refused, this says why and returns false.
+pub fn save(
+  done: Str,
+  make_change: pure fn(edit Board) fails Refusal,
+  warning: Text? = none,
+) -> ignorable Bool {
   before = copy state.board
   state.change(make_change) catch refusal {
     refuse(refusal)
@@ -22,7 +26,10 @@ pub fn save(done: Str, make_change: pure fn(edit Board) fails Refusal, warning: 
 
   var warnings = List<Text>()
   lost = schedule.approvals_lost(before, state.board)
-  if not lost.is_empty() { warnings.push("That withdraws the approval of {wording.listed(lost)}.") }
+  if not lost.is_empty() {
+    warnings.push("That withdraws the approval of {wording.listed(lost)}.")
+  }
+
   if warning is some(words) { warnings.push(words) }
   if warnings.is_empty() {
     toasts.show(done, kind: :success)
@@ -34,7 +41,12 @@ pub fn save(done: Str, make_change: pure fn(edit Board) fails Refusal, warning: 
 }
 
 pub fn remove_blade(serial: Name) -> Bool {
-  warning: Text? = if state.board.set_of(serial) is some(name) and state.board.is_complete(name) { "{name} is left incomplete." } else { none }
+  warning: Text? = if state.board.set_of(serial) is some(name) and state.board.is_complete(name) {
+    "{name} is left incomplete."
+  } else {
+    none
+  }
+
   save("{serial} is removed.", board => board.remove_blade(serial), warning: warning)
 }
 

@@ -102,7 +102,8 @@ pub fn damage_to_match(serials: [Name]) -> Text {
   match serials.size {
     0 => ""
     1 => "{listed(serials)} is damaged, and its replacement will have to match what's installed. "
-    else => "{listed(serials)} are damaged, and their replacements will have to match what's installed. "
+    else =>
+      "{listed(serials)} are damaged, and their replacements will have to match what's installed. "
   }
 }
 

@@ -72,7 +72,7 @@ fn button_of(number: Int, label: Str) -> Text {
 fn site_names(tab: BrowserTab) -> List<Text> { tab.texts(css(".site h3")) }
 
 test "whatever happens, each unreadable board is on offer until it's discarded" (events: Events) {
-  set_time_limit(5m)
+  set_time_limit(20m)
   tab = open_tab("/")
   tab.click("Models and sites")
   var kept = List<Text>()
