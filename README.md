@@ -14,6 +14,8 @@ The first visit shows a sample project with one damaged blade and one delayed on
 - **Drag a blade** through port, storage yard, on the road, at the tower and installed, or to another turbine. Its handle works by the keys too.
 - **Click a blade** to hold it for damage or delay, move it or correct its measurements. If a hold puts a date at risk, the page offers chains of swaps and trades of whole sets, each with its extra hauling and the dates that it rescues. Cards that would read alike name the moves that tell them apart. The same search fills a set that's empty, short or out of balance.
 - **Blades** lists them all, and imports and exports CSV. An imported blade is a spare at the port, and keeps its holds, which are written like `damaged`, `delayed to 2027-03-12` or `damaged and delayed to 2027-03-12`. A file is refused if it lists a blade as installed, or has a hold that can't be read. **Models and sites** has the tolerances and the roads.
+- **Import turbines,** on the Board screen, reads a CSV file with the columns name, model, site and install_on (like 2027-04-02), as a file of blades is read. Each row adds a turbine with an empty set. One bad line refuses the whole file, and one Undo takes back a whole import.
+- **Match spares** is on the Board screen whenever a set is short. It proposes spares for all the short sets together, and shows the match before anything changes. Untick a turbine to leave it out, until the dialog is closed. Applying the match approves each set that it fills, and one Undo takes it back. If the board changes while the match is open, it has to be worked out again before it can be applied.
 - The folder button downloads or restores a backup, or starts an empty board. Ctrl+Z undoes a change, until the page is reloaded or another tab changes the board. It asks first if that would take down an installed blade, and after a yes it does.
 - **A saved board that can't be read is kept.** Every screen warns of it, through changes and reloads, and offers its text to download, exactly as it was saved. It goes only when you discard it and say yes. If there are several, each has its own warning.
 - A browser that's killed can lose the last minute of changes.
@@ -66,6 +68,13 @@ The rest is only tested:
 - **Removing a blade or a turbine** needs no question. The notice names any complete set that a removed blade leaves incomplete, approved or not.
 - **Applying a chain approves the set that it's for,** and keeps the approval of each other set that's still complete.
 - **Serials are kept in a standard form,** so that one blade can't be entered twice. That's in capitals, with plain dashes, single spaces and no hidden characters. K-101 and K101 are different blades, and so are serials with look-alike letters from different alphabets. To change a name, a serial or the model of a blade or a turbine, remove the record and add it again.
+
+## How spares are matched
+
+- A match uses only spares that aren't damaged, and may use a delayed one. It fills a set completely or leaves it alone, and fills it even if it will be late. It skips a set that has a damaged blade, or whose blades disagree.
+- **The best match** has, in this order: the most partly built rotors filled; the most sets filled; the turbine that's due first filled, then the next, and so on; the fewest dates missed and then days late, among the sets that it fills; and the fewest spares used that have left the yard. Equal dates go by name, character by character, so T10 comes before T2.
+- **Each model is matched by itself.** With up to 12 undamaged spares, the match is the best. With more, the search may settle, and the dialog then says that a better match may exist. It doesn't say so when it can tell that there's none, as when every set that could be filled is on time with blades from the port or the yard.
+- The count of short sets includes those that are skipped or left out, and the count of spares that remain includes damaged ones.
 
 ## The code
 
