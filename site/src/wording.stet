@@ -113,6 +113,25 @@ pub fn listed(names: [Text]) -> Text {
   "{names[..names.size - 1].join(", ")} and {names[names.size - 1]}"
 }
 
+// Cuts a sentence at each space that isn't inside one of these phrases.
+pub fn pieces(sentence: Str, phrases: [Text]) -> List<Text> {
+  var found = List<Text>(), start = 0, whole_until = 0
+  for at in 0..sentence.size {
+    for phrase in phrases {
+      if sentence.bytes[at..].starts_with(phrase) {
+        whole_until = max(whole_until, at + phrase.size)
+      }
+    }
+
+    if sentence[at] == ' ' and at >= whole_until {
+      found.push(sentence[start..at])
+      start = at + 1
+    }
+  }
+
+  found + [sentence[start..]]
+}
+
 pub fn swaps(option: Proposal) -> Text {
   option.swaps.count(swap => swap.to is not none).with_noun("swap", "swaps")
 }

@@ -39,3 +39,9 @@ test "a card says whether its turbine keeps its date, and names each one that ga
     expect named_after(said, "leaves") == option.left_incomplete
   }
 }
+
+test "a sentence is cut at its spaces, but not inside a name or a date" {
+  expect pieces("Öst 2 is due Mar 6, 2029.", ["Öst 2", "Mar 6, 2029"])
+    == ["Öst 2", "is", "due", "Mar 6, 2029."]
+  expect pieces("Rescues A B C and A", ["A B", "B C"]) == ["Rescues", "A B C", "and", "A"]
+}

@@ -22,6 +22,6 @@ ul {
 .risk > :global(svg) { flex: none; width: 1.4rem; height: 1.4rem; color: var(--tone); }
 .risk > div { flex: 1; min-width: 0; overflow-wrap: anywhere; }
 h2 { margin: 0; font-size: 0.95rem; letter-spacing: 0; }
-h2 span { display: inline-block; }
+h2 span, .whole { display: inline-block; }
 p { margin: 0.1rem 0 0; font-size: 0.875rem; }
 .attention > p { margin-top: 0.5rem; }

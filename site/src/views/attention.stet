@@ -28,18 +28,22 @@ pub view Attention() {
 view Card(lane: Lane) {
   live best = find_regroupings(state.board, lane.turbine, state.today).options.first()
 
-  name = lane.turbine.name
+  (name, date) = (lane.turbine.name, wording.day(lane.turbine.install_on))
+  names = state.board.turbines.keys() + lane.turbine.serials
+  phrases = names.map(it => Text(it)).filter(it => it.has(' ')) + [date]
 
   <li class="risk {wording.tone(lane.outlook)}-risk">
     <Icon name={if lane.outlook is :late(_) { icons.clock_alert } else { icons.triangle_alert }}/>
     <div>
       <h2>
-        "{name} is due {wording.day(lane.turbine.install_on)}. "
-        <span>{wording.trouble(lane)}</span>
+        <Unbroken sentence="{name} is due {date}." phrases={phrases}/>
+        " "
+        <span><Unbroken sentence={wording.trouble(lane)} phrases={phrases}/></span>
       </h2>
       <p>
         if @best is some(option) {
-          "Best option: {wording.swaps(option)} and {wording.hauling(option.extra_km())}. {wording.outcome(option, name, state.today)}."
+          "Best option: {wording.swaps(option)} and {wording.hauling(option.extra_km())}. "
+          <Unbroken sentence="{wording.outcome(option, name, state.today)}." phrases={phrases}/>
         } else {
           "No short chain of swaps helps."
         }
@@ -53,4 +57,13 @@ view Card(lane: Lane) {
       "Review"
     </button>
   </li>
+}
+
+// A line can't end inside one of these phrases, or at a word's hyphen, unless that's wider than the
+// card by itself.
+view Unbroken(sentence: Str, phrases: [Text]) {
+  for index, piece in wording.pieces(sentence, phrases) key index {
+    if index > 0 { " " }
+    <span class="whole">{piece}</span>
+  }
 }

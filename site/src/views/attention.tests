@@ -1,0 +1,42 @@
+import json
+import test_tabs { BrowserTab, css, open_blank_tab }
+import ../rules/blades { Name }
+import ../rules/fixtures { add_set, add_spare, empty_yard }
+
+with test_tabs
+
+// This turbine's first blade is damaged, and a spare could replace it.
+fn open_with_damage(name: Name) -> BrowserTab {
+  var board = empty_yard()
+  add_set(edit board, name, [100, 100, 100], due: 5)
+  add_spare(edit board, "S", 100)
+  board.set_damaged("{name}1", true)
+  tab = open_blank_tab()
+  tab.store(:local, "board", json.encode(board))
+  tab.visit("/")
+  tab
+}
+
+test "no name or date on a card is broken across lines, however wide the card is" {
+  set_time_limit(120s)
+  tab = open_with_damage("Fen SF-02")
+  for width in 320..480 by 16 {
+    tab.resize(width, 740)
+    for (part, text) in [
+      ("h2", "Fen SF-02"),
+      ("h2", "Mar 6."),
+      ("h2", "Fen SF-021"),
+      ("p", "Fen SF-02."),
+    ] {
+      // A line is a little over 20 pixels high.
+      expect tab.bounding_box(css(".risk {part} .whole", text: text)).height < 30.0
+    }
+  }
+}
+
+test "a name that's wider than a phone still stays inside its card" {
+  set_time_limit(120s)
+  tab = open_with_damage(Name("W".repeat(59)))
+  tab.resize(360, 740)
+  expect not tab.overflows_horizontally(css(".risk"))
+}
