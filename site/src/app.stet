@@ -11,7 +11,7 @@ import ./rules/placement
 import ./rules/proposal
 import ./state
 import ./views/attention { Attention }
-import ./views/project { FirstSteps, ProjectDialog, Tips }
+import ./views/project { FirstSteps, ProjectDialog, Tips, TurbineImport }
 import ./views/register { Register }
 import ./views/regroup { RegroupDialog }
 import ./views/blade { BladeDialog }
@@ -103,6 +103,7 @@ view BoardScreen() {
   } else {
     <Tips/>
   }
+  <TurbineImport/>
   <Lanes/>
 }
 

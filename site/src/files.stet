@@ -25,6 +25,21 @@ pub action import_blades(file: File) {
   )
 }
 
+pub action import_turbines(file: File) {
+  queue if running
+
+  text = await Files.read_text(file) else return complain("That file isn't UTF-8 text.")
+  before = state.board.turbines.size
+  state.change(board => manifest.add_turbines(edit board, text)) catch bad_line {
+    return complain("Nothing was imported. {wording.bad_line(bad_line)}")
+  }
+
+  toasts.show(
+    "Imported {(state.board.turbines.size - before).with_noun("turbine", "turbines")}.",
+    kind: :success,
+  )
+}
+
 pub fn export_blades() {
   Files.download(File([manifest.write(state.board)], "blades-{state.today}.csv"))
 }

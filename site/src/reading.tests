@@ -32,3 +32,11 @@ pub fn move_date(tab: BrowserTab, turbine: Str, date: Str) {
   tab.type("Installation date", date)
   tab.click("Save")
 }
+
+pub const turbine_header = "name,model,site,install_on\n"
+
+// The Board screen and the Blades screen each have one file to choose.
+pub fn import_file(tab: BrowserTab, name: Str, text: Str) {
+  tab.add_file(name, "text/csv", text.bytes)
+  tab.type(css("main input[type=file]"), name)
+}

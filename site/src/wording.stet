@@ -72,6 +72,9 @@ pub fn bad_line(bad: BadLine) -> Text {
     :bad_cell("serial" | "model") => "The serial or the model is blank, or too long."
     :bad_cell("hold") => `A hold has to be blank, "damaged", or like "delayed to 2027-03-31" or "damaged and delayed to 2027-03-31".`
     :bad_cell(column) => "{column} has to be a whole number above 0, in plain digits."
+    :bad_name(column) => "The {column} is blank, or too long."
+    :bad_date(column) => "{column} has to be a real date, written like 2027-04-02."
+    :unknown(column, name) => "There's no {column} called {name} on the board."
     :installed(serial) => "{serial} is listed as installed, so it can't become a spare. To move a whole board, use a backup."
     :refused(reason) => refusal(reason)
   }

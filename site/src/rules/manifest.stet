@@ -1,4 +1,4 @@
-// The list of blades as a spreadsheet has it.
+// The lists of blades and of turbines, as a spreadsheet has them.
 import csv
 import time
 import unicode
@@ -6,6 +6,7 @@ import ./blades { Balance, Mass, Moment, Name, Stage, standard_serial }
 import ./board { Board, Refusal }
 
 pub const needed_columns: List<Text> = ["serial", "model", "mass_kg", "moment_kgm"]
+pub const turbine_columns: List<Text> = ["name", "model", "site", "install_on"]
 
 // How a hold is written.
 const damaged = "damaged"
@@ -16,6 +17,9 @@ pub type Fault =
   | not_csv
   | no_column(name: Text)
   | bad_cell(column: Text)
+  | bad_name(column: Text)
+  | bad_date(column: Text)
+  | unknown(column: Text, name: Text)
   | installed(serial: Text)
   | refused(Refusal)
 
@@ -43,14 +47,8 @@ spec fn only_adds_spares(was: Board, now: Board) -> Bool {
 }
 
 fn add_rows(edit board: Board, text: Str) {
-  var reader = csv.named_reader(text, csv.guess_separator(text))
-  reader.rename_columns(name => name.trim().lower_ascii())
-  for column in needed_columns {
-    if not reader.names.has(column) { fail BadLine { line: 1, fault: :no_column(column) } }
-  }
-
-  while reader.next() {
-    if reader.row.all(value => value.is_blank()) { continue }
+  var reader = open_rows(text, needed_columns)
+  while next_row(edit reader) {
     add_row(edit board, reader) catch fault { fail BadLine { line: reader.line, fault } }
   }
 }
@@ -83,6 +81,74 @@ fn read_holds(text: Str) -> (Bool, time.Date?) {
 }
 
 fn read_delay(date: Str) -> time.Date { time.Date.parse(date) else fail Fault.bad_cell("hold") }
+
+// Adds each row as a turbine with an empty set. Other columns are ignored.
+pub fn add_turbines(edit board: Board, text: Str) {
+  claim if succeeds { only_adds_turbines(old board, board) } else { identical(board, old board) }
+
+  board = with_turbines(board, text) catch csv.ParseError(error) {
+    fail BadLine { line: error.line, fault: :not_csv }
+  }
+}
+
+// All that was on the board is as it was, and any new turbine has an empty set.
+spec fn only_adds_turbines(was: Board, now: Board) -> Bool {
+  identical(now.blades, was.blades)
+    and identical(now.models, was.models)
+    and identical(now.sites, was.sites)
+    and every name: Name {
+      if was.turbines.has(name) {
+        now.turbines.get(name) == was.turbines.get(name)
+      } else if now.turbines.get(name) is some(added) {
+        added.serials.is_empty() and not added.is_approved
+      }
+    }
+}
+
+fn with_turbines(before: Board, text: Str) -> Board {
+  claim if succeeds { only_adds_turbines(before, result) }
+
+  var board = copy before, reader = open_rows(text, turbine_columns)
+  while next_row(edit reader) {
+    add_turbine_row(edit board, reader) catch fault { fail BadLine { line: reader.line, fault } }
+  }
+
+  board
+}
+
+fn add_turbine_row(edit board: Board, row: csv.Reader) {
+  claim only_adds_turbines(old board, board)
+  claim if succeeds { board.turbines.size == (old board).turbines.size + 1 }
+
+  (name, model, site) = (name_in(row, "name"), name_in(row, "model"), name_in(row, "site"))
+  if not board.models.has(model) { fail Fault.unknown("model", model) }
+  if not board.sites.has(site) { fail Fault.unknown("site", site) }
+  install_on = time.Date.parse(cell(row, "install_on")) else fail Fault.bad_date("install_on")
+  board.add_turbine(name, model, site, install_on) catch refusal { fail Fault.refused(refusal) }
+}
+
+fn open_rows(text: Str, columns: [Text]) -> csv.Reader {
+  var reader = csv.named_reader(text, csv.guess_separator(text))
+  reader.rename_columns(name => name.trim().lower_ascii())
+  for column in columns {
+    if not reader.names.has(column) { fail BadLine { line: 1, fault: :no_column(column) } }
+  }
+
+  reader
+}
+
+// Goes on to the next row that isn't blank.
+fn next_row(edit reader: csv.Reader) -> Bool {
+  while reader.next() {
+    if not reader.row.all(value => value.is_blank()) { return true }
+  }
+
+  false
+}
+
+fn name_in(row: csv.Reader, column: Str) -> Name {
+  Name.of(cell(row, column)) else fail Fault.bad_name(column)
+}
 
 fn cell(row: csv.Reader, column: Str) -> Text {
   unicode.trim(csv.unescape_formula(row.get(column) else ""))

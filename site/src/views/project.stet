@@ -4,7 +4,9 @@ import uploads
 import widgets/dialog
 import ../files
 import ../navigation
+import ../rules/manifest
 import ../state
+import ../wording
 
 pub view ProjectDialog() {
   <dialog.Dialog class="record" aria-label="Backups and new boards" on.close={navigation.close()}>
@@ -46,6 +48,23 @@ pub view Tips() {
   </p>
 }
 
+pub view TurbineImport() {
+  <div class="turbine-import">
+    <uploads.FileButton
+      class="small"
+      accept=".csv,.tsv,text/csv"
+      multiple={false}
+      on.files={for file in value { files.import_turbines(file) }}
+    >
+      <Icon name={icons.upload}/>"Import turbines"
+    </uploads.FileButton>
+    <small class="muted">
+      "From a CSV file with the columns {wording.listed(manifest.turbine_columns)} "
+      <span>"(like 2027-04-02)."</span>
+    </small>
+  </div>
+}
+
 pub view FirstSteps() {
   <ol class="steps">
     <Step
@@ -67,7 +86,7 @@ pub view FirstSteps() {
       title="Add the turbines"
       on.click={navigation.open(:new_turbine)}
     >
-      "The board then looks for three matching blades for each."
+      "Type each one, or import them below. The board then looks for matching blades."
     </Step>
   </ol>
 }

@@ -1,5 +1,5 @@
 import test_tabs { BrowserTab, css, open_blank_tab, open_tab }
-import ../reading { in_lane, is_approved, lane, notice }
+import ../reading { import_file, in_lane, is_approved, lane, notice, outlook, turbine_header }
 
 with test_tabs
 
@@ -100,4 +100,44 @@ test "replacing the board can be declined, or undone" {
   expect not is_approved(tab, "SF-03")
   tab.click("Undo")
   expect is_approved(tab, "SF-03")
+}
+
+const sf_04 = "SF-04,Osprey 68,Saltcote Fen,2027-04-02"
+
+test "imported turbines have empty sets, and one Undo takes them all back" {
+  tab = open_tab("/")
+  import_file(tab, "farm.csv", "{turbine_header}{sf_04}\nHR-04,Kestrel 81,Harrow Ridge,2027-03-30")
+  expect notice(tab).contains("Imported 2 turbines.")
+  expect tab.texts(css(".plate"))[9..] == ["HR-04 Mar 30", "SF-04 Apr 2"]
+  expect tab.texts(in_lane("SF-04", ".lane-head > small")) == ["Saltcote Fen · Osprey 68"]
+  expect outlook(tab, "SF-04") == "3 blades short"
+  tab.click("Undo")
+  expect tab.count(css(".plate")) == 9 and tab.is_disabled("Undo")
+}
+
+test "a file of turbines with one bad line is refused, with the line and the reason" {
+  tab = open_tab("/")
+  for number, (row, reason) in [
+    ("GM-01,Osprey 68,Saltcote Fen,2027-04-03", "GM-01 is already on the board."),
+    ("SF-04,Osprey 68,Saltcote Fen,2027-04-03", "SF-04 is already on the board."),
+    (" ,Osprey 68,Saltcote Fen,2027-04-03", "The name is blank, or too long."),
+    ("SF-05,Osprey 68,Nowhere,2027-04-03", "There's no site called Nowhere on the board."),
+    ("SF-05,Heron,Saltcote Fen,2027-04-03", "There's no model called Heron on the board."),
+    ("SF-05,Osprey 68,Saltcote Fen,2027-02-30", "install_on has to be a real date"),
+  ] {
+    import_file(tab, "{number}.csv", "{turbine_header}{sf_04}\n{row}")
+    expect notice(tab).contains("Nothing was imported. Line 3: {reason}")
+  }
+
+  import_file(tab, "no-site.csv", "name,model,install_on\nSF-04,Osprey 68,2027-04-02")
+  expect notice(tab).contains("Nothing was imported. Line 1: There's no column called site.")
+  expect tab.count(css(".plate")) == 9 and tab.is_disabled("Undo")
+}
+
+test "a turbine that's imported with the first or the last of all dates can be shown" {
+  tab = open_tab("/")
+  rows = "First,Osprey 68,Gull Moor,0000-01-01\nLast,Osprey 68,Gull Moor,9999-12-31"
+  import_file(tab, "far.csv", "{turbine_header}{rows}")
+  tab.reload()
+  expect ["First", "Last"].all(name => outlook(tab, name) == "3 blades short")
 }

@@ -1,5 +1,5 @@
 import test_tabs { BrowserTab, css, open_tab }
-import ../reading { lane, notice }
+import ../reading { import_file, lane, notice }
 
 with test_tabs
 
@@ -7,11 +7,6 @@ fn open_register() -> BrowserTab {
   tab = open_tab("/")
   tab.click("Blades")
   tab
-}
-
-fn import_file(tab: BrowserTab, name: Str, text: Str) {
-  tab.add_file(name, "text/csv", text.bytes)
-  tab.type(css("main input[type=file]"), name)
 }
 
 fn import_rows(tab: BrowserTab, name: Str, rows: Str) {
