@@ -1,0 +1,56 @@
+// Proposes spares for all the short sets together. No two models share a spare or a set, so the
+// best match is the best for each model.
+//
+// Nothing here is trusted. The blades that are chosen are turned into a Match, which keeps the
+// rules.
+import time
+import ./best_match
+import ./blades { Name }
+import ./board { Board, Turbine, set_size }
+import ./matching { Gift, Match }
+import ./schedule
+import ./shipment { Shipment }
+
+// Why a short set stays short.
+pub type Reason = left_out | damaged | disagree | no_spares
+
+pub fn find_match(board: Board, left_out: [Name], today: time.Date) -> Match {
+  spares = schedule.spares(board).filter(blade => not blade.is_damaged())
+  open = short_sets(board).filter(turbine => reason_to_skip(board, turbine, left_out) is none)
+  shipments = board.models.map(
+    (model, tolerance) => Shipment(
+      board,
+      tolerance,
+      spares.filter(blade => blade.model == model),
+      open.filter(turbine => turbine.model == model),
+      today,
+    )
+  )
+
+  var gifts = List<Gift>()
+  for shipment in shipments {
+    for set, group in best_match.find(shipment) {
+      turbine = shipment.vacancies[set].turbine
+      for spare in group.sorted() {
+        gifts.push(Gift { serial: shipment.spares[spare].serial, turbine })
+      }
+    }
+  }
+
+  Match(board, gifts) catch refusal { panic("the match broke a rule of the board: {refusal}") }
+}
+
+// In the order that they're due, and then by name.
+pub fn short_sets(board: Board) -> List<Turbine> {
+  board.turbines.values()
+    .filter(turbine => turbine.serials.size < set_size)
+    .sorted_by(turbine => (turbine.install_on, turbine.name))
+}
+
+fn reason_to_skip(board: Board, turbine: Turbine, left_out: [Name]) -> Reason? {
+  (own, tolerance) = (board.blades_of(turbine), board.tolerance_of(turbine))
+  if left_out.has(turbine.name) { return :left_out }
+  if own.any(blade => blade.is_damaged()) { return :damaged }
+  if own is [a, b] and not tolerance.allows(a.balance, b.balance) { return :disagree }
+  none
+}
