@@ -141,3 +141,27 @@ pub fn ladder_board(seed: Int) -> Board {
   for number in 0..1 + rng.below(3) { add_spare(edit board, "S{number}", 122 + rng.below(12)) }
   board
 }
+
+// Has the model M with these tolerances, and the site Hill, which is a day from the yard.
+pub fn one_site(mass: Int, moment: Int) -> Board {
+  var board = Board()
+  board.add_model("M", Tolerance { mass, moment })
+  board.add_site("Hill", Route { km: 50, days: 1 })
+  board
+}
+
+// Empty turbines from T0 on, due a day apart from March 5, and just enough blades at the port to
+// fill them. The blades that were made for `first_delayed` and later turbines come on March 22.
+pub fn new_farm(count: Int, first_delayed: Int? = none) -> Board {
+  var board = one_site(60, 1200)
+  for k in 0..count { board.add_turbine("T{k}", "M", "Hill", day(4 + k)) }
+  for i in 0..3 * count {
+    k = i % count
+    base = 67 * k % 400
+    moment = 504_000 + 24 * base + 611 * k % 2500 + 389 * i % 1100
+    board.add_blade("B{i}", "M", weighing(21_000 + base + 23 * i % 56, moment))
+    if first_delayed is some(first) and k >= first { board.set_delay("B{i}", day(21)) }
+  }
+
+  board
+}

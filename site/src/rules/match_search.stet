@@ -7,6 +7,7 @@ import time
 import ./best_match
 import ./blades { Name }
 import ./board { Board, Turbine, set_size }
+import ./large_match
 import ./matching { Gift, Match }
 import ./schedule
 import ./shipment { Shipment }
@@ -14,7 +15,21 @@ import ./shipment { Shipment }
 // Why a short set stays short.
 pub type Reason = left_out | damaged | disagree | no_spares
 
-pub fn find_match(board: Board, left_out: [Name], today: time.Date) -> Match {
+// The effort that all the models with many spares share. It takes about a second in a browser.
+const usual_effort = 30_000_000
+
+// A few dozen spares need far less.
+const most_effort_per_spare = 200_000
+
+// Unless `is_best`, a better match may exist.
+pub data Findings { proposed: Match, is_best: Bool }
+
+pub fn find_match(
+  board: Board,
+  left_out: [Name],
+  today: time.Date,
+  effort: Int = usual_effort,
+) -> Findings {
   spares = schedule.spares(board).filter(blade => not blade.is_damaged())
   open = short_sets(board).filter(turbine => reason_to_skip(board, turbine, left_out) is none)
   shipments = board.models.map(
@@ -27,9 +42,18 @@ pub fn find_match(board: Board, left_out: [Name], today: time.Date) -> Match {
     )
   )
 
-  var gifts = List<Gift>()
+  effort_per_spare = min(most_effort_per_spare, effort / max(1, spares.size))
+  var gifts = List<Gift>(), is_best = true
   for shipment in shipments {
-    for set, group in best_match.find(shipment) {
+    is_small = shipment.spares.size <= best_match.most_spares
+    groups = if is_small {
+      best_match.find(shipment)
+    } else {
+      large_match.find(shipment, effort_per_spare * shipment.spares.size)
+    }
+
+    if not is_small and not large_match.is_flawless(shipment, groups) { is_best = false }
+    for set, group in groups {
       turbine = shipment.vacancies[set].turbine
       for spare in group.sorted() {
         gifts.push(Gift { serial: shipment.spares[spare].serial, turbine })
@@ -37,7 +61,8 @@ pub fn find_match(board: Board, left_out: [Name], today: time.Date) -> Match {
     }
   }
 
-  Match(board, gifts) catch refusal { panic("the match broke a rule of the board: {refusal}") }
+  proposed = Match(board, gifts) catch refusal { panic("the match broke a rule: {refusal}") }
+  Findings { proposed, is_best }
 }
 
 // In the order that they're due, and then by name.

@@ -98,6 +98,8 @@ fn Shipment.vacancy_for(
   }
 }
 
+pub fn Shipment.sets(self) -> List<Size> { List.filled_by(@vacancies.size, set => Size(set)) }
+
 pub fn Shipment.agree(self, a: Size, b: Size) -> Bool {
   @tolerance.allows(@spares[a].balance, @spares[b].balance)
 }
