@@ -7,10 +7,12 @@ import widgets/tooltips
 import ./commands
 import ./navigation { Screen }
 import ./rules/board { keeps_installed }
+import ./rules/matching
 import ./rules/placement
 import ./rules/proposal
 import ./state
 import ./views/attention { Attention }
+import ./views/match_spares { MatchDialog, MatchPrompt }
 import ./views/project { FirstSteps, ProjectDialog, Tips, TurbineImport }
 import ./views/register { Register }
 import ./views/regroup { RegroupDialog }
@@ -49,6 +51,9 @@ claim before state.take_step(step) {
 
 // A chain is applied only by the button of the dialog that shows what it breaks.
 claim never uses proposal.Proposal.apply except [regroup.apply]
+
+// And a match only by the button of the dialog that shows it.
+claim never uses matching.Match.apply except [match_spares.apply]
 
 const keys = [
   shortcuts.Command { id: state.Direction.undo, label: "Undo", keys: "mod+z" },
@@ -97,6 +102,7 @@ view Page() {
 
 view BoardScreen() {
   <Skyline/>
+  <MatchPrompt/>
   <Attention/>
   if state.board.turbines.is_empty() or state.board.blades.is_empty() {
     <FirstSteps/>
@@ -110,6 +116,7 @@ view BoardScreen() {
 view OpenSheet() {
   match navigation.sheet {
     some(:regroup(name)) => <RegroupDialog name={name}/>
+    some(:match_spares) => <MatchDialog/>
     some(:blade(serial)) => <BladeDialog serial={serial}/>
     some(:new_blade) => <NewBladeDialog/>
     some(:turbine(name)) => <TurbineDialog name={name}/>

@@ -4,6 +4,7 @@ import widgets/dialog
 import widgets/toasts
 import ./rules/blades { Name, Stage }
 import ./rules/board { Board, Refusal }
+import ./rules/matching { Match }
 import ./rules/placement { Placement }
 import ./rules/proposal { Proposal }
 import ./rules/schedule
@@ -78,6 +79,18 @@ pub fn regroup(option: Proposal) {
   dates =
     rescued.map(effect => " {effect.turbine.name} keeps {wording.day(effect.turbine.install_on)}.")
   toasts.show("Regrouped.{dates.join("")}", kind: :success)
+}
+
+// Returns false if the board has changed since the match was worked out.
+pub fn apply_match(proposed: Match) -> Bool {
+  state.change(board => proposed.apply(edit board)) catch _ {
+    toasts.show(wording.out_of_date, kind: :error)
+    return false
+  }
+
+  filled = Set.of(proposed.gifts.map(gift => gift.turbine)).size
+  toasts.show("Filled and approved {filled.with_noun("set", "sets")}.", kind: :success)
+  true
 }
 
 // Puts a blade in a set, or among the spares, and at a stage.

@@ -9,6 +9,7 @@ pub table Screen | label: Str {
 
 pub type Sheet =
   | regroup(turbine: Name)
+  | match_spares
   | blade(serial: Name)
   | turbine(name: Name)
   | new_blade

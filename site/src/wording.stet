@@ -5,6 +5,7 @@ import ./rules/blades { Blade, Name }
 import ./rules/board { Refusal }
 import ./rules/forecast { Outlook }
 import ./rules/manifest { BadLine }
+import ./rules/match_search { Line, Reason }
 import ./rules/proposal { Effect, Haul, Proposal, Swap }
 import ./rules/schedule { Lane }
 import ./state
@@ -45,6 +46,12 @@ pub fn holds(blade: Blade) -> List<Text> {
   if blade.is_damaged() { words.push(damage) }
   if blade.delayed_until() is some(until) { words.push(delay(until)) }
   words
+}
+
+// The mark on a blade that was sent somewhere other than the site where it's wanted.
+pub fn recall(blade: Blade, wanted_at: Text?) -> Text? {
+  sent_to = try blade.sent_to
+  if wanted_at == sent_to or blade.is_installed() { none } else { "Recall from {sent_to}" }
 }
 
 pub const out_of_date = "The board changed in the meantime, so nothing was done. Please try again."
@@ -199,8 +206,36 @@ pub fn journey(haul: Haul) -> Text {
 
 pub fn change(effect: Effect) -> Text {
   match effect.now {
-    :on_time(0) => "Ready on the day"
-    :on_time(spare) => "Ready with {days(spare)} to spare"
+    :on_time(days_to_spare) => ready(days_to_spare)
     else => "Was: {outlook(effect.was).lower_ascii()}"
   }
+}
+
+pub fn ready(days_to_spare: Int) -> Text {
+  if days_to_spare == 0 { "Ready on the day" } else { "Ready with {days(days_to_spare)} to spare" }
+}
+
+// Such as "Fills 28 of 30 short sets. 27 are on time."
+pub fn match_count(lines: [Line]) -> Text {
+  filled = lines.count(line => line.stays_short is none)
+  on_time = lines.count(line => line.outlook.keeps_date())
+  count = "Fills {filled} of {lines.size.with_noun("short set", "short sets")}."
+  if filled == 0 { count } else { "{count} {on_time.with_noun("is", "are")} on time." }
+}
+
+pub fn spares_remaining(spares: [Blade]) -> Text {
+  damaged = spares.count(blade => blade.is_damaged())
+  count = spares.size.with_noun("spare remains", "spares remain")
+  if damaged == 0 {
+    "{count}."
+  } else {
+    "{count}, of which {damaged.with_noun("is", "are")} damaged."
+  }
+}
+
+pub table why_short(reason: Reason) -> Str {
+  :left_out  => "Left out by you"
+  :damaged   => "It has a damaged blade"
+  :disagree  => "Its blades disagree"
+  :no_spares => "No matching spares left"
 }

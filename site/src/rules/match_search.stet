@@ -5,15 +5,13 @@
 // rules.
 import time
 import ./best_match
-import ./blades { Name }
+import ./blades { Blade, Name }
 import ./board { Board, Turbine, set_size }
 import ./large_match
+import ./forecast { Outlook }
 import ./matching { Gift, Match }
 import ./schedule
 import ./shipment { Shipment }
-
-// Why a short set stays short.
-pub type Reason = left_out | damaged | disagree | no_spares
 
 // The effort that all the models with many spares share. It takes about a second in a browser.
 const usual_effort = 30_000_000
@@ -72,10 +70,33 @@ pub fn short_sets(board: Board) -> List<Turbine> {
     .sorted_by(turbine => (turbine.install_on, turbine.name))
 }
 
+// Why a short set stays short.
+pub type Reason = left_out | damaged | disagree | no_spares
+
 fn reason_to_skip(board: Board, turbine: Turbine, left_out: [Name]) -> Reason? {
   (own, tolerance) = (board.blades_of(turbine), board.tolerance_of(turbine))
   if left_out.has(turbine.name) { return :left_out }
   if own.any(blade => blade.is_damaged()) { return :damaged }
   if own is [a, b] and not tolerance.allows(a.balance, b.balance) { return :disagree }
   none
+}
+
+// What a match does for one short set. `turbine` is as it would be afterward.
+pub data Line { turbine: Turbine, new_blades: List<Blade>, outlook: Outlook, stays_short: Reason? }
+
+// Has a line for each set that's short now. They're read off the board that would be saved.
+pub fn lines(proposed: Match, left_out: [Name], today: time.Date) -> List<Line> {
+  short_sets(proposed.before).map(was => line_for(proposed, was, left_out, today))
+}
+
+fn line_for(proposed: Match, was: Turbine, left_out: [Name], today: time.Date) -> Line {
+  turbine = proposed.after.turbines.get(was.name) else panic("a match removes no turbine")
+  new_blades = proposed.after.blades_of(turbine).filter(blade => not was.serials.has(blade.serial))
+  reason = reason_to_skip(proposed.before, was, left_out) else :no_spares
+  Line {
+    turbine,
+    new_blades,
+    outlook: forecast.outlook(proposed.after, turbine, today),
+    stays_short: if new_blades.is_empty() { reason } else { none },
+  }
 }

@@ -73,16 +73,19 @@ pub fn Scramble.may_be_as_good(self) -> Bool { @has_newcomer or @is_over() }
 pub fn Scramble.step(edit self, shipment: Shipment, edit dice: Dice) -> Int {
   set = dice.pick(@waiting)
   vacancy = shipment.vacancies[set]
-  allowed = vacancy.candidates[..@reach[set]]
-    .filter(spare => set != @kept_to_the_yard or not shipment.spares[spare].has_left_yard)
+  allowed = vacancy.candidates[..@reach[set]].filter(
+    spare => set != @kept_to_the_yard or not shipment.spares[spare].has_left_yard
+  )
 
   // The group is built round a blade that's cheap to take, or now and then round any.
   jitter = if dice.below(8) == 0 { 100_000 } else { 50 }
   first = allowed.min_by(spare => @price_of(shipment, @holders[spare]) + dice.below(jitter))
     else return 50 + @reach[set]
   groups = @groups_with(shipment, first, allowed, vacancy.needs, edit dice)
-  cheapest = groups.min_by(group => @price_of_group(shipment, set, group) + dice.below(20))
-  if cheapest is some(group) { @seat(set, group) }
+  if groups.min_by(group => @price_of_group(shipment, set, group) + dice.below(20)) is some(group) {
+    @seat(set, group)
+  }
+
   50 + 2 * @reach[set] + 10 * groups.size
 }
 

@@ -144,8 +144,6 @@ view BladeCard(blade: Blade, site: Text?) {
     <strong class="serial">{blade.serial}</strong>
     <span class="mass">"{blade.balance.mass.with_commas()} kg"</span>
     for hold in wording.holds(blade) { <span class="flag">{hold}</span> }
-    if blade.sent_to is some(sent_to) and site != sent_to and not blade.is_installed() {
-      <span class="flag recall">"Recall from {sent_to}"</span>
-    }
+    if wording.recall(blade, site) is some(mark) { <span class="flag recall">{mark}</span> }
   </div>
 }

@@ -48,7 +48,7 @@ footer { display: flex; flex-wrap: wrap; align-items: center; justify-content: e
 footer small { margin-inline-end: auto; }
 
 /* Notices move up beside the heading, clear of every control. Any that don't fit there scroll. */
-:global(:root:has(dialog.regroup) .toasts) {
+:global(:root:has(dialog.regroup, dialog.match) .toasts) {
   --toasts-inset: 0 0.5rem auto auto;
   max-height: 6.25rem !important; /* The widget sets its own inline. */
   padding: 0 0.5rem 0.5rem;
