@@ -70,6 +70,30 @@ test "when blades are damaged, it's the last turbines that go without" {
   expect findings.is_best
 }
 
+test "spares that have left the yard aren't used where the others make every set" {
+  set_time_limit(120s)
+  var board = new_farm(30)
+  for number in 0..15 {
+    serial: Name = "R{number}"
+    board.add_blade(serial, "M", weighing(21_000 + 25 * number, 505_500 + 600 * number))
+    board.assign(serial, "T0")
+    board.move_to(serial, :tower)
+    board.unassign(serial)
+  }
+
+  expect fills_all_on_time(board)
+  expect find_match(board, [], day(0)).proposed.gifts.all(gift => gift.serial.starts_with("B"))
+}
+
+test "spares that no short set could use take none of the effort" {
+  set_time_limit(120s)
+  var board = new_farm(30, first_delayed: 20)
+  alone = find_match(board, [], day(0), effort: 100_000).proposed.gifts
+  board.add_model("Idle", board.models.get("M") else panic("the farm has M"))
+  for number in 0..200 { board.add_blade("I{number}", "Idle", weighing(100)) }
+  expect find_match(board, [], day(0), effort: 100_000).proposed.gifts == alone
+}
+
 // One model's spares and the sets that they may fill, as the searches get them.
 fn shipment_on(board: Board) -> Shipment {
   spares = schedule.spares(board).filter(it => it.model == "K" and not it.is_damaged())

@@ -13,7 +13,7 @@ import ./matching { Gift, Match }
 import ./schedule
 import ./shipment { Shipment }
 
-// The effort that all the models with many spares share. It takes about a second in a browser.
+// The effort that all the models share. It takes under a second in a browser.
 const usual_effort = 30_000_000
 
 // A few dozen spares need far less.
@@ -40,7 +40,8 @@ pub fn find_match(
     )
   )
 
-  effort_per_spare = min(most_effort_per_spare, effort / max(1, spares.size))
+  wanted_spares = shipments.sum(it => if it.vacancies.is_empty() { 0 } else { it.spares.size })
+  effort_per_spare = min(most_effort_per_spare, effort / max(1, wanted_spares))
   var gifts = List<Gift>(), is_best = true
   for shipment in shipments {
     is_small = shipment.spares.size <= best_match.most_spares
