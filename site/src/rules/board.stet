@@ -179,6 +179,18 @@ spec fn alters_only(serial: Name, was: Board, now: Board) -> Bool {
   }
 }
 
+// No approval has changed, and no set that was full has room.
+pub spec fn only_adds_to_sets(was: Board, now: Board) -> Bool {
+  every name: Name {
+    now.is_approved(name) == was.is_approved(name)
+      and (is_short(was, name) or not is_short(now, name))
+  }
+}
+
+pub spec fn is_short(board: Board, name: Name) -> Bool {
+  board.turbines.get(name) is some(turbine) and turbine.serials.size < 3
+}
+
 pub spec fn approves_nothing(was: Board, now: Board) -> Bool {
   every name: Name { was.is_approved(name) or not now.is_approved(name) }
 }
@@ -262,6 +274,7 @@ pub fn Board.unassign(edit self, serial: Name) {
   claim succeeds == ((old @blades).get(serial) is some(blade) and blade.stage != :installed)
   claim if succeeds { belongs_to(self, serial, none) } else { identical(self, old self) }
   claim reassigns_only(serial, old self, self)
+  claim if belongs_to(old self, serial, none) { identical(self, old self) }
 
   @check_not_installed(serial)
   name = @set_of(serial) else return
@@ -275,6 +288,7 @@ pub fn Board.assign(edit self, serial: Name, name: Name) {
   claim succeeds == ((old self).is_in_set(serial, name) or may_join(old self, serial, name))
   claim if succeeds { belongs_to(self, serial, name) } else { identical(self, old self) }
   claim reassigns_only(serial, old self, self)
+  claim if belongs_to(old self, serial, none) { only_adds_to_sets(old self, self) }
 
   blade = @blades.get(serial) else fail Refusal.unknown(serial)
   turbine = copy (@turbines.get(name) else fail Refusal.unknown(name))

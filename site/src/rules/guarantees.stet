@@ -4,6 +4,7 @@ import time
 import ./blades { Blade, Name, Stage, Tolerance }
 import ./board { Board, Turbine, may_follow }
 import ./forecast { days_to_arrive, extra_km, outlook }
+import ./matching { Match }
 import ./placement { Placement }
 import ./proposal { Proposal }
 
@@ -91,6 +92,26 @@ pub proof fn no_damaged_blade_is_offered(option: Proposal, serial: Name, name: N
   claim if option.after.is_in_set(serial, name) and not option.before.is_in_set(serial, name) {
     option.after.blades.get(serial) is some(blade) and blade.hold is none | some(:delayed(_))
   }
+}
+
+// A match robs no set of a blade or of its approval, and moves no truck.
+pub proof fn a_match_takes_nothing_away(proposed: Match, serial: Name, name: Name) {
+  claim if proposed.before.is_in_set(serial, name) { proposed.after.is_in_set(serial, name) }
+  claim if proposed.before.is_approved(name) { proposed.after.is_approved(name) }
+  claim proposed.after.blades.get(serial) == proposed.before.blades.get(serial)
+}
+
+// Nor does it give out a damaged blade, or spend a spare on a set that then doesn't match.
+pub proof fn a_match_wastes_no_spare(proposed: Match, serial: Name, name: Name) {
+  claim if proposed.after.is_in_set(serial, name) and not proposed.before.is_in_set(serial, name) {
+    has_three_that_match(proposed.after, name)
+      and proposed.after.turbines.get(name)?.is_approved == true
+      and proposed.after.blades.get(serial) is some(blade)
+      and blade.hold is none | some(:delayed(_))
+      and every _, turbine in proposed.before.turbines { not turbine.serials.has(serial) }
+  }
+
+  approved_sets_match(proposed.after, name)
 }
 
 // Nobody books a crane for a set that doesn't match, or whose blades can't all be there that day.

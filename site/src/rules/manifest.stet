@@ -108,6 +108,12 @@ spec fn only_adds_turbines(was: Board, now: Board) -> Bool {
 fn with_turbines(before: Board, text: Str) -> Board {
   claim if succeeds { only_adds_turbines(before, result) }
 
+  // It reads to the end of the file, and adds a turbine for each row.
+  claim if succeeds {
+    last next_row returned false
+      and result.turbines.size == before.turbines.size + next_row.calls.size - 1
+  }
+
   var board = copy before, reader = open_rows(text, turbine_columns)
   while next_row(edit reader) {
     add_turbine_row(edit board, reader) catch fault { fail BadLine { line: reader.line, fault } }

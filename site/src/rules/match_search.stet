@@ -6,7 +6,7 @@
 import time
 import ./best_match
 import ./blades { Blade, Name }
-import ./board { Board, Turbine, set_size }
+import ./board { Board, Turbine, is_short, set_size }
 import ./large_match
 import ./forecast { Outlook }
 import ./matching { Gift, Match }
@@ -28,6 +28,8 @@ pub fn find_match(
   today: time.Date,
   effort: Int = usual_effort,
 ) -> Findings {
+  claim identical(result.proposed.before, board)
+
   spares = schedule.spares(board).filter(blade => not blade.is_damaged())
   open = short_sets(board).filter(turbine => reason_to_skip(board, turbine, left_out) is none)
   shipments = board.models.map(
@@ -66,6 +68,11 @@ pub fn find_match(
 
 // In the order that they're due, and then by name.
 pub fn short_sets(board: Board) -> List<Turbine> {
+  claim every turbine in result { board.turbines.get(turbine.name) == turbine }
+  claim every name: Name {
+    is_short(board, name) == any turbine in result { turbine.name == name }
+  }
+
   board.turbines.values()
     .filter(turbine => turbine.serials.size < set_size)
     .sorted_by(turbine => (turbine.install_on, turbine.name))
@@ -87,12 +94,42 @@ pub data Line { turbine: Turbine, new_blades: List<Blade>, outlook: Outlook, sta
 
 // Has a line for each set that's short now. They're read off the board that would be saved.
 pub fn lines(proposed: Match, left_out: [Name], today: time.Date) -> List<Line> {
+  // The new blades that are shown for each set are just those that it would be given.
+  claim every line in result { shows_its_gifts(line, proposed) }
+  claim every gift in proposed.gifts {
+    any line in result { line.turbine.name == gift.turbine }
+  }
+
+  claim every line in result {
+    line.outlook == forecast.outlook(proposed.after, line.turbine, today)
+  }
+
   short_sets(proposed.before).map(was => line_for(proposed, was, left_out, today))
 }
 
+spec fn shows_its_gifts(line: Line, proposed: Match) -> Bool {
+  proposed.after.turbines.get(line.turbine.name) == line.turbine
+    and (line.stays_short is none) == not line.new_blades.is_empty()
+    and every serial: Name {
+      (any blade in line.new_blades { blade.serial == serial }) == any gift in proposed.gifts {
+        gift.serial == serial and gift.turbine == line.turbine.name
+      }
+    }
+}
+
 fn line_for(proposed: Match, was: Turbine, left_out: [Name], today: time.Date) -> Line {
+  proved require proposed.before.turbines.get(was.name) == was
+  claim result.turbine.name == was.name and shows_its_gifts(result, proposed)
+  claim result.outlook == forecast.outlook(proposed.after, result.turbine, today)
+
   turbine = proposed.after.turbines.get(was.name) else panic("a match removes no turbine")
   new_blades = proposed.after.blades_of(turbine).filter(blade => not was.serials.has(blade.serial))
+  prove every serial: Name {
+    (any blade in new_blades { blade.serial == serial })
+      == (proposed.after.is_in_set(serial, was.name)
+        and not proposed.before.is_in_set(serial, was.name))
+  }
+
   reason = reason_to_skip(proposed.before, was, left_out) else :no_spares
   Line {
     turbine,

@@ -5,7 +5,6 @@ import ../rules/blades { Name }
 import ../rules/board { Board }
 import ../rules/every_match { short_board }
 import ../rules/fixtures { day, new_farm, one_site, weighing }
-import ../rules/forecast
 
 with test_tabs
 
