@@ -78,7 +78,7 @@ The rest is only tested:
 - A match uses only spares that aren't damaged, and may use a delayed one. It fills a set completely or leaves it alone, and fills it even if it will be late. It skips a set that has a damaged blade, or whose blades disagree.
 - **The best match** has, in this order: the most partly built rotors filled; the most sets filled; the turbine that's due first filled, then the next, and so on; the fewest dates missed and then days late, among the sets that it fills; and the fewest spares used that have left the yard. Equal dates go by name, character by character, so T10 comes before T2.
 - **Each model is matched by itself.** With up to 12 undamaged spares, the match is the best. With more, the search may settle, and the dialog then says that a better match may exist. It doesn't say so when it can tell that there's none, as when every set that could be filled is on time with blades from the port or the yard.
-- The search counts its effort, and not the time, so the same board gives the same match all day. At most it took about 0.8 seconds in Chromium, on farms of up to 300 turbines, and the page waits for it. Even when it settles, no set stays short that the remaining spares could fill.
+- The search counts its effort, and not the time, so the same board gives the same match all day. The page waits for it, which in Chromium took at most 0.8 seconds on the farms that were timed, of 30 to 300 turbines. Even when it settles, no set stays short that the remaining spares could fill.
 - The count of short sets includes those that are skipped or left out, and the count of spares that remain includes damaged ones.
 
 ## The code
