@@ -13,7 +13,7 @@ The first visit shows a sample project with one damaged blade and one delayed on
 
 - **Drag a blade** through port, storage yard, on the road, at the tower and installed, or to another turbine. Its handle works by the keys too.
 - **Click a blade** to hold it for damage or delay, move it or correct its measurements. If a hold puts a date at risk, the page offers chains of swaps and trades of whole sets, each with its extra hauling and the dates that it rescues. Cards that would read alike name the moves that tell them apart. The same search fills a set that's empty, short or out of balance.
-- **Blades** lists them all, and imports and exports CSV. An imported blade is a spare at the port, and keeps its holds, which are written like `damaged`, `delayed to 2027-03-12` or `damaged and delayed to 2027-03-12`. A file is refused if it lists a blade as installed, or has a hold that can't be read. **Models and sites** has the tolerances and the roads.
+- **Blades** lists them all, and imports and exports CSV. A row with a serial that's on the board updates that blade's mass and moment. A row with a new serial adds a spare at the port, with its holds, which are written like `damaged`, `delayed to 2027-03-12` or `damaged and delayed to 2027-03-12`. A file is refused if it lists a new blade as installed, or gives one a hold that can't be read. **Models and sites** has the tolerances and the roads.
 - **Import turbines,** on the Board screen, reads a CSV file with the columns name, model, site and install_on (like 2027-04-02), as a file of blades is read. Each row adds a turbine with an empty set. One bad line refuses the whole file, and one Undo takes back a whole import.
 - **Match spares** is on the Board screen whenever a set is short. It proposes spares for all the short sets together, and shows the match before anything changes. Untick a turbine to leave it out, until the dialog is closed. Applying the match approves each set that it fills, and one Undo takes it back. If the board changes while the match is open, it has to be worked out again before it can be applied.
 - The folder button downloads or restores a backup, or starts an empty board. Ctrl+Z undoes a change, until the page is reloaded or another tab changes the board. It asks first if that would take down an installed blade, and after a yes it does.
@@ -72,6 +72,15 @@ The rest is only tested:
 - **Removing a blade or a turbine** needs no question. The notice names any complete set that a removed blade leaves incomplete, approved or not.
 - **Applying a chain approves the set that it's for,** and keeps the approval of each other set that's still complete.
 - **Serials are kept in a standard form,** so that one blade can't be entered twice. That's in capitals, with plain dashes, single spaces and no hidden characters. K-101 and K101 are different blades, and so are serials with look-alike letters from different alphabets. To change a name, a serial or the model of a blade or a turbine, remove the record and add it again.
+
+## How an import updates blades
+
+- A row for a blade that's on the board gives it the row's mass and moment. Its stage, set and hold cells aren't read, so an export can be corrected and imported again. One file may both add and update.
+- One bad line refuses the whole file, with the line and the reason. That includes a serial that's in the file twice, even with the same figures, and a model that isn't the blade's own.
+- **An installed blade keeps its measurements,** as rule 3 says. Its row counts as unchanged if it has the same figures, and refuses the file if it has others.
+- **Sets are judged once all the new figures are in,** so the order of the rows doesn't matter. A set that ends within the tolerance keeps its approval. One that doesn't loses it, and the notice names it. An import never approves a set.
+- The notice counts the blades that were added, updated and unchanged. A blade is unchanged if it already had both figures. One Undo takes back the whole import, and a file that changes nothing leaves nothing to undo.
+- An old board may have one serial under two spellings. A row for that serial refuses the file, since it could mean either blade.
 
 ## How spares are matched
 
