@@ -422,9 +422,19 @@ spec fn alters_only_holds(serial: Name, was: Board, now: Board) -> Bool {
 pub fn Board.remeasure(edit self, serial: Name, balance: Balance) {
   claim if succeeds { @blades.get(serial)?.balance == balance }
 
-  @check_not_installed(serial)
-  edit blade = @blades.get(serial) else fail Refusal.unknown(serial)
-  blade.balance = balance
+  var balances = Map<Name, Balance>()
+  balances[serial] = balance
+  @remeasure_all(balances)
+}
+
+// Corrects several blades together. A set is judged only once all of them have their new figures,
+// since it may be out of balance partway through.
+pub fn Board.remeasure_all(edit self, balances: Map<Name, Balance>) {
+  for serial, _ in balances { @check_not_installed(serial) }
+  for serial, edit blade in @blades {
+    if balances.get(serial) is some(balance) { blade.balance = balance }
+  }
+
   @turbines = without_stale_approvals(@turbines, @blades, @models)
 }
 

@@ -118,6 +118,26 @@ test "a new measurement or tolerance withdraws just the approvals that it breaks
   expect not is_approved(board, "C")
 }
 
+test "blades that are measured together are judged together" {
+  var board = empty_yard()
+  add_set(edit board, "A", [100, 105, 110])
+  add_set(edit board, "B", [100, 105, 110])
+  board.remeasure_all(Map.of(["A1", "A2", "A3", "B1"], serial => (Name(serial), weighing(200))))
+  expect board.blades.values().map(blade => blade.balance.mass) == [200, 200, 200, 200, 105, 110]
+  expect is_approved(board, "A") and not is_approved(board, "B")
+}
+
+test "no blade is measured again if one of them is installed or unknown" {
+  var board = empty_yard()
+  add_set(edit board, "A", [100, 100, 100])
+  board.move_to("A3", :installed)
+  before = copy board
+  (last, refusal) = each(("A3", Refusal.installed("A3")), ("X", Refusal.unknown("X")))
+  balances = Map.of(["A1", last], serial => (Name(serial), weighing(101)))
+  expect board.remeasure_all(balances) fails refusal
+  expect board == before
+}
+
 test "removing a blade shortens its set, and removing a turbine makes spares" {
   var board = empty_yard()
   add_set(edit board, "A", [100, 100, 100], stage: :road)
