@@ -25,6 +25,12 @@ pub fn save(
     return false
   }
 
+  announce(done, before, warning: warning)
+  true
+}
+
+// Says that a change to this board is done, along with any approval that it has cost.
+pub fn announce(done: Str, before: Board, warning: Text? = none) {
   var warnings = List<Text>()
   lost = schedule.approvals_lost(before, state.board)
   if not lost.is_empty() {
@@ -37,8 +43,6 @@ pub fn save(
   } else {
     toasts.show("{done} {warnings.join(" ")}", kind: :warning, duration: 10s)
   }
-
-  true
 }
 
 pub fn remove_blade(serial: Name) -> Bool {

@@ -3,9 +3,10 @@ import browser
 import json
 import widgets/dialog
 import widgets/toasts
+import ./commands
 import ./navigation
 import ./rules/board { Board }
-import ./rules/manifest
+import ./rules/manifest { BladeImport }
 import ./rules/sample { sample_board }
 import ./state
 import ./wording
@@ -14,15 +15,18 @@ pub action import_blades(file: File) {
   queue if running
 
   text = await Files.read_text(file) else return complain("That file isn't UTF-8 text.")
-  before = state.board.blades.size
-  state.change(board => manifest.add_blades(edit board, text)) catch bad_line {
+  imported = BladeImport(state.board, text) catch bad_line {
     return complain("Nothing was imported. {wording.bad_line(bad_line)}")
   }
 
-  toasts.show(
-    "Imported {(state.board.blades.size - before).with_noun("blade", "blades")}.",
-    kind: :success,
-  )
+  // Even a change that does nothing would save the sample as the coordinator's own board.
+  if imported.after != imported.before {
+    state.change(board => imported.apply(edit board)) catch _ {
+      return complain(wording.out_of_date)
+    }
+  }
+
+  commands.announce(wording.imported(imported), imported.before)
 }
 
 pub action import_turbines(file: File) {

@@ -4,7 +4,7 @@ import time
 import ./rules/blades { Blade, Name }
 import ./rules/board { Refusal }
 import ./rules/forecast { Outlook }
-import ./rules/manifest { BadLine }
+import ./rules/manifest { BadLine, BladeImport }
 import ./rules/match_search { Line, Reason }
 import ./rules/proposal { Effect, Haul, Proposal, Swap }
 import ./rules/schedule { Lane }
@@ -83,10 +83,18 @@ pub fn bad_line(bad: BadLine) -> Text {
     :bad_date(column) => "{column} has to be a real date, written like 2027-04-02."
     :unknown(column, name) => "There's no {column} called {name} on the board."
     :installed(serial) => "{serial} is listed as installed, so it can't become a spare. To move a whole board, use a backup."
+    :repeated(serial) => "{serial} is in the file twice."
+    :other_model(serial, own, given) => "The model of {serial} is {own}, not {given}."
+    :ambiguous(serial) => "{serial} is on the board under more than one spelling, so this could be either blade."
+    :refused(:installed(serial)) => "{serial} is installed, so its measurements can't be changed."
     :refused(reason) => refusal(reason)
   }
 
   "Line {bad.line}: {problem}"
+}
+
+pub fn imported(file: BladeImport) -> Text {
+  "Imported blades: {file.added()} added, {file.updated()} updated and {file.unchanged} unchanged."
 }
 
 // Why a turbine's date is at risk.

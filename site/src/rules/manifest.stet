@@ -2,8 +2,9 @@
 import csv
 import time
 import unicode
-import ./blades { Balance, Mass, Moment, Name, Stage, standard_serial }
+import ./blades { Balance, Blade, Mass, Moment, Name, Stage, standard_serial }
 import ./board { Board, Refusal }
+import ./proposal { OutOfDate }
 
 pub const needed_columns: List<Text> = ["serial", "model", "mass_kg", "moment_kgm"]
 pub const turbine_columns: List<Text> = ["name", "model", "site", "install_on"]
@@ -21,17 +22,112 @@ pub type Fault =
   | bad_date(column: Text)
   | unknown(column: Text, name: Text)
   | installed(serial: Text)
+  | repeated(serial: Text)
+  | other_model(serial: Text, own: Text, listed: Text)
+  | ambiguous(serial: Text)
   | refused(Refusal)
 
 pub data BadLine { line: Int, fault: Fault }
 
-// Adds each row as a spare at the port. The search may offer any sound spare, so a row keeps its
+// What a file of blades would do to a board.
+pub type BladeImport {
+  pub readonly before: Board,
+  pub readonly after: Board,
+  // The new figures of each blade that's updated.
+  pub readonly corrections: Map<Name, Balance>,
+  pub readonly unchanged: Int,
+}
+
+// A row corrects the blade that has its serial, or else adds a spare.
+pub fn BladeImport.new(before: Board, text: Str) -> BladeImport {
+  read_blades(before, text) catch csv.ParseError(error) {
+    fail BadLine { line: error.line, fault: :not_csv }
+  }
+}
+
+pub fn BladeImport.added(self) -> Int { @after.blades.size - @before.blades.size }
+pub fn BladeImport.updated(self) -> Int { @corrections.size }
+
+pub fn BladeImport.apply(self, edit board: Board) {
+  if board != @before { fail OutOfDate {} }
+  board = @after
+}
+
+fn read_blades(before: Board, text: Str) -> BladeImport {
+  known = by_standard_serial(before)
+  var after = copy before, corrections = Map<Name, Balance>(), unchanged = 0
+  var listed = Set<Name>(), reader = open_rows(text, needed_columns)
+  while next_row(edit reader) {
+    {
+      row = blade_in(reader)
+      if listed.has(row.serial) { fail Fault.repeated(row.serial) }
+      listed.add(row.serial)
+      if known.get(row.serial) is some(spellings) {
+        [serial] = spellings[..] else fail Fault.ambiguous(row.serial)
+        blade = before.blades.get(serial) else panic("a known serial is on the board")
+        if needs_correcting(blade, row) {
+          corrections[serial] = row.balance
+        } else {
+          unchanged += 1
+        }
+      } else {
+        add_row(edit after, row, reader)
+      }
+    } catch fault {
+      fail BadLine { line: reader.line, fault }
+    }
+  }
+
+  // One at a time, a set could lose its approval between two of its rows.
+  after.remeasure_all(corrections) catch refusal { panic("each row was checked: {refusal}") }
+  BladeImport { before, after, corrections, unchanged }
+}
+
+// A board that was saved or restored may spell a serial in another way, or even in two.
+fn by_standard_serial(board: Board) -> Map<Text, List<Name>> {
+  var spellings = Map<Text, List<Name>>()
+  for serial, _ in board.blades {
+    spellings.get_or_insert(standard_serial(serial), []).push(serial)
+  }
+
+  spellings
+}
+
+// The cells that every row needs.
+data BladeRow { serial: Name, model: Name, balance: Balance }
+
+fn blade_in(reader: csv.Reader) -> BladeRow {
+  serial = Name.of(standard_serial(cell(reader, "serial"))) else fail Fault.bad_cell("serial")
+  model = Name.of(cell(reader, "model")) else fail Fault.bad_cell("model")
+  mass = Mass.of(number(reader, "mass_kg")) else fail Fault.bad_cell("mass_kg")
+  moment = Moment.of(number(reader, "moment_kgm")) else fail Fault.bad_cell("moment_kgm")
+  BladeRow { serial, model, balance: Balance { mass, moment } }
+}
+
+// Whether the row has new figures for its blade. Fails if the row can't be accepted.
+fn needs_correcting(blade: Blade, row: BladeRow) -> Bool {
+  if row.model != blade.model { fail Fault.other_model(blade.serial, blade.model, row.model) }
+  if row.balance == blade.balance { return false }
+  if blade.is_installed() { fail Fault.refused(:installed(blade.serial)) }
+  true
+}
+
+// Adds the row as a spare at the port. The search may offer any sound spare, so a row keeps its
 // holds, and one that's listed as installed is refused. Other columns are ignored.
-pub fn add_blades(edit board: Board, text: Str) {
+fn add_row(edit board: Board, row: BladeRow, reader: csv.Reader) {
   claim only_adds_spares(old board, board)
 
-  add_rows(edit board, text) catch csv.ParseError(error) {
-    fail BadLine { line: error.line, fault: :not_csv }
+  (is_damaged, delayed_until) = read_holds(cell(reader, "hold").lower_ascii())
+  {
+    board.add_blade(row.serial, row.model, row.balance)
+    board.set_damaged(row.serial, is_damaged)
+    board.set_delay(row.serial, delayed_until)
+  } catch refusal {
+    fail Fault.refused(refusal)
+  }
+
+  if cell(reader, "stage").equals_no_case_ascii(Stage.installed.label) {
+    fail Fault.installed(row.serial)
   }
 }
 
@@ -44,32 +140,6 @@ spec fn only_adds_spares(was: Board, now: Board) -> Bool {
       (now.blades.get(serial)?.stage else :port) == Stage.port
     }
   }
-}
-
-fn add_rows(edit board: Board, text: Str) {
-  var reader = open_rows(text, needed_columns)
-  while next_row(edit reader) {
-    add_row(edit board, reader) catch fault { fail BadLine { line: reader.line, fault } }
-  }
-}
-
-fn add_row(edit board: Board, row: csv.Reader) {
-  claim only_adds_spares(old board, board)
-
-  serial = Name.of(standard_serial(cell(row, "serial"))) else fail Fault.bad_cell("serial")
-  model = Name.of(cell(row, "model")) else fail Fault.bad_cell("model")
-  mass = Mass.of(number(row, "mass_kg")) else fail Fault.bad_cell("mass_kg")
-  moment = Moment.of(number(row, "moment_kgm")) else fail Fault.bad_cell("moment_kgm")
-  (is_damaged, delayed_until) = read_holds(cell(row, "hold").lower_ascii())
-  {
-    board.add_blade(serial, model, Balance { mass, moment })
-    board.set_damaged(serial, is_damaged)
-    board.set_delay(serial, delayed_until)
-  } catch refusal {
-    fail Fault.refused(refusal)
-  }
-
-  if cell(row, "stage").equals_no_case_ascii(Stage.installed.label) { fail Fault.installed(serial) }
 }
 
 // Whether a blade is damaged, and the date that it's delayed to.

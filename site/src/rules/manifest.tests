@@ -1,12 +1,9 @@
+import json
 import ./fixtures { add_set, add_spare, day, empty_yard, troubled_board, weighing }
 
 const header = "serial,model,mass_kg,moment_kgm\n"
 
-fn read(text: Str) -> Board {
-  var board = empty_yard()
-  add_blades(edit board, text)
-  board
-}
+fn read(text: Str) -> Board { BladeImport(empty_yard(), text).after }
 
 test "columns are found by name, and empty rows are skipped" {
   board = read("Note; Moment_kgm ;MASS_KG;Model;Serial\nnew;5100; 99 ;O;x-1\n;;;;\n")
@@ -18,11 +15,7 @@ test "a mistake is reported with its line" {
   expect read("serial,model,mass_kg\n") fails BadLine { line: 1, fault: :no_column("moment_kgm") }
   expect read("{header}A,K,1,1\nB,K,1.5,1") fails BadLine { line: 3, fault: :bad_cell("mass_kg") }
   expect read("{header}A,K,1,0") fails BadLine { line: 2, fault: :bad_cell("moment_kgm") }
-  expect read("{header}A,K,1,1\na,K,1,1") fails BadLine {
-    line: 3,
-    fault: :refused(:name_taken("A")),
-  }
-
+  expect read("{header}A,K,1,1\na,K,1,1") fails BadLine { line: 3, fault: :repeated("A") }
   expect read("{header}A,Z,1,1") fails BadLine { line: 2, fault: :refused(:unknown("Z")) }
   expect read("{header}\"A,K,1,1") fails BadLine { line: 2, fault: :not_csv }
   for hold in ["cracked", "delayed to May", "damaged and", "damaged and delayed to May"] {
@@ -75,17 +68,45 @@ test "a blade isn't added twice, however its serial is spelled" (first: [u8; 6],
   var board = empty_yard()
   board.add_blade(spell(first), "K", weighing(100))
   expect board.add_blade(spell(second), "K", weighing(100)) fails :name_taken(_)
-  expect add_blades(edit board, "{header}{spell(second)},K,1,1") fails BadLine {
-    fault: :refused(:name_taken(_)),
-    ..,
-  }
+  board = BladeImport(board, "{header}{spell(second)},K,1,2").after
+  expect board.blades.values().map(it => (it.serial, it.balance))
+    == [(spell(first), weighing(1, moment: 2))]
+  twice = "{header}{spell(first)},K,1,1\n{spell(second)},K,1,1"
+  expect BladeImport(board, twice) fails BadLine { line: 3, fault: :repeated(_) }
 
   // Serials that read differently are different blades.
   for other in ["A-7 B", "Å-7B", "Å7 B", "Å-07 B"] {
-    add_blades(edit board, "{header}{other},K,1,1")
+    board = BladeImport(board, "{header}{other},K,1,1").after
   }
 
   expect board.blades.size == 5
+}
+
+test "a row is refused if an old board has its serial under two spellings" {
+  var board = empty_yard()
+  for serial in ["S", "T", "U"] { add_spare(edit board, serial, 100) }
+  board = json.decode<Board>(json.encode(board).replace(`"T"`, `"s"`))
+  expect BladeImport(board, "{header}U,K,1,1").updated() == 1
+  expect BladeImport(board, "{header}U,K,1,1\nS,K,1,1") fails BadLine {
+    line: 3,
+    fault: :ambiguous("S"),
+  }
+}
+
+test "the stage, set and hold of a blade that's on the board aren't even read" {
+  var board = empty_yard()
+  add_spare(edit board, "S", 100)
+  after = BladeImport(board, "stage,set,hold,{header}Installed,Z,cracked,S,K,100,5001").after
+  board.remeasure("S", weighing(100, moment: 5001))
+  expect after == board
+}
+
+test "an import isn't applied to a board that has changed since it was read" {
+  var board = empty_yard()
+  imported = BladeImport(board, "{header}A,K,1,1")
+  add_spare(edit board, "S", 100)
+  expect imported.apply(edit board) fails OutOfDate {}
+  expect board.blades.keys() == ["S"]
 }
 
 test "a file of turbines is read as one of blades is" {

@@ -58,6 +58,6 @@ pub view Register() {
     }
   </DataTable>
   <small class="muted">
-    "A file to import needs the columns {wording.listed(manifest.needed_columns)}. Its blades are added as spares at the port, with any hold that it gives them."
+    "A file to import needs the columns {wording.listed(manifest.needed_columns)}. A new serial is added as a spare at the port, with any hold that the file gives it. A blade that's already on the board gets the file's mass and moment, and its stage, set and hold columns are ignored."
   </small>
 }
