@@ -1,4 +1,6 @@
 import json
+import random
+import ./board { Turbine }
 import ./fixtures { add_set, add_spare, day, empty_yard, troubled_board, weighing }
 
 const header = "serial,model,mass_kg,moment_kgm\n"
@@ -46,6 +48,63 @@ test "an export reads back with every measurement and hold, unless it has an ins
   } else {
     expect read(write(board)).blades.values().map(it => (it.serial, it.model, it.balance, it.hold))
       == board.blades.values().map(it => (it.serial, it.model, it.balance, it.hold))
+  }
+}
+
+test "an export changes nothing on the board that it came from" (seed: Int) {
+  board = troubled_board(seed)
+  imported = BladeImport(board, write(board))
+  expect json.encode(imported.after) == json.encode(board)
+  expect (imported.added(), imported.updated(), imported.unchanged) == (0, 0, board.blades.size)
+}
+
+// Most blades are weighed again. A whole set often shifts by more than the tolerance, so that it
+// would be out of balance partway through its rows.
+fn weigh_again(board: Board, edit rng: random.Rng) -> List<Blade> {
+  shift = [0, 4, 30][rng.below(3)]
+  var weighed = List<Blade>()
+  for _, blade in board.blades {
+    if rng.below(8) == 0 { continue }
+    mass = blade.balance.mass + shift + rng.below(2)
+    balance = weighing(mass, moment: blade.balance.moment + [0, 0, 0, 60, 110][rng.below(5)])
+    weighed.push(
+      if blade.is_installed() and rng.below(6) > 0 { blade } else { Blade { ..blade, balance } }
+    )
+  }
+
+  weighed
+}
+
+fn file_of(blades: [Blade]) -> Text {
+  rows = blades.map(it => "{it.serial.lower_ascii()},K,{it.balance.mass},{it.balance.moment}")
+  "{header}{rows.join("\n")}"
+}
+
+test "updates give the board and the counts of a plain model, in any order" (seed: Int) {
+  board = troubled_board(seed)
+  var rng = random.new(seed), weighed = weigh_again(board, edit rng)
+  var blades = copy board.blades
+  for blade in weighed { blades[blade.serial] = blade }
+  turbines = board.turbines.values().map(turbine => {
+    set = turbine.serials.filter_map(serial => blades.get(serial)?.balance)
+    agrees = set.all(a => set.all(b => a.mass - b.mass <= 10 and a.moment - b.moment <= 100))
+    Turbine { ..turbine, is_approved: turbine.is_approved and agrees }
+  })
+
+  same = weighed.count(blade => board.blades.get(blade.serial) == blade)
+  for _ in 0..3 {
+    rng.shuffle(edit weighed)
+    bad = weighed.find_where(it => it.is_installed() and board.blades.get(it.serial) != it)
+    if bad is some(index) {
+      fault = Fault.refused(:installed(weighed[index].serial))
+      expect BladeImport(board, file_of(weighed)) fails BadLine { line: index + 2, fault }
+    } else {
+      imported = BladeImport(board, file_of(weighed))
+      expect imported.after.blades.values() == blades.values()
+      expect imported.after.turbines.values() == turbines
+      expect (imported.added(), imported.updated(), imported.unchanged)
+        == (0, weighed.size - same, same)
+    }
   }
 }
 
