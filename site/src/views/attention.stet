@@ -36,7 +36,7 @@ view Card(lane: Lane) {
     <Icon name={if lane.outlook is :late(_) { icons.clock_alert } else { icons.triangle_alert }}/>
     <div>
       <h2>
-        <Unbroken sentence="{name} is due {date}." phrases={phrases}/>
+        <span><Unbroken sentence="{name} is due {date}." phrases={phrases}/></span>
         " "
         <span><Unbroken sentence={wording.trouble(lane)} phrases={phrases}/></span>
       </h2>

@@ -1,5 +1,6 @@
 import json
-import test_tabs { BrowserTab, css, open_blank_tab }
+import test_tabs { BrowserTab, css, open_blank_tab, open_tab }
+import ../reading { import_file, turbine_header }
 import ../rules/blades { Name }
 import ../rules/fixtures { add_set, add_spare, empty_yard }
 
@@ -39,4 +40,17 @@ test "a name that's wider than a phone still stays inside its card" {
   tab = open_with_damage(Name("W".repeat(59)))
   tab.resize(360, 740)
   expect not tab.overflows_horizontally(css(".risk"))
+}
+
+test "a heading's first sentence stays on one line where it fits" {
+  set_time_limit(120s)
+  tab = open_tab("/")
+  import_file(tab, "a.csv", "{turbine_header}HR-04,Kestrel 81,Harrow Ridge,2027-03-30")
+  for width in [1400, 1360, 1440, 1000, 390] {
+    tab.resize(width, 900)
+    for (name, date) in [("GM-03", "Mar 6."), ("SF-01", "Mar 9."), ("HR-04", "Mar 30.")] {
+      expect tab.bounding_box(css(".risk h2 .whole", text: name)).y
+        == tab.bounding_box(css(".risk h2 .whole", text: date)).y
+    }
+  }
 }
