@@ -85,7 +85,8 @@ pub fn bad_line(bad: BadLine) -> Text {
     :installed(serial) => "{serial} is listed as installed, so it can't become a spare. To move a whole board, use a backup."
     :repeated(serial) => "{serial} is in the file twice."
     :other_model(serial, own, given) => "The model of {serial} is {own}, not {given}."
-    :ambiguous(serial) => "{serial} is on the board under more than one spelling, so this could be either blade."
+    :ambiguous(serial) =>
+      "{serial} is on the board under more than one spelling, so this could be either blade."
     :refused(:installed(serial)) => "{serial} is installed, so its measurements can't be changed."
     :refused(reason) => refusal(reason)
   }

@@ -430,12 +430,42 @@ pub fn Board.remeasure(edit self, serial: Name, balance: Balance) {
 // Corrects several blades together. A set is judged only once all of them have their new figures,
 // since it may be out of balance partway through.
 pub fn Board.remeasure_all(edit self, balances: Map<Name, Balance>) {
+  claim succeeds == every serial, _ in balances {
+    (old @blades).get(serial) is some(blade) and blade.stage != :installed
+  }
+
+  claim if succeeds { has_new_figures(old self, self, balances) } else { identical(self, old self) }
+  claim @blades.keys() == (old @blades).keys()
+
   for serial, _ in balances { @check_not_installed(serial) }
   for serial, edit blade in @blades {
+    invariant every other, was in old @blades {
+      balance = if _rest.has(other) { was.balance } else { balances.get(other) else was.balance }
+      @blades.get(other) == Blade { ..was, balance }
+    }
+
     if balances.get(serial) is some(balance) { blade.balance = balance }
   }
 
   @turbines = without_stale_approvals(@turbines, @blades, @models)
+}
+
+// Each blade that was on the board has any figures that it's given here, and is otherwise as it
+// was. So is each turbine, but that it loses its approval if its set doesn't end up complete.
+pub spec fn has_new_figures(was: Board, now: Board, balances: Map<Name, Balance>) -> Bool {
+  identical(now.models, was.models)
+    and identical(now.sites, was.sites)
+    and (every serial, blade in was.blades {
+      now.blades.get(serial) == Blade { ..blade, balance: balances.get(serial) else blade.balance }
+    })
+    and every name: Name {
+      if was.turbines.get(name) is some(turbine) {
+        now.turbines.get(name)
+          == Turbine { ..turbine, is_approved: turbine.is_approved and now.is_complete(name) }
+      } else {
+        not now.turbines.has(name)
+      }
+    }
 }
 
 // A set that's outside the new tolerance loses its approval.

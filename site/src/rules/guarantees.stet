@@ -4,6 +4,7 @@ import time
 import ./blades { Blade, Name, Stage, Tolerance }
 import ./board { Board, Turbine, may_follow }
 import ./forecast { days_to_arrive, extra_km, outlook }
+import ./manifest { BladeImport }
 import ./matching { Match }
 import ./placement { Placement }
 import ./proposal { Proposal }
@@ -112,6 +113,48 @@ pub proof fn a_match_wastes_no_spare(proposed: Match, serial: Name, name: Name) 
   }
 
   approved_sets_match(proposed.after, name)
+}
+
+// A file that's days old can't move a blade, give it to another set or change its holds.
+pub proof fn an_import_moves_nothing(file: BladeImport, serial: Name, name: Name) {
+  claim file.after.is_in_set(serial, name) == file.before.is_in_set(serial, name)
+  claim if file.before.blades.get(serial) is some(was) {
+    file.after.blades.get(serial) is some(now)
+      and (now.model, now.stage, now.sent_to, now.hold)
+        == (was.model, was.stage, was.sent_to, was.hold)
+      and (was.stage != :installed or now.balance == was.balance)
+  }
+}
+
+// It approves no set, and withdraws no approval from one whose blades match in the end.
+pub proof fn an_import_costs_no_good_approval(file: BladeImport, name: Name) {
+  claim file.after.is_approved(name)
+    == (file.before.is_approved(name) and has_three_that_match(file.after, name))
+
+  complete_means_three_that_match(file.after, name)
+}
+
+// Two files with the same corrections agree on every set, and on every blade that was there. Maps
+// are equal whatever order their entries are in.
+pub proof fn updates_agree_in_any_order(a: BladeImport, b: BladeImport, name: Name) {
+  require identical(a.before, b.before) and a.corrections == b.corrections
+  claim a.after.turbines.get(name) == b.after.turbines.get(name)
+  claim if a.before.blades.has(name) { a.after.blades.get(name) == b.after.blades.get(name) }
+
+  prove every serial: Name { a.corrections.get(serial) == b.corrections.get(serial) }
+  prove every serial, _ in a.before.blades {
+    a.after.blades.get(serial) == b.after.blades.get(serial)
+  }
+
+  if a.before.turbines.get(name) is some(turbine) {
+    prove a.after.turbines.get(name)?.serials == turbine.serials
+    prove b.after.turbines.get(name)?.serials == turbine.serials
+    prove every serial in turbine.serials {
+      a.after.blades.get(serial) == b.after.blades.get(serial)
+    }
+
+    prove a.after.is_complete(name) == b.after.is_complete(name)
+  }
 }
 
 // Nobody books a crane for a set that doesn't match, or whose blades can't all be there that day.

@@ -3,7 +3,7 @@ import csv
 import time
 import unicode
 import ./blades { Balance, Blade, Mass, Moment, Name, Stage, standard_serial }
-import ./board { Board, Refusal }
+import ./board { Board, Refusal, has_new_figures, may_follow }
 import ./proposal { OutOfDate }
 
 pub const needed_columns: List<Text> = ["serial", "model", "mass_kg", "moment_kgm"]
@@ -37,9 +37,19 @@ pub type BladeImport {
   pub readonly corrections: Map<Name, Balance>,
   pub readonly unchanged: Int,
 }
+  claim has_new_figures(@before, @after, @corrections)
+  // Each correction is a real change, to a blade that isn't installed.
+  claim every serial, balance in @corrections {
+    @before.blades.get(serial) is some(blade)
+      and blade.balance != balance
+      and blade.stage != :installed
+  }
+  claim every serial, blade in @after.blades { @before.blades.has(serial) or blade.stage == :port }
 
 // A row corrects the blade that has its serial, or else adds a spare.
 pub fn BladeImport.new(before: Board, text: Str) -> BladeImport {
+  claim if succeeds { identical(result.before, before) }
+
   read_blades(before, text) catch csv.ParseError(error) {
     fail BadLine { line: error.line, fault: :not_csv }
   }
@@ -49,15 +59,38 @@ pub fn BladeImport.added(self) -> Int { @after.blades.size - @before.blades.size
 pub fn BladeImport.updated(self) -> Int { @corrections.size }
 
 pub fn BladeImport.apply(self, edit board: Board) {
+  claim may_follow(old board, board)
+  claim succeeds == (old board == @before)
+  claim if succeeds { board == @after } else { identical(board, old board) }
+
   if board != @before { fail OutOfDate {} }
+  prove every name: Name { board.turbines.get(name) == @before.turbines.get(name) }
+  prove every serial: Name { board.blades.get(serial) == @before.blades.get(serial) }
+  prove every serial, blade in board.blades {
+    not blade.is_installed() or not @corrections.has(serial)
+  }
+
   board = @after
 }
 
 fn read_blades(before: Board, text: Str) -> BladeImport {
+  claim if succeeds { identical(result.before, before) }
+
+  // It reads to the end of the file, and each row adds a blade, updates one or counts as unchanged.
+  claim if succeeds {
+    last next_row returned false
+      and result.added() + result.updated() + result.unchanged == next_row.calls.size - 1
+  }
+
   known = by_standard_serial(before)
   var after = copy before, corrections = Map<Name, Balance>(), unchanged = 0
-  var listed = Set<Name>(), reader = open_rows(text, needed_columns)
+  var listed = Set<Text>(), reader = open_rows(text, needed_columns)
   while next_row(edit reader) {
+    invariant only_adds_spares(before, after)
+    invariant after.blades.size - before.blades.size + corrections.size + unchanged
+      == next_row.calls.size
+    invariant every serial, _ in corrections { listed.has(standard_serial(serial)) }
+
     {
       row = blade_in(reader)
       if listed.has(row.serial) { fail Fault.repeated(row.serial) }
@@ -85,6 +118,10 @@ fn read_blades(before: Board, text: Str) -> BladeImport {
 
 // A board that was saved or restored may spell a serial in another way, or even in two.
 fn by_standard_serial(board: Board) -> Map<Text, List<Name>> {
+  claim every standard, serials in result {
+    every serial in serials { standard_serial(serial) == standard }
+  }
+
   var spellings = Map<Text, List<Name>>()
   for serial, _ in board.blades {
     spellings.get_or_insert(standard_serial(serial), []).push(serial)
@@ -116,6 +153,7 @@ fn needs_correcting(blade: Blade, row: BladeRow) -> Bool {
 // holds, and one that's listed as installed is refused. Other columns are ignored.
 fn add_row(edit board: Board, row: BladeRow, reader: csv.Reader) {
   claim only_adds_spares(old board, board)
+  claim if succeeds { board.blades.size == (old board).blades.size + 1 }
 
   (is_damaged, delayed_until) = read_holds(cell(reader, "hold").lower_ascii())
   {
@@ -131,15 +169,18 @@ fn add_row(edit board: Board, row: BladeRow, reader: csv.Reader) {
   }
 }
 
-// Every blade and set is as it was, and any new blade is at the port.
+// All that was on the board is as it was, and any new blade is at the port.
 spec fn only_adds_spares(was: Board, now: Board) -> Bool {
-  identical(now.turbines, was.turbines) and every serial: Name {
-    if was.blades.has(serial) {
-      now.blades.get(serial) == was.blades.get(serial)
-    } else {
-      (now.blades.get(serial)?.stage else :port) == Stage.port
+  identical(now.models, was.models)
+    and identical(now.sites, was.sites)
+    and identical(now.turbines, was.turbines)
+    and every serial: Name {
+      if was.blades.has(serial) {
+        now.blades.get(serial) == was.blades.get(serial)
+      } else {
+        (now.blades.get(serial)?.stage else :port) == Stage.port
+      }
     }
-  }
 }
 
 // Whether a blade is damaged, and the date that it's delayed to.

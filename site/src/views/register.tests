@@ -140,11 +140,11 @@ test "an update keeps a blade's stage, set and holds, whatever the file says" {
 
 test "an export that's imported as it is changes nothing" {
   tab = open_register()
-  was = tab.texts(css("tbody td"))
   tab.click("Export CSV")
   import_file(tab, "export.csv", tab.downloads()[0].text())
   expect counts(tab, "0 added, 0 updated and 30 unchanged")
-  expect tab.texts(css("tbody td")) == was and tab.is_disabled("Undo")
+  tab.click("Export CSV")
+  expect tab.downloads()[1].text() == tab.downloads()[0].text() and tab.is_disabled("Undo")
   tab.click("Board")
   expect tab.is_visible("Start your own")
 }
