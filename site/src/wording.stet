@@ -95,7 +95,8 @@ pub fn bad_line(bad: BadLine) -> Text {
 }
 
 pub fn imported(file: BladeImport) -> Text {
-  "Imported blades: {file.added()} added, {file.updated()} updated and {file.unchanged} unchanged."
+  counts = [(file.added(), "added"), (file.updated(), "updated"), (file.unchanged, "unchanged")]
+  "Imported blades: {listed(counts.map(((count, kind)) => "{count.with_commas()} {kind}"))}."
 }
 
 // Why a turbine's date is at risk.
