@@ -39,6 +39,7 @@ These are proved for every board and every change that's made to one:
 13. A match gives only undamaged spares to sets, each spare once. No blade leaves a set, moves or changes its holds. Every set that gets a blade ends complete and approved, and no other approval changes. That holds because every match is checked as it's made, and the search panics if one fails.
 14. The list that the match's dialog is drawn from has every set that gets a blade, with exactly its new blades and the forecast that it will then have. Applying the match makes just that board, and is refused if the board has changed since it was worked out. Drawing the list is only tested.
 15. An import of turbines adds one with an empty set for every row that's read, or adds none, and changes nothing that was on the board. Reading the rows and their cells is only tested.
+16. An import of blades never moves a blade that's on the board, gives it to another set or changes its holds, and any new blade is a spare at the port. It goes in whole or not at all: every row that's read adds a blade, updates one or is counted as unchanged, and nothing goes in if the board has changed since the file was read. A set is approved afterward exactly if it was approved and is complete with all the new figures. The same updates, in any order, give the same sets, approvals and figures. Reading the rows, finding each row's blade and telling whether its figures are new are only tested.
 
 Where the proofs stop:
 
@@ -55,6 +56,7 @@ The rest is only tested:
 - **That the page shows what the rules say, and asks them the right thing.** That includes which cell a blade was dropped on, the words of rule 4's warnings, which hold a button releases, what the question before installing and the notice of a removal name, and the tick that a chain needs. On generated boards, the swaps and the warning that the dialog shows are compared with what it then saves.
 - **The search.** On 3,000 small generated boards and more, its first option is compared with every chain and trade, as those are defined below. There any set may be empty, short, out of balance, late or held, and a chain may leave sets short. The other options are checked to be chains or trades and in order, and those that refill every set to be the next best. A search that's cut short is checked against the length that it reports. On drawn farms of up to 50 sets or 120 spares, the first option is compared only with every trade, with borrowing from one set and with taking spares from the yard. On six more, it's compared with what plain chains alone gave. Whatever it finds goes through the proved rules.
 - **Which match is chosen,** why a set stays short, and whether a better match may exist. On 1,500 small drawn boards and more, the match is compared with every way to hand out the spares. The search for more than 12 is compared with the best on boards of 12 and 15 spares. It also has to fill every set on time on drawn farms of up to 100 turbines, whose blades come on up to four ships. On drawn boards, the blades and forecasts that the dialog shows are compared with what it then saves.
+- **Which rows of a file of blades are updates,** which are refused, and the notice. On drawn boards, files of updates in shuffled orders are compared with a plain model, and an export is checked to change nothing.
 - **The other figures** for days and kilometers, the drawings, CSV files, which board Undo brings back, and two tabs at once.
 
 ## What the brief left open
@@ -92,6 +94,6 @@ The rest is only tested:
 
 ## The code
 
-site/src/rules has the board, the forecast and the search, with no page in them. In the search, chains.stet has the steps of a plain chain, and detours.stet has the rest. For a match of spares, matching.stet has the rules, and match_search.stet makes a shipment.stet for each model. It gives a small one to best_match.stet, and a large one to large_match.stet, which moves blades about by scramble.stet. state.stet holds the one board, commands.stet and files.stet change it, unreadable.stet keeps those that can't be read, wording.stet has the shared sentences, and views/ draws it.
+site/src/rules has the board, the forecast and the search, with no page in them. In the search, chains.stet has the steps of a plain chain, and detours.stet has the rest. For a match of spares, matching.stet has the rules, and match_search.stet makes a shipment.stet for each model. It gives a small one to best_match.stet, and a large one to large_match.stet, which moves blades about by scramble.stet. manifest.stet reads and writes the CSV files. state.stet holds the one board, commands.stet and files.stet change it, unreadable.stet keeps those that can't be read, wording.stet has the shared sentences, and views/ draws it.
 
 The page uses Stet's look, icons, sortable, data_table, undo, uploads, dialog, toasts, tabs, tooltips and shortcuts. The lanes aren't a data_table, since their cells are lists to drag between. The match is a data_table with its own tick boxes, since a tick there means that a set is included and starts out on. Models, sites and sets are chosen from plain selects and not a combobox, since those lists are short. There's no menu, since the only candidate has a file chooser and needs a line of explanation, which suit a dialog.
