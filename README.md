@@ -22,42 +22,45 @@ The first visit shows a sample project with one damaged blade and one delayed on
 
 ## The rules, and what's proved
 
-These are proved for every board and every change that's made to one:
+These are proved for every board and every change to one, apart from the gaps that are named here and below. A set is *complete* if it has three blades within the tolerance. A *chain* is one of the options for mending a set, and here includes a trade of whole sets. A *match* is what Match spares proposes.
 
-1. An approved set has exactly three blades of one model, and no two of them differ by more than the tolerance, in mass or in moment. So a new measurement or tolerance that breaks a set withdraws its approval.
-2. No blade is in two sets, or twice in one. A blade is added only if no serial on the board has the same standard form. Which spellings share a form is only tested.
-3. An installed blade is in a set, at that turbine's site, and isn't on hold. It stays installed, on the same turbine and with the same measurements.
-4. A proposed swap names every set that was complete and that it would leave incomplete, and so does a drag. Complete means three blades within the tolerance. Neither is applied if the board has changed since it was worked out. A drag is applied only after a yes for each set that it breaks, and for a blade that it installs.
-5. A blade is installed only from an approved set, on that set's turbine, and not while it's on hold.
-6. A set that's incomplete, or has a damaged blade, is never forecast to be on time. Nor is one with a blade that's forecast to arrive after its date. A blade at the port or in the yard is forecast to take the whole of any delay and of the road ahead. A turbine is called installed only if all three of its blades are. A chain counts a date as rescued only if it was at risk, and the board that the chain makes has it on time or installed.
-7. A blade that's still at the port or in the yard adds no hauling when it changes sets.
-8. A blade that goes from a tower to the road is on that site's road, even if it changes sets in the same move. A blade that's at the wrong site, or on its road, is forecast to take longer to reach its own tower than it would from the yard. How much longer, and the turbine's date that follows from it, are only tested.
-9. Applying a chain makes each swap that it lists, and changes nothing else but approvals. A set is approved afterward exactly if it's complete, and either was approved or is the one that the chain was made for.
-10. A drag puts the blade in the set and at the stage that were asked for, and moves no other blade. Short of installing, a blade that isn't installed is always accepted at any stage of its own set, or of one of its model that has room.
-11. Adding or releasing one of a blade's holds never changes the other.
-12. No option moves an installed blade, or gives a set a damaged one. That holds because every option is checked as it's made, and the search panics if one fails. Here and above, a trade of whole sets counts as a chain.
-13. A match gives only undamaged spares to sets, each spare once. No blade leaves a set, moves or changes its holds. Every set that gets a blade ends complete and approved, and no other approval changes. That holds because every match is checked as it's made, and the search panics if one fails.
-14. The list that the match's dialog is drawn from has every set that gets a blade, with exactly its new blades and the forecast that it will then have. Applying the match makes just that board, and is refused if the board has changed since it was worked out. Drawing the list is only tested.
-15. An import of turbines adds one with an empty set for every row that's read, or adds none, and changes nothing that was on the board. Reading the rows and their cells is only tested.
-16. An import of blades never moves a blade that's on the board, gives it to another set or changes its holds, and any new blade is a spare at the port. It goes in whole or not at all: every row that's read adds a blade, updates one or is counted as unchanged, and nothing goes in if the board has changed since the file was read. A set is approved afterward exactly if it was approved and is complete with all the new figures. The same updates, in any order, give the same sets, approvals and figures. Reading the rows, finding each row's blade and telling whether its figures are new are only tested.
+1. **Approval.** An approved set has exactly three blades of one model, and no two of them differ by more than the tolerance, in mass or in moment. So a new measurement or tolerance that breaks a set withdraws its approval.
+2. **One place for each blade.** No blade is in two sets, or twice in one. A blade can't be added if its serial is already on the board. Which spellings count as the same serial is only tested.
+3. **Installed blades.** An installed blade is in a set, at that turbine's site, and isn't on hold. It stays installed, on the same turbine and with the same measurements.
+4. **No set is broken in silence.** A chain or a drag names every complete set that it would leave incomplete. Neither is applied if the board has changed since it was worked out. A drag needs a yes for each set that it breaks, and for a blade that it installs.
+5. **Installing.** A blade is installed only from an approved set, on that set's turbine, and not while it's on hold.
+6. **Forecasts.** A set is never called on time if it's incomplete, has a damaged blade, or has a blade that's forecast to arrive after its date. A blade at the port or in the yard is forecast to take the whole of any delay and of the road ahead. A turbine is called installed only if all three of its blades are. A chain counts a date as rescued only if it was at risk, and is on time or installed afterward.
+7. **Hauling.** A blade that's still at the port or in the yard adds no hauling when it changes sets.
+8. **Recalls.** A blade that goes from a tower to the road is on that site's road, even if it changes sets in the same move. A blade at the wrong site, or on its road, is forecast to take longer to reach its own tower than it would from the yard.
+9. **Applying a chain** makes each swap that it lists, and changes nothing else but approvals. Sets that are still complete keep their approval. The set that the chain is for is approved if it's complete, and no other set gains an approval. That the chain does mend that set is only tested.
+10. **A drag** puts the blade in the set and at the stage that were asked for, and moves no other blade. A blade that isn't installed can always go to any stage before Installed, in its own set or in one of its model that has room.
+11. **Holds.** Adding or releasing a hold for damage never changes a blade's delay, and the other way round.
+12. **No chain** moves an installed blade, or gives a set a damaged one.
+13. **A match** gives only undamaged spares to sets, each spare once. No blade leaves a set, moves or changes its holds. Every set that gets a blade ends complete and approved, and no other approval changes.
+14. **A match is applied as it's listed.** Its list has every set that gets a blade, with exactly its new blades and the forecast that it will then have. It's refused if the board has changed since it was worked out.
+15. **An import of turbines** adds a turbine with an empty set for every row that's read, or adds none. It changes nothing that was on the board.
+16. **An import of blades** never moves a blade that's on the board, gives it to another set or changes its holds. Any new blade is a spare at the port. The file goes in whole or not at all, and not if the board has changed since it was read. It approves no set, and an approved set stays approved exactly if it's complete with all the new figures.
 
 Where the proofs stop:
 
+- **What a file says.** Rules 15 and 16 limit what an import can change, but don't say that it copies the file rightly. It's only tested that no row but a blank one is skipped, that a turbine gets its row's site and date, that a blade gets its row's figures, and that a new blade gets its row's holds. So rules 6, 12 and 13 cover only the damage that's recorded on the board. The order of a file's updates is proved not to matter once they've been read, and tested from the file on.
+- **Days and kilometers.** For a blade on the road or at the wrong site, the number of days to go is only tested, and its set's "On time" rests on that number. So are the days that a set is late or has to spare, and the hauling for a blade that has left the yard.
+- **Chains and matches.** Rules 12 and 13 hold because each chain and match is checked as it's made. If one failed the check, the search would panic, and offer nothing. That the searches find anything, or the best, is only tested.
 - **Replacing the board.** Undo, Redo, restoring a backup and starting a new board replace all of it, so they can take an installed blade down, or bring one in. It's proved that a backup or a new board comes in only after a yes, and so does an Undo or a Redo that disturbs an installed blade. What the question says is only tested.
-- **Saving.** Every other handler, including one that's added later, has to save by `state.change`, and to prove there that it keeps rules 3, 5, 8 and 11. That function is only tested, and so are the three beside it, which replace the board or discard an unreadable one. These claims rest on Stet's experimental model of a page.
+- **Saving.** Every other change, including one that's added later, has to be saved by `state.change`, and to prove there that it keeps rules 3, 5, 8 and 11. The saving itself is only tested. What's proved about saving and about asking for a yes rests on Stet's experimental model of a page.
 - **Unreadable boards.** It's proved that one is discarded only after a yes. That it's kept until then is only tested. If a second one turns up while the browser's storage is too full for a copy of the first, it can take the first one's place.
-- **Reading.** Rules 1 and 2, and the first sentence of rule 3, are checked at run time whenever a saved board or a backup is read. One that breaks them isn't opened. Serials are compared there just as they're spelled, so a board that already has one blade under two spellings still opens.
+- **Opening a board.** Rules 1 and 2, and the first sentence of rule 3, are checked at run time whenever a saved board or a backup is read. One that breaks them isn't opened. Serials are compared there just as they're spelled, so a board that already has one blade under two spellings still opens.
 - **Panics.** The claims are about calls that return, and none says that the page never panics.
 
 Most claims are in site/src/rules, where guarantees.stet restates the main ones as harms that can't happen, with its own arithmetic for balance. Those about handlers are in app.stet, state.stet and commands.stet.
 
 The rest is only tested:
 
-- **That the page shows what the rules say, and asks them the right thing.** That includes which cell a blade was dropped on, the words of rule 4's warnings, which hold a button releases, what the question before installing and the notice of a removal name, and the tick that a chain needs. On generated boards, the swaps and the warning that the dialog shows are compared with what it then saves.
+- **That the page shows what the rules say, and asks them the right thing.** That includes which cell a blade was dropped on, the drawing of rule 14's list, the words of rule 4's warnings, which hold a button releases, what the question before installing and the notice of a removal name, and the tick that a chain needs. On generated boards, the swaps and the warning that the dialog shows are compared with what it then saves.
 - **The search.** On 3,000 small generated boards and more, its first option is compared with every chain and trade, as those are defined below. There any set may be empty, short, out of balance, late or held, and a chain may leave sets short. The other options are checked to be chains or trades and in order, and those that refill every set to be the next best. A search that's cut short is checked against the length that it reports. On drawn farms of up to 50 sets or 120 spares, the first option is compared only with every trade, with borrowing from one set and with taking spares from the yard. On six more, it's compared with what plain chains alone gave. Whatever it finds goes through the proved rules.
 - **Which match is chosen,** why a set stays short, and whether a better match may exist. On 1,500 small drawn boards and more, the match is compared with every way to hand out the spares. The search for more than 12 is compared with the best on boards of 12 and 15 spares. It also has to fill every set on time on drawn farms of up to 100 turbines, whose blades come on up to four ships. On drawn boards, the blades and forecasts that the dialog shows are compared with what it then saves.
 - **Which rows of a file of blades are updates,** which are refused, and the notice. On drawn boards, files of updates in shuffled orders are compared with a plain model, and an export is checked to change nothing.
-- **The other figures** for days and kilometers, the drawings, CSV files, which board Undo brings back, and two tabs at once.
+- **The drawings,** the export, which board Undo brings back, and two tabs at once.
 
 ## What the brief left open
 
