@@ -24,8 +24,10 @@ pub fn card(serial: Str) -> Text { css("[data-blade='{serial}']") }
 
 pub fn cell(name: Str, stage: Stage) -> Text { in_lane(name, "[data-stage={stage.name}] ul") }
 
-// The newest toast.
-pub fn notice(tab: BrowserTab) -> Text { tab.texts(css(".toast")).first() else "" }
+// The newest toast, without the button that closes it.
+pub fn notice(tab: BrowserTab) -> Text {
+  (tab.texts(css(".toast")).first() else "").replace(" ×", "")
+}
 
 pub fn move_date(tab: BrowserTab, turbine: Str, date: Str) {
   tab.click("Open turbine {turbine}")

@@ -115,6 +115,14 @@ test "imported turbines have empty sets, and one Undo takes them all back" {
   expect tab.count(css(".plate")) == 9 and tab.is_disabled("Undo")
 }
 
+test "an import of turbines names the column that it ignores" {
+  tab = open_tab("/")
+  header = "name,model,site,{each("install_on", "install_on\u{a0}")},crane"
+  import_file(tab, "farm.csv", "{header}\nGM-04,Kestrel 81,Gull Moor,2027-04-02,A")
+  expect notice(tab) == `Imported 1 turbine. The column "crane" was ignored.`
+  expect tab.texts(css(".plate"))[9..] == ["GM-04 Apr 2"]
+}
+
 test "a file of turbines with one bad line is refused, with the line and the reason" {
   tab = open_tab("/")
   for number, (row, reason) in [

@@ -186,3 +186,43 @@ test "a set keeps its approval if it ends within the tolerance, and the notice n
   expect is_approved(tab, "HR-02") and not is_approved(tab, "HR-03")
   expect outlook(tab, "HR-03") == "Out of balance"
 }
+
+const k_130 = "K-130,Kestrel 81,21410,514800"
+
+// Imports K-130 with these further headings and cells.
+fn import_k_130(tab: BrowserTab, headings: Str, cells: Str) {
+  import_file(tab, "k-130.csv", "serial,model,mass_kg,moment_kgm,{headings}\n{k_130},{cells}")
+}
+
+test "a blade keeps its hold under a heading that has a character which can't be seen" {
+  tab = open_register()
+  import_k_130(tab, each("hold\u{a0}", "\u{200b}hold"), "damaged")
+  expect notice(tab) == "Imported blades: 1 added, 0 updated and 0 unchanged."
+  expect row(tab, "K-130") == "21,410 | 514,800 | Port | Spare | Damaged"
+  tab.click("Board")
+  expect tab.is_visible("Best option: 3 swaps and no extra hauling. Rescues GM-03.")
+}
+
+test "such a character doesn't hide an installed blade, or a heading that's there twice" {
+  (headings, cells, reason) = each(
+    ("stage\u{a0}", "Installed", "Line 2: K-130 is listed as installed"),
+    ("stage", "Installed\u{200b}", "Line 2: K-130 is listed as installed"),
+    ("hold,hold\u{a0}", ",damaged", "Line 1: Two columns have the same heading."),
+    ("hold,hold", ",damaged", "Line 1: Two columns have the same heading."),
+  )
+
+  tab = open_register()
+  import_k_130(tab, headings, cells)
+  expect notice(tab).contains("Nothing was imported. {reason}") and tab.is_disabled("Undo")
+}
+
+test "a column that's ignored is named, unless it's one of the export's" {
+  tab = open_register()
+  tab.click("Export CSV")
+  import_file(tab, "export.csv", tab.downloads()[0].text())
+  expect notice(tab) == "Imported blades: 0 added, 0 updated and 30 unchanged."
+  import_k_130(tab, "holds", "damaged")
+  expect notice(tab)
+    == `Imported blades: 1 added, 0 updated and 0 unchanged. The column "holds" was ignored.`
+  expect row(tab, "K-130") == "21,410 | 514,800 | Port | Spare |"
+}
