@@ -60,6 +60,7 @@ The rest is only tested:
 - **The search.** On 3,000 small generated boards and more, its first option is compared with every chain and trade, as those are defined below. There any set may be empty, short, out of balance, late or held, and a chain may leave sets short. The other options are checked to be chains or trades and in order, and those that refill every set to be the next best. A search that's cut short is checked against the length that it reports. On drawn farms of up to 50 sets or 120 spares, the first option is compared only with every trade, with borrowing from one set and with taking spares from the yard. On six more, it's compared with what plain chains alone gave. Whatever it finds goes through the proved rules.
 - **Which match is chosen,** why a set stays short, and whether a better match may exist. On 1,500 small drawn boards and more, the match is compared with every way to hand out the spares. The search for more than 12 is compared with the best on boards of 12 and 15 spares. It also has to fill every set on time on drawn farms of up to 100 turbines, whose blades come on up to four ships. On drawn boards, the blades and forecasts that the dialog shows are compared with what it then saves.
 - **Which rows of a file of blades are updates,** which are refused, and the notice. On drawn boards, files of updates in shuffled orders are compared with a plain model, and an export is checked to change nothing.
+- **How headings are read,** and that an unknown column is never ignored without being named. Files with drawn spellings are compared with plain ones, and the notice is read back for drawn sets of columns.
 - **The drawings,** the export, which board Undo brings back, and two tabs at once.
 
 ## What the brief left open
@@ -77,6 +78,11 @@ The rest is only tested:
 - **Removing a blade or a turbine** needs no question. The notice names any complete set that a removed blade leaves incomplete, approved or not.
 - **Applying a chain approves the set that it's for,** and keeps the approval of each other set that's still complete.
 - **Serials are kept in a standard form,** so that one blade can't be entered twice. That's in capitals, with plain dashes, single spaces and no hidden characters. K-101 and K101 are different blades, and so are serials with look-alike letters from different alphabets. To change a name, a serial or the model of a blade or a turbine, remove the record and add it again.
+
+## How an import reads headings
+
+- In both imports, a heading is read without regard to capitals, hidden characters or any kind of space at its ends. So is a new blade's stage. Two headings that then read alike refuse the file.
+- Other columns are ignored, and the notice names each one that has a heading. An import of blades never names the export's own columns, which include stage, set and hold.
 
 ## How an import updates blades
 

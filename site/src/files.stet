@@ -26,22 +26,22 @@ pub action import_blades(file: File) {
     }
   }
 
-  commands.announce(wording.imported(imported), imported.before)
+  ignored = manifest.ignored_columns(text, manifest.blade_columns)
+  commands.announce(wording.imported(imported), imported.before, warning: wording.ignored(ignored))
 }
 
 pub action import_turbines(file: File) {
   queue if running
 
   text = await Files.read_text(file) else return complain("That file isn't UTF-8 text.")
-  before = state.board.turbines.size
+  before = copy state.board
   state.change(board => manifest.add_turbines(edit board, text)) catch bad_line {
     return complain("Nothing was imported. {wording.bad_line(bad_line)}")
   }
 
-  toasts.show(
-    "Imported {(state.board.turbines.size - before).with_noun("turbine", "turbines")}.",
-    kind: :success,
-  )
+  added = (state.board.turbines.size - before.turbines.size).with_noun("turbine", "turbines")
+  ignored = manifest.ignored_columns(text, manifest.turbine_columns)
+  commands.announce("Imported {added}.", before, warning: wording.ignored(ignored))
 }
 
 pub fn export_blades() {

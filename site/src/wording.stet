@@ -76,6 +76,7 @@ pub fn bad_line(bad: BadLine) -> Text {
   problem = match bad.fault {
     :not_csv => "This can't be read as a row of the table."
     :no_column(name) => "There's no column called {name}."
+    :repeated_heading => "Two columns have the same heading."
     :bad_cell("serial" | "model") => "The serial or the model is blank, or too long."
     :bad_cell("hold") => `A hold has to be blank, "damaged", or like "delayed to 2027-03-31" or "damaged and delayed to 2027-03-31".`
     :bad_cell(column) => "{column} has to be a whole number above 0, in plain digits."
@@ -97,6 +98,15 @@ pub fn bad_line(bad: BadLine) -> Text {
 pub fn imported(file: BladeImport) -> Text {
   counts = [(file.added(), "added"), (file.updated(), "updated"), (file.unchanged, "unchanged")]
   "Imported blades: {listed(counts.map(((count, kind)) => "{count.with_commas()} {kind}"))}."
+}
+
+pub fn ignored(headings: [Text]) -> Text? {
+  quoted = listed(headings.map(heading => "\"{heading}\""))
+  match headings.size {
+    0 => none
+    1 => "The column {quoted} was ignored."
+    else => "The columns {quoted} were ignored."
+  }
 }
 
 // Why a turbine's date is at risk.

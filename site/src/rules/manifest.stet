@@ -7,6 +7,7 @@ import ./board { Board, Refusal, has_new_figures, may_follow }
 import ./proposal { OutOfDate }
 
 pub const needed_columns: List<Text> = ["serial", "model", "mass_kg", "moment_kgm"]
+pub const blade_columns: List<Text> = needed_columns + ["stage", "set", "hold"]
 pub const turbine_columns: List<Text> = ["name", "model", "site", "install_on"]
 
 // How a hold is written.
@@ -17,6 +18,7 @@ const damaged_and_delayed_to = "damaged and delayed to "
 pub type Fault =
   | not_csv
   | no_column(name: Text)
+  | repeated_heading
   | bad_cell(column: Text)
   | bad_name(column: Text)
   | bad_date(column: Text)
@@ -50,9 +52,7 @@ pub type BladeImport {
 pub fn BladeImport.new(before: Board, text: Str) -> BladeImport {
   claim if succeeds { identical(result.before, before) }
 
-  read_blades(before, text) catch csv.ParseError(error) {
-    fail BadLine { line: error.line, fault: :not_csv }
-  }
+  read_blades(before, text) catch csv.ParseError(error) { fail unreadable(error) }
 }
 
 pub fn BladeImport.added(self) -> Int { @after.blades.size - @before.blades.size }
@@ -164,7 +164,7 @@ fn add_row(edit board: Board, row: BladeRow, reader: csv.Reader) {
     fail Fault.refused(refusal)
   }
 
-  if cell(reader, "stage").equals_no_case_ascii(Stage.installed.label) {
+  if key_of(cell(reader, "stage")) == key_of(Stage.installed.label) {
     fail Fault.installed(row.serial)
   }
 }
@@ -197,9 +197,7 @@ fn read_delay(date: Str) -> time.Date { time.Date.parse(date) else fail Fault.ba
 pub fn add_turbines(edit board: Board, text: Str) {
   claim if succeeds { only_adds_turbines(old board, board) } else { identical(board, old board) }
 
-  board = with_turbines(board, text) catch csv.ParseError(error) {
-    fail BadLine { line: error.line, fault: :not_csv }
-  }
+  board = with_turbines(board, text) catch csv.ParseError(error) { fail unreadable(error) }
 }
 
 // All that was on the board is as it was, and any new turbine has an empty set.
@@ -246,13 +244,49 @@ fn add_turbine_row(edit board: Board, row: csv.Reader) {
 
 fn open_rows(text: Str, columns: [Text]) -> csv.Reader {
   var reader = csv.named_reader(text, csv.guess_separator(text))
-  reader.rename_columns(name => name.trim().lower_ascii())
+  reader.rename_columns(key_of)
   for column in columns {
     if not reader.names.has(column) { fail BadLine { line: 1, fault: :no_column(column) } }
   }
 
   reader
 }
+
+fn unreadable(error: csv.ParseError) -> BadLine {
+  fault: Fault = if error.kind == :duplicate_column { :repeated_heading } else { :not_csv }
+  BadLine { line: error.line, fault }
+}
+
+// The headings of a file that has been imported, but for those that are blank or known.
+pub fn ignored_columns(text: Str, known: [Text]) -> List<Text> {
+  reader = csv.named_reader(text, csv.guess_separator(text)) catch error {
+    panic("the file has been read before: {error}")
+  }
+
+  reader.names.map(as_seen)
+    .filter(heading => not heading.is_empty() and not known.has(key_of(heading)))
+}
+
+// Words that read alike have the same key.
+fn key_of(word: Str) -> Text { unicode.name_key(as_seen(word)) }
+
+// Pasted text often has hidden characters, and spaces at its ends, that a spreadsheet doesn't show.
+fn as_seen(word: Str) -> Text {
+  var seen = ""
+  for character in word.chars {
+    if character.is_space() or not is_hidden(character) { seen.push_char(character) }
+  }
+
+  unicode.trim(seen)
+}
+
+fn is_hidden(character: Char) -> Bool {
+  unicode.is_default_ignorable(character)
+    or unicode.category(character) == :control
+    or character == braille_blank
+}
+
+const braille_blank: Char = '\u{2800}'
 
 // Goes on to the next row that isn't blank.
 fn next_row(edit reader: csv.Reader) -> Bool {
@@ -277,7 +311,7 @@ fn number(row: csv.Reader, column: Str) -> Int {
 
 pub fn write(board: Board) -> Text {
   var writer = csv.Writer.for_people(',', [:words, :words])
-  writer.write_row(needed_columns + ["stage", "set", "hold"])
+  writer.write_row(blade_columns)
   for serial, blade in board.blades {
     hold = match blade.hold {
       some(:damaged) => damaged

@@ -185,9 +185,9 @@ test "two headings that read alike refuse either kind of file" (seed: Int) {
   var rng = random.new(seed), board = empty_yard()
   word = pick(["hold", "model", "note", "кран"], edit rng)
   (first, second) = (disguise(word, edit rng), disguise(word, edit rng))
-  expect read("{first},{second},{header}") fails BadLine { line: 1, .. }
+  expect read("{first},{second},{header}") fails BadLine { line: 1, fault: :repeated_heading }
   turbines = "{first},name,model,site,install_on,{second}"
-  expect add_turbines(edit board, turbines) fails BadLine { line: 1, .. }
+  expect add_turbines(edit board, turbines) fails BadLine { line: 1, fault: :repeated_heading }
 }
 
 test "a row is refused if an old board has its serial under two spellings" {
