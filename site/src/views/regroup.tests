@@ -353,3 +353,37 @@ test "a pile of notices covers none of the dialog's controls, in any window" {
     expect not notices.overlaps(control)
   }
 }
+
+// One swap would rescue SF-02, but SF-01's first option gives it the delayed P-203.
+fn with_sf_02_damaged(delayed_to: Str) -> BrowserTab {
+  tab = open_tab("/")
+  tab.click("Add blade")
+  tab.type("Serial", "P-211")
+  tab.type("Model", "Osprey 68")
+  tab.type("Mass, kg", "14890")
+  tab.type("Static moment, kg·m", "297700")
+  for label in ["Add", "Done", "Open P-206", "Hold for damage", "Not now", "Open P-203"] {
+    tab.click(label)
+  }
+
+  tab.type("Can travel from", delayed_to)
+  for label in ["Hold for delay", "Not now"] { tab.click(label) }
+  tab
+}
+
+test "an option says when it delays a set that has a damaged blade, and by how much" {
+  (delayed_to, outcome, badges) = each(
+    ("2027-06-01", "Rescues SF-01, but delays SF-02", "Damaged blade, 76 days late"),
+    ("2027-03-18", "Rescues SF-01, but delays SF-02", "Damaged blade, 1 day late"),
+    ("2027-03-17", "Rescues SF-01", "Damaged blade"),
+  )
+
+  tab = with_sf_02_damaged(delayed_to)
+  expect tab.texts(css(".risk p"))[1] == "Best option: 2 swaps and no extra hauling. {outcome}."
+  tab.click("Review SF-01")
+  expect cards(tab)[0] == "takes P-204 2 swaps, no extra hauling {outcome}"
+  expect tab.texts(css(".move strong")) == ["P-204", "P-203"]
+  expect tab.texts(css(".move span")) == ["SF-02 → SF-01", "SF-01 → SF-02"]
+  expect tab.texts(css(".dates .when")) == ["SF-01 Mar 9", "SF-02 Mar 20"]
+  expect tab.texts(css(".dates li:nth-child(2) .badge")).join(", ") == badges
+}
