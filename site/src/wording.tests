@@ -1,5 +1,5 @@
 import ./rules/forecast
-import ./rules/fixtures { target_of, troubled_board }
+import ./rules/fixtures { board_with_a_delay, days_overdue, target_of, troubled_board }
 import ./rules/search { find_regroupings }
 
 // The turbines that a sentence names after this verb, and before the next.
@@ -13,7 +13,8 @@ fn named_after(sentence: Str, verb: Str) -> List<Text> {
 
 test "a card says whether its turbine keeps its date, and names each one that gains or loses" {
   set_time_limit(120s)
-  (board, today) = (troubled_board(each(0..2000)), fixtures.day(0))
+  (seed, today) = (each(0..3000), fixtures.day(0))
+  board = if seed < 2000 { troubled_board(seed) } else { board_with_a_delay(seed) }
   for option in find_regroupings(board, target_of(board), today).options {
     said = summary(option, "A", today).outcome
     var rescued = List<Text>(), delayed = List<Text>()
@@ -23,15 +24,11 @@ test "a card says whether its turbine keeps its date, and names each one that ga
         (forecast.outlook(board, earlier, today), forecast.outlook(option.after, turbine, today))
       if name == "A" {
         expect said.starts_with("Still misses the date") == (now is not :on_time(_))
+      } else if days_overdue(option.after, name) > days_overdue(board, name) {
+        delayed.push(name)
       }
 
-      match (was, now) {
-        (:on_time(_), :on_time(_)) => {}
-        (_, :on_time(_)) => rescued.push(name)
-        (:on_time(_), :late(_)) => delayed.push(name)
-        (:late(before), :late(after)) if after > before => delayed.push(name)
-        else => {}
-      }
+      if now is :on_time(_) and was is not :on_time(_) { rescued.push(name) }
     }
 
     expect named_after(said, "rescues") == rescued

@@ -3,6 +3,7 @@ import random
 import time
 import ./blades { Balance, Name, Stage, Tolerance }
 import ./board { Board, Route, Turbine }
+import ./forecast { days_to_arrive }
 
 // Tests count days from this one.
 pub fn day(number: Int) -> time.Date {
@@ -117,6 +118,37 @@ pub fn troubled_board(seed: Int) -> Board {
   }
 
   board
+}
+
+// A has a long delay to pass on, and the other sets often have trouble of their own.
+pub fn board_with_a_delay(seed: Int) -> Board {
+  var rng = random.new(seed), board = troubled_board(seed)
+  for blade in board.blades.values() {
+    if blade.is_installed() { continue }
+    if blade.serial == "A1" { board.set_delay("A1", day(4 + rng.below(10))) }
+    match rng.below(16) {
+      0 => board.set_damaged(blade.serial, true)
+      1 => board.set_delay(blade.serial, day(rng.below(14)))
+      2 => board.remove_blade(blade.serial)
+      else => {}
+    }
+  }
+
+  board
+}
+
+// How long after its date the last of a set's undamaged blades arrives.
+pub fn days_overdue(board: Board, name: Name) -> Int {
+  turbine = board.turbines.get(name) else panic("no such turbine")
+  var days = 0
+  for blade in board.blades_of(turbine) {
+    arrival = day(days_to_arrive(board, blade, turbine.site, day(0)))
+    if not blade.is_damaged() {
+      days = max(days, time.days_between(turbine.install_on, arrival))
+    }
+  }
+
+  days
 }
 
 // Each set is heavier than the last and spans most of the tolerance, and the spares are heavier

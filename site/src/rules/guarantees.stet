@@ -95,6 +95,26 @@ pub proof fn no_damaged_blade_is_offered(option: Proposal, serial: Name, name: N
   }
 }
 
+// Whether a set would have an undamaged blade that arrives after its date, and later than any that
+// it has now. It makes no difference what else is wrong with the set.
+spec fn is_held_up(option: Proposal, name: Name, today: time.Date) -> Bool {
+  was = option.before.turbines.get(name) else return false
+  now = option.after.turbines.get(name) else return false
+  any blade in option.after.blades_of(now) {
+    days = days_to_arrive(option.after, blade, now.site, today)
+    not blade.is_damaged()
+      and days > time.days_between(today, now.install_on)
+      and every other in option.before.blades_of(was) {
+        other.is_damaged() or days > days_to_arrive(option.before, other, was.site, today)
+      }
+  }
+}
+
+pub proof fn no_set_is_delayed_in_silence(option: Proposal, name: Name, today: time.Date) {
+  claim is_held_up(option, name, today)
+    == any effect in option.effects(today) { effect.turbine.name == name and effect.is_delay() }
+}
+
 // A match robs no set of a blade or of its approval, and moves no truck.
 pub proof fn a_match_takes_nothing_away(proposed: Match, serial: Name, name: Name) {
   claim if proposed.before.is_in_set(serial, name) { proposed.after.is_in_set(serial, name) }

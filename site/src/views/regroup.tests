@@ -1,12 +1,17 @@
 import json
+import random
 import test_tabs { BrowserTab, css, open_blank_tab, open_tab }
+import time
 import ../reading { in_lane, is_approved, lane, move_date, notice, outlook }
+import ../rules/blades { Name }
 import ../rules/board { Board }
 import ../rules/fixtures {
-  Offset, YardSet, add_set, add_spare, board_needing_two, day, empty_yard, target_of,
+  Offset, YardSet, add_set, add_spare, board_needing_two, board_with_a_delay, day, days_overdue, empty_yard, target_of,
   troubled_board,
 }
 import ../rules/forecast
+import ../rules/proposal { Proposal }
+import ../rules/search { find_regroupings }
 
 with test_tabs
 
@@ -386,4 +391,35 @@ test "an option says when it delays a set that has a damaged blade, and by how m
   expect tab.texts(css(".move span")) == ["SF-02 → SF-01", "SF-01 → SF-02"]
   expect tab.texts(css(".dates .when")) == ["SF-01 Mar 9", "SF-02 Mar 20"]
   expect tab.texts(css(".dates li:nth-child(2) .badge")).join(", ") == badges
+}
+
+fn delayed_by(option: Proposal) -> List<Name> {
+  option.after.turbines.keys().filter(name => {
+    name != "A" and days_overdue(option.after, name) > days_overdue(option.before, name)
+  })
+}
+
+test "each card names just the other sets that it delays, and their rows give the days" {
+  set_time_limit(5m)
+  board = board_with_a_delay(each(0..60))
+  if forecast.outlook(board, target_of(board), day(0)).keeps_date() { return }
+  options = find_regroupings(board, target_of(board), day(0)).options
+  if options.is_empty() { return }
+  tab = review(board)
+  for index, option in options {
+    card = ".option:nth-child({index + 1})"
+    outcome = tab.texts(css("{card} span"))[0]
+    if index == 0 and tab.is_visible("Review A") {
+      expect tab.texts(css(".risk:has([aria-label='Review A']) p"))[0].ends_with("{outcome}.")
+    }
+
+    named = (outcome.cut_text("delays ").1 else "").cut_text(", but").0
+    expect board.turbines.keys().filter(name => named.contains(name)) == delayed_by(option)
+    tab.click(css(card))
+    for name in delayed_by(option) {
+      row = tab.texts(css(".dates .when strong")).find(name) else panic("{name} has no row")
+      expect tab.texts(css(".dates li:nth-child({row + 1}) .badge")).last()
+        == "{days_overdue(option.after, name).with_noun("day", "days")} late"
+    }
+  }
 }
