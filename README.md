@@ -40,11 +40,12 @@ These are proved for every board and every change to one, apart from the gaps th
 14. **A match is applied as it's listed.** Its list has every set that gets a blade, with exactly its new blades and the forecast that it will then have. It's refused if the board has changed since it was worked out.
 15. **An import of turbines** adds a turbine with an empty set for every row that's read, or adds none. It changes nothing that was on the board.
 16. **An import of blades** never moves a blade that's on the board, gives it to another set or changes its holds. Any new blade is a spare at the port. The file goes in whole or not at all, and not if the board has changed since it was read. It approves no set, and an approved set stays approved exactly if it's complete with all the new figures.
+17. **No set is delayed in silence.** A chain counts a set as delayed exactly if the last of its undamaged blades would then be forecast to arrive after its date, and later than before. That's so even if the set is damaged, out of balance or short, before or afterward. That the chain's card and "Best option" name each such set, other than the one that the chain is for, and that its row under Installation dates gives the days late, is only tested.
 
 Where the proofs stop:
 
 - **What a file says.** Rules 15 and 16 limit what an import can change, but don't say that it copies the file rightly. It's only tested that no row but a blank one is skipped, that a turbine gets its row's site and date, that a blade gets its row's figures, and that a new blade gets its row's holds. So rules 6, 12 and 13 cover only the damage that's recorded on the board. The order of a file's updates is proved not to matter once they've been read, and tested from the file on.
-- **Days and kilometers.** For a blade on the road or at the wrong site, the number of days to go is only tested, and its set's "On time" rests on that number. So are the days that a set is late or has to spare, and the hauling for a blade that has left the yard.
+- **Days and kilometers.** For a blade on the road or at the wrong site, the number of days to go is only tested, and its set's "On time" and rule 17 rest on that number. So are the days that a set is late or has to spare, and the hauling for a blade that has left the yard.
 - **Chains and matches.** Rules 12 and 13 hold because each chain and match is checked as it's made. If one failed the check, the search would panic, and offer nothing. That the searches find anything, or the best, is only tested.
 - **Replacing the board.** Undo, Redo, restoring a backup and starting a new board replace all of it, so they can take an installed blade down, or bring one in. It's proved that a backup or a new board comes in only after a yes, and so does an Undo or a Redo that disturbs an installed blade. What the question says is only tested.
 - **Saving.** Every other change, including one that's added later, has to be saved by `state.change`, and to prove there that it keeps rules 3, 5, 8 and 11. The saving itself is only tested. What's proved about saving and about asking for a yes rests on Stet's experimental model of a page.

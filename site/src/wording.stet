@@ -174,7 +174,8 @@ pub fn hauling(km: Int) -> Text {
 pub fn outcome(option: Proposal, turbine: Name, today: time.Date) -> Text {
   effects = option.effects(today)
   rescued = effects.filter(effect => effect.is_rescue()).map(effect => effect.turbine.name)
-  delayed = effects.filter(effect => effect.is_delay()).map(effect => effect.turbine.name)
+  others = effects.filter(effect => effect.turbine.name != turbine)
+  delayed = others.filter(effect => effect.is_delay()).map(effect => effect.turbine.name)
   var harms = List<Text>()
   if not option.left_incomplete.is_empty() {
     harms.push("leaves {listed(option.left_incomplete)} incomplete")

@@ -55,6 +55,23 @@ pub fn days_to_spare_with(board: Board, set: [Blade], turbine: Turbine, today: t
   time.days_between(today, turbine.install_on) - longest
 }
 
+// How long after the turbine's date its last undamaged blade could be there, or 0 if none is late.
+// Unlike an outlook's days, these are counted for a set that's damaged, out of balance or short.
+pub fn days_behind(board: Board, turbine: Turbine, today: time.Date) -> Int {
+  spec days_left = time.days_between(today, turbine.install_on)
+  claim result >= 0 and every blade in board.blades_of(turbine) {
+    blade.is_damaged() or days_to_arrive(board, blade, turbine.site, today) <= days_left + result
+  }
+
+  claim result == 0 or any blade in board.blades_of(turbine) {
+    not blade.is_damaged()
+      and days_to_arrive(board, blade, turbine.site, today) == days_left + result
+  }
+
+  sound = board.blades_of(turbine).filter(blade => not blade.is_damaged())
+  if sound.is_empty() { 0 } else { max(0, -days_to_spare_with(board, sound, turbine, today)) }
+}
+
 // The days from today until a blade could be at a tower of this site, if it isn't damaged.
 pub fn days_to_arrive(board: Board, blade: Blade, site: Name, today: time.Date) -> Int {
   if blade.is_installed() { return 0 }

@@ -3,7 +3,7 @@
 import time
 import ./blades { Blade, Name, Stage, Tolerance }
 import ./board { Board, Turbine, may_follow }
-import ./forecast { days_to_arrive, extra_km, outlook }
+import ./forecast { days_behind, days_to_arrive, extra_km, outlook }
 import ./manifest { BladeImport }
 import ./matching { Match }
 import ./placement { Placement }
@@ -111,8 +111,23 @@ spec fn is_held_up(option: Proposal, name: Name, today: time.Date) -> Bool {
 }
 
 pub proof fn no_set_is_delayed_in_silence(option: Proposal, name: Name, today: time.Date) {
-  claim is_held_up(option, name, today)
-    == any effect in option.effects(today) { effect.turbine.name == name and effect.is_delay() }
+  claim if option.effects(today) returns effects
+      and option.before.turbines.get(name) is some(was)
+      and option.after.turbines.get(name) is some(now)
+      and days_behind(option.before, was, today) returns _
+      and days_behind(option.after, now, today) returns _ {
+    is_held_up(option, name, today)
+      == any effect in effects { effect.turbine.name == name and effect.is_delay() }
+  }
+
+  if option.before.turbines.get(name) is some(was)
+      and option.after.turbines.get(name) is some(now)
+      and days_behind(option.before, was, today) returns behind
+      and days_behind(option.after, now, today) returns later {
+    prove was.site == now.site and was.install_on == now.install_on
+    prove is_held_up(option, name, today) == (later > behind)
+    prove if was.serials == now.serials { not is_held_up(option, name, today) }
+  }
 }
 
 // A match robs no set of a blade or of its approval, and moves no truck.

@@ -149,7 +149,7 @@ pub fn Proposal.hauls(self) -> List<Haul> {
 pub fn Proposal.extra_km(self) -> Int { @hauls().sum(haul => haul.extra_km) }
 
 // What a proposal does to one turbine's date. `turbine` is as it would be afterward.
-pub data Effect { turbine: Turbine, was: Outlook, now: Outlook }
+pub data Effect { turbine: Turbine, was: Outlook, now: Outlook, was_behind: Int, now_behind: Int }
 
 pub fn Effect.is_rescue(self) -> Bool {
   claim if result {
@@ -161,9 +161,7 @@ pub fn Effect.is_rescue(self) -> Bool {
 
 pub fn Effect.is_loss(self) -> Bool { @was.keeps_date() and not @now.keeps_date() }
 
-pub fn Effect.is_delay(self) -> Bool {
-  not @was.is_blocked() and @now.days_late() > @was.days_late()
-}
+pub fn Effect.is_delay(self) -> Bool { @now_behind > @was_behind }
 
 // Has each turbine whose set changes, earliest first.
 pub fn Proposal.effects(self, today: time.Date) -> List<Effect> {
@@ -181,8 +179,13 @@ pub fn Proposal.effects(self, today: time.Date) -> List<Effect> {
 
     earlier = @before.turbines.get(name) else panic("a swap adds no turbine")
     if earlier.serials == turbine.serials { continue }
-    was = forecast.outlook(@before, earlier, today)
-    effects.push(Effect { turbine, was, now: forecast.outlook(@after, turbine, today) })
+    effects.push(Effect {
+      turbine,
+      was: forecast.outlook(@before, earlier, today),
+      now: forecast.outlook(@after, turbine, today),
+      was_behind: forecast.days_behind(@before, earlier, today),
+      now_behind: forecast.days_behind(@after, turbine, today),
+    })
   }
 
   effects.sorted_by(effect => effect.turbine.install_on)
@@ -191,6 +194,8 @@ pub fn Proposal.effects(self, today: time.Date) -> List<Effect> {
 spec fn is_forecast(effect: Effect, before: Board, after: Board, today: time.Date) -> Bool {
   after.turbines.get(effect.turbine.name) == effect.turbine
     and effect.now == forecast.outlook(after, effect.turbine, today)
+    and effect.now_behind == forecast.days_behind(after, effect.turbine, today)
     and before.turbines.get(effect.turbine.name) is some(earlier)
     and effect.was == forecast.outlook(before, earlier, today)
+    and effect.was_behind == forecast.days_behind(before, earlier, today)
 }

@@ -39,6 +39,7 @@ h2 { margin: 0; }
 .dates li { display: flex; flex-wrap: wrap; align-items: center; gap: 0 0.6rem; margin: 0; padding: 0.22rem 0; }
 .dates .when { min-width: 7.5rem; }
 .dates .badge { margin-inline-start: auto; }
+.dates .badge + .badge { margin-inline-start: 0; }
 .dates .rescued { background: var(--success); color: var(--background); }
 
 /* The buttons, and any warning, stay in sight however long the chain is. */
@@ -58,6 +59,7 @@ footer small { margin-inline-end: auto; }
 @media (max-width: 34rem) {
   /* There's no room beside the heading, so this leaves room for one notice above it. */
   .regroup { top: 2.5rem; max-height: calc(100dvh - 4.5rem); }
+  .dates li { justify-content: end; }
   .dates small { order: 1; flex-basis: 100%; }
   footer small { flex-basis: 100%; }
 }

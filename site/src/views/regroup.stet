@@ -151,6 +151,9 @@ view DateRow(effect: Effect) {
         {wording.outlook(effect.now)}
       }
     </span>
+    if effect.is_delay() and effect.now.is_blocked() {
+      <span class="badge warning">{wording.outlook(:late(effect.now_behind))}</span>
+    }
   </li>
 }
 

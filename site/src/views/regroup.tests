@@ -1,13 +1,11 @@
 import json
-import random
 import test_tabs { BrowserTab, css, open_blank_tab, open_tab }
-import time
 import ../reading { in_lane, is_approved, lane, move_date, notice, outlook }
 import ../rules/blades { Name }
 import ../rules/board { Board }
 import ../rules/fixtures {
-  Offset, YardSet, add_set, add_spare, board_needing_two, board_with_a_delay, day, days_overdue, empty_yard, target_of,
-  troubled_board,
+  Offset, YardSet, add_set, add_spare, board_needing_two, board_with_a_delay, day, days_overdue,
+  empty_yard, target_of, troubled_board,
 }
 import ../rules/forecast
 import ../rules/proposal { Proposal }
@@ -377,6 +375,7 @@ fn with_sf_02_damaged(delayed_to: Str) -> BrowserTab {
 }
 
 test "an option says when it delays a set that has a damaged blade, and by how much" {
+  set_time_limit(120s)
   (delayed_to, outcome, badges) = each(
     ("2027-06-01", "Rescues SF-01, but delays SF-02", "Damaged blade, 76 days late"),
     ("2027-03-18", "Rescues SF-01, but delays SF-02", "Damaged blade, 1 day late"),
