@@ -40,6 +40,23 @@ test "a drag that's given up with Escape changes nothing" {
   expect tab.is_disabled("Undo")
 }
 
+fn is_untouched(tab: BrowserTab) -> Bool {
+  tab.is_disabled("Undo") and tab.count(css(".toast, dialog")) == 0
+}
+
+test "a blade that's let go over a lane's name stays where it was" {
+  set_time_limit(120s)
+  tab = open_board()
+  for (serial, name) in [("K-107", "GM-03"), ("K-107", "HR-02"), ("K-119", "Spares")] {
+    tab.drag(card(serial), in_lane(name, "h3"))
+    expect lane(tab, "GM-03") == "yard: K-109; road: K-108; tower: K-107"
+    expect lane(tab, "Spares") == "port: K-120; yard: K-119 P-210" and is_untouched(tab)
+  }
+
+  tab.drag(card("K-112"), cell("HR-01", :road))
+  expect lane(tab, "HR-01") == "road: K-110 K-111 K-112"
+}
+
 test "installing asks first, and then the blade can't be dragged anywhere" {
   set_time_limit(120s)
   tab = open_board()
