@@ -1,4 +1,5 @@
-import test_tabs { BrowserTab, css, open_tab }
+import random
+import test_tabs { BoundingBox, BrowserTab, css, open_tab, wait }
 import ./reading { card, cell, in_lane, is_approved, lane, move_date, notice, outlook }
 
 with test_tabs
@@ -55,6 +56,69 @@ test "a blade that's let go over a lane's name stays where it was" {
 
   tab.drag(card("K-112"), cell("HR-01", :road))
   expect lane(tab, "HR-01") == "road: K-110 K-111 K-112"
+}
+
+// Drags a blade by way of another cell, and lets go at this point of the window.
+fn let_go_at(tab: BrowserTab, serial: Str, x: F64, y: F64, by_finger: Bool) {
+  (via, origin) = (cell("HR-01", :tower), tab.bounding_box(css("body")))
+  if by_finger {
+    tab.finger_down(card(serial), 10.0, 10.0)
+    wait(1s)
+    tab.finger_move(via, 10.0, 10.0)
+    tab.finger_move(css("body"), x - origin.x, y - origin.y)
+    tab.finger_up()
+  } else {
+    tab.hover(card(serial))
+    tab.pointer_down()
+    tab.hover(via)
+    tab.point_at(css("body"), x - origin.x, y - origin.y)
+    tab.pointer_up()
+  }
+}
+
+test "a blade stays put wherever it's let go outside the cells, by a mouse or a finger" {
+  set_time_limit(5m)
+  (width, by_finger) = each((1400, false), (1400, true), (390, true))
+  tab = open_tab("/")
+  tab.resize(width, 4800)
+  (cells, blades) = (tab.bounding_boxes(css(".cell")), tab.texts(css(".blade")))
+  bottom = tab.bounding_box(css("main")).y + tab.bounding_box(css("main")).height
+  var rng = random.new(width), tried = 0
+  while tried < 12 {
+    (x, y) = (rng.float() * F64(width), rng.float() * bottom)
+
+    // A lane can grow or shrink by a card during the drag.
+    near = BoundingBox { x: x - 1.0, y: y - 40.0, width: 2.0, height: 80.0 }
+    if cells.any(box => box.overlaps(near)) { continue }
+    let_go_at(tab, ["K-119", "K-112"][tried % 2], x, y, by_finger)
+    expect tab.texts(css(".blade")) == blades and is_untouched(tab)
+    tried += 1
+  }
+}
+
+test "a blade stays put if it's let go on a bar that the cells have scrolled under" {
+  set_time_limit(120s)
+  tab = open_tab("/")
+  tab.resize(1400, 600)
+  tab.scroll_by(css(".skyline h2"), 0.0, 750.0)
+  bar = tab.bounding_box(css(each(".stage-headings", ".shell > header")))
+  let_go_at(tab, "K-112", 1000.0, bar.y + bar.height / 2.0, false)
+  expect lane(tab, "HR-01") == "yard: K-112; road: K-110 K-111" and is_untouched(tab)
+}
+
+test "the keys and taps still move a blade after a drag that ended outside the cells" {
+  set_time_limit(120s)
+  tab = open_board()
+  handle = css("li:has([data-blade=K-112]) > button")
+  tab.drag(card("K-112"), in_lane("HR-01", "h3"))
+  tab.press_in(handle, "space")
+  tab.press("right")
+  tab.press("space")
+  expect lane(tab, "HR-01") == "road: K-110 K-111 K-112"
+  tab.drag(card("K-112"), in_lane("HR-01", "h3"))
+  tab.tap(handle)
+  tab.tap(cell("HR-01", :tower))
+  expect lane(tab, "HR-01") == "road: K-110 K-111; tower: K-112"
 }
 
 test "installing asks first, and then the blade can't be dragged anywhere" {
