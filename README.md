@@ -11,7 +11,7 @@ A transport board that keeps wind turbine blades in balanced sets of three, and 
 
 The first visit shows a sample project with one damaged blade and one delayed one. Press **Review** on either.
 
-- **Drag a blade** through port, storage yard, on the road, at the tower and installed, or to another turbine. Its handle works by the keys too.
+- **Drag a blade** through port, storage yard, on the road, at the tower and installed, or to another turbine. Let go outside the cells, it stays where it was. Its handle works by the keys too.
 - **Click a blade** to hold it for damage or delay, move it or correct its measurements. If a hold puts a date at risk, the page offers chains of swaps and trades of whole sets, each with its extra hauling and the dates that it rescues. Cards that would read alike name the moves that tell them apart. The same search fills a set that's empty, short or out of balance.
 - **Blades** lists them all, and imports and exports CSV. A row with a serial that's on the board updates that blade's mass and moment. A row with a new serial adds a spare at the port, with its holds, which are written like `damaged`, `delayed to 2027-03-12` or `damaged and delayed to 2027-03-12`. A file is refused if it lists a new blade as installed, or gives one a hold that can't be read. **Models and sites** has the tolerances and the roads.
 - **Import turbines,** on the Board screen, reads a CSV file with the columns name, model, site and install_on (like 2027-04-02), as a file of blades is read. Each row adds a turbine with an empty set. One bad line refuses the whole file, and one Undo takes back a whole import.
@@ -57,7 +57,7 @@ Most claims are in site/src/rules, where guarantees.stet restates the main ones 
 
 The rest is only tested:
 
-- **That the page shows what the rules say, and asks them the right thing.** That includes which cell a blade was dropped on, the drawing of rule 14's list, the words of rule 4's warnings, which hold a button releases, what the question before installing and the notice of a removal name, and the tick that a chain needs. On generated boards, the swaps and the warning that the dialog shows are compared with what it then saves.
+- **That the page shows what the rules say, and asks them the right thing.** That includes which cell a blade was dropped on, if any, the drawing of rule 14's list, the words of rule 4's warnings, which hold a button releases, what the question before installing and the notice of a removal name, and the tick that a chain needs. On generated boards, the swaps and the warning that the dialog shows are compared with what it then saves.
 - **The search.** On 3,000 small generated boards and more, its first option is compared with every chain and trade, as those are defined below. There any set may be empty, short, out of balance, late or held, and a chain may leave sets short. The other options are checked to be chains or trades and in order, and those that refill every set to be the next best. A search that's cut short is checked against the length that it reports. On drawn farms of up to 50 sets or 120 spares, the first option is compared only with every trade, with borrowing from one set and with taking spares from the yard. On six more, it's compared with what plain chains alone gave. Whatever it finds goes through the proved rules.
 - **Which match is chosen,** why a set stays short, and whether a better match may exist. On 1,500 small drawn boards and more, the match is compared with every way to hand out the spares. The search for more than 12 is compared with the best on boards of 12 and 15 spares. It also has to fill every set on time on drawn farms of up to 100 turbines, whose blades come on up to four ships. On drawn boards, the blades and forecasts that the dialog shows are compared with what it then saves.
 - **Which rows of a file of blades are updates,** which are refused, and the notice. On drawn boards, files of updates in shuffled orders are compared with a plain model, and an export is checked to change nothing.

@@ -35,7 +35,9 @@ test "a drag that's given up with Escape changes nothing" {
   tab.hover(card("K-112"))
   tab.pointer_down()
   tab.hover(cell("HR-01", :tower))
+  if each(false, true) { tab.hover(in_lane("HR-01", "h3")) }
   tab.press("escape")
+  tab.hover(cell("HR-01", :tower))
   tab.pointer_up()
   expect lane(tab, "HR-01") == "yard: K-112; road: K-110 K-111"
   expect tab.is_disabled("Undo")
@@ -94,6 +96,11 @@ test "a blade stays put wherever it's let go outside the cells, by a mouse or a 
     expect tab.texts(css(".blade")) == blades and is_untouched(tab)
     tried += 1
   }
+
+  // The same gesture does move it, if it ends just inside a cell.
+  road = tab.bounding_box(in_lane("HR-01", "[data-stage=road]"))
+  let_go_at(tab, "K-112", road.x + 4.0, road.y + road.height / 2.0, by_finger)
+  expect lane(tab, "HR-01") == "road: K-110 K-111 K-112"
 }
 
 test "a blade stays put if it's let go on a bar that the cells have scrolled under" {

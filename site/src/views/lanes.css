@@ -77,6 +77,10 @@ button.outlook { height: auto; min-height: 0; border: 0; box-shadow: inset 0 0 0
 .cell :global(li:has(.damaged)) { border-color: var(--destructive); background: var(--destructive-soft); }
 .cell[data-stage=installed] :global(li) { border-color: var(--border); background: var(--secondary); }
 
+/* A blade that's let go outside the cells lands nowhere, so no gap is shown for it. */
+.lanes.outside .cell :global(li.sortable-gap) { visibility: hidden; }
+.lanes.outside .cell :global(li.sortable-gap > *) { visibility: visible; }
+
 .blade {
   display: flex;
   flex: 1;

@@ -1,4 +1,5 @@
 // The board itself, with a lane for each turbine and a column for each stage of the journey.
+import browser
 import icons { Icon }
 import extra/sortable
 import ../commands
@@ -17,14 +18,41 @@ live cells = (state.lanes.map(lane => lane.blades) + [state.spares]).flat_map(bl
 live dragging =
   sortable.board(@cells, blade => blade.serial, blade => blade.serial, on.move: drop(value))
 
+// Whether a blade is being dragged outside the cells, where sortable would choose the nearest one.
+var is_outside = false
+
+fn follow(event: browser.PointerEvent) {
+  if not @dragging.is_pressed or @dragging.holding is none { return }
+  under = document.element_from_point(event.client_x, event.client_y)
+  @is_outside = under?.closest(".cell") is none
+}
+
+// These capture each event, so that they hear of a release before sortable drops the blade.
+fn watch_pointer() {
+  window.on_pointermove(event => follow(event), capture: true)
+  window.on_pointerup(event => follow(event), capture: true)
+}
+
+// The next move may be by the keys.
+task forget_drag {
+  run while @dragging.holding is none
+
+  @is_outside = false
+}
+
 fn drop(move: sortable.Move<Name>) {
-  if move.to.list == move.from.list { return }
+  if @is_outside or move.to.list == move.from.list { return }
   set = state.lanes.get(move.to.list / Stage.all.size)?.turbine.name
   commands.place(move.id, set, Stage.all[move.to.list % Stage.all.size])
 }
 
 pub view Lanes() {
-  <section class="lanes" aria-label="Blade sets">
+  <section
+    class="lanes"
+    aria-label="Blade sets"
+    class.outside={@is_outside}
+    on.mount={watch_pointer()}
+  >
     <div class="stage-headings" aria-hidden="true">
       <div>"Turbine and set"</div>
       for stage in Stage.all key stage {
