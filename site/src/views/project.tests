@@ -102,6 +102,21 @@ test "replacing the board can be declined, or undone" {
   expect is_approved(tab, "SF-03")
 }
 
+// What the page says before it replaces the board, once it has been asked to.
+fn replacing_question(tab: BrowserTab) -> Text {
+  tab.texts(css("dialog")).first_where(text => text.starts_with("Replace this board")) else ""
+}
+
+test "each question before replacing the board says where Undo ends, and advises a backup" {
+  tab = open_tab("/")
+  way = each("Start your own", "Start an empty board", "Load the sample", "Restore a backup")
+  if way != "Start your own" { tab.click("Backups and new boards") }
+  if way == "Restore a backup" { restore(tab, "backup.json", first_backup) } else { tab.click(way) }
+  for words in ["100 steps", "another tab", "closed or reloaded", "Download a backup first"] {
+    expect replacing_question(tab).contains(words)
+  }
+}
+
 const sf_04 = "SF-04,Osprey 68,Saltcote Fen,2027-04-02"
 
 test "imported turbines have empty sets, and one Undo takes them all back" {
