@@ -117,6 +117,39 @@ test "each question before replacing the board says where Undo ends, and advises
   }
 }
 
+fn add_site(tab: BrowserTab, name: Str) {
+  for field in ["km", "days"] { tab.type(css("[aria-label='New site'] [name={field}]"), "1") }
+  fill_in(tab, [("New site's name", name)], "Add site")
+}
+
+// Each event comes with the words by which the question would warn of it.
+test "Undo brings a replaced board back, unless the question warned of what happened since" {
+  set_time_limit(5m)
+  tab = open_tab("/")
+  for label in ["Approve SF-03", "Backups and new boards", "Start an empty board"] {
+    tab.click(label)
+  }
+
+  question = replacing_question(tab)
+  tab.click("Replace")
+  tab.click("Models and sites")
+  (changes, warning) =
+    each((99, none), (100, some("100 steps")), (1, some("another tab")), (1, some("reloaded")))
+
+  for number in 0..changes { add_site(tab, "S{number}") }
+  if warning == "reloaded" { tab.reload() }
+  if warning == "another tab" {
+    other = open_tab("/")
+    other.click("Models and sites")
+    add_site(other, "Elsewhere")
+  }
+
+  tab.click("Board")
+  for _ in 0..=changes { tab.press("ctrl+z") }
+  expect is_approved(tab, "SF-03") == (warning is none)
+  if warning is some(words) { expect question.contains(words) }
+}
+
 const sf_04 = "SF-04,Osprey 68,Saltcote Fen,2027-04-02"
 
 test "imported turbines have empty sets, and one Undo takes them all back" {
