@@ -16,7 +16,7 @@ The first visit shows a sample project with one damaged blade and one delayed on
 - **Blades** lists them all, and imports and exports CSV. A row with a serial that's on the board updates that blade's mass and moment. A row with a new serial adds a spare at the port, with its holds, which are written like `damaged`, `delayed to 2027-03-12` or `damaged and delayed to 2027-03-12`. A file is refused if it lists a new blade as installed, or gives one a hold that can't be read. **Models and sites** has the tolerances and the roads.
 - **Import turbines,** on the Board screen, reads a CSV file with the columns name, model, site and install_on (like 2027-04-02), as a file of blades is read. Each row adds a turbine with an empty set. One bad line refuses the whole file, and one Undo takes back a whole import.
 - **Match spares** is on the Board screen whenever a set is short. It proposes spares for all the short sets together, and shows the match before anything changes. Untick a turbine to leave it out, until the dialog is closed. Applying the match approves each set that it fills, and one Undo takes it back. If the board changes while the match is open, it has to be worked out again before it can be applied.
-- The folder button downloads or restores a backup, or starts an empty board. Ctrl+Z undoes a change, until the page is reloaded or another tab changes the board. It asks first if that would take down an installed blade, and after a yes it does.
+- The folder button downloads or restores a backup, or starts an empty board. Ctrl+Z undoes a change. It goes back at most 100 steps, and only until the page is closed or reloaded, or another tab changes the board. Replacing the board is one of those steps, so download a backup first. Undo asks first if that would take down an installed blade, and after a yes it does.
 - **A saved board that can't be read is kept.** Every screen warns of it, through changes and reloads, and offers its text to download, exactly as it was saved. It goes only when you discard it and say yes. If there are several, each has its own warning.
 - A browser that's killed can lose the last minute of changes.
 
@@ -62,7 +62,7 @@ The rest is only tested:
 - **Which match is chosen,** why a set stays short, and whether a better match may exist. On 1,500 small drawn boards and more, the match is compared with every way to hand out the spares. The search for more than 12 is compared with the best on boards of 12 and 15 spares. It also has to fill every set on time on drawn farms of up to 100 turbines, whose blades come on up to four ships. On drawn boards, the blades and forecasts that the dialog shows are compared with what it then saves.
 - **Which rows of a file of blades are updates,** which are refused, and the notice. On drawn boards, files of updates in shuffled orders are compared with a plain model, and an export is checked to change nothing.
 - **How headings are read,** and that an unknown column is never ignored without being named. Files with drawn spellings are compared with plain ones, and the notice is read back for drawn sets of columns.
-- **The drawings,** the export, which board Undo brings back, and two tabs at once.
+- **The drawings,** the export, which board Undo brings back and how far it goes, and two tabs at once.
 
 ## What the brief left open
 

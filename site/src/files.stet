@@ -92,7 +92,7 @@ pub action start_sample() {
 }
 
 fn replace_board(question: Str, next: Board) {
-  detail = "Undo brings it back, but only until this page is closed or reloaded."
+  detail = "Download a backup first if you may need this board. Undo can bring it back, but goes back only {state.undo_steps} steps, counting this one. Undo also ends when the board is changed in another tab, or this page is closed or reloaded."
   if not await dialog.confirm(question, detail: detail, accept: "Replace", is_destructive: true) {
     return
   }

@@ -13,7 +13,9 @@ pub var today = local_today()
 // This stands in until the first change is saved.
 var first_board = sample_board(local_today())
 
-var history = undo.History<Board>.new(max_steps: 100)
+pub const undo_steps = 100
+
+var history = undo.History<Board>.new(max_steps: undo_steps)
 
 // Undo would erase what another tab has done, so that tab's change ends the history.
 live store = storage.slot(unreadable.board_key, @first_board, on.outside_change: @history.clear())
