@@ -197,3 +197,44 @@ test "a turbine that's imported with the first or the last of all dates can be s
   tab.reload()
   expect ["First", "Last"].all(name => outlook(tab, name) == "3 blades short")
 }
+
+const long_turbine = "Ветропарк Кочубеевский, турбина 12"
+const long_site = "青海省海南州共和县切吉乡风电场一期工程北区"
+
+test "names of up to 60 characters in any alphabet are added, saved and restored" {
+  tab = open_tab("/")
+  tab.click("Models and sites")
+  add_site(tab, long_site)
+  tab.click("Board")
+  if each(true, false) {
+    tab.click("Add turbine")
+    fill_in(tab, [("Name", long_turbine), ("Installation date", "2027-04-02")], "Add")
+  } else {
+    import_file(tab, "a.csv", "{turbine_header}\"{long_turbine}\",Osprey 68,Gull Moor,2027-04-02")
+  }
+
+  longest = "Ж".repeat(60)
+  import_file(tab, "b.csv", "{turbine_header}{longest},Osprey 68,{long_site},2027-04-03")
+  tab.reload()
+  tab.click("Backups and new boards")
+  tab.click("Download a backup")
+  other = open_tab("/", browser: "other")
+  other.click("Backups and new boards")
+  restore(other, "backup.json", tab.downloads()[0].text())
+  other.click("Replace")
+  for page in [tab, other] {
+    expect page.texts(css(".lane h3"))[9..] == [long_turbine, longest, "Spares"]
+    expect page.texts(in_lane(longest, ".lane-head > small")) == ["{long_site} · Osprey 68"]
+  }
+}
+
+test "the refusal of a longer name gives the limit" {
+  tab = open_tab("/")
+  import_file(
+    tab,
+    "a.csv",
+    "{turbine_header}{each("Ж", "W").repeat(61)},Osprey 68,Gull Moor,2027-04-03",
+  )
+  expect notice(tab)
+    == "Nothing was imported. Line 2: The name is blank, or has more than 60 characters."
+}

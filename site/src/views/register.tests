@@ -262,3 +262,13 @@ test "either import names just the columns that have a heading and that it doesn
 
   expect quoted == columns.map(column => column.1).filter(name => not known.has(name))
 }
+
+test "the refusal of a figure gives its range" {
+  tab = open_register()
+  import_rows(tab, "mass.csv", "K-119,Kestrel 81,21600000,518650")
+  expect notice(tab).contains("Line 2: mass_kg has to be a whole number from 1 to 1,000,000,")
+  import_rows(tab, "moment.csv", "K-119,Kestrel 81,21600,100000001")
+  expect notice(tab).contains("Line 2: moment_kgm has to be a whole number from 1 to 100,000,000,")
+  import_rows(tab, "largest.csv", "K-119,Kestrel 81,1000000,100000000")
+  expect counts(tab, "0 added, 1 updated and 0 unchanged")
+}
