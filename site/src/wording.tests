@@ -37,6 +37,23 @@ test "a card says whether its turbine keeps its date, and names each one that ga
   }
 }
 
+// Most figures are near a power of ten, where the limits are.
+test "a figure is refused just if it's outside the range that the refusal gives" (
+  power: u8,
+  offset: i8,
+  is_mass: Bool,
+) {
+  figure = Int(10).pow(power % 12) + offset % 3
+  (cells, largest) = if is_mass { ("{figure},1", 1_000_000) } else { ("1,{figure}", 100_000_000) }
+  _ = BladeImport(fixtures.empty_yard(), "serial,model,mass_kg,moment_kgm\nA,K,{cells}") catch bad {
+    expect bad_line(bad).contains(" from 1 to {largest.with_commas()}, ")
+    expect not (1 <= figure <= largest)
+    return
+  }
+
+  expect 1 <= figure <= largest
+}
+
 test "a sentence is cut at its spaces, but not inside a name or a date" {
   expect pieces("Öst 2 is due Mar 6, 2029.", ["Öst 2", "Mar 6, 2029"])
     == ["Öst 2", "is", "due", "Mar 6, 2029."]

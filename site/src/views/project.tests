@@ -238,3 +238,52 @@ test "the refusal of a longer name gives the limit" {
   expect notice(tab)
     == "Nothing was imported. Line 2: The name is blank, or has more than 60 characters."
 }
+
+type Entrance = model_form | site_form | turbine_form | blade_form | turbine_file | blade_file
+
+fn enter_name(tab: BrowserTab, entrance: Entrance, name: Str) {
+  match entrance {
+    :model_form => {
+      tab.click("Models and sites")
+      for field in ["mass", "moment"] {
+        tab.type(css("[aria-label='New model'] [name={field}]"), "1")
+      }
+
+      fill_in(tab, [("New model's name", name)], "Add model")
+    }
+    :site_form => {
+      tab.click("Models and sites")
+      add_site(tab, name)
+    }
+    :turbine_form => {
+      tab.click("Add turbine")
+      fill_in(tab, [("Name", name), ("Installation date", "2027-04-02")], "Add")
+    }
+    :blade_form => {
+      tab.click("Add blade")
+      fill_in(tab, [("Serial", name), ("Mass, kg", "1"), ("Static moment, kg·m", "1")], "Add")
+    }
+    :turbine_file =>
+      import_file(tab, "a.csv", "{turbine_header}{name},Osprey 68,Gull Moor,2027-04-02")
+    :blade_file => {
+      tab.click("Blades")
+      import_file(tab, "a.csv", "serial,model,mass_kg,moment_kgm\n{name},Osprey 68,1,1")
+    }
+  }
+}
+
+// These take from one to six bytes each, and the last two take two of the browser's units.
+const characters: List<Text> = ["W", "Ж", "青", "𠮷", "कि"]
+
+test "every way to enter a name takes 60 characters whole, and refuses 61 with the limit" {
+  set_time_limit(5m)
+  (character, count) = (characters[each(0..characters.size)], each(60, 61))
+  tab = open_tab("/")
+  enter_name(tab, Entrance.all[each(0..Entrance.all.size)], character.repeat(count))
+  saved = tab.stored(:local, "board")
+  if count == 60 {
+    expect saved?.contains("\"{character.repeat(60)}\"") == true
+  } else {
+    expect saved is none and notice(tab).contains("more than 60 characters")
+  }
+}
