@@ -50,7 +50,7 @@ Where the proofs stop:
 - **Replacing the board.** Undo, Redo, restoring a backup and starting a new board replace all of it, so they can take an installed blade down, or bring one in. It's proved that a backup or a new board comes in only after a yes, and so does an Undo or a Redo that disturbs an installed blade. What the question says is only tested.
 - **Saving.** Every other change, including one that's added later, has to be saved by `state.change`, and to prove there that it keeps rules 3, 5, 8 and 11. The saving itself is only tested. What's proved about saving and about asking for a yes rests on Stet's experimental model of a page.
 - **Unreadable boards.** It's proved that one is discarded only after a yes. That it's kept until then is only tested. If a second one turns up while the browser's storage is too full for a copy of the first, it can take the first one's place.
-- **Opening a board.** Rules 1 and 2, and the first sentence of rule 3, are checked at run time whenever a saved board or a backup is read. One that breaks them isn't opened. Serials are compared there just as they're spelled, so a board that already has one blade under two spellings still opens.
+- **Opening a board.** Rules 1 and 2, and the first sentence of rule 3, are checked at run time whenever a saved board or a backup is read. One that breaks them isn't opened. Serials are compared there just as they're spelled, so a board that already has one blade under two spellings still opens. It's proved that every name which an earlier version could save is still a valid name. That a whole board from an earlier version opens is only tested.
 - **Panics.** The claims are about calls that return, and none says that the page never panics.
 
 Most claims are in site/src/rules, where guarantees.stet restates the main ones as harms that can't happen, with its own arithmetic for balance. Those about handlers are in app.stet, state.stet and commands.stet.
@@ -62,6 +62,7 @@ The rest is only tested:
 - **Which match is chosen,** why a set stays short, and whether a better match may exist. On 1,500 small drawn boards and more, the match is compared with every way to hand out the spares. The search for more than 12 is compared with the best on boards of 12 and 15 spares. It also has to fill every set on time on drawn farms of up to 100 turbines, whose blades come on up to four ships. On drawn boards, the blades and forecasts that the dialog shows are compared with what it then saves.
 - **Which rows of a file of blades are updates,** which are refused, and the notice. On drawn boards, files of updates in shuffled orders are compared with a plain model, and an export is checked to change nothing.
 - **How headings are read,** and that an unknown column is never ignored without being named. Files with drawn spellings are compared with plain ones, and the notice is read back for drawn sets of columns.
+- **The limits on names and figures** at each form and import, and what their refusals say.
 - **The drawings,** the export, which board Undo brings back and how far it goes, and two tabs at once.
 
 ## What the brief left open
@@ -78,6 +79,7 @@ The rest is only tested:
 - **A damaged blade doesn't stop the other two from being installed.** The question before installing names it, and says that its replacement will have to match what's installed.
 - **Removing a blade or a turbine** needs no question. The notice names any complete set that a removed blade leaves incomplete, approved or not.
 - **Applying a chain approves the set that it's for,** and keeps the approval of each other set that's still complete.
+- **A name or a serial may have 60 characters,** in any alphabet. A letter with its accents or other marks counts as one. A serial is counted in its standard form, where ß becomes SS. A mass is from 1 to 1,000,000 kg, and a moment from 1 to 100,000,000 kg·m. A refusal gives the limit.
 - **Serials are kept in a standard form,** so that one blade can't be entered twice. That's in capitals, with plain dashes, single spaces and no hidden characters. K-101 and K101 are different blades, and so are serials with look-alike letters from different alphabets. To change a name, a serial or the model of a blade or a turbine, remove the record and add it again.
 
 ## How an import reads headings

@@ -1,7 +1,7 @@
 // How the page puts the rules' answers into words.
 import locale
 import time
-import ./rules/blades { Blade, Name }
+import ./rules/blades { Blade, Name, longest_name }
 import ./rules/board { Refusal }
 import ./rules/forecast { Outlook }
 import ./rules/manifest { BadLine, BladeImport }
@@ -72,15 +72,19 @@ pub fn refusal(reason: Refusal) -> Text {
   }
 }
 
+pub fn bad_name(what: Str) -> Text {
+  "{what} is blank, or has more than {longest_name} characters."
+}
+
 pub fn bad_line(bad: BadLine) -> Text {
   problem = match bad.fault {
     :not_csv => "This can't be read as a row of the table."
     :no_column(name) => "There's no column called {name}."
     :repeated_heading => "Two columns have the same heading."
-    :bad_cell("serial" | "model") => "The serial or the model is blank, or too long."
-    :bad_cell("hold") => `A hold has to be blank, "damaged", or like "delayed to 2027-03-31" or "damaged and delayed to 2027-03-31".`
-    :bad_cell(column) => "{column} has to be a whole number above 0, in plain digits."
-    :bad_name(column) => "The {column} is blank, or too long."
+    :bad_hold => `A hold has to be blank, "damaged", or like "delayed to 2027-03-31" or "damaged and delayed to 2027-03-31".`
+    :bad_figure(column, largest) =>
+      "{column} has to be a whole number from 1 to {largest.with_commas()}, in plain digits."
+    :bad_name(column) => bad_name("The {column}")
     :bad_date(column) => "{column} has to be a real date, written like 2027-04-02."
     :unknown(column, name) => "There's no {column} called {name} on the board."
     :installed(serial) => "{serial} is listed as installed, so it can't become a spare. To move a whole board, use a backup."

@@ -3,12 +3,20 @@ import json { Json }
 import time
 import unicode
 
-// Serials and the names of models, sites and turbines are also their keys on the board.
-pub type Name = Text where 1 <= it.size <= 60, "Give a name of up to 60 letters."
+pub const longest_name = 60
+
+// Serials and the names of models, sites and turbines are also their keys on the board. A letter
+// with its accents is one character, and no text has more characters than bytes.
+pub type Name = Text
+  where 1 <= it.size and (it.size <= longest_name or unicode.grapheme_count(it) <= longest_name),
+    "Give a name of up to 60 characters."
 
 // The upper limits are far beyond any real blade, and are only there to catch a slip of the hand.
-pub type Mass = Int where 1 <= it <= 1_000_000, "Give whole kilograms, from 1 to 1,000,000."
-pub type Moment = Int where 1 <= it <= 100_000_000, "Give whole kg·m, from 1 to 100,000,000."
+pub const largest_mass = 1_000_000
+pub const largest_moment = 100_000_000
+
+pub type Mass = Int where 1 <= it <= largest_mass, "Give whole kilograms, from 1 to 1,000,000."
+pub type Moment = Int where 1 <= it <= largest_moment, "Give whole kg·m, from 1 to 100,000,000."
 pub type Spread = Int where 0 <= it <= 1_000_000, "Give a whole number from 0 to 1,000,000."
 
 // A blade's mass in kg, and its static moment about the root in kg·m.

@@ -192,6 +192,11 @@ pub proof fn updates_agree_in_any_order(a: BladeImport, b: BladeImport, name: Na
   }
 }
 
+// Earlier versions saved any name of up to 60 bytes, and their boards have to go on opening.
+pub proof fn saved_names_still_open(name: Text) {
+  claim if 1 <= name.size <= 60 { Name.of(name) is some(opened) and opened == name }
+}
+
 // Nobody books a crane for a set that doesn't match, or whose blades can't all be there that day.
 pub proof fn on_time_means_ready(board: Board, name: Name, today: time.Date) {
   claim if board.turbines.get(name) is some(turbine)

@@ -2,7 +2,9 @@
 import csv
 import time
 import unicode
-import ./blades { Balance, Blade, Mass, Moment, Name, Stage, standard_serial }
+import ./blades {
+  Balance, Blade, Mass, Moment, Name, Stage, largest_mass, largest_moment, standard_serial,
+}
 import ./board { Board, Refusal, has_new_figures, may_follow }
 import ./proposal { OutOfDate }
 
@@ -19,7 +21,8 @@ pub type Fault =
   | not_csv
   | no_column(name: Text)
   | repeated_heading
-  | bad_cell(column: Text)
+  | bad_hold
+  | bad_figure(column: Text, largest: Int)
   | bad_name(column: Text)
   | bad_date(column: Text)
   | unknown(column: Text, name: Text)
@@ -134,10 +137,10 @@ fn by_standard_serial(board: Board) -> Map<Text, List<Name>> {
 data BladeRow { serial: Name, model: Name, balance: Balance }
 
 fn blade_in(reader: csv.Reader) -> BladeRow {
-  serial = Name.of(standard_serial(cell(reader, "serial"))) else fail Fault.bad_cell("serial")
-  model = Name.of(cell(reader, "model")) else fail Fault.bad_cell("model")
-  mass = Mass.of(number(reader, "mass_kg")) else fail Fault.bad_cell("mass_kg")
-  moment = Moment.of(number(reader, "moment_kgm")) else fail Fault.bad_cell("moment_kgm")
+  serial = Name.of(standard_serial(cell(reader, "serial"))) else fail Fault.bad_name("serial")
+  model = name_in(reader, "model")
+  mass = Mass(figure_in(reader, "mass_kg", largest_mass))
+  moment = Moment(figure_in(reader, "moment_kgm", largest_moment))
   BladeRow { serial, model, balance: Balance { mass, moment } }
 }
 
@@ -188,10 +191,10 @@ fn read_holds(text: Str) -> (Bool, time.Date?) {
   if text.is_empty() { return (false, none) }
   if text == damaged { return (true, none) }
   if text.strip_prefix(delayed_to) is some(date) { return (false, read_delay(date)) }
-  (true, read_delay(text.strip_prefix(damaged_and_delayed_to) else fail Fault.bad_cell("hold")))
+  (true, read_delay(text.strip_prefix(damaged_and_delayed_to) else fail Fault.bad_hold))
 }
 
-fn read_delay(date: Str) -> time.Date { time.Date.parse(date) else fail Fault.bad_cell("hold") }
+fn read_delay(date: Str) -> time.Date { time.Date.parse(date) else fail Fault.bad_hold }
 
 // Adds each row as a turbine with an empty set. Other columns are ignored.
 pub fn add_turbines(edit board: Board, text: Str) {
@@ -305,8 +308,9 @@ fn cell(row: csv.Reader, column: Str) -> Text {
   unicode.trim(csv.unescape_formula(row.get(column) else ""))
 }
 
-fn number(row: csv.Reader, column: Str) -> Int {
-  cell(row, column).to_int() else fail Fault.bad_cell(column)
+fn figure_in(row: csv.Reader, column: Str, largest: Int) -> Int {
+  if cell(row, column).to_int() is some(figure) and 1 <= figure <= largest { return figure }
+  fail Fault.bad_figure(column, largest)
 }
 
 pub fn write(board: Board) -> Text {

@@ -15,13 +15,21 @@ test "columns are found by name, and empty rows are skipped" {
 
 test "a mistake is reported with its line" {
   expect read("serial,model,mass_kg\n") fails BadLine { line: 1, fault: :no_column("moment_kgm") }
-  expect read("{header}A,K,1,1\nB,K,1.5,1") fails BadLine { line: 3, fault: :bad_cell("mass_kg") }
-  expect read("{header}A,K,1,0") fails BadLine { line: 2, fault: :bad_cell("moment_kgm") }
+  expect read("{header}A,K,1,1\nB,K,1.5,1") fails BadLine {
+    line: 3,
+    fault: :bad_figure("mass_kg", 1_000_000),
+  }
+
+  expect read("{header}A,K,1,0") fails BadLine {
+    line: 2,
+    fault: :bad_figure("moment_kgm", 100_000_000),
+  }
+
   expect read("{header}A,K,1,1\na,K,1,1") fails BadLine { line: 3, fault: :repeated("A") }
   expect read("{header}A,Z,1,1") fails BadLine { line: 2, fault: :refused(:unknown("Z")) }
   expect read("{header}\"A,K,1,1") fails BadLine { line: 2, fault: :not_csv }
   for hold in ["cracked", "delayed to May", "damaged and", "damaged and delayed to May"] {
-    expect read("hold,{header}{hold},A,K,1,1") fails BadLine { line: 2, fault: :bad_cell("hold") }
+    expect read("hold,{header}{hold},A,K,1,1") fails BadLine { line: 2, fault: :bad_hold }
   }
 
   expect read("") fails BadLine { line: 1, .. }

@@ -3,14 +3,16 @@ import unicode
 import widgets/toasts
 import ../navigation
 import ../rules/blades { Mass, Moment, Name }
+import ../wording
 
 pub view BalanceFields(edit mass: Mass?, edit moment: Moment?) {
   <label>"Mass, kg" <input required inputmode="numeric" value={edit @mass}/></label>
   <label>"Static moment, kg·m" <input required inputmode="numeric" value={edit @moment}/></label>
 }
 
+// It has no maxlength, which would cut a name short in silence, and counts some characters twice.
 pub view NameField(label: Str, edit text: Text, ...input) {
-  <label>{label} <input required autocomplete="off" maxlength="60" value={edit @text} .../></label>
+  <label>{label} <input required autocomplete="off" value={edit @text} .../></label>
 }
 
 pub view Choice(label: Str, names: [Name], edit chosen: Text) {
@@ -33,9 +35,7 @@ pub view SetUpFirst(missing: Str) {
 // What was typed in a NameField. If it's blank or too long, this says so and returns none.
 pub fn read_name(typed: Str) -> Name? {
   name = Name.of(unicode.trim(typed))
-  if name is none {
-    toasts.show("That name is blank, or too long.", kind: :error)
-  }
+  if name is none { toasts.show(wording.bad_name("That name"), kind: :error) }
 
   name
 }

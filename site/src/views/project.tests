@@ -176,7 +176,7 @@ test "a file of turbines with one bad line is refused, with the line and the rea
   for number, (row, reason) in [
     ("GM-01,Osprey 68,Saltcote Fen,2027-04-03", "GM-01 is already on the board."),
     ("SF-04,Osprey 68,Saltcote Fen,2027-04-03", "SF-04 is already on the board."),
-    (" ,Osprey 68,Saltcote Fen,2027-04-03", "The name is blank, or too long."),
+    (" ,Osprey 68,Saltcote Fen,2027-04-03", "The name is blank, or has more than 60 characters."),
     ("SF-05,Osprey 68,Nowhere,2027-04-03", "There's no site called Nowhere on the board."),
     ("SF-05,Heron,Saltcote Fen,2027-04-03", "There's no model called Heron on the board."),
     ("SF-05,Osprey 68,Saltcote Fen,2027-02-30", "install_on has to be a real date"),

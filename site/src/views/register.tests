@@ -155,7 +155,10 @@ test "a bad row refuses the updates above it too" {
   for number, (bad, reason) in [
     ("K-120,Osprey 68,21428,517050", "The model of K-120 is Kestrel 81, not Osprey 68."),
     ("k-119,Kestrel 81,21600,518650", "K-119 is in the file twice."),
-    ("K-120,Kestrel 81,,517050", "mass_kg has to be a whole number above 0, in plain digits."),
+    (
+      "K-120,Kestrel 81,,517050",
+      "mass_kg has to be a whole number from 1 to 1,000,000, in plain digits.",
+    ),
   ] {
     import_rows(tab, "{number}.csv", "{k_119}\n{bad}")
     expect notice(tab).contains("Nothing was imported. Line 3: {reason}")
