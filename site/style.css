@@ -11,6 +11,9 @@
 .toolbar { --gap: 0.35rem; flex-wrap: nowrap; margin-inline-start: auto; }
 h1.brand { margin: 0; font-size: 1.05rem; white-space: nowrap; }
 
+/* A notice can quote a long name or heading that has no spaces. */
+.toast { overflow-wrap: anywhere; }
+
 /* A dialog that shows or edits one record. */
 .record { width: min(36rem, 100vw - 1.5rem); max-width: none; }
 .record h2 { margin: 0; outline: 0; overflow-wrap: anywhere; }

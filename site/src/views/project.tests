@@ -171,6 +171,13 @@ test "an import of turbines names the column that it ignores" {
   expect tab.texts(css(".plate"))[9..] == ["GM-04 Apr 2"]
 }
 
+test "a long heading fits in the notice that names it" {
+  set_time_limit(120s)
+  tab = open_tab("/")
+  import_file(tab, "farm.csv", "{"note".repeat(30)},{turbine_header},{sf_04}")
+  expect notice(tab).contains("note".repeat(30)) and not tab.overflows_horizontally(css(".toast"))
+}
+
 test "a file of turbines with one bad line is refused, with the line and the reason" {
   tab = open_tab("/")
   for number, (row, reason) in [
