@@ -65,10 +65,16 @@ The rest is only tested:
 - **The limits on names and figures** at each form and import, and what their refusals say.
 - **The drawings,** the export, which board Undo brings back and how far it goes, and two tabs at once.
 
+## Limits to keep in mind
+
+- **The order of options** counts only dates that are newly missed, so an option ranks no higher for rescuing a second set. Nor does it count a delay to a set that was already damaged, out of balance or short. The card names such a delay, but the first option may still have one.
+- **An option may use a spare that another set needs,** and doesn't say so. Each set's options are worked out by themselves.
+- **Loading a blade counts it as halfway at once,** which can hide a missed date. A set that's 1 day late with a blade in the yard may be called on time as soon as that blade is on the road.
+
 ## What the brief left open
 
 - **Balance** is a blade's mass in kg and its static moment in kg·m, both in whole numbers. Each model has a tolerance for each, and a gap of exactly the tolerance is allowed.
-- **Least disruptive** means, in this order: the fewest sets left short, dates missed, days late, blades moved that have left the yard, extra kilometers, blades moved in all and blades left missing from sets. A tie after that goes to the chain that disturbs the sets needed last, and then to the one whose short sets are needed last. So three swaps in the yard beat two that turn a truck round.
+- **Least disruptive** means, in this order: the fewest sets left short, dates newly missed, days late, blades moved that have left the yard, extra kilometers, blades moved in all and blades left missing from sets. A tie after that goes to the chain that disturbs the sets needed last, and then to the one whose short sets are needed last. So three swaps in the yard beat two that turn a truck round.
 - **A chain** has at most four swaps, each of which puts a blade in a set. A blade that joins a set matches all that the set ends with. No other set ends with more blades than it had. One that ends with as many may send its own to the spares, and two may trade with each other. One that's left short may get some back, but sends none to the spares, and is never a partly built rotor.
 - **If there are too many chains to try,** the shorter ones come first, and the dialog says how far it got. No chain of that length or less beats the first option, but a longer one may. Plain chains, in which each other set only replaces what it gives or is left short, have an allowance of their own, so the rest never crowd them out. The options can therefore be longer than the length that was searched in full. If some option refills every set, those that leave one short get less effort, so the best of them may be missed.
 - **A trade of whole sets** may take five or six swaps. The set takes all three blades of one other set, which must be complete. It gives that set all of its own undamaged blades, which must agree with each other, and its damaged ones go to the spares. Neither set may have an installed blade, and the other may have no damaged one. Every trade is tried, however large the board, and ranked with the chains in the same order.
