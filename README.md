@@ -11,7 +11,7 @@ A transport board that keeps wind turbine blades in balanced sets of three, and 
 
 The first visit shows a sample project with one damaged blade and one delayed one. Press **Review** on either.
 
-- **Drag a blade** through port, storage yard, on the road, at the tower and installed, or to another turbine. Let go outside the cells, it stays where it was. Its handle works by the keys too.
+- **Drag a blade** through port, storage yard, on the road, at the tower and installed, or to another turbine. If you let go outside the cells, it stays where it was, though a screen reader may still say that it was dropped. Its handle works by the keys too.
 - **Click a blade** to hold it for damage or delay, move it or correct its measurements. If a hold puts a date at risk, the page offers chains of swaps and trades of whole sets, each with its extra hauling and the dates that it rescues. Cards that would read alike name the moves that tell them apart. The same search fills a set that's empty, short or out of balance.
 - **Blades** lists them all, and imports and exports CSV. A row with a serial that's on the board updates that blade's mass and moment. A row with a new serial adds a spare at the port, with its holds, which are written like `damaged`, `delayed to 2027-03-12` or `damaged and delayed to 2027-03-12`. A file is refused if it lists a new blade as installed, or gives one a hold that can't be read. **Models and sites** has the tolerances and the roads.
 - **Import turbines,** on the Board screen, reads a CSV file with the columns name, model, site and install_on (like 2027-04-02), as a file of blades is read. Each row adds a turbine with an empty set. One bad line refuses the whole file, and one Undo takes back a whole import.
@@ -45,7 +45,7 @@ These are proved for every board and every change to one, apart from the gaps th
 Where the proofs stop:
 
 - **What a file says.** Rules 15 and 16 limit what an import can change, but don't say that it copies the file rightly. It's only tested that no row but a blank one is skipped, that a turbine gets its row's site and date, that a blade gets its row's figures, and that a new blade gets its row's holds. So rules 6, 12 and 13 cover only the damage that's recorded on the board. The order of a file's updates is proved not to matter once they've been read, and tested from the file on.
-- **Days and kilometers.** For a blade on the road or at the wrong site, the number of days to go is only tested, and its set's "On time" and rule 17 rest on that number. So are the days that a set is late or has to spare, and the hauling for a blade that has left the yard.
+- **Days and kilometers.** For a blade on the road or at the wrong site, the number of days to go is only tested, and its set's "On time" and rule 17 rest on that number. Also only tested are the days that a set is late or has to spare, and the hauling for a blade that has left the yard.
 - **Chains and matches.** Rules 12 and 13 hold because each chain and match is checked as it's made. If one failed the check, the search would panic, and offer nothing. That the searches find anything, or the best, is only tested.
 - **Replacing the board.** Undo, Redo, restoring a backup and starting a new board replace all of it, so they can take an installed blade down, or bring one in. It's proved that a backup or a new board comes in only after a yes, and so does an Undo or a Redo that disturbs an installed blade. What the question says is only tested.
 - **Saving.** Every other change, including one that's added later, has to be saved by `state.change`, and to prove there that it keeps rules 3, 5, 8 and 11. The saving itself is only tested. What's proved about saving and about asking for a yes rests on Stet's experimental model of a page.
@@ -67,14 +67,14 @@ The rest is only tested:
 
 ## Limits to keep in mind
 
-- **The order of options** counts only dates that are newly missed, so an option ranks no higher for rescuing a second set. Nor does it count a delay to a set that was already damaged, out of balance or short. The card names such a delay, but the first option may still have one.
+- **The order of options** counts only dates that are newly missed, besides that of the set being mended. So an option ranks no higher for rescuing a second set. Nor does it count a delay to a set that was already damaged, out of balance or short. The card names such a delay, but the first option may still have one.
 - **An option may use a spare that another set needs,** and doesn't say so. Each set's options are worked out by themselves.
 - **Loading a blade counts it as halfway at once,** which can hide a missed date. A set that's 1 day late with a blade in the yard may be called on time as soon as that blade is on the road.
 
 ## What the brief left open
 
 - **Balance** is a blade's mass in kg and its static moment in kg·m, both in whole numbers. Each model has a tolerance for each, and a gap of exactly the tolerance is allowed.
-- **Least disruptive** means, in this order: the fewest sets left short, dates newly missed, days late, blades moved that have left the yard, extra kilometers, blades moved in all and blades left missing from sets. A tie after that goes to the chain that disturbs the sets needed last, and then to the one whose short sets are needed last. So three swaps in the yard beat two that turn a truck round.
+- **Least disruptive** means, in this order: the fewest sets left short, dates missed, days late, blades moved that have left the yard, extra kilometers, blades moved in all and blades left missing from sets. The limits above say which dates and days count. A tie after that goes to the chain that disturbs the sets needed last, and then to the one whose short sets are needed last. So three swaps in the yard beat two that turn a truck round.
 - **A chain** has at most four swaps, each of which puts a blade in a set. A blade that joins a set matches all that the set ends with. No other set ends with more blades than it had. One that ends with as many may send its own to the spares, and two may trade with each other. One that's left short may get some back, but sends none to the spares, and is never a partly built rotor.
 - **If there are too many chains to try,** the shorter ones come first, and the dialog says how far it got. No chain of that length or less beats the first option, but a longer one may. Plain chains, in which each other set only replaces what it gives or is left short, have an allowance of their own, so the rest never crowd them out. The options can therefore be longer than the length that was searched in full. If some option refills every set, those that leave one short get less effort, so the best of them may be missed.
 - **A trade of whole sets** may take five or six swaps. The set takes all three blades of one other set, which must be complete. It gives that set all of its own undamaged blades, which must agree with each other, and its damaged ones go to the spares. Neither set may have an installed blade, and the other may have no damaged one. Every trade is tried, however large the board, and ranked with the chains in the same order.
@@ -91,7 +91,7 @@ The rest is only tested:
 ## How an import reads headings
 
 - In both imports, a heading is read without regard to capitals, hidden characters or any kind of space at its ends. So is a new blade's stage. Two headings that then read alike refuse the file.
-- Other columns are ignored, and the notice names each one that has a heading. An import of blades never names the export's own columns, which include stage, set and hold.
+- A column that the import doesn't know is ignored, and the notice names it if it has a heading. An import of blades knows all the export's columns, so it never names stage, set or hold.
 
 ## How an import updates blades
 
