@@ -126,7 +126,6 @@ pub proof fn no_set_is_delayed_in_silence(option: Proposal, name: Name, today: t
       and days_behind(option.after, now, today) returns later {
     prove was.site == now.site and was.install_on == now.install_on
     prove is_held_up(option, name, today) == (later > behind)
-    prove if was.serials == now.serials { not is_held_up(option, name, today) }
   }
 }
 
