@@ -87,7 +87,7 @@ test "removing a blade names its set if that was complete, approved or not" {
   ] {
     tab.click("Open {serial}")
     tab.click("Remove blade")
-    expect notice(tab) == "{words} ×"
+    expect notice(tab) == words
   }
 }
 
