@@ -5,7 +5,7 @@ import ./reading { card, cell, in_lane, is_approved, lane, move_date, notice, ou
 with test_tabs
 
 // The window is tall enough that no drag has to scroll.
-fn open_board() -> BrowserTab {
+fn open_tall() -> BrowserTab {
   tab = open_tab("/")
   tab.resize(1400, 2000)
   tab
@@ -13,7 +13,7 @@ fn open_board() -> BrowserTab {
 
 test "a blade is dragged along its lane, and stays there after a reload" {
   set_time_limit(120s)
-  tab = open_board()
+  tab = open_tall()
   tab.drag(card("K-112"), cell("HR-01", :tower))
   expect lane(tab, "HR-01") == "road: K-110 K-111; tower: K-112"
   tab.reload()
@@ -22,7 +22,7 @@ test "a blade is dragged along its lane, and stays there after a reload" {
 
 test "a blade is moved by the keys" {
   set_time_limit(120s)
-  tab = open_board()
+  tab = open_tall()
   tab.press_in(css("li:has([data-blade=K-112]) > button"), "space")
   tab.press("right")
   tab.press("space")
@@ -31,7 +31,7 @@ test "a blade is moved by the keys" {
 
 test "a drag that's given up with Escape changes nothing" {
   set_time_limit(120s)
-  tab = open_board()
+  tab = open_tall()
   tab.hover(card("K-112"))
   tab.pointer_down()
   tab.hover(cell("HR-01", :tower))
@@ -49,7 +49,7 @@ fn is_untouched(tab: BrowserTab) -> Bool {
 
 test "a blade that's let go over a lane's name stays where it was" {
   set_time_limit(120s)
-  tab = open_board()
+  tab = open_tall()
   for (serial, name) in [("K-107", "GM-03"), ("K-107", "HR-02"), ("K-119", "Spares")] {
     tab.drag(card(serial), in_lane(name, "h3"))
     expect lane(tab, "GM-03") == "yard: K-109; road: K-108; tower: K-107"
@@ -115,7 +115,7 @@ test "a blade stays put if it's let go on a bar that the cells have scrolled und
 
 test "the keys and taps still move a blade after a drag that ended outside the cells" {
   set_time_limit(120s)
-  tab = open_board()
+  tab = open_tall()
   handle = css("li:has([data-blade=K-112]) > button")
   tab.drag(card("K-112"), in_lane("HR-01", "h3"))
   tab.press_in(handle, "space")
@@ -130,7 +130,7 @@ test "the keys and taps still move a blade after a drag that ended outside the c
 
 test "installing asks first, and then the blade can't be dragged anywhere" {
   set_time_limit(120s)
-  tab = open_board()
+  tab = open_tall()
   tab.drag(card("K-105"), cell("GM-02", :installed))
   tab.click("Cancel")
   expect lane(tab, "GM-02") == "tower: K-105 K-106; installed: K-104"
@@ -145,7 +145,7 @@ test "installing asks first, and then the blade can't be dragged anywhere" {
 
 test "taking a blade from a complete set says what that does, and can be undone" {
   set_time_limit(120s)
-  tab = open_board()
+  tab = open_tall()
   tab.drag(card("K-110"), cell("Spares", :road))
   expect tab.has_text(css("dialog"), "That leaves HR-01 incomplete.")
   tab.click("Take it out")
@@ -162,7 +162,7 @@ test "taking a blade from a complete set says what that does, and can be undone"
 
 test "a drop that breaks a rule is refused with the reason, and none of it is kept" {
   set_time_limit(120s)
-  tab = open_board()
+  tab = open_tall()
   for (serial, target, reason) in [
     ("K-119", cell("GM-03", :yard), "GM-03 already has three blades."),
     ("P-210", cell("GM-03", :yard), "P-210 isn't the model that GM-03 takes."),
@@ -185,7 +185,7 @@ test "a balanced set is approved from its lane" {
 
 test "an answer to a question that another tab has overtaken does nothing" {
   set_time_limit(120s)
-  (tab, other) = (open_board(), open_board())
+  (tab, other) = (open_tall(), open_tall())
   tab.click("Approve SF-03")
   tab.drag(card("K-105"), cell("Spares", :yard))
   other.drag(card("K-105"), cell("GM-02", :installed))
@@ -206,7 +206,7 @@ const coming_back: List<Text> = ["3 days late", "Recall from Harrow Ridge"]
 
 // GM-03 is due tomorrow, and is given K-110, whose truck then leaves Harrow Ridge.
 fn recall_by_road() -> BrowserTab {
-  tab = open_board()
+  tab = open_tall()
   tab.drag(card("K-110"), cell("HR-01", :tower))
   tab.click("Review GM-03")
   tab.click(css(".option", showing: "236 km"))
@@ -247,7 +247,7 @@ test "a chain doesn't say that a blade is going to the site that it's coming bac
 
 test "one move from another site's tower to the road is a recall, however it's made" {
   set_time_limit(120s)
-  tab = open_board()
+  tab = open_tall()
   tab.drag(card("K-110"), cell("HR-01", :tower))
   tab.drag(card("K-109"), cell("Spares", :yard))
   tab.click("Take it out")
@@ -276,7 +276,7 @@ test "one move from another site's tower to the road is a recall, however it's m
 
 test "a blade that goes from its own tower to the road isn't recalled" {
   set_time_limit(120s)
-  tab = open_board()
+  tab = open_tall()
   tab.drag(card("K-105"), cell("GM-02", :road))
   expect lane(tab, "GM-02") == "road: K-105; tower: K-106; installed: K-104"
   expect forecast(tab, "GM-02") == ["On time"]

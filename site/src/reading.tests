@@ -1,6 +1,22 @@
 // Helpers that work the page and read the board back from it. Its clock starts on March 1, 2027.
-import test_tabs { BrowserTab, css }
+import json
+import test_tabs { BrowserTab, css, open_blank_tab }
 import ./rules/blades { Stage }
+import ./rules/board { Board }
+
+// Opens the page in a browser that has this text where the board is saved.
+pub fn open_with_saved(text: Str) -> BrowserTab {
+  tab = open_blank_tab()
+  tab.store(:local, "board", text)
+  tab.visit("/")
+  tab
+}
+
+pub fn open_board(board: Board) -> BrowserTab { open_with_saved(json.encode(board)) }
+
+pub fn saved_board(tab: BrowserTab) -> Board {
+  json.try_decode<Board>(tab.stored(:local, "board") else "") else panic("a board is saved")
+}
 
 pub fn in_lane(name: Str, selector: Str) -> Text { css("[data-lane='{name}'] {selector}") }
 
@@ -34,8 +50,6 @@ pub fn move_date(tab: BrowserTab, turbine: Str, date: Str) {
   tab.type("Installation date", date)
   tab.click("Save")
 }
-
-pub const turbine_header = "name,model,site,install_on\n"
 
 // The Board screen and the Blades screen each have one file to choose.
 pub fn import_file(tab: BrowserTab, name: Str, text: Str) {

@@ -1,5 +1,7 @@
 import ./rules/forecast
-import ./rules/fixtures { board_with_a_delay, days_overdue, target_of, troubled_board }
+import ./rules/fixtures {
+  blade_header, board_with_a_delay, days_overdue, target_of, troubled_board,
+}
 import ./rules/search { find_regroupings }
 
 // The turbines that a sentence names after this verb, and before the next.
@@ -45,7 +47,7 @@ test "a figure is refused just if it's outside the range that the refusal gives"
 ) {
   figure = Int(10).pow(power % 12) + offset % 3
   (cells, largest) = if is_mass { ("{figure},1", 1_000_000) } else { ("1,{figure}", 100_000_000) }
-  _ = BladeImport(fixtures.empty_yard(), "serial,model,mass_kg,moment_kgm\nA,K,{cells}") catch bad {
+  _ = BladeImport(fixtures.empty_yard(), "{blade_header}\nA,K,{cells}") catch bad {
     expect bad_line(bad).contains(" from 1 to {largest.with_commas()}, ")
     expect not (1 <= figure <= largest)
     return

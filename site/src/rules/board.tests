@@ -1,9 +1,9 @@
-import ./fixtures { add_set, add_spare, day, empty_yard, is_approved, serials_of, weighing }
+import ./fixtures { add_set, add_spare, day, empty_yard, serials_of, weighing }
 
 test "a set is approved only with three blades that all agree" {
   var board = empty_yard()
   add_set(edit board, "A", [100, 105, 110])
-  expect is_approved(board, "A")
+  expect board.is_approved("A")
 
   // Each blade is close to the middle one, but the outer two are too far apart.
   add_set(edit board, "B", [100, 106, 111])
@@ -31,10 +31,10 @@ test "a blade that joins a set leaves its old one, which loses its approval" {
   add_set(edit board, "A", [100, 100, 100])
   add_set(edit board, "B", [100])
   board.assign("A2", "A")
-  expect is_approved(board, "A")
+  expect board.is_approved("A")
   board.assign("A2", "B")
   expect (serials_of(board, "A"), serials_of(board, "B")) == ("A1 A3", "A2 B1")
-  expect not is_approved(board, "A")
+  expect not board.is_approved("A")
 }
 
 test "only a blade of an approved set is installed, and not while it's held" {
@@ -107,15 +107,15 @@ test "a new measurement or tolerance withdraws just the approvals that it breaks
   add_set(edit board, "B", [100, 105, 108])
   add_set(edit board, "C", [100, 105, 109])
   board.remeasure("A2", weighing(101))
-  expect is_approved(board, "A")
+  expect board.is_approved("A")
   board.remeasure("A2", weighing(99))
-  expect ["A", "B", "C"].map(name => is_approved(board, name)) == [false, true, true]
+  expect ["A", "B", "C"].map(name => board.is_approved(name)) == [false, true, true]
   board.set_tolerance("K", Tolerance { mass: 8, moment: 0 })
-  expect ["A", "B", "C"].map(name => is_approved(board, name)) == [false, true, false]
+  expect ["A", "B", "C"].map(name => board.is_approved(name)) == [false, true, false]
 
   // Only the coordinator gives an approval back.
   board.set_tolerance("K", Tolerance { mass: 50, moment: 0 })
-  expect not is_approved(board, "C")
+  expect not board.is_approved("C")
 }
 
 test "blades that are measured together are judged together" {
@@ -124,7 +124,7 @@ test "blades that are measured together are judged together" {
   add_set(edit board, "B", [100, 105, 110])
   board.remeasure_all(Map.of(["A1", "A2", "A3", "B1"], serial => (Name(serial), weighing(200))))
   expect board.blades.values().map(blade => blade.balance.mass) == [200, 200, 200, 200, 105, 110]
-  expect is_approved(board, "A") and not is_approved(board, "B")
+  expect board.is_approved("A") and not board.is_approved("B")
 }
 
 test "no blade is measured again if one of them is installed or unknown" {
@@ -142,7 +142,7 @@ test "removing a blade shortens its set, and removing a turbine makes spares" {
   var board = empty_yard()
   add_set(edit board, "A", [100, 100, 100], stage: :road)
   board.remove_blade("A2")
-  expect serials_of(board, "A") == "A1 A3" and not is_approved(board, "A")
+  expect serials_of(board, "A") == "A1 A3" and not board.is_approved("A")
   board.remove_turbine("A")
   expect board.blades.keys() == ["A1", "A3"] and board.set_of("A1") is none
   expect board.remove_site("Far") fails :in_use("Far")

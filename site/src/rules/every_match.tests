@@ -1,4 +1,4 @@
-// A slow and plain model of the best match, from the owner's words. It tries every way to hand out
+// A slow and plain model of the best match, from README.md's words. It tries every way to hand out
 // the spares on the board itself, and shares nothing with the search.
 import random
 import ./blades { Name, Stage }

@@ -1,9 +1,12 @@
-// Small boards for the tests of the rules.
+// The boards and the files' headings that several tests share.
 import random
 import time
 import ./blades { Balance, Name, Stage, Tolerance }
 import ./board { Board, Route, Turbine }
 import ./forecast { days_to_arrive }
+
+pub const blade_header = "serial,model,mass_kg,moment_kgm"
+pub const turbine_header = "name,model,site,install_on"
 
 // Tests count days from this one.
 pub fn day(number: Int) -> time.Date {
@@ -56,10 +59,6 @@ pub fn add_set(
 pub fn serials_of(board: Board, name: Name) -> Text {
   turbine = board.turbines.get(name) else panic("no such turbine")
   turbine.serials.sorted().join(" ")
-}
-
-pub fn is_approved(board: Board, name: Name) -> Bool {
-  board.turbines.get(name)?.is_approved == true
 }
 
 // For drawn boards. The ranges are narrow, so that blades often match and dates are often tight.

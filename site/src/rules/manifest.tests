@@ -1,9 +1,9 @@
 import json
 import random
 import ./board { Turbine }
-import ./fixtures { add_set, add_spare, day, empty_yard, troubled_board, weighing }
-
-const header = "serial,model,mass_kg,moment_kgm\n"
+import ./fixtures {
+  add_set, add_spare, blade_header, day, empty_yard, troubled_board, turbine_header, weighing,
+}
 
 fn read(text: Str) -> Board { BladeImport(empty_yard(), text).after }
 
@@ -15,21 +15,21 @@ test "columns are found by name, and empty rows are skipped" {
 
 test "a mistake is reported with its line" {
   expect read("serial,model,mass_kg\n") fails BadLine { line: 1, fault: :no_column("moment_kgm") }
-  expect read("{header}A,K,1,1\nB,K,1.5,1") fails BadLine {
+  expect read("{blade_header}\nA,K,1,1\nB,K,1.5,1") fails BadLine {
     line: 3,
     fault: :bad_figure("mass_kg", 1_000_000),
   }
 
-  expect read("{header}A,K,1,0") fails BadLine {
+  expect read("{blade_header}\nA,K,1,0") fails BadLine {
     line: 2,
     fault: :bad_figure("moment_kgm", 100_000_000),
   }
 
-  expect read("{header}A,K,1,1\na,K,1,1") fails BadLine { line: 3, fault: :repeated("A") }
-  expect read("{header}A,Z,1,1") fails BadLine { line: 2, fault: :refused(:unknown("Z")) }
-  expect read("{header}\"A,K,1,1") fails BadLine { line: 2, fault: :not_csv }
+  expect read("{blade_header}\nA,K,1,1\na,K,1,1") fails BadLine { line: 3, fault: :repeated("A") }
+  expect read("{blade_header}\nA,Z,1,1") fails BadLine { line: 2, fault: :refused(:unknown("Z")) }
+  expect read("{blade_header}\n\"A,K,1,1") fails BadLine { line: 2, fault: :not_csv }
   for hold in ["cracked", "delayed to May", "damaged and", "damaged and delayed to May"] {
-    expect read("hold,{header}{hold},A,K,1,1") fails BadLine { line: 2, fault: :bad_hold }
+    expect read("hold,{blade_header}\n{hold},A,K,1,1") fails BadLine { line: 2, fault: :bad_hold }
   }
 
   expect read("") fails BadLine { line: 1, .. }
@@ -85,7 +85,7 @@ fn weigh_again(board: Board, edit rng: random.Rng) -> List<Blade> {
 
 fn file_of(blades: [Blade]) -> Text {
   rows = blades.map(it => "{it.serial.lower_ascii()},K,{it.balance.mass},{it.balance.moment}")
-  "{header}{rows.join("\n")}"
+  "{blade_header}\n{rows.join("\n")}"
 }
 
 test "updates give the board and the counts of a plain model, in any order" (seed: Int) {
@@ -135,15 +135,15 @@ test "a blade isn't added twice, however its serial is spelled" (first: [u8; 6],
   var board = empty_yard()
   board.add_blade(spell(first), "K", weighing(100))
   expect board.add_blade(spell(second), "K", weighing(100)) fails :name_taken(_)
-  board = BladeImport(board, "{header}{spell(second)},K,1,2").after
+  board = BladeImport(board, "{blade_header}\n{spell(second)},K,1,2").after
   expect board.blades.values().map(it => (it.serial, it.balance))
     == [(spell(first), weighing(1, moment: 2))]
-  twice = "{header}{spell(first)},K,1,1\n{spell(second)},K,1,1"
+  twice = "{blade_header}\n{spell(first)},K,1,1\n{spell(second)},K,1,1"
   expect BladeImport(board, twice) fails BadLine { line: 3, fault: :repeated(_) }
 
   // Serials that read differently are different blades.
   for other in ["A-7 B", "Å-7B", "Å7 B", "Å-07 B"] {
-    board = BladeImport(board, "{header}{other},K,1,1").after
+    board = BladeImport(board, "{blade_header}\n{other},K,1,1").after
   }
 
   expect board.blades.size == 5
@@ -173,7 +173,7 @@ fn disguise_headings(file: Str, edit rng: random.Rng) -> Text {
 
 test "a file means the same, however its headings are spelled" (seed: Int) {
   var rng = random.new(seed)
-  blades = "hold,stage,{header}damaged,Port,A,K,1,2\ndelayed to 2027-03-09,,B,O,3,4"
+  blades = "hold,stage,{blade_header}\ndamaged,Port,A,K,1,2\ndelayed to 2027-03-09,,B,O,3,4"
   expect read(disguise_headings(blades, edit rng)) == read(blades)
 
   installed = "{blades}\n,{disguise("installed", edit rng)},C,K,5,6"
@@ -182,7 +182,7 @@ test "a file means the same, however its headings are spelled" (seed: Int) {
     fault: :installed("C"),
   }
 
-  turbines = "name,model,site,install_on\nT,K,Far,2027-03-05"
+  turbines = "{turbine_header}\nT,K,Far,2027-03-05"
   var plain = empty_yard(), pasted = empty_yard()
   add_turbines(edit plain, turbines)
   add_turbines(edit pasted, disguise_headings(turbines, edit rng))
@@ -193,8 +193,12 @@ test "two headings that read alike refuse either kind of file" (seed: Int) {
   var rng = random.new(seed), board = empty_yard()
   word = pick(["hold", "model", "note", "кран"], edit rng)
   (first, second) = (disguise(word, edit rng), disguise(word, edit rng))
-  expect read("{first},{second},{header}") fails BadLine { line: 1, fault: :repeated_heading }
-  turbines = "{first},name,model,site,install_on,{second}"
+  expect read("{first},{second},{blade_header}\n") fails BadLine {
+    line: 1,
+    fault: :repeated_heading,
+  }
+
+  turbines = "{first},{turbine_header},{second}"
   expect add_turbines(edit board, turbines) fails BadLine { line: 1, fault: :repeated_heading }
 }
 
@@ -202,8 +206,8 @@ test "a row is refused if an old board has its serial under two spellings" {
   var board = empty_yard()
   for serial in ["S", "T", "U"] { add_spare(edit board, serial, 100) }
   board = json.decode<Board>(json.encode(board).replace(`"T"`, `"s"`))
-  expect BladeImport(board, "{header}U,K,1,1").updated() == 1
-  expect BladeImport(board, "{header}U,K,1,1\nS,K,1,1") fails BadLine {
+  expect BladeImport(board, "{blade_header}\nU,K,1,1").updated() == 1
+  expect BladeImport(board, "{blade_header}\nU,K,1,1\nS,K,1,1") fails BadLine {
     line: 3,
     fault: :ambiguous("S"),
   }
@@ -212,14 +216,15 @@ test "a row is refused if an old board has its serial under two spellings" {
 test "the stage, set and hold of a blade that's on the board aren't even read" {
   var board = empty_yard()
   add_spare(edit board, "S", 100)
-  after = BladeImport(board, "stage,set,hold,{header}Installed,Z,cracked,S,K,100,5001").after
+  after =
+    BladeImport(board, "stage,set,hold,{blade_header}\nInstalled,Z,cracked,S,K,100,5001").after
   board.remeasure("S", weighing(100, moment: 5001))
   expect after == board
 }
 
 test "an import isn't applied to a board that has changed since it was read" {
   var board = empty_yard()
-  imported = BladeImport(board, "{header}A,K,1,1")
+  imported = BladeImport(board, "{blade_header}\nA,K,1,1")
   add_spare(edit board, "S", 100)
   expect imported.apply(edit board) fails OutOfDate {}
   expect board.blades.keys() == ["S"]
@@ -243,7 +248,7 @@ test "a file of turbines is refused at its first bad line, and then adds none" {
   )
 
   var board = empty_yard()
-  text = "name,model,site,install_on\nA,K,Far,2027-03-05\n,,,\n{row}\nC,Z,Far,2027-03-05"
+  text = "{turbine_header}\nA,K,Far,2027-03-05\n,,,\n{row}\nC,Z,Far,2027-03-05"
   expect add_turbines(edit board, text) fails BadLine { line: 4, fault }
   expect board == empty_yard()
 }

@@ -1,7 +1,7 @@
 import ./fixtures { add_set, add_spare, day, empty_yard, serials_of }
 
 // A needs one blade and B needs two. C is complete. S3 is damaged, and S4 matches nothing.
-fn short_board() -> Board {
+fn two_short_sets() -> Board {
   var board = empty_yard()
   add_set(edit board, "A", [100, 100])
   add_set(edit board, "B", [100])
@@ -13,13 +13,13 @@ fn short_board() -> Board {
 }
 
 fn giving(pairs: [(Name, Name)]) -> Match {
-  Match(short_board(), pairs.map(((serial, turbine)) => Gift { serial, turbine }))
+  Match(two_short_sets(), pairs.map(((serial, turbine)) => Gift { serial, turbine }))
 }
 
 test "a match gives its spares to their sets, and approves those" {
-  var board = short_board()
+  var board = two_short_sets()
   giving([("S1", "B"), ("S2", "B")]).apply(edit board)
-  expect serials_of(board, "B") == "B1 S1 S2" and board.blades == short_board().blades
+  expect serials_of(board, "B") == "B1 S1 S2" and board.blades == two_short_sets().blades
   expect ["A", "B", "C"].map(name => board.is_approved(name)) == [false, true, true]
 }
 
@@ -36,7 +36,7 @@ test "a set that gets a blade has to end complete" {
 }
 
 test "a match isn't applied to a board that has changed" {
-  var board = short_board()
+  var board = two_short_sets()
   board.set_delay("S2", day(9))
   expect giving([("S2", "A")]).apply(edit board) fails OutOfDate {}
 }

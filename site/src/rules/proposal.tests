@@ -1,4 +1,4 @@
-import ./fixtures { add_set, add_spare, day, empty_yard, is_approved, serials_of }
+import ./fixtures { add_set, add_spare, day, empty_yard, serials_of }
 
 // A has a damaged blade at its tower, B is in the yard, and S is a spare.
 fn one_damaged(spare_mass: Int) -> Board {
@@ -28,7 +28,7 @@ test "a chain that refills every set rescues the date and keeps the approvals" {
 
   proposal.apply(edit board)
   expect (serials_of(board, "A"), serials_of(board, "B")) == ("A1 A2 B1", "B2 B3 S")
-  expect is_approved(board, "A") and is_approved(board, "B")
+  expect board.is_approved("A") and board.is_approved("B")
 }
 
 test "a set that's left with two blades is named" {
@@ -36,7 +36,7 @@ test "a set that's left with two blades is named" {
   expect proposal.left_incomplete == ["B"]
   expect proposal.effects(day(0)).map(it => (it.is_rescue(), it.is_loss()))
     == [(true, false), (false, true)]
-  expect not is_approved(proposal.after, "B")
+  expect not proposal.after.is_approved("B")
 }
 
 test "a set that's refilled with a blade that doesn't match is named too" {

@@ -189,9 +189,9 @@ test "a chain that displaces several others doesn't let worse ones in" {
   }
 }
 
-// For the owner's cases, there's one site, 50 km and a day from the yard. A, B and C are due on
-// March 5, 20 and 25.
-fn one_site(sets: [List<Int>], spares: [Int], damaged: [Text]) -> Board {
+// The sets A, B and C are due on March 5, 20 and 25, all at a site that's 50 km and a day from the
+// yard. So a blade at one's tower is 2 km from the others.
+fn neighbors(sets: [List<Int>], spares: [Int], damaged: [Text]) -> Board {
   var board = empty_yard()
   board.add_site("Site", Route { km: 50, days: 1 })
   for index, masses in sets {
@@ -206,24 +206,24 @@ fn one_site(sets: [List<Int>], spares: [Int], damaged: [Text]) -> Board {
 fn first_km(board: Board) -> Int { find(board, "A").options[0].extra_km() }
 
 test "a set with a damaged blade trades the other two for a whole set" {
-  var board = one_site([[100, 100, 100], [150, 150, 150]], [], ["A3"])
+  var board = neighbors([[100, 100, 100], [150, 150, 150]], [], ["A3"])
   for serial in ["A1", "A2", "B1", "B2", "B3"] { board.move_to(serial, :tower) }
   expect options(board, "A")[0] == "A3>spare B1>A B2>A B3>A A1>B A2>B (B short)"
   expect first_km(board) == 10
 }
 
 test "another set sends a sound blade to the spares, so that it stays whole" {
-  board = one_site([[100, 100, 100], [110, 115, 120]], [128, 130], ["A3"])
+  board = neighbors([[100, 100, 100], [110, 115, 120]], [128, 130], ["A3"])
   expect options(board, "A")[0] == "A3>spare B2>spare B1>A S1>B S2>B"
 }
 
 test "two other sets trade with each other, so that both stay whole" {
-  board = one_site([[100, 100, 100], [110, 115, 120], [124, 116, 114]], [130], ["A3"])
+  board = neighbors([[100, 100, 100], [110, 115, 120], [124, 116, 114]], [130], ["A3"])
   expect options(board, "A")[0] == "A3>spare B1>A C1>B S1>B B2>C"
 }
 
 test "a set that's left short gets a blade back" {
-  var board = one_site([[100, 100, 100], [115, 116, 108]], [124], ["A2", "A3"])
+  var board = neighbors([[100, 100, 100], [115, 116, 108]], [124], ["A2", "A3"])
   board.move_to("A1", :tower)
   expect options(board, "A")[0] == "A2>spare A3>spare B1>A B2>A S1>A A1>B (B short)"
   expect first_km(board) == 2
@@ -231,7 +231,7 @@ test "a set that's left short gets a blade back" {
 }
 
 test "another set takes a delayed blade that's already at its site, to save the haul back" {
-  var board = one_site([[100, 100, 100], [100, 100, 100]], [100], [])
+  var board = neighbors([[100, 100, 100], [100, 100, 100]], [100], [])
   board.move_to("A3", :tower)
   board.set_delay("A3", day(10))
   expect options(board, "A")[0] == "B1>A A3>B"

@@ -1,8 +1,7 @@
-import json
-import test_tabs { BrowserTab, css, open_blank_tab, open_tab }
-import ../reading { import_file, turbine_header }
+import test_tabs { BrowserTab, css, open_tab }
+import ../reading { import_file, open_board }
 import ../rules/blades { Name }
-import ../rules/fixtures { add_set, add_spare, empty_yard }
+import ../rules/fixtures { add_set, add_spare, empty_yard, turbine_header }
 
 with test_tabs
 
@@ -12,10 +11,7 @@ fn open_with_damage(name: Name) -> BrowserTab {
   add_set(edit board, name, [100, 100, 100], due: 5)
   add_spare(edit board, "S", 100)
   board.set_damaged("{name}1", true)
-  tab = open_blank_tab()
-  tab.store(:local, "board", json.encode(board))
-  tab.visit("/")
-  tab
+  open_board(board)
 }
 
 test "no name or date on a card is broken across lines, however wide the card is" {
@@ -45,7 +41,7 @@ test "a name that's wider than a phone still stays inside its card" {
 test "a heading's first sentence stays on one line where it fits" {
   set_time_limit(120s)
   tab = open_tab("/")
-  import_file(tab, "a.csv", "{turbine_header}HR-04,Kestrel 81,Harrow Ridge,2027-03-30")
+  import_file(tab, "a.csv", "{turbine_header}\nHR-04,Kestrel 81,Harrow Ridge,2027-03-30")
   for width in [1400, 1360, 1440, 1000, 390] {
     tab.resize(width, 900)
     for (name, date) in [("GM-03", "Mar 6."), ("SF-01", "Mar 9."), ("HR-04", "Mar 30.")] {

@@ -1,10 +1,11 @@
-import json
-import test_tabs { BrowserTab, css, open_blank_tab, open_tab }
-import ../reading { import_file, in_lane, is_approved, lane, notice, outlook, turbine_header }
+import test_tabs { BrowserTab, css, open_tab }
+import ../reading {
+  import_file, in_lane, is_approved, lane, notice, open_board, outlook, saved_board,
+}
 import ../rules/blades { Name }
 import ../rules/board { Board }
 import ../rules/every_match { short_board }
-import ../rules/fixtures { day, new_farm, one_site, weighing }
+import ../rules/fixtures { blade_header, day, new_farm, one_site, turbine_header, weighing }
 
 with test_tabs
 
@@ -28,14 +29,10 @@ fn three_sets(a: [Int], b: [Int], c: [Int], spares: [Int]) -> Board {
 }
 
 fn open_match(board: Board) -> BrowserTab {
-  tab = open_blank_tab()
-  tab.store(:local, "board", json.encode(board))
-  tab.visit("/")
+  tab = open_board(board)
   tab.click("Match spares")
   tab
 }
-
-fn saved_board(tab: BrowserTab) -> Board { json.decode<Board>(tab.stored(:local, "board") else "") }
 
 fn summary(tab: BrowserTab) -> List<Text> { tab.texts(css("dialog .summary p")) }
 
@@ -52,17 +49,18 @@ fn shown(tab: BrowserTab) -> List<Text> {
   })
 }
 
-fn first_case() -> Board {
+// S1 suits both A and B, but is the only spare that suits B.
+fn contested_spare() -> Board {
   three_sets([100, 104], [112, 116], [], [108, 96, 130, 135, 140, 146])
 }
 
 test "no set takes a blade that another needs, and applying the match approves them all" {
-  tab = open_match(first_case())
+  tab = open_match(contested_spare())
   expect shown(tab) == ["A: S2", "B: S1", "C: S3 S4 S5"]
   expect in_row(tab, "A", ".gauge") == ["8 of 10 kg", "0 of 0 kg·m"]
   expect in_row(tab, "C", ".gauge") == ["10 of 10 kg", "0 of 0 kg·m"]
   expect summary(tab) == ["Fills 3 of 3 short sets. 3 are on time.", "1 spare remains."]
-  expect saved_board(tab) == first_case()
+  expect saved_board(tab) == contested_spare()
 
   tab.click("Apply and approve")
   expect notice(tab).contains("Filled and approved 3 sets.")
@@ -72,13 +70,14 @@ test "no set takes a blade that another needs, and applying the match approves t
 }
 
 test "one Undo takes back the whole match" {
-  tab = open_match(first_case())
+  tab = open_match(contested_spare())
   tab.click("Apply and approve")
   tab.click("Undo")
-  expect saved_board(tab) == first_case() and tab.is_disabled("Undo")
+  expect saved_board(tab) == contested_spare() and tab.is_disabled("Undo")
 }
 
-fn second_case() -> Board {
+// Every set is empty. Of seven spares that match, three are delayed to March 12 and one is damaged.
+fn delayed_spares() -> Board {
   var board = three_sets([], [], [], [100, 101, 102, 103, 104, 105, 106])
   for serial in ["S1", "S2", "S4"] { board.set_delay(serial, day(11)) }
   board.set_damaged("S7", true)
@@ -86,7 +85,7 @@ fn second_case() -> Board {
 }
 
 test "delayed spares go to a turbine that can wait, and any turbine can be left out" {
-  tab = open_match(second_case())
+  tab = open_match(delayed_spares())
   first: List<Text> = ["A: S3 S5 S6", "B: S1 S2 S4", "C: No matching spares left"]
   expect shown(tab) == first
   expect tab.texts(css(".forecast"))[..2]
@@ -109,7 +108,7 @@ test "delayed spares go to a turbine that can wait, and any turbine can be left 
 }
 
 test "the first turbine is filled even if it will be late" {
-  var board = second_case()
+  var board = delayed_spares()
   for serial in ["S2", "S4", "S6", "S7"] { board.remove_blade(serial) }
   tab = open_match(board)
   expect shown(tab)[0] == "A: S1 S3 S5" and in_row(tab, "A", ".badge") == ["8 days late"]
@@ -163,10 +162,10 @@ fn match_on_sample() -> BrowserTab {
   tab = open_tab("/")
   expect not tab.is_visible("Match spares")
   rows = "SF-04,Osprey 68,Saltcote Fen,2027-04-02\nHR-04,Kestrel 81,Harrow Ridge,2027-03-30"
-  import_file(tab, "turbines.csv", "{turbine_header}{rows}")
+  import_file(tab, "turbines.csv", "{turbine_header}\n{rows}")
   tab.click("Blades")
   blades = "P-211,Osprey 68,14920,298300\nP-212,Osprey 68,14945,298900"
-  import_file(tab, "blades.csv", "serial,model,mass_kg,moment_kgm\n{blades}")
+  import_file(tab, "blades.csv", "{blade_header}\n{blades}")
   tab.click("Board")
   tab.click("Match spares")
   tab

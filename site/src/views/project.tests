@@ -1,5 +1,6 @@
-import test_tabs { BrowserTab, css, open_blank_tab, open_tab }
-import ../reading { import_file, in_lane, is_approved, lane, notice, outlook, turbine_header }
+import test_tabs { BrowserTab, css, open_tab }
+import ../reading { import_file, in_lane, is_approved, lane, notice, open_with_saved, outlook }
+import ../rules/fixtures { blade_header, turbine_header }
 
 with test_tabs
 
@@ -70,12 +71,9 @@ test "a backup is restored in another browser, unless it breaks a rule" {
 const first_backup: Str = embed "first_backup.json"
 
 test "a board or a backup from an earlier version opens with just the holds that it had" {
-  tab = open_blank_tab()
-  if each(true, false) {
-    tab.store(:local, "board", first_backup)
-    tab.visit("/")
-  } else {
-    tab.visit("/")
+  is_saved = each(true, false)
+  tab = if is_saved { open_with_saved(first_backup) } else { open_tab("/") }
+  if not is_saved {
     tab.click("Start your own")
     tab.click("Replace")
     tab.click("Backups and new boards")
@@ -154,7 +152,11 @@ const sf_04 = "SF-04,Osprey 68,Saltcote Fen,2027-04-02"
 
 test "imported turbines have empty sets, and one Undo takes them all back" {
   tab = open_tab("/")
-  import_file(tab, "farm.csv", "{turbine_header}{sf_04}\nHR-04,Kestrel 81,Harrow Ridge,2027-03-30")
+  import_file(
+    tab,
+    "farm.csv",
+    "{turbine_header}\n{sf_04}\nHR-04,Kestrel 81,Harrow Ridge,2027-03-30",
+  )
   expect notice(tab).contains("Imported 2 turbines.")
   expect tab.texts(css(".plate"))[9..] == ["HR-04 Mar 30", "SF-04 Apr 2"]
   expect tab.texts(in_lane("SF-04", ".lane-head > small")) == ["Saltcote Fen · Osprey 68"]
@@ -174,7 +176,7 @@ test "an import of turbines names the column that it ignores" {
 test "a long heading fits in the notice that names it" {
   set_time_limit(120s)
   tab = open_tab("/")
-  import_file(tab, "farm.csv", "{"note".repeat(30)},{turbine_header},{sf_04}")
+  import_file(tab, "farm.csv", "{"note".repeat(30)},{turbine_header}\n,{sf_04}")
   expect notice(tab).contains("note".repeat(30)) and not tab.overflows_horizontally(css(".toast"))
 }
 
@@ -188,7 +190,7 @@ test "a file of turbines with one bad line is refused, with the line and the rea
     ("SF-05,Heron,Saltcote Fen,2027-04-03", "There's no model called Heron on the board."),
     ("SF-05,Osprey 68,Saltcote Fen,2027-02-30", "install_on has to be a real date"),
   ] {
-    import_file(tab, "{number}.csv", "{turbine_header}{sf_04}\n{row}")
+    import_file(tab, "{number}.csv", "{turbine_header}\n{sf_04}\n{row}")
     expect notice(tab).contains("Nothing was imported. Line 3: {reason}")
   }
 
@@ -200,7 +202,7 @@ test "a file of turbines with one bad line is refused, with the line and the rea
 test "a turbine that's imported with the first or the last of all dates can be shown" {
   tab = open_tab("/")
   rows = "First,Osprey 68,Gull Moor,0000-01-01\nLast,Osprey 68,Gull Moor,9999-12-31"
-  import_file(tab, "far.csv", "{turbine_header}{rows}")
+  import_file(tab, "far.csv", "{turbine_header}\n{rows}")
   tab.reload()
   expect ["First", "Last"].all(name => outlook(tab, name) == "3 blades short")
 }
@@ -217,11 +219,11 @@ test "names of up to 60 characters in any alphabet are added, saved and restored
     tab.click("Add turbine")
     fill_in(tab, [("Name", long_turbine), ("Installation date", "2027-04-02")], "Add")
   } else {
-    import_file(tab, "a.csv", "{turbine_header}\"{long_turbine}\",Osprey 68,Gull Moor,2027-04-02")
+    import_file(tab, "a.csv", "{turbine_header}\n\"{long_turbine}\",Osprey 68,Gull Moor,2027-04-02")
   }
 
   longest = "Ж".repeat(60)
-  import_file(tab, "b.csv", "{turbine_header}{longest},Osprey 68,{long_site},2027-04-03")
+  import_file(tab, "b.csv", "{turbine_header}\n{longest},Osprey 68,{long_site},2027-04-03")
   tab.reload()
   tab.click("Backups and new boards")
   tab.click("Download a backup")
@@ -240,7 +242,7 @@ test "the refusal of a longer name gives the limit" {
   import_file(
     tab,
     "a.csv",
-    "{turbine_header}{each("Ж", "W").repeat(61)},Osprey 68,Gull Moor,2027-04-03",
+    "{turbine_header}\n{each("Ж", "W").repeat(61)},Osprey 68,Gull Moor,2027-04-03",
   )
   expect notice(tab)
     == "Nothing was imported. Line 2: The name is blank, or has more than 60 characters."
@@ -271,10 +273,10 @@ fn enter_name(tab: BrowserTab, entrance: Entrance, name: Str) {
       fill_in(tab, [("Serial", name), ("Mass, kg", "1"), ("Static moment, kg·m", "1")], "Add")
     }
     :turbine_file =>
-      import_file(tab, "a.csv", "{turbine_header}{name},Osprey 68,Gull Moor,2027-04-02")
+      import_file(tab, "a.csv", "{turbine_header}\n{name},Osprey 68,Gull Moor,2027-04-02")
     :blade_file => {
       tab.click("Blades")
-      import_file(tab, "a.csv", "serial,model,mass_kg,moment_kgm\n{name},Osprey 68,1,1")
+      import_file(tab, "a.csv", "{blade_header}\n{name},Osprey 68,1,1")
     }
   }
 }

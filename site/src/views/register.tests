@@ -1,6 +1,7 @@
 import random
 import test_tabs { BrowserTab, css, open_tab }
 import ../reading { import_file, in_lane, is_approved, lane, notice, outlook }
+import ../rules/fixtures { blade_header, turbine_header }
 
 with test_tabs
 
@@ -11,7 +12,7 @@ fn open_register() -> BrowserTab {
 }
 
 fn import_rows(tab: BrowserTab, name: Str, rows: Str) {
-  import_file(tab, name, "serial,model,mass_kg,moment_kgm\n{rows}")
+  import_file(tab, name, "{blade_header}\n{rows}")
 }
 
 test "the table has each blade's figures, and opens its dialog" {
@@ -70,7 +71,7 @@ test "a blade that's damaged and delayed is exported and imported with both hold
   import_file(
     tab,
     "both.csv",
-    "serial,model,mass_kg,moment_kgm,hold\nP-301,Osprey 68,14850,296800,damaged and delayed to 2027-03-12",
+    "{blade_header},hold\nP-301,Osprey 68,14850,296800,damaged and delayed to 2027-03-12",
   )
   tab.click("Board")
   expect lane(tab, "Spares") == "port: K-120 P-301; yard: K-119 P-210"
@@ -129,7 +130,7 @@ test "an update changes only a set's spread, and repeating it adds nothing to un
 test "an update keeps a blade's stage, set and holds, whatever the file says" {
   tab = open_register()
   lines = "k-109,Kestrel 81,21412,514400,Port,HR-03,\nP-203,Osprey 68,14850,296900,,,damaged"
-  import_file(tab, "a.csv", "serial,model,mass_kg,moment_kgm,stage,set,hold\n{lines}")
+  import_file(tab, "a.csv", "{blade_header},stage,set,hold\n{lines}")
   expect counts(tab, "0 added, 2 updated and 0 unchanged")
   expect row(tab, "K-109") == "21,412 | 514,400 | Storage yard | GM-03 | Damaged"
   expect row(tab, "P-203") == "14,850 | 296,900 | Port | SF-01 | Delayed to Mar 12"
@@ -169,7 +170,7 @@ test "a bad row refuses the updates above it too" {
 test "a file's holds count for a new blade, and not for one that's on the board" {
   tab = open_register()
   lines = "K-121,Kestrel 81,21590,518500,damaged\nK-120,Kestrel 81,21430,517050,damaged"
-  import_file(tab, "a.csv", "serial,model,mass_kg,moment_kgm,hold\n{lines}")
+  import_file(tab, "a.csv", "{blade_header},hold\n{lines}")
   expect row(tab, "K-121") == "21,590 | 518,500 | Port | Spare | Damaged"
   expect row(tab, "K-120") == "21,430 | 517,050 | Port | Spare |"
 }
@@ -195,7 +196,7 @@ const k_130 = "K-130,Kestrel 81,21410,514800"
 
 // Imports K-130 with these further headings and cells.
 fn import_k_130(tab: BrowserTab, headings: Str, cells: Str) {
-  import_file(tab, "k-130.csv", "serial,model,mass_kg,moment_kgm,{headings}\n{k_130},{cells}")
+  import_file(tab, "k-130.csv", "{blade_header},{headings}\n{k_130},{cells}")
 }
 
 test "a blade keeps its hold under a heading that has a character which can't be seen" {
@@ -249,8 +250,8 @@ test "either import names just the columns that have a heading and that it doesn
   var rng = random.new(each(0..12)), columns = other_columns.filter(_ => rng.below(3) > 0)
   rng.shuffle(edit columns)
   (screen, needed, cells, known) = each(
-    ("Blades", "serial,model,mass_kg,moment_kgm", k_130, ["", "hold", "Stage", "set"][..]),
-    ("Board", "name,model,site,install_on", "GM-04,Kestrel 81,Gull Moor,2027-04-02", [""][..]),
+    ("Blades", blade_header, k_130, ["", "hold", "Stage", "set"][..]),
+    ("Board", turbine_header, "GM-04,Kestrel 81,Gull Moor,2027-04-02", [""][..]),
   )
 
   tab = open_tab("/")

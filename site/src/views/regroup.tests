@@ -1,6 +1,7 @@
-import json
-import test_tabs { BrowserTab, css, open_blank_tab, open_tab }
-import ../reading { in_lane, is_approved, lane, move_date, notice, outlook }
+import test_tabs { BrowserTab, css, open_tab }
+import ../reading {
+  in_lane, is_approved, lane, move_date, notice, open_board, outlook, saved_board,
+}
 import ../rules/blades { Name }
 import ../rules/board { Board }
 import ../rules/fixtures {
@@ -93,9 +94,7 @@ test "an option that leaves a set incomplete says so, and waits for a tick" {
 
 // Opens the options for the turbine A.
 fn review(board: Board) -> BrowserTab {
-  tab = open_blank_tab()
-  tab.store(:local, "board", json.encode(board))
-  tab.visit("/")
+  tab = open_board(board)
   tab.click(in_lane("A", "button.outlook"))
   tab
 }
@@ -152,10 +151,6 @@ test "a search that gives up doesn't say that no chain helps" {
     css("dialog .alert"),
     "No chain of up to 2 swaps helps. There were too many longer ones to try them all.",
   )
-}
-
-fn saved_board(tab: BrowserTab) -> Board {
-  json.try_decode<Board>(tab.stored(:local, "board") else "") else panic("a board is saved")
 }
 
 test "what's saved is what the chosen option showed, and it named each set that it broke" {

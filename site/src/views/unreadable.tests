@@ -1,14 +1,7 @@
 import test_tabs { BrowserTab, css, open_blank_tab, open_tab, wait }
-import ../reading { is_approved, lane }
+import ../reading { is_approved, lane, open_with_saved }
 
 with test_tabs
-
-fn open_with_saved(text: Str) -> BrowserTab {
-  tab = open_blank_tab()
-  tab.store(:local, "board", text)
-  tab.visit("/")
-  tab
-}
 
 fn warnings(tab: BrowserTab) -> Int {
   tab.texts(css("main [role=alert]")).count(text => text.contains("can't be read"))
