@@ -56,3 +56,20 @@ pub fn import_file(tab: BrowserTab, name: Str, text: Str) {
   tab.add_file(name, "text/csv", text.bytes)
   tab.type(css("main input[type=file]"), name)
 }
+
+// The dialog for backups has to be open.
+pub fn restore(tab: BrowserTab, name: Str, text: Str) {
+  tab.add_file(name, "application/json", text.bytes)
+  tab.type(css("dialog input[type=file]"), name)
+}
+
+pub fn fill_in(tab: BrowserTab, entries: [(Str, Str)], button: Str) {
+  for (label, text) in entries { tab.type(label, text) }
+  tab.click(button)
+}
+
+// The screen for models and sites has to be showing.
+pub fn add_site(tab: BrowserTab, name: Str) {
+  for field in ["km", "days"] { tab.type(css("[aria-label='New site'] [name={field}]"), "1") }
+  fill_in(tab, [("New site's name", name)], "Add site")
+}

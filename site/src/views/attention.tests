@@ -1,9 +1,37 @@
 import test_tabs { BrowserTab, css, open_tab }
-import ../reading { import_file, open_board }
+import ../reading { import_file, move_date, open_board }
 import ../rules/blades { Name }
 import ../rules/fixtures { add_set, add_spare, empty_yard, turbine_header }
 
 with test_tabs
+
+test "each date at risk is listed with its cause and its best option" {
+  tab = open_tab("/")
+  expect tab.texts(css(".risk h2")) == [
+    "GM-03 is due Mar 6. K-109 is damaged.",
+    "SF-01 is due Mar 9. P-203 is delayed, and the set will be 6 days late.",
+  ]
+  expect tab.texts(css(".risk p")) == [
+    "Best option: 3 swaps and no extra hauling. Rescues GM-03.",
+    "Best option: 2 swaps and no extra hauling. Rescues SF-01.",
+  ]
+}
+
+test "an option says when it delays another turbine, or comes too late" {
+  tab = open_tab("/")
+
+  // P-203 can't reach a tower before March 15, and nothing can leave the yard and reach Gull Moor
+  // before March 3.
+  for name in ["SF-02", "SF-03"] { move_date(tab, name, "2027-03-12") }
+  move_date(tab, "GM-03", "2027-03-02")
+  expect tab.texts(css(".risk p")) == [
+    "Best option: 3 swaps and no extra hauling. Still misses the date.",
+    "Best option: 2 swaps and no extra hauling. Rescues SF-01, but delays SF-02.",
+  ]
+
+  tab.click("Review SF-01")
+  expect tab.texts(css(".dates .badge")) == ["Rescued", "3 days late"]
+}
 
 // This turbine's first blade is damaged, and a spare could replace it.
 fn open_with_damage(name: Name) -> BrowserTab {

@@ -14,18 +14,6 @@ import ../rules/search { find_regroupings }
 
 with test_tabs
 
-test "each date at risk is listed with its cause and its best option" {
-  tab = open_tab("/")
-  expect tab.texts(css(".risk h2")) == [
-    "GM-03 is due Mar 6. K-109 is damaged.",
-    "SF-01 is due Mar 9. P-203 is delayed, and the set will be 6 days late.",
-  ]
-  expect tab.texts(css(".risk p")) == [
-    "Best option: 3 swaps and no extra hauling. Rescues GM-03.",
-    "Best option: 2 swaps and no extra hauling. Rescues SF-01.",
-  ]
-}
-
 test "the best chain stays in the yard, and applying it rescues the date" {
   tab = open_tab("/")
   tab.click("Review GM-03")
@@ -221,22 +209,6 @@ test "options aren't left on offer once another tab has mended the set" {
   other.click("Review GM-03")
   other.click("Apply and approve")
   expect tab.is_visible("GM-03 no longer needs regrouping.")
-}
-
-test "an option says when it delays another turbine, or comes too late" {
-  tab = open_tab("/")
-
-  // P-203 can't reach a tower before March 15, and nothing can leave the yard and reach Gull Moor
-  // before March 3.
-  for name in ["SF-02", "SF-03"] { move_date(tab, name, "2027-03-12") }
-  move_date(tab, "GM-03", "2027-03-02")
-  expect tab.texts(css(".risk p")) == [
-    "Best option: 3 swaps and no extra hauling. Still misses the date.",
-    "Best option: 2 swaps and no extra hauling. Rescues SF-01, but delays SF-02.",
-  ]
-
-  tab.click("Review SF-01")
-  expect tab.texts(css(".dates .badge")) == ["Rescued", "3 days late"]
 }
 
 test "an option that rescues only another turbine says that this one still misses its date" {
