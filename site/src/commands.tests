@@ -1,16 +1,8 @@
-// The question before installing, and Undo and Redo.
-import test_tabs { BrowserTab, css, open_tab }
-import ./reading { is_approved, lane, notice }
+// The question before installing, changes that are out of date, and Undo and Redo.
+import test_tabs { BrowserTab, css, open_tab, wait }
+import ./reading { change_unheard, install, is_approved, lane, notice, saved_board }
 
 with test_tabs
-
-fn install(tab: BrowserTab, serial: Str) {
-  tab.click("Open {serial}")
-  tab.type("Stage", "Installed")
-  tab.click("Move")
-  tab.click("Mark as installed")
-  tab.click("Close")
-}
 
 // The question that installing this blade brings up.
 fn question_for(tab: BrowserTab, serial: Str) -> Text {
@@ -36,6 +28,27 @@ test "the question names every damaged blade of that set, and no other" {
   expect question_for(tab, "K-107").contains(
     "K-108 and K-109 are damaged, and their replacements will have to match what's installed."
   )
+}
+
+test "no option, move, match or Undo is applied over a change that the tab didn't hear of" {
+  tab = open_tab("/")
+  tab.click("Open P-207")
+  tab.type("Set", "Spares")
+  for label in ["Move", "Take it out", "Close"] { tab.click(label) }
+  (opener, button) = each(
+    (some("Review GM-03"), "Apply and approve"),
+    (some("Open K-112"), "Move"),
+    (some("Match spares"), "Apply and approve"),
+    (none, "Undo"),
+  )
+
+  if opener is some(label) { tab.click(label) }
+  if button == "Move" { tab.type("Stage", "On the road") }
+  newer = change_unheard(tab)
+  tab.click(button)
+  expect notice(tab).starts_with("The board changed in the meantime") and saved_board(tab) == newer
+  wait(6s)
+  expect notice(tab) == ""
 }
 
 test "one Undo too many asks before it takes an installed blade down" {

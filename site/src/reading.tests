@@ -3,6 +3,8 @@ import json
 import test_tabs { BrowserTab, css, open_blank_tab }
 import ./rules/blades { Stage }
 import ./rules/board { Board }
+import ./rules/fixtures { day }
+import ./rules/sample { sample_board }
 
 // Opens the page in a browser that has this text where the board is saved.
 pub fn open_with_saved(text: Str) -> BrowserTab {
@@ -52,8 +54,8 @@ pub fn move_date(tab: BrowserTab, turbine: Str, date: Str) {
 }
 
 // The Board screen and the Blades screen each have one file to choose.
-pub fn import_file(tab: BrowserTab, name: Str, text: Str) {
-  tab.add_file(name, "text/csv", text.bytes)
+pub fn import_file(tab: BrowserTab, name: Str, content: [u8]) {
+  tab.add_file(name, "text/csv", content)
   tab.type(css("main input[type=file]"), name)
 }
 
@@ -72,4 +74,20 @@ pub fn fill_in(tab: BrowserTab, entries: [(Str, Str)], button: Str) {
 pub fn add_site(tab: BrowserTab, name: Str) {
   for field in ["km", "days"] { tab.type(css("[aria-label='New site'] [name={field}]"), "1") }
   fill_in(tab, [("New site's name", name)], "Add site")
+}
+
+pub fn install(tab: BrowserTab, serial: Str) {
+  tab.click("Open {serial}")
+  tab.type("Stage", "Installed")
+  tab.click("Move")
+  tab.click("Mark as installed")
+  tab.click("Close")
+}
+
+// Saves the sample without K-120, as another tab might while this one is frozen and doesn't hear.
+pub fn change_unheard(tab: BrowserTab) -> Board {
+  var board = sample_board(day(0))
+  board.remove_blade("K-120")
+  tab.store(:local, "board", json.encode(board), is_heard: false)
+  board
 }

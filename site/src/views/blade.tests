@@ -146,3 +146,12 @@ test "a damaged blade can be held for delay, which counts once the damage is rel
   tab.click("Release the damage")
   expect outlook(tab, "GM-03") == "4 days late"
 }
+
+test "the dialog says so when another tab removes its blade" {
+  (tab, other) = (open_tab("/"), open_tab("/"))
+  tab.click("Open K-119")
+  for label in ["Open K-119", "Remove blade"] { other.click(label) }
+  expect tab.has_text(css("dialog"), "This blade is no longer on the board.")
+  tab.press("escape")
+  expect tab.count(css("dialog")) == 0
+}

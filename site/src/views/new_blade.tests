@@ -1,4 +1,4 @@
-import test_tabs { open_tab }
+import test_tabs { css, open_tab }
 import ../reading { lane, notice }
 
 with test_tabs
@@ -34,4 +34,10 @@ test "a serial that's pasted with another dash or a hidden character is still th
   tab.click("Add")
   expect notice(tab).contains("K-101 is already on the board.")
   expect lane(tab, "Spares") == "port: K-120; yard: K-119 P-210"
+}
+
+test "an empty board needs a model before a blade" {
+  tab = open_tab("/")
+  for label in ["Start your own", "Replace", "Add blade"] { tab.click(label) }
+  expect tab.texts(css("dialog .alert")) == ["The board needs a blade model first."]
 }

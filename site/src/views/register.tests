@@ -240,3 +240,20 @@ test "the refusal of a figure gives its range" {
   import_rows(tab, "largest.csv", "K-119,Kestrel 81,1000000,100000000")
   expect counts(tab, "0 added, 1 updated and 0 unchanged")
 }
+
+test "one notice gives the counts, the approval that's lost and the columns that are ignored" {
+  tab = open_register()
+  lines = [
+    "serial\tmodel\tmass_kg\tmoment_kgm\tcrane\t\tNotes",
+    "K-117\tKestrel 81\t21670\t517900\t\t\t",
+    "K-121\tKestrel 81\t21590\t518500\t\t\t",
+  ]
+  import_file(tab, "a.tsv", lines.join("\n"))
+  expect notice(tab)
+    == `Imported blades: 1 added, 1 updated and 0 unchanged. That withdraws the approval of HR-03. The columns "crane" and "Notes" were ignored.`
+  tab.click("Board")
+  expect tab.texts(css(".risk h2")).last()
+    == "HR-03 is due Mar 23. Its blades are outside the tolerance."
+  tab.click("Undo")
+  expect tab.is_disabled("Undo")
+}

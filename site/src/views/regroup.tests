@@ -359,6 +359,42 @@ test "an option says when it delays a set that has a damaged blade, and by how m
   expect tab.texts(css(".dates li:nth-child(2) .badge")).join(", ") == badges
 }
 
+// Delays P-203, and opens the options for SF-01.
+fn review_p_203(tab: BrowserTab, delayed_to: Str) {
+  tab.click("Open P-203")
+  tab.type("Can travel from", delayed_to)
+  tab.click("Hold for delay")
+}
+
+// The note and the badges in the second row under Installation dates.
+fn second_date(tab: BrowserTab) -> List<Text> {
+  tab.texts(css(".dates li:nth-child(2) :is(strong, small, .badge)"))
+}
+
+test "a delay to a set that's already short is named, but doesn't count against the option" {
+  tab = open_tab("/")
+  for label in ["Open P-205", "Remove blade"] { tab.click(label) }
+  review_p_203(tab, "2027-03-20")
+  expect cards(tab)[..2] == [
+    "takes P-204 2 swaps, no extra hauling Rescues SF-01, but delays SF-02",
+    "takes P-207, P-208 and P-209 6 swaps, no extra hauling Rescues SF-01",
+  ]
+  expect tab.texts(css(".move strong")) == ["P-204", "P-203"]
+  expect tab.texts(css(".move span")) == ["SF-02 → SF-01", "SF-01 → SF-02"]
+  expect second_date(tab) == ["SF-02", "Was: 1 blade short", "1 blade short", "3 days late"]
+}
+
+test "a set that's ready on the day isn't delayed, so the option with the fewest swaps is first" {
+  tab = open_tab("/")
+  review_p_203(tab, "2027-03-17")
+  expect cards(tab) == [
+    "takes P-204 2 swaps, no extra hauling Rescues SF-01",
+    "takes P-205 and P-206 4 swaps, no extra hauling Rescues SF-01",
+    "takes P-207, P-208 and P-209 6 swaps, no extra hauling Rescues SF-01",
+  ]
+  expect second_date(tab) == ["SF-02", "Ready on the day", "On time"]
+}
+
 fn delayed_by(option: Proposal) -> List<Name> {
   option.after.turbines.keys().filter(name => {
     name != "A" and days_overdue(option.after, name) > days_overdue(option.before, name)

@@ -1,4 +1,5 @@
 import test_tabs { BrowserTab, css, open_tab }
+import ../reading { install }
 
 with test_tabs
 
@@ -31,4 +32,16 @@ test "the headline counts the dates that are still to come" {
   tab.click("SF-01, Mar 9: 6 days late")
   tab.click("Apply and approve")
   expect tab.is_visible("Every date is on track")
+}
+
+test "the headline says when every rotor is up" {
+  tab = open_tab("/")
+  for name in ["GM-03", "SF-01", "HR-01", "HR-02", "SF-02", "HR-03", "SF-03"] {
+    for label in ["Open turbine {name}", "Remove turbine"] { tab.click(label) }
+  }
+
+  expect tab.texts(css(".summary h2")) == ["Every date is on track"]
+  for serial in ["K-105", "K-106"] { install(tab, serial) }
+  expect tab.texts(css(".summary h2")) == ["Every rotor is up"]
+  expect tab.texts(css(".summary p")) == ["2 turbines installed · 2 blades on hold"]
 }

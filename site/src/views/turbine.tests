@@ -45,3 +45,17 @@ test "a turbine that's at risk can be removed, and a far date shows its year" {
   tab.click("Save")
   expect tab.texts(in_lane("SF-01", "time")) == ["Mar 9, 2072"]
 }
+
+test "the dialog says so when another tab removes its turbine, whose blades become spares" {
+  (tab, other) = (open_tab("/"), open_tab("/"))
+  tab.click("Open turbine SF-03")
+  for label in ["Open turbine SF-03", "Remove turbine"] { other.click(label) }
+  expect tab.has_text(css("dialog"), "This turbine is no longer on the board.")
+  expect lane(tab, "Spares") == "port: K-120 P-207 P-208 P-209; yard: K-119 P-210"
+}
+
+test "an empty board needs a model and a site before a turbine" {
+  tab = open_tab("/")
+  for label in ["Start your own", "Replace", "Add turbine"] { tab.click(label) }
+  expect tab.texts(css("dialog .alert")) == ["The board needs a blade model and a site first."]
+}
