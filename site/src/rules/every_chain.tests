@@ -1,12 +1,15 @@
-// Compares the search with every chain and trade that README.md allows, on boards where any set may
-// be empty, short, out of balance, late or held. It doesn't follow gaps from set to set, as the
-// search does. It tries each way of handing out a few blades, and keeps those that are chains.
+// The slow model of the search, and the authority on what it has to find. It has every chain and
+// trade that README.md allows, on boards where any set may be empty, short, out of balance, late or
+// held. It doesn't follow gaps from set to set, as the search does. It tries each way of handing
+// out a few blades, keeps those that are chains, and puts them in the order of ranking.tests.
+//
+// plain_chains.tests and large_farms.tests add narrower checks, on other boards.
 import ./blades { Blade }
 import ./board { Board }
-import ./brute_force { disruption }
 import ./fixtures { day, ladder_board, target_of, troubled_board }
 import ./forecast { Outlook }
 import ./proposal { Proposal, Swap }
+import ./ranking { Disruption, disruption }
 import ./search { find_regroupings }
 
 const most_swaps = 4
@@ -126,10 +129,10 @@ fn is_same_chain(a: [Swap], b: [Swap]) -> Bool { a.size == b.size and a.all(swap
 
 // The ranks of the best three that refill every set, without any that moves all of a better one's
 // blades.
-fn best_that_refill(ranked: [(List<Int>, List<Swap>)]) -> List<List<Int>> {
-  var ranks = List<List<Int>>(), kept = List<List<Swap>>()
+fn best_that_refill(ranked: [(Disruption, List<Swap>)]) -> List<Disruption> {
+  var ranks = List<Disruption>(), kept = List<List<Swap>>()
   for (rank, swaps) in ranked.sorted_by(it => it.0) {
-    if rank[0] > 0 or kept.size == 3 { break }
+    if rank.sets_left_short > 0 or kept.size == 3 { break }
     if kept.any(better => better.all(swap => swaps.any(it => it.serial == swap.serial))) {
       continue
     }
@@ -142,20 +145,20 @@ fn best_that_refill(ranked: [(List<Int>, List<Swap>)]) -> List<List<Int>> {
 }
 
 // A chain's rank is at least this, which is far quicker to work out.
-fn rank_floor(board: Board, swaps: [Swap]) -> List<Int> {
+fn rank_floor(board: Board, swaps: [Swap]) -> Disruption {
   left_short = board.turbines.count((name, turbine) => {
     swaps.count(it => turbine.serials.has(it.serial)) > swaps.count(it => it.to == name)
   })
 
   past_yard = swaps.count(it => board.blades.get(it.serial)?.stage is some(:road | :tower))
-  [left_short, 0, 0, past_yard, 0, swaps.size]
+  Disruption { sets_left_short: left_short, blades_past_yard: past_yard, blades_moved: swaps.size }
 }
 
 // No chain that ranks after this could be the first option, or among the best three that refill.
-fn last_rank_that_matters(ranks: [List<Int>]) -> List<Int> {
-  if ranks.get(2) is some(third) and third[0] == 0 { return third }
-  first = ranks.first() else return [Int.max_value()]
-  if first[0] == 0 { [1] } else { first }
+fn last_rank_that_matters(ranks: [Disruption]) -> Disruption {
+  if ranks.get(2) is some(third) and third.sets_left_short == 0 { return third }
+  first = ranks.first() else return Disruption { sets_left_short: Int.max_value() }
+  if first.sets_left_short == 0 { Disruption { sets_left_short: 1 } } else { first }
 }
 
 fn compare_with_every_chain(board: Board) {
@@ -167,7 +170,7 @@ fn compare_with_every_chain(board: Board) {
   ranked = rivals.filter_map(swaps => (try disruption(Proposal(board, swaps)), swaps))
   expect ranks.first() == ranked.map(it => it.0).min()
   expect ranks == ranks.sorted()
-  expect ranks.filter(rank => rank[0] == 0) == best_that_refill(ranked)
+  expect ranks.filter(rank => rank.sets_left_short == 0) == best_that_refill(ranked)
   expect options.all(option => chains.any(chain => is_same_chain(chain, option.swaps)))
   expect options.all(option => option.after.is_approved("A"))
 }

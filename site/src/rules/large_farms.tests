@@ -3,10 +3,10 @@
 import random
 import ./blades { Blade, Name, Stage }
 import ./board { Board }
-import ./brute_force { disruption }
 import ./every_chain { all_trades }
 import ./fixtures { add_set, add_spare, day, empty_yard, target_of }
 import ./proposal { Proposal, Swap }
+import ./ranking { Disruption, disruption }
 import ./search { find_regroupings }
 
 // What has gone wrong with A.
@@ -88,17 +88,17 @@ test "on a large farm, no plain remedy or trade is less disruptive than the firs
 test "detours don't crowd out the plain chains that a large farm has" {
   set_time_limit(120s)
   (seed, plain) = each(
-    (0, [0, 0, 0, 0, 0, 4, 0, 5, 0]),
-    (6, [0, 0, 0, 0, 0, 3, 0, 12, 0]),
-    (10, [0, 0, 0, 1, 30, 6, 0, 40, 0]),
-    (13, [0, 1, 1, 0, 0, 6, 0, 9, 0]),
-    (15, [0, 0, 0, 0, 0, 5, 0, 35, 0]),
-    (16, [1, 1, 0, 0, 0, 4, 2, 0, 0]),
+    (0, Disruption { blades_moved: 4, urgency: 5 }),
+    (6, Disruption { blades_moved: 3, urgency: 12 }),
+    (10, Disruption { blades_past_yard: 1, extra_km: 30, blades_moved: 6, urgency: 40 }),
+    (13, Disruption { dates_missed: 1, days_late: 1, blades_moved: 6, urgency: 9 }),
+    (15, Disruption { blades_moved: 5, urgency: 35 }),
+    (16, Disruption { sets_left_short: 1, dates_missed: 1, blades_moved: 4, blades_missing: 2 }),
   )
   var board = farm(seed, Mishap.all[seed % 3], 50, 0)
   heaviest =
     board.blades.values().map(blade => Int(blade.balance.mass)).max() else panic("no blades")
   for extra in [4, 7] { add_spare(edit board, "H{extra}", heaviest + extra) }
   first = find_regroupings(board, target_of(board), day(0)).options.first()
-  expect first is some(option) and disruption(option) is some(found) and found[..] <= plain[..]
+  expect first is some(option) and disruption(option) is some(found) and found <= plain
 }

@@ -1,10 +1,16 @@
-// Compares the search with trying every chain, on generated boards.
+// A second, narrower check of the search. every_chain.tests is the authority on what a chain is.
+//
+// The model here knows only the plain chains that replace one blade, A1, so the first option has to
+// be at least as good as its best, and may be better. What this file adds is its boards, which Stet
+// generates part by part, so that they lean toward ties and a failure is shrunk. It also checks
+// what each option leaves behind.
 import ./blades { Name, Stage }
 import ./board { Board }
 import ./fixtures {
   Offset, Step, YardSet, add_set, add_spare, board_needing_two, day, empty_yard, target_of,
 }
 import ./proposal { Proposal, Swap }
+import ./ranking { disruption }
 import ./search { find_regroupings }
 
 type Trouble = no_trouble | delay | damage
@@ -48,7 +54,7 @@ fn drawn_board(sets: [DrawnSet; 4], spares: [Offset; 2]) -> Board {
 }
 
 // Every way to fill the gap in `name` with one blade, and then the gap that leaves, and so on.
-fn all_chains(board: Board, name: Name, so_far: List<Swap>) -> List<List<Swap>> {
+fn chains_replacing_a1(board: Board, name: Name, so_far: List<Swap>) -> List<List<Swap>> {
   var chains = List<List<Swap>>()
   for serial, blade in board.blades {
     if blade.is_installed() or blade.is_damaged() { continue }
@@ -56,7 +62,9 @@ fn all_chains(board: Board, name: Name, so_far: List<Swap>) -> List<List<Swap>> 
     if serial == "A1" {
       if name != "A" { chains.push(swaps) }
     } else if board.set_of(serial) is some(home) {
-      if not swaps.any(swap => swap.to == home) { chains += all_chains(board, home, swaps) }
+      if not swaps.any(swap => swap.to == home) {
+        chains += chains_replacing_a1(board, home, swaps)
+      }
     } else {
       chains.push(swaps + [Swap { serial: "A1", to: none }])
     }
@@ -65,67 +73,14 @@ fn all_chains(board: Board, name: Name, so_far: List<Swap>) -> List<List<Swap>> 
   chains
 }
 
-// The README's order of preference, read from what the coordinator is shown. It's none for a
-// proposal that gives a set a blade that doesn't match, or doesn't help A.
-pub fn disruption(option: Proposal) -> List<Int>? {
-  var dates_missed = 0, days_late = 0, due_later = 0, due_after_short = 0
-  turbines = option.after.turbines.values()
-  if turbines.any(it => it.serials.size == 3 and option.left_incomplete.has(it.name)) {
-    return none
-  }
-
-  for haul in option.hauls() {
-    to = haul.to else continue
-    tolerance = option.after.tolerance_of(to)
-    if not option.after.blades_of(to).all(it => tolerance.allows(it.balance, haul.blade.balance)) {
-      return none
-    }
-  }
-
-  for effect in option.effects(day(0)) {
-    if effect.turbine.name != "A" {
-      later = turbines.count(other => other.install_on > effect.turbine.install_on)
-      due_later += later
-      if option.left_incomplete.has(effect.turbine.name) { due_after_short += later }
-    }
-
-    if effect.turbine.name == "A" {
-      if effect.now.is_blocked() { return none }
-      if not effect.was.is_blocked() and effect.now.days_late() >= effect.was.days_late() {
-        return none
-      }
-
-      if not effect.now.keeps_date() { dates_missed += 1 }
-      days_late += effect.now.days_late()
-    } else if not effect.was.is_blocked() {
-      if effect.is_loss() { dates_missed += 1 }
-      days_late += max(0, effect.now.days_late() - effect.was.days_late())
-    }
-  }
-
-  past_yard = option.hauls().count(haul => haul.blade.stage is :road | :tower)
-  missing = turbines.sum(turbine => 3 - turbine.serials.size)
-  [
-    option.left_incomplete.size,
-    dates_missed,
-    days_late,
-    past_yard,
-    option.extra_km(),
-    option.swaps.size,
-    missing,
-    due_later,
-    due_after_short,
-  ]
-}
-
-test "no chain is less disruptive than the first option" (
+test "no plain chain that replaces A1 is less disruptive than the first option" (
   sets: [DrawnSet; 4],
   spares: [Offset; 2],
 ) {
   set_time_limit(120s)
   board = drawn_board(sets, spares)
-  by_force = all_chains(board, "A", []).filter_map(swaps => disruption(Proposal(board, swaps)))
-  least = by_force.min() else return
+  chains = chains_replacing_a1(board, "A", [])
+  least = chains.filter_map(swaps => disruption(Proposal(board, swaps))).min() else return
   options = find_regroupings(board, target_of(board), day(0)).options
   expect options.size > 0
   expect disruption(options[0]) is some(found) and found <= least
