@@ -18,11 +18,13 @@ pub fn day(date: time.Date) -> Text {
 
 pub fn days(count: Int) -> Text { count.with_noun("day", "days") }
 
+pub fn late(count: Int) -> Text { "{days(count)} late" }
+
 pub fn outlook(forecast: Outlook) -> Text {
   match forecast {
     :installed => "Installed"
     :on_time(_) => "On time"
-    :late(count) => "{days(count)} late"
+    :late(count) => late(count)
     :damaged => "Damaged blade"
     :unbalanced => "Out of balance"
     :short(missing) => "{missing.with_noun("blade", "blades")} short"
@@ -119,8 +121,8 @@ pub fn trouble(lane: Lane) -> Text {
   match lane.outlook {
     :damaged => "{subject(lane.blades.filter(blade => blade.is_damaged()))} damaged."
     :late(count) if not delayed.is_empty() =>
-      "{subject(delayed)} delayed, and the set will be {days(count)} late."
-    :late(count) => "The set will be {days(count)} late."
+      "{subject(delayed)} delayed, and the set will be {late(count)}."
+    :late(count) => "The set will be {late(count)}."
     :unbalanced => "Its blades are outside the tolerance."
     :short(missing) => "It needs {missing.with_noun("more blade", "more blades")}."
     :installed | :on_time(_) => "Its date is safe."
@@ -230,9 +232,9 @@ pub fn journey(haul: Haul) -> Text {
 }
 
 pub fn change(effect: Effect) -> Text {
-  match effect.now {
+  match effect.now.outlook {
     :on_time(days_to_spare) => ready(days_to_spare)
-    else => "Was: {outlook(effect.was).lower_ascii()}"
+    else => "Was: {outlook(effect.was.outlook).lower_ascii()}"
   }
 }
 

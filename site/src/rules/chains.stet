@@ -262,11 +262,20 @@ pub fn Pool.settle(self, take chain: Chain, set: Size) -> Chain? {
   chain
 }
 
-fn Pool.cost_with_date(self, chain: Chain, set: Size) -> Cost? {
-  was = @sets[set].outlook
+// How late a set would be with the blades that it has at this point in the chain.
+fn Pool.days_late_at(self, chain: Chain, set: Size) -> Int {
   trips = @trips[@sets[set].site]
   longest = @members(chain, set).map(member => trips[member].days).max() else 0
-  days_late = max(0, longest - @sets[set].days_left)
+  max(0, longest - @sets[set].days_left)
+}
+
+// The target counts all of its lateness, and any other set only what's new.
+//
+// Another set that was already blocked counts for nothing, on purpose, since it had no date to
+// keep. So the ranking skips a delay to it, though the option's card names that delay
+// (`Effect.is_delay`). README.md gives this under the order of options.
+fn Pool.cost_with_date(self, chain: Chain, set: Size) -> Cost? {
+  (was, days_late) = (@sets[set].outlook, @days_late_at(chain, set))
   var cost = chain.cost
   if set == @target {
     if not was.is_blocked() and days_late >= was.days_late() { return none }

@@ -1,5 +1,14 @@
 // When blades reach their towers, and what it costs to send one somewhere else. Every road runs
 // through the storage yard, and a blade that's on the road is taken to be halfway along it.
+//
+// Lateness is always the days by which a blade's `days_to_arrive` overshoots a turbine's date, as
+// `days_to_spare_with` works out. The measures differ in which sets and blades they count.
+// - An Outlook's `late` says whether a date is kept, on a lane and for a rescue. Only a set that
+//   could be installed has one, and all three of its blades count.
+// - `days_behind` says whether an option delays a set. Every set has it, and only undamaged blades
+//   count. Where a set is `late`, the two agree.
+// - The searches rank sets that aren't on a board yet, so they work out what `late` would be from
+//   tables of arrivals. See `days_late_at` in chains.stet, and Vacancy in shipment.stet.
 import time
 import ./blades { Blade, Name, Stage }
 import ./board { Board, Route, Turbine, set_size }
@@ -49,7 +58,8 @@ pub fn outlook(board: Board, turbine: Turbine, today: time.Date) -> Outlook {
   if days_to_spare < 0 { :late(-days_to_spare) } else { :on_time(days_to_spare) }
 }
 
-// How long before the turbine's date the last of these blades could be at its tower.
+// How long before the turbine's date the last of these blades could be at its tower. It's
+// negative if that blade is late. The blades needn't be a whole set, or the turbine's own.
 pub fn days_to_spare_with(board: Board, set: [Blade], turbine: Turbine, today: time.Date) -> Int {
   longest = set.map(blade => days_to_arrive(board, blade, turbine.site, today)).max() else 0
   time.days_between(today, turbine.install_on) - longest
@@ -70,6 +80,16 @@ pub fn days_behind(board: Board, turbine: Turbine, today: time.Date) -> Int {
 
   sound = board.blades_of(turbine).filter(blade => not blade.is_damaged())
   if sound.is_empty() { 0 } else { max(0, -days_to_spare_with(board, sound, turbine, today)) }
+}
+
+// Both measures of one set's date. A set that's blocked can fall behind with no change of outlook.
+pub data Standing { outlook: Outlook, days_behind: Int }
+
+pub fn standing(board: Board, turbine: Turbine, today: time.Date) -> Standing {
+  Standing {
+    outlook: outlook(board, turbine, today),
+    days_behind: days_behind(board, turbine, today),
+  }
 }
 
 // The days from today until a blade could be at a tower of this site, if it isn't damaged.

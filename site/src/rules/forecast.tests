@@ -1,4 +1,4 @@
-import ./fixtures { add_set, day, empty_yard }
+import ./fixtures { add_set, day, empty_yard, target_of }
 
 fn outlook_of(board: Board, name: Name) -> Outlook {
   outlook(board, board.turbines.get(name) else panic("no such turbine"), day(0))
@@ -93,4 +93,14 @@ test "a blade that's coming back is halfway to the yard, unless its site wants i
   expect blade.sent_to == "Far"
   expect days_to_arrive(board, blade, "Near", day(0)) == 2 + 1
   expect days_to_arrive(board, blade, "Far", day(0)) == 2
+}
+
+test "a blocked set has no days in its outlook, but is behind by its undamaged blades" {
+  var board = empty_yard()
+  add_set(edit board, "A", [100, 100, 100], due: 5)
+  board.set_delay("A1", day(4))
+  board.set_delay("A2", day(9))
+  expect standing(board, target_of(board), day(0)) == Standing { outlook: :late(7), days_behind: 7 }
+  board.set_damaged("A2", true)
+  expect standing(board, target_of(board), day(0)) == Standing { outlook: :damaged, days_behind: 2 }
 }

@@ -6,7 +6,7 @@ import ./board {
   Board, Refusal, Turbine, approves_nothing, belongs_to, has_same_plan, keeps_installed, may_follow,
   stays_in_its_set,
 }
-import ./forecast { Outlook }
+import ./forecast { Standing }
 
 // A blade, and the turbine that it's to go to. With none, it becomes a spare.
 pub data Swap { serial: Name, to: Name? }
@@ -149,19 +149,19 @@ pub fn Proposal.hauls(self) -> List<Haul> {
 pub fn Proposal.extra_km(self) -> Int { @hauls().sum(haul => haul.extra_km) }
 
 // What a proposal does to one turbine's date. `turbine` is as it would be afterward.
-pub data Effect { turbine: Turbine, was: Outlook, now: Outlook, was_behind: Int, now_behind: Int }
+pub data Effect { turbine: Turbine, was: Standing, now: Standing }
 
+// A rescue goes by the outlook, since the set has to be fit to install as well as on time.
 pub fn Effect.is_rescue(self) -> Bool {
   claim if result {
-    @now is :on_time(_) | :installed and @was is not :on_time(_) | :installed
+    @now.outlook is :on_time(_) | :installed and @was.outlook is not :on_time(_) | :installed
   }
 
-  @now.keeps_date() and not @was.keeps_date()
+  @now.outlook.keeps_date() and not @was.outlook.keeps_date()
 }
 
-pub fn Effect.is_loss(self) -> Bool { @was.keeps_date() and not @now.keeps_date() }
-
-pub fn Effect.is_delay(self) -> Bool { @now_behind > @was_behind }
+// A delay goes by the days behind, so that it's named whatever else is wrong with the set.
+pub fn Effect.is_delay(self) -> Bool { @now.days_behind > @was.days_behind }
 
 // Has each turbine whose set changes, earliest first.
 pub fn Proposal.effects(self, today: time.Date) -> List<Effect> {
@@ -181,10 +181,8 @@ pub fn Proposal.effects(self, today: time.Date) -> List<Effect> {
     if earlier.serials == turbine.serials { continue }
     effects.push(Effect {
       turbine,
-      was: forecast.outlook(@before, earlier, today),
-      now: forecast.outlook(@after, turbine, today),
-      was_behind: forecast.days_behind(@before, earlier, today),
-      now_behind: forecast.days_behind(@after, turbine, today),
+      was: forecast.standing(@before, earlier, today),
+      now: forecast.standing(@after, turbine, today),
     })
   }
 
@@ -193,9 +191,9 @@ pub fn Proposal.effects(self, today: time.Date) -> List<Effect> {
 
 spec fn is_forecast(effect: Effect, before: Board, after: Board, today: time.Date) -> Bool {
   after.turbines.get(effect.turbine.name) == effect.turbine
-    and effect.now == forecast.outlook(after, effect.turbine, today)
-    and effect.now_behind == forecast.days_behind(after, effect.turbine, today)
+    and effect.now.outlook == forecast.outlook(after, effect.turbine, today)
+    and effect.now.days_behind == forecast.days_behind(after, effect.turbine, today)
     and before.turbines.get(effect.turbine.name) is some(earlier)
-    and effect.was == forecast.outlook(before, earlier, today)
-    and effect.was_behind == forecast.days_behind(before, earlier, today)
+    and effect.was.outlook == forecast.outlook(before, earlier, today)
+    and effect.was.days_behind == forecast.days_behind(before, earlier, today)
 }

@@ -23,7 +23,7 @@ test "a chain that refills every set rescues the date and keeps the approvals" {
   proposal = Proposal(board, chain)
   expect proposal.left_incomplete.is_empty()
   expect proposal.hauls().map(haul => haul.extra_km) == [200, 0, 0]
-  expect proposal.effects(day(0)).map(it => (it.was, it.now))
+  expect proposal.effects(day(0)).map(it => (it.was.outlook, it.now.outlook))
     == [(:damaged, :on_time(1)), (:on_time(8), :on_time(8))]
 
   proposal.apply(edit board)
@@ -34,8 +34,8 @@ test "a chain that refills every set rescues the date and keeps the approvals" {
 test "a set that's left with two blades is named" {
   proposal = Proposal(one_damaged(120), borrow)
   expect proposal.left_incomplete == ["B"]
-  expect proposal.effects(day(0)).map(it => (it.is_rescue(), it.is_loss()))
-    == [(true, false), (false, true)]
+  expect proposal.effects(day(0)).map(it => (it.is_rescue(), it.was.outlook, it.now.outlook))
+    == [(true, :damaged, :on_time(1)), (false, :on_time(8), :short(1))]
   expect not proposal.after.is_approved("B")
 }
 

@@ -38,6 +38,7 @@ pub fn disruption(option: Proposal) -> Disruption? {
   }
 
   for effect in option.effects(day(0)) {
+    (was, now) = (effect.was.outlook, effect.now.outlook)
     if effect.turbine.name != "A" {
       later = turbines.count(other => other.install_on > effect.turbine.install_on)
       urgency += later
@@ -45,16 +46,14 @@ pub fn disruption(option: Proposal) -> Disruption? {
     }
 
     if effect.turbine.name == "A" {
-      if effect.now.is_blocked() { return none }
-      if not effect.was.is_blocked() and effect.now.days_late() >= effect.was.days_late() {
-        return none
-      }
+      if now.is_blocked() { return none }
+      if not was.is_blocked() and now.days_late() >= was.days_late() { return none }
 
-      if not effect.now.keeps_date() { dates_missed += 1 }
-      days_late += effect.now.days_late()
-    } else if not effect.was.is_blocked() {
-      if effect.is_loss() { dates_missed += 1 }
-      days_late += max(0, effect.now.days_late() - effect.was.days_late())
+      if not now.keeps_date() { dates_missed += 1 }
+      days_late += now.days_late()
+    } else if not was.is_blocked() {
+      if was.keeps_date() and not now.keeps_date() { dates_missed += 1 }
+      days_late += max(0, now.days_late() - was.days_late())
     }
   }
 

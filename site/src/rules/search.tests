@@ -227,7 +227,7 @@ test "a set that's left short gets a blade back" {
   board.move_to("A1", :tower)
   expect options(board, "A")[0] == "A2>spare A3>spare B1>A B2>A S1>A A1>B (B short)"
   expect first_km(board) == 2
-  expect find(board, "A").options[0].effects(day(0))[1].now == :short(1)
+  expect find(board, "A").options[0].effects(day(0))[1].now.outlook == :short(1)
 }
 
 test "another set takes a delayed blade that's already at its site, to save the haul back" {

@@ -144,15 +144,16 @@ view DateRow(effect: Effect) {
       <strong>{effect.turbine.name}</strong> " {wording.day(effect.turbine.install_on)}"
     </span>
     <small>{wording.change(effect)}</small>
-    <span class="badge {wording.tone(effect.now)}" class.rescued={effect.is_rescue()}>
+    <span class="badge {wording.tone(effect.now.outlook)}" class.rescued={effect.is_rescue()}>
       if effect.is_rescue() {
         <Icon name={icons.check}/>"Rescued"
       } else {
-        {wording.outlook(effect.now)}
+        {wording.outlook(effect.now.outlook)}
       }
     </span>
-    if effect.is_delay() and effect.now.is_blocked() {
-      <span class="badge warning">{wording.outlook(:late(effect.now_behind))}</span>
+    // A blocked set's outlook has no days in it, so a delay to one needs a badge of its own.
+    if effect.is_delay() and effect.now.outlook.is_blocked() {
+      <span class="badge warning">{wording.late(effect.now.days_behind)}</span>
     }
   </li>
 }
