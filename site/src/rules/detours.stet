@@ -1,22 +1,23 @@
 // The steps that a plain chain never takes. In a plain chain only the target releases blades, and
 // a set takes one only to fill a gap. A detour can keep a set whole, or save some hauling.
-import ./chains { Chain, Pool, subsets }
+import ./chains { Chain, subsets }
+import ./pool { Pool }
 import ./shortlist { Cost }
 
 // Each way for the set whose turn has come to release some more of its own blades, or none. It can
 // then take blades that don't match those, and a later set can have them.
 pub fn releases(pool: Pool, chain: Chain, links_left: Int) -> List<Chain> {
   set = chain.to_fill.get(chain.settled) else return [chain]
-  kept = pool.kept(chain, set)
-  joined = pool.members(chain, set).filter(blade => not kept.has(blade))
+  kept = chain.kept(pool, set)
+  joined = chain.members(pool, set).filter(blade => not kept.has(blade))
 
   // A set that has taken a blade before its turn has to make room for it.
-  (fewest, most) = (-pool.gaps_in(chain, set), links_left - pool.open_gaps(chain))
+  (fewest, most) = (-chain.gaps_in(pool, set), links_left - chain.open_gaps(pool))
   subsets(kept.filter(blade => not pool.blades[blade].is_installed())).filter_map(released => {
     if not (fewest <= released.size <= most) { return none }
     if not kept.all(blade => released.has(blade) or pool.fits(blade, joined)) { return none }
     has_detour = chain.has_detour or not released.is_empty()
-    pool.release(Chain { ..chain, has_detour }, released)
+    Chain { ..chain, has_detour }.release(pool, released)
   })
 }
 
@@ -42,22 +43,22 @@ pub fn rehomings(pool: Pool, chain: Chain, links_left: Int) -> List<Chain> {
 // A short set takes the blade, and releases any of its own that don't match it. It has to stay
 // short, since a chain that refills it is found without leaving it short at all.
 fn give_back(pool: Pool, chain: Chain, blade: Size, set: Size) -> Chain? {
-  next = pool.release(Chain { ..chain, has_detour: true }, misfits(pool, chain, blade, set))
-  if pool.gaps_in(next, set) < 2 or not pool.fits(blade, pool.members(next, set)) { return none }
-  pool.link(next, blade, set)
+  next = Chain { ..chain, has_detour: true }.release(pool, misfits(pool, chain, blade, set))
+  if next.gaps_in(pool, set) < 2 or not pool.fits(blade, next.members(pool, set)) { return none }
+  next.link(pool, blade, set)
 }
 
 // A set that hasn't given a blade takes this one, and then has its turn.
 fn bring_in(pool: Pool, chain: Chain, blade: Size, set: Size, links_left: Int) -> List<Chain> {
   if misfits(pool, chain, blade, set).size > links_left { return [] }
-  var next = Chain { ..pool.link(chain, blade, set), first_choice: 0 }
+  var next = Chain { ..chain.link(pool, blade, set), first_choice: 0 }
   next.to_fill.push(set)
   next.cost.urgency += pool.sets[set].urgency
   releases(pool, next, links_left - 1)
 }
 
 fn misfits(pool: Pool, chain: Chain, blade: Size, set: Size) -> List<Size> {
-  pool.kept(chain, set).filter(own => not pool.fits(blade, [own]))
+  chain.kept(pool, set).filter(own => not pool.fits(blade, [own]))
 }
 
 // The released blades that a set could still take.
@@ -79,7 +80,7 @@ fn is_stranded(pool: Pool, chain: Chain, blade: Size) -> Bool {
 // No chain that grows from this one costs less, if it takes a detour, and either leaves a set short
 // or doesn't, as asked.
 pub fn least_cost(pool: Pool, chain: Chain, leaves_short: Bool) -> Cost? {
-  var cost = try pool.least_cost(chain)
+  var cost = try chain.least_cost(pool)
   if leaves_short and not chain.leaves_short() {
     cost.sets_left_short = 1
 
@@ -98,7 +99,7 @@ pub fn least_cost(pool: Pool, chain: Chain, leaves_short: Bool) -> Cost? {
 
   // Each gap moves one more blade, unless it's filled with one that's already released. So does
   // each detour, except for giving such a blade to a short set.
-  shortfall = pool.open_gaps(chain) - pool.gaps_in(chain, pool.target) - reusable.size
+  shortfall = chain.open_gaps(pool) - chain.gaps_in(pool, pool.target) - reusable.size
   cost.blades_moved += max(0, shortfall)
   if not chain.has_detour and (shortfall >= 0 or not leaves_short) { cost.blades_moved += 1 }
   cost

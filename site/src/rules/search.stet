@@ -7,10 +7,12 @@
 // Nothing here is trusted. Every chain is turned into a Proposal, which keeps the rules.
 import time
 import ./board { Board, Turbine }
-import ./chains { Chain, Pool, longest_chain }
+import ./chains { Chain, longest_chain }
 import ./detours
+import ./pool { Pool }
 import ./proposal { Proposal }
 import ./shortlist { Cost, Entry, Shortlist }
+import ./trades { whole_set_trades }
 
 const options_wanted = 3
 
@@ -69,14 +71,14 @@ data Effort { plain: Int, detours: Int }
 data Outcome { entries: List<Entry>, longest_tried: Int, plain_effort_left: Int }
 
 fn run_search(pool: Pool, wanted: Size, effort: Effort, leaves_short: Bool = false) -> Outcome {
-  trades = pool.trades().filter(trade => trade.leaves_short() == leaves_short)
-  openings = pool.openings().filter(opening => leaves_short or pool.could_refill(opening))
-  plain_openings = openings.map(it => if leaves_short { it } else { pool.with_distances(it) })
+  trades = whole_set_trades(pool).filter(trade => trade.leaves_short() == leaves_short)
+  openings = chains.openings(pool).filter(opening => leaves_short or opening.could_refill(pool))
+  plain_openings = openings.map(it => if leaves_short { it } else { it.with_distances(pool) })
   var plain = Search { leaves_short, takes_detours: false, effort_left: effort.plain }
   var roundabout = Search { leaves_short, takes_detours: true, effort_left: effort.detours }
   var best = Shortlist(wanted)
   loop {
-    for trade in trades { best.offer(pool.finish(trade)) }
+    for trade in trades { best.offer(trade.finish(pool)) }
     plain.try_each_length(pool, edit best, plain_openings)
     roundabout.try_each_length(pool, edit best, openings)
 
@@ -124,14 +126,14 @@ fn Search.try_cheapest_first(
 }
 
 fn Search.least_cost(self, pool: Pool, chain: Chain) -> Cost? {
-  if not @takes_detours { return pool.least_cost(chain) }
+  if not @takes_detours { return chain.least_cost(pool) }
   detours.least_cost(pool, chain, leaves_short: @leaves_short)
 }
 
 fn Search.extend(edit self, pool: Pool, edit best: Shortlist, chain: Chain, links_left: Int) {
   set = chain.to_fill.get(chain.settled) else {
     if @leaves_short == chain.leaves_short() and detours.may_end(pool, chain) {
-      best.offer(pool.finish(chain))
+      best.offer(chain.finish(pool))
     }
 
     if @takes_detours and links_left > 0 {
@@ -142,9 +144,9 @@ fn Search.extend(edit self, pool: Pool, edit best: Shortlist, chain: Chain, link
     return
   }
 
-  if pool.gaps_in(chain, set) > 0 {
+  if chain.gaps_in(pool, set) > 0 {
     @try_cheapest_first(pool, edit best, @next_links(pool, chain, set, links_left), links_left - 1)
-  } else if pool.settle(chain, set) is some(next) {
+  } else if chain.settle(pool, set) is some(next) {
     ways: List<Chain> = if @takes_detours {
       detours.releases(pool, next, links_left)
     } else {
@@ -158,9 +160,9 @@ fn Search.extend(edit self, pool: Pool, edit best: Shortlist, chain: Chain, link
 // Each way to give the set one more blade, that leaves enough links to end the chain.
 fn Search.next_links(self, pool: Pool, chain: Chain, set: Size, links_left: Int) -> List<Chain> {
   // Each gap that has to be filled needs a link of its own, and so does a detour.
-  spoken_for = pool.open_gaps(chain) + if @takes_detours and not chain.has_detour { 1 } else { 0 }
+  spoken_for = chain.open_gaps(pool) + if @takes_detours and not chain.has_detour { 1 } else { 0 }
   if spoken_for > links_left { return [] }
-  members = pool.members(chain, set)
+  members = chain.members(pool, set)
   var longer = List<Chain>()
 
   // Taking a blade that needs replacing only moves the gap, so there has to be a link to spare.
@@ -168,19 +170,19 @@ fn Search.next_links(self, pool: Pool, chain: Chain, set: Size, links_left: Int)
   choices = if has_link_to_spare or @leaves_short {
     pool.all_blades()
   } else {
-    pool.loose_blades(chain)
+    chain.loose_blades(pool)
   }
 
   for blade in choices {
     if blade < chain.first_choice { continue }
     if chain.links_after is some(needed) and needed[blade] >= links_left { continue }
-    if not pool.fits(blade, members) or not pool.is_free(chain, blade) { continue }
-    if has_link_to_spare or not pool.needs_replacing(chain, blade) {
-      longer.push(pool.link(copy chain, blade, set))
+    if not pool.fits(blade, members) or not chain.is_free(pool, blade) { continue }
+    if has_link_to_spare or not chain.needs_replacing(pool, blade) {
+      longer.push(chain.link(pool, blade, set))
     }
 
-    if @leaves_short and pool.may_leave_short(chain, blade) {
-      longer.push(pool.link(copy chain, blade, set, leaves_short: true))
+    if @leaves_short and chain.may_leave_short(pool, blade) {
+      longer.push(chain.link(pool, blade, set, leaves_short: true))
     }
   }
 
