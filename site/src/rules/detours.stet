@@ -79,7 +79,7 @@ fn is_stranded(pool: Pool, chain: Chain, blade: Size) -> Bool {
 
 // No chain that grows from this one costs less, if it takes a detour, and either leaves a set short
 // or doesn't, as asked.
-pub fn least_cost(pool: Pool, chain: Chain, leaves_short: Bool) -> Cost? {
+pub fn least_with_detour(pool: Pool, chain: Chain, leaves_short: Bool) -> Cost? {
   var cost = try chain.least_cost(pool)
   if leaves_short and not chain.leaves_short() {
     cost.sets_left_short = 1

@@ -16,8 +16,16 @@ import ./trades { whole_set_trades }
 
 const options_wanted = 3
 
-// How many partial chains a search looks at before it settles for the shorter ones.
+// How many partial chains a search looks at before it settles for the shorter ones. On a large
+// board, a change to this or to the two divisors can change the options.
 const usual_effort = 20_000
+
+// The page searches after every change, so what's less likely to be chosen gets a fraction of that
+// effort. Chains with detours get a quarter as much as plain ones.
+const detour_divisor = 4
+
+// Chains that leave a set short get a quarter of each allowance, if they can only be runners-up.
+const runner_up_divisor = 4
 
 // Every trade, and every chain of up to `longest_tried` swaps, that could have been the first
 // option was considered.
@@ -32,41 +40,53 @@ pub fn find_regroupings(
   effort: Int = usual_effort,
 ) -> Findings {
   pool = Pool(board, target, today)
-  whole = run_search(pool, options_wanted, Effort { plain: effort, detours: effort / 4 })
+  whole = run_search(pool, options_wanted, Effort.of(effort))
   room_left = max(1, options_wanted - whole.entries.size)
-
-  // A chain that leaves a set short can only come first if no other was found.
-  needs_to_borrow = whole.entries.is_empty()
-  share = if needs_to_borrow {
-    Effort { plain: max(effort / 4, whole.plain_effort_left), detours: effort / 4 }
-  } else {
-    Effort { plain: effort / 4, detours: effort / 16 }
+  borrowing = run_search(pool, room_left, effort_to_borrow(effort, whole), leaves_short: true)
+  best = merge(whole, borrowing)
+  Findings {
+    options: best.entries.map(entry => propose(board, target, entry)),
+    longest_tried: best.longest_tried,
   }
-
-  borrowing = run_search(pool, room_left, share, leaves_short: true)
-
-  var entries = copy whole.entries
-  for entry in borrowing.entries {
-    if entries.all(better => entry.cost.is_alternative_to(better.cost)) { entries.push(entry) }
-  }
-
-  options = entries.map(entry => {
-    Proposal(board, entry.swaps, mended: target.name) catch refusal {
-      panic("the search broke a rule of the board: {refusal}")
-    }
-  })
-
-  longest_tried = if needs_to_borrow {
-    min(whole.longest_tried, borrowing.longest_tried)
-  } else {
-    whole.longest_tried
-  }
-
-  Findings { options, longest_tried }
 }
 
 // There are far more chains with detours, so plain ones have an allowance that those can't use up.
 data Effort { plain: Int, detours: Int }
+
+fn Effort.of(plain: Int) -> Effort { Effort { plain, detours: plain / detour_divisor } }
+
+// The effort for chains that leave a set short, once those that refill every set have been tried.
+fn effort_to_borrow(effort: Int, whole: Outcome) -> Effort {
+  reduced = Effort.of(effort / runner_up_divisor)
+  if not whole.entries.is_empty() { return reduced }
+
+  // One of these will be the first option. So plain ones get any more that the first search left,
+  // and detours get as much as they did there.
+  Effort { plain: max(reduced.plain, whole.plain_effort_left), detours: Effort.of(effort).detours }
+}
+
+// A chain that leaves a set short comes first only if no other was found, so only then does it
+// matter how far the search for those got.
+fn merge(whole: Outcome, borrowing: Outcome) -> Outcome {
+  var merged = copy whole
+  for entry in borrowing.entries {
+    if merged.entries.all(better => entry.cost.is_alternative_to(better.cost)) {
+      merged.entries.push(entry)
+    }
+  }
+
+  if whole.entries.is_empty() {
+    merged.longest_tried = min(whole.longest_tried, borrowing.longest_tried)
+  }
+
+  merged
+}
+
+fn propose(board: Board, target: Turbine, entry: Entry) -> Proposal {
+  Proposal(board, entry.swaps, mended: target.name) catch refusal {
+    panic("the search broke a rule of the board: {refusal}")
+  }
+}
 
 data Outcome { entries: List<Entry>, longest_tried: Int, plain_effort_left: Int }
 
@@ -78,12 +98,13 @@ fn run_search(pool: Pool, wanted: Size, effort: Effort, leaves_short: Bool = fal
   var roundabout = Search { leaves_short, takes_detours: true, effort_left: effort.detours }
   var best = Shortlist(wanted)
   loop {
+    times_freed = best.times_freed
     for trade in trades { best.offer(trade.finish(pool)) }
     plain.try_each_length(pool, edit best, plain_openings)
     roundabout.try_each_length(pool, edit best, openings)
 
     // One chain can displace several, and so make room for some that were passed over.
-    if not replace(edit best.has_freed_room, false) { break }
+    if best.times_freed == times_freed { break }
   }
 
   Outcome {
@@ -116,7 +137,7 @@ fn Search.try_cheapest_first(
   @effort_left -= chains.size
   var ranked = List<(Cost, Size)>()
   for position, chain in chains {
-    if @least_cost(pool, chain) is some(cost) { ranked.push((cost, position)) }
+    if @bound_on(pool, chain) is some(cost) { ranked.push((cost, position)) }
   }
 
   for (cost, position) in ranked.sorted() {
@@ -125,9 +146,10 @@ fn Search.try_cheapest_first(
   }
 }
 
-fn Search.least_cost(self, pool: Pool, chain: Chain) -> Cost? {
+// No chain of this search's kind that grows from this one costs less.
+fn Search.bound_on(self, pool: Pool, chain: Chain) -> Cost? {
   if not @takes_detours { return chain.least_cost(pool) }
-  detours.least_cost(pool, chain, leaves_short: @leaves_short)
+  detours.least_with_detour(pool, chain, leaves_short: @leaves_short)
 }
 
 fn Search.extend(edit self, pool: Pool, edit best: Shortlist, chain: Chain, links_left: Int) {

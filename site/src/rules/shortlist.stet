@@ -40,7 +40,8 @@ fn Entry.beats(self, other: Entry) -> Bool {
 pub type Shortlist {
   pub readonly entries: List<Entry>,
   room: Size,
-  pub has_freed_room: Bool = false,
+  // How often one entry has displaced several, and so left room for any that were turned away.
+  pub readonly times_freed: Int = 0,
 }
 
 pub fn Shortlist.new(room: Size) -> Shortlist { Shortlist { entries: [], room } }
@@ -51,7 +52,7 @@ pub fn Shortlist.has_room_for(self, cost: Cost) -> Bool {
 
 pub fn Shortlist.offer(edit self, entry: Entry) {
   if @entries.any(listed => listed.beats(entry)) { return }
-  if @entries.count(listed => entry.beats(listed)) > 1 { @has_freed_room = true }
+  if @entries.count(listed => entry.beats(listed)) > 1 { @times_freed += 1 }
   @entries.retain(listed => not entry.beats(listed))
   @entries.insert(@entries.count(listed => listed.cost <= entry.cost), entry)
   @entries.truncate(@room)
@@ -69,4 +70,14 @@ test "the cheapest are kept, without any that only adds to a better one" {
   shortlist.offer(moving(["a", "d"], 25))
   shortlist.offer(moving(["e"], 50))
   expect shortlist.entries == [moving(["a"], 20), moving(["c"], 40)]
+}
+
+test "room is freed only when one entry displaces several" {
+  var shortlist = Shortlist(3)
+  shortlist.offer(moving(["a", "b", "c"], 40))
+  shortlist.offer(moving(["a", "b"], 30))
+  shortlist.offer(moving(["a", "d"], 30))
+  expect shortlist.times_freed == 0
+  shortlist.offer(moving(["a"], 20))
+  expect shortlist.times_freed == 1 and shortlist.entries == [moving(["a"], 20)]
 }
