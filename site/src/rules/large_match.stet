@@ -1,27 +1,48 @@
 // Finds a good match of many spares. It tries again and again to mend one flaw in the best match so
 // far, by a scramble, and keeps whatever is no worse. It counts its effort and never reads the
-// clock, so the same board always gives the same match.
-import ./scramble { Dice, Scramble }
+// clock, so the same board always gives the same match. A change to any number here or in
+// scramble.stet, or to the order in which the dice are thrown, can change that match.
+import ./dice { Dice }
+import ./scramble { Scramble }
 import ./shipment { Groups, Score, Shipment }
+
+// The first pass keeps back half of the effort, and gives each set an eighth of what it has left
+// to spend. It turns that into steps by a guess at what one takes, besides a look at each spare.
+const kept_back_divisor = 2
+const one_set_divisor = 8
+const guessed_step_effort = 1000
+const fewest_first_steps = 4
+
+// After that, filling a set matters more than any date, so dates wait for the last third.
+const improving_divisor = 3
+
+// Most flaws take a few steps to mend or can't be mended, so a scramble that's twice as long is
+// tried half as often.
+const shortest_scramble = 16
+const most_doublings = 8
+
+// The most sets that one scramble tries to add.
+const most_newcomers = 5
+
+// The effort that's charged for each set, to start a scramble and to score a match.
+const setup_effort_per_set = 20
+const scoring_effort_per_set = 3
 
 type Search { best: Groups, score: Score = Score {}, dice: Dice = Dice(), effort_left: Int }
 
 pub fn find(shipment: Shipment, effort: Int) -> Groups {
   var search = Search { best: List.filled(shipment.vacancies.size, []), effort_left: effort }
-  search.fill_without_delay(shipment, effort_to_keep: effort / 2)
+  search.fill_without_delay(shipment, effort_to_keep: effort / kept_back_divisor)
   search.fill_from_leftovers(shipment)
 
   var round = 0
   while search.effort_left > 0 and not is_flawless(shipment, search.best) {
     round += 1
-
-    // Most flaws take a few steps to mend or can't be mended, so long scrambles are rare.
-    steps = 16 << min(8, round.trailing_zeros())
+    steps = shortest_scramble << min(most_doublings, round.trailing_zeros())
     unfilled = worth_filling(shipment, search.best)
     flawed = shipment.sets().filter(set => has_poor_group(shipment, search.best, set))
-
-    // Filling a set matters more than any date, so it gets the larger share of the effort.
-    if flawed.is_empty() or (not unfilled.is_empty() and search.effort_left > effort / 3) {
+    is_time_to_fill = search.effort_left > effort / improving_divisor
+    if flawed.is_empty() or (not unfilled.is_empty() and is_time_to_fill) {
       search.try_to_fill(shipment, unfilled, steps)
     } else {
       search.try_to_improve(shipment, search.dice.pick(flawed), steps)
@@ -66,19 +87,20 @@ fn Search.fill_without_delay(edit self, shipment: Shipment, effort_to_keep: Int)
     scramble.enter(shipment, set, most_late: shipment.vacancies[set].least_late)
 
     // A set that can't be filled would otherwise use up the effort that the next ones need.
-    effort_to_spend = (@effort_left - effort_to_keep) / 8
-    @run(shipment, edit scramble, steps: max(4, effort_to_spend / (1000 + shipment.spares.size)))
+    effort_to_spend = (@effort_left - effort_to_keep) / one_set_divisor
+    steps = effort_to_spend / (guessed_step_effort + shipment.spares.size)
+    @run(shipment, edit scramble, steps: max(fewest_first_steps, steps))
   }
 }
 
 // Giving up one set can make room for two, so this may enter several.
 fn Search.try_to_fill(edit self, shipment: Shipment, unfilled: [Size], steps: Int) {
   var scramble = Scramble(shipment, @best)
-  if @dice.below(2) == 0 {
+  if @dice.toss() {
     for set in shipment.sets() { scramble.allow_any_delay(shipment, set) }
   }
 
-  count = if @dice.below(2) == 0 { 1 } else { 2 + @dice.below(4) }
+  count = if @dice.toss() { 1 } else { 2 + @dice.below(most_newcomers - 1) }
   for _ in 0..count {
     scramble.enter(shipment, @dice.pick(unfilled), most_late: none)
   }
@@ -103,12 +125,12 @@ fn Search.try_to_improve(edit self, shipment: Shipment, set: Size, steps: Int) {
   days_late = vacancy.days_late_with(@best[set])
   sooner = max(vacancy.least_late, days_late - 1)
   scramble.enter(shipment, set, most_late: @dice.pick([vacancy.least_late, sooner, days_late]))
-  if @dice.below(2) == 0 { scramble.keep_to_the_yard(set) }
+  if @dice.toss() { scramble.keep_to_the_yard(set) }
   @run(shipment, edit scramble, steps)
 }
 
 fn Search.run(edit self, shipment: Shipment, edit scramble: Scramble, steps: Int) {
-  @effort_left -= shipment.spares.size + 20 * shipment.vacancies.size
+  @effort_left -= shipment.spares.size + setup_effort_per_set * shipment.vacancies.size
   for _ in 0..steps {
     @effort_left -= scramble.step(shipment, edit @dice)
     if scramble.may_be_as_good() { @offer(shipment, scramble.groups) }
@@ -117,7 +139,7 @@ fn Search.run(edit self, shipment: Shipment, edit scramble: Scramble, steps: Int
 }
 
 fn Search.offer(edit self, shipment: Shipment, groups: Groups) {
-  @effort_left -= 3 * groups.size
+  @effort_left -= scoring_effort_per_set * groups.size
   var score = Score {}
   for set, group in groups {
     if not group.is_empty() { score.add(shipment, set, group) }

@@ -1,5 +1,6 @@
 // A game of musical chairs for the spares. A set that's waiting takes a group, even one with blades
 // that other sets hold, and those sets then wait in their turn. It's over when none is waiting.
+import ./dice { Dice }
 import ./shipment { Groups, Shipment }
 
 // What it costs to unseat a set. These were tuned on drawn shipments, and the search isn't
@@ -13,6 +14,22 @@ const price_rise = 20
 // What else counts against a group.
 const missed_date_price = 30
 const out_of_yard_price = 10
+
+// A random amount below one of these is added to each price, so that close choices vary. One step
+// in `wild_odds` uses the wild one for its first blade, which swamps the prices.
+const blade_jitter = 50
+const group_jitter = 20
+const wild_jitter = 100_000
+const wild_odds = 8
+
+// How many blades a step tries as the second of a group, and how many that are at hand as the third.
+const most_seconds = 100
+const most_at_hand = 6
+
+// The effort that a step is charged, which stands in for the time that it takes.
+const effort_per_step = 50
+const effort_per_candidate = 2
+const effort_per_group = 10
 
 pub type Scramble {
   pub readonly groups: Groups,
@@ -78,15 +95,14 @@ pub fn Scramble.step(edit self, shipment: Shipment, edit dice: Dice) -> Int {
   )
 
   // The group is built round a blade that's cheap to take, or now and then round any.
-  jitter = if dice.below(8) == 0 { 100_000 } else { 50 }
+  jitter = if dice.one_in(wild_odds) { wild_jitter } else { blade_jitter }
   first = allowed.min_by(spare => @price_of(shipment, @holders[spare]) + dice.below(jitter))
-    else return 50 + @reach[set]
+    else return effort_per_step + @reach[set]
   groups = @groups_with(shipment, first, allowed, vacancy.needs, edit dice)
-  if groups.min_by(group => @price_of_group(shipment, set, group) + dice.below(20)) is some(group) {
-    @seat(set, group)
-  }
+  cheapest = groups.min_by(group => @price_of_group(shipment, set, group) + dice.below(group_jitter))
+  if cheapest is some(group) { @seat(set, group) }
 
-  50 + 2 * @reach[set] + 10 * groups.size
+  effort_per_step + effort_per_candidate * @reach[set] + effort_per_group * groups.size
 }
 
 fn Scramble.seat(edit self, set: Size, group: [Size]) {
@@ -112,13 +128,13 @@ fn Scramble.groups_with(
 ) -> List<List<Size>> {
   if size == 1 { return [[first]] }
   partners = allowed.filter(spare => spare != first and shipment.agree(first, spare))
-  seconds = dice.some_of(partners, 100)
+  seconds = dice.some_of(partners, most_seconds)
   if size == 2 { return seconds.map(second => [first, second]) }
 
   is_partner = Set.of(partners)
   at_hand = dice.some_of(
     partners.filter(spare => @holders[spare] is none or @holders[spare] == @holders[first]),
-    6,
+    most_at_hand,
   )
 
   var groups = List<List<Size>>()
@@ -156,26 +172,4 @@ fn Scramble.price_of(self, shipment: Shipment, holder: Size?) -> Int {
     + (if vacancy.is_being_built { rotor_price } else { 0 })
     + hurry_price * (vacancy.candidates.size - @reach[set]) / vacancy.candidates.size
     + price_rise * @seatings[set]
-}
-
-// The same numbers every time, by Marsaglia's xorshift. Stet's `random` works in 64 bits, which is
-// too slow in a page for this many draws.
-pub type Dice { state: u32 }
-
-pub fn Dice.new() -> Dice { Dice { state: 2_463_534_242 } }
-
-pub fn Dice.below(edit self, limit: Size) -> Size {
-  @state ^= @state <<% 13
-  @state ^= @state >> 17
-  @state ^= @state <<% 5
-  Int(@state) % limit
-}
-
-pub fn Dice.pick<T: Copy>(edit self, choices: [T]) -> T { choices[@below(choices.size)] }
-
-// All of the choices, or this many of them if there are more.
-fn Dice.some_of(edit self, take choices: List<Size>, most: Size) -> List<Size> {
-  if choices.size <= most { return choices }
-  for at in 0..most { choices.swap(at, at + @below(choices.size - at)) }
-  choices[..most]
 }
