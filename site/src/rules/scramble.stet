@@ -22,7 +22,7 @@ const group_jitter = 20
 const wild_jitter = 100_000
 const wild_odds = 8
 
-// How many blades a step tries as the second of a group, and how many that are at hand as the third.
+// How many blades a step tries as a group's second, and how many that are at hand as its third.
 const most_seconds = 100
 const most_at_hand = 6
 
@@ -99,8 +99,10 @@ pub fn Scramble.step(edit self, shipment: Shipment, edit dice: Dice) -> Int {
   first = allowed.min_by(spare => @price_of(shipment, @holders[spare]) + dice.below(jitter))
     else return effort_per_step + @reach[set]
   groups = @groups_with(shipment, first, allowed, vacancy.needs, edit dice)
-  cheapest = groups.min_by(group => @price_of_group(shipment, set, group) + dice.below(group_jitter))
-  if cheapest is some(group) { @seat(set, group) }
+  if groups.min_by(it => @price_of_group(shipment, set, it) + dice.below(group_jitter))
+      is some(group) {
+    @seat(set, group)
+  }
 
   effort_per_step + effort_per_candidate * @reach[set] + effort_per_group * groups.size
 }
