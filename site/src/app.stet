@@ -7,7 +7,9 @@ import widgets/tooltips
 import ./commands
 import ./navigation { Screen }
 import ./rules/board { keeps_installed }
+import ./rules/manifest
 import ./rules/matching
+import ./rules/pending
 import ./rules/placement
 import ./rules/proposal
 import ./state
@@ -54,6 +56,14 @@ claim never uses proposal.Proposal.apply except [regroup.apply]
 
 // And a match only by the button of the dialog that shows it.
 claim never uses matching.Match.apply except [match_spares.apply]
+
+// Nothing gets round those claims by calling what the pending changes share.
+claim never uses pending.apply except [
+  proposal.Proposal.apply,
+  placement.Placement.apply,
+  matching.Match.apply,
+  manifest.BladeImport.apply,
+]
 
 const keys = [
   shortcuts.Command { id: state.Direction.undo, label: "Undo", keys: "mod+z" },

@@ -5,6 +5,7 @@ import widgets/toasts
 import ./rules/blades { Name, Stage }
 import ./rules/board { Board, Refusal }
 import ./rules/matching { Match }
+import ./rules/pending { OutOfDate }
 import ./rules/placement { Placement }
 import ./rules/proposal { Proposal }
 import ./rules/schedule
@@ -45,6 +46,17 @@ pub fn announce(done: Str, before: Board, warning: Text? = none) {
   }
 }
 
+// Saves a change that was worked out earlier, as rules/pending.stet explains. If the board has
+// changed since then, this says so and returns false.
+pub fn save_pending(apply: fn() fails OutOfDate, notice_time: Duration = 5s) -> ignorable Bool {
+  apply() catch _ {
+    toasts.show(wording.out_of_date, kind: :error, duration: notice_time)
+    return false
+  }
+
+  true
+}
+
 pub fn remove_blade(serial: Name) -> Bool {
   warning: Text? = if state.board.set_of(serial) is some(name) and state.board.is_complete(name) {
     "{name} is left incomplete."
@@ -75,10 +87,7 @@ fn offer_rescue(serial: Name) {
 }
 
 pub fn regroup(option: Proposal) {
-  state.change(board => option.apply(edit board)) catch _ {
-    return toasts.show(wording.out_of_date, kind: :error)
-  }
-
+  if not save_pending(() => state.change(board => option.apply(edit board))) { return }
   rescued = option.effects(state.today).filter(effect => effect.is_rescue())
   dates =
     rescued.map(effect => " {effect.turbine.name} keeps {wording.day(effect.turbine.install_on)}.")
@@ -87,11 +96,7 @@ pub fn regroup(option: Proposal) {
 
 // Returns false if the board has changed since the match was worked out.
 pub fn apply_match(proposed: Match) -> Bool {
-  state.change(board => proposed.apply(edit board)) catch _ {
-    toasts.show(wording.out_of_date, kind: :error)
-    return false
-  }
-
+  if not save_pending(() => state.change(board => proposed.apply(edit board))) { return false }
   filled = Set.of(proposed.gifts.map(gift => gift.turbine)).size
   toasts.show("Filled and approved {filled.with_noun("set", "sets")}.", kind: :success)
   true
@@ -103,9 +108,7 @@ pub action place(serial: Name, set: Name?, stage: Stage) {
 
   placement = Placement(state.board, serial, set, stage) catch refusal { return refuse(refusal) }
   if not await confirm_drop(serial, placement) { return }
-  state.change(board => placement.apply(edit board)) catch _ {
-    toasts.show(wording.out_of_date, kind: :error)
-  }
+  save_pending(() => state.change(board => placement.apply(edit board)))
 }
 
 // Asks about each set that a drop breaks, and about installing. Most drops need no question.
@@ -154,7 +157,7 @@ pub action retrace(direction: state.Direction) {
   step = state.next_step(direction) else return
   blades = schedule.taken_down(step.before, step.after)
   if not blades.is_empty() and not await confirm_taking_down(direction, blades) { return }
-  if not state.take_step(step) { toasts.show(wording.out_of_date, kind: :error) }
+  save_pending(() => state.take_step(step))
 }
 
 fn confirm_taking_down(direction: state.Direction, serials: [Name]) -> Bool {

@@ -11,6 +11,9 @@ import ./rules/sample { sample_board }
 import ./state
 import ./wording
 
+// A complaint about a file stays up long enough to look for the line that it names.
+const complaint_time = 15s
+
 pub action import_blades(file: File) {
   queue if running
 
@@ -21,9 +24,11 @@ pub action import_blades(file: File) {
 
   // Even a change that does nothing would save the sample as the coordinator's own board.
   if imported.after != imported.before {
-    state.change(board => imported.apply(edit board)) catch _ {
-      return complain(wording.out_of_date)
-    }
+    is_saved = commands.save_pending(
+      () => state.change(board => imported.apply(edit board)),
+      notice_time: complaint_time,
+    )
+    if not is_saved { return }
   }
 
   ignored = manifest.ignored_columns(text, manifest.blade_columns)
@@ -101,4 +106,4 @@ fn replace_board(question: Str, next: Board) {
   navigation.show(:board)
 }
 
-fn complain(problem: Str) { toasts.show(problem, kind: :error, duration: 15s) }
+fn complain(problem: Str) { toasts.show(problem, kind: :error, duration: complaint_time) }

@@ -4,6 +4,7 @@ import storage
 import time
 import extra/undo
 import ./rules/board { Board, may_follow }
+import ./rules/pending { OutOfDate }
 import ./rules/sample { sample_board }
 import ./rules/schedule { Lane }
 import ./unreadable
@@ -57,7 +58,8 @@ pub fn start_over(next: Board) {
 
 pub type Direction = undo | redo
 
-// What Undo or Redo would do, so that the page can ask first.
+// What Undo or Redo would do, so that the page can ask first. It's like a pending change, but the
+// rules for changes don't apply to it.
 pub type Step { direction: Direction, pub readonly before: Board, pub readonly after: Board }
 
 pub fn next_step(direction: Direction) -> Step? {
@@ -66,8 +68,8 @@ pub fn next_step(direction: Direction) -> Step? {
   Step { direction, before: @board, after }
 }
 
-// Does nothing, and returns false, if the board has changed since the step was worked out.
-pub fn take_step(step: Step) -> Bool {
+// Fails, and does nothing, if the board has changed since the step was worked out.
+pub fn take_step(step: Step) {
   unreadable.protect()
   is_taken = @store.change(saved => {
     is_current = saved == step.before
@@ -75,9 +77,9 @@ pub fn take_step(step: Step) -> Bool {
     is_current
   })
 
+  if not is_taken { fail OutOfDate {} }
   var shown = copy step.before
-  if is_taken { _ = retrace(edit @history, step.direction, edit shown) }
-  is_taken
+  _ = retrace(edit @history, step.direction, edit shown)
 }
 
 fn retrace(edit steps: undo.History<Board>, direction: Direction, edit shown: Board) -> Bool {

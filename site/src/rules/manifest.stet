@@ -6,7 +6,7 @@ import ./blades {
   Balance, Blade, Mass, Moment, Name, Stage, largest_mass, largest_moment, standard_serial,
 }
 import ./board { Board, Refusal, has_new_figures, may_follow }
-import ./proposal { OutOfDate }
+import ./pending
 
 pub const needed_columns: List<Text> = ["serial", "model", "mass_kg", "moment_kgm"]
 pub const blade_columns: List<Text> = needed_columns + ["stage", "set", "hold"]
@@ -34,7 +34,7 @@ pub type Fault =
 
 pub data BadLine { line: Int, fault: Fault }
 
-// What a file of blades would do to a board.
+// What a file of blades would do to a board. It's a pending change, as pending.stet explains.
 pub type BladeImport {
   pub readonly before: Board,
   pub readonly after: Board,
@@ -66,14 +66,7 @@ pub fn BladeImport.apply(self, edit board: Board) {
   claim succeeds == (old board == @before)
   claim if succeeds { board == @after } else { identical(board, old board) }
 
-  if board != @before { fail OutOfDate {} }
-  prove every name: Name { board.turbines.get(name) == @before.turbines.get(name) }
-  prove every serial: Name { board.blades.get(serial) == @before.blades.get(serial) }
-  prove every serial, blade in board.blades {
-    not blade.is_installed() or not @corrections.has(serial)
-  }
-
-  board = @after
+  pending.apply(edit board, @before, @after)
 }
 
 fn read_blades(before: Board, text: Str) -> BladeImport {

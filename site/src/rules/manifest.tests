@@ -4,6 +4,7 @@ import ./board { Turbine }
 import ./fixtures {
   add_set, add_spare, blade_header, day, empty_yard, troubled_board, turbine_header, weighing,
 }
+import ./pending { OutOfDate }
 
 fn read(text: Str) -> Board { BladeImport(empty_yard(), text).after }
 

@@ -5,11 +5,12 @@ import ./board {
   Board, Refusal, belongs_to, has_same_plan, is_short, may_follow, only_adds_to_sets,
   stays_in_its_set,
 }
-import ./proposal { OutOfDate }
+import ./pending
 
 // A spare, and the turbine that it's to go to.
 pub data Gift { serial: Name, turbine: Name }
 
+// It's a pending change, as pending.stet explains.
 pub type Match {
   pub readonly before: Board,
   pub readonly after: Board,
@@ -77,6 +78,5 @@ pub fn Match.apply(self, edit board: Board) {
   claim succeeds == (old board == @before)
   claim if succeeds { board == @after } else { identical(board, old board) }
 
-  if board != @before { fail OutOfDate {} }
-  board = @after
+  pending.apply(edit board, @before, @after)
 }

@@ -1,4 +1,5 @@
 import ./fixtures { add_set, add_spare, day, empty_yard, serials_of }
+import ./pending { OutOfDate }
 
 // A needs one blade and B needs two. C is complete. S3 is damaged, and S4 matches nothing.
 fn two_short_sets() -> Board {

@@ -1,11 +1,9 @@
 // What dropping a blade somewhere on the board would do, so that the page can ask first.
 import ./blades { Blade, Name, Stage }
-import ./board {
-  Board, Refusal, belongs_to, has_same_plan, installs_only_approved, keeps_installed,
-  keeps_other_hold, may_follow, may_join, stays_in_its_set, takes_no_shortcut,
-}
-import ./proposal { OutOfDate }
+import ./board { Board, Refusal, belongs_to, has_same_plan, may_follow, may_join, stays_in_its_set }
+import ./pending
 
+// It's a pending change, as pending.stet explains.
 pub type Placement {
   pub readonly before: Board,
   pub readonly after: Board,
@@ -13,10 +11,7 @@ pub type Placement {
   pub readonly breaks: List<Name>,
   pub readonly installs_on: Name?,
 }
-  claim keeps_installed(@before, @after)
-  claim installs_only_approved(@before, @after)
-  claim takes_no_shortcut(@before, @after)
-  claim keeps_other_hold(@before, @after)
+  claim may_follow(@before, @after)
   claim every name: Name {
     if @before.is_complete(name) { @after.is_complete(name) or @breaks.has(name) }
   }
@@ -78,10 +73,5 @@ pub fn Placement.apply(self, edit board: Board) {
   claim succeeds == (old board == @before)
   claim if succeeds { board == @after } else { identical(board, old board) }
 
-  if board != @before { fail OutOfDate {} }
-  prove every name: Name { board.turbines.get(name) == @before.turbines.get(name) }
-  prove every serial: Name { board.blades.get(serial) == @before.blades.get(serial) }
-  prove keeps_installed(board, @after)
-  prove installs_only_approved(board, @after)
-  board = @after
+  pending.apply(edit board, @before, @after)
 }

@@ -7,10 +7,12 @@ import ./board {
   stays_in_its_set,
 }
 import ./forecast { Standing }
+import ./pending
 
 // A blade, and the turbine that it's to go to. With none, it becomes a spare.
 pub data Swap { serial: Name, to: Name? }
 
+// It's a pending change, as pending.stet explains.
 pub type Proposal {
   pub readonly before: Board,
   pub readonly after: Board,
@@ -42,9 +44,6 @@ pub data Damaged { serial: Name }
 
 // Only one of a blade's swaps could be made, though both would be shown.
 pub data ListedTwice { serial: Name }
-
-// The board has changed since the proposal was made.
-pub data OutOfDate {}
 
 // Works out the board after these swaps. Each set that was approved is approved again if it's still
 // complete, and so is `mended`, the set that the swaps are for.
@@ -117,8 +116,7 @@ pub fn Proposal.apply(self, edit board: Board) {
   claim succeeds == (old board == @before)
   claim if succeeds { board == @after } else { identical(board, old board) }
 
-  if board != @before { fail OutOfDate {} }
-  board = @after
+  pending.apply(edit board, @before, @after)
 }
 
 pub fn Proposal.blades_for(self, turbine: Name) -> List<Name> {

@@ -1,4 +1,5 @@
 import ./fixtures { add_set, add_spare, day, empty_yard, serials_of }
+import ./pending { OutOfDate }
 
 // A has a damaged blade at its tower, B is in the yard, and S is a spare.
 fn one_damaged(spare_mass: Int) -> Board {
