@@ -1,6 +1,5 @@
 // The one board that the page shows, which is saved in the browser.
 import locale
-import storage
 import time
 import extra/undo
 import ./rules/board { Board, may_follow }
@@ -19,12 +18,12 @@ pub const undo_steps = 100
 var history = undo.History<Board>.new(max_steps: undo_steps)
 
 // Undo would erase what another tab has done, so that tab's change ends the history.
-live store = storage.slot(unreadable.board_key, @first_board, on.outside_change: @history.clear())
+live store = unreadable.board_slot(@first_board, on.outside_change: @history.clear())
 
 pub live board = @store.value
 pub live lanes = schedule.lanes(@board, @today)
 pub live spares = schedule.spares(@board)
-pub live is_sample = @store.found is none
+pub live is_sample = @store.is_default
 pub live can_undo = @history.can_undo()
 pub live can_redo = @history.can_redo()
 
@@ -33,7 +32,6 @@ pub fn lane_of(name: Str) -> Lane? { @lanes.first_where(lane => lane.turbine.nam
 // Makes a change as one step for Undo. If any of it fails, none of it is kept.
 // Each caller has to prove that its change keeps the rules, because of the `require` in `advance`.
 pub fn change<E>(make_change: pure fn(edit Board) fails E) {
-  unreadable.protect()
   before = @store.change(saved => {
     var changed = copy saved
     make_change(edit changed)
@@ -51,7 +49,6 @@ fn advance(edit saved: Board, take changed: Board) -> Board {
 
 // Puts another board in this one's place, as one step for Undo. The rules for changes don't apply.
 pub fn start_over(next: Board) {
-  unreadable.protect()
   before = @store.change(saved => replace(edit saved, next))
   if before != @board { @history.record(before) }
 }
@@ -70,7 +67,6 @@ pub fn next_step(direction: Direction) -> Step? {
 
 // Fails, and does nothing, if the board has changed since the step was worked out.
 pub fn take_step(step: Step) {
-  unreadable.protect()
   is_taken = @store.change(saved => {
     is_current = saved == step.before
     if is_current { saved = step.after }
@@ -91,12 +87,9 @@ fn retrace(edit steps: undo.History<Board>, direction: Direction, edit shown: Bo
 
 // The unreadable text may be where the board should be, and then the one that's showing is saved.
 pub fn discard_unreadable(text: Str) {
-  unsaved = if @store.is_unreadable { @store.found } else { none }
+  unsaved = @store.unsaved
   unreadable.erase(text)
-  if unsaved is some(shown) {
-    unreadable.protect()
-    @store.set(shown)
-  }
+  if unsaved is some(shown) { @store.set(shown) }
 }
 
 // A board may be left open overnight.

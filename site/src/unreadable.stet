@@ -3,7 +3,7 @@ import json
 import storage
 import ./rules/board { Board }
 
-pub const board_key = "board"
+const board_key = "board"
 
 // The board's slot copies text that it can't read to this key, before it saves over it.
 const copy_key = "board.unread"
@@ -25,8 +25,29 @@ fn copy_keys() -> List<Text> {
   Storage.keys(:local).filter(key => key.starts_with(copy_key))
 }
 
+// The slot that the board is saved in. Each way to write to it first protects any unreadable board.
+pub helper board_slot(default: Board, on.outside_change) {
+  live slot = storage.slot(board_key, default, on.outside_change: on.outside_change())
+
+  pub live value = @slot.value
+  pub live is_default = @slot.found is none
+
+  // The board that's showing, if it has been changed but unreadable text is still in its place.
+  pub live unsaved: Board? = if @slot.is_unreadable { @slot.found } else { none }
+
+  pub fn change<R: Owned, E>(make_change: pure fn(edit Board) -> R fails E) -> R fails E {
+    protect()
+    @slot.change(make_change)
+  }
+
+  pub fn set(board: Board) {
+    protect()
+    @slot.set(board)
+  }
+}
+
 // The slot keeps only one copy, so before a save, any that it has moves to a key of its own.
-pub fn protect() {
+fn protect() {
   text = Storage.get(:local, copy_key) else return
   var number = 1
   while Storage.get(:local, "{copy_key}.{number}") is not none { number += 1 }
