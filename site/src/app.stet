@@ -6,8 +6,8 @@ import widgets/toasts
 import widgets/tooltips
 import ./commands
 import ./navigation { Screen }
+import ./rules/blade_import
 import ./rules/board { keeps_installed }
-import ./rules/manifest
 import ./rules/matching
 import ./rules/pending
 import ./rules/placement
@@ -62,7 +62,7 @@ claim never uses pending.apply except [
   proposal.Proposal.apply,
   placement.Placement.apply,
   matching.Match.apply,
-  manifest.BladeImport.apply,
+  blade_import.BladeImport.apply,
 ]
 
 const keys = [

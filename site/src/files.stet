@@ -5,9 +5,12 @@ import widgets/dialog
 import widgets/toasts
 import ./commands
 import ./navigation
+import ./rules/blade_csv
+import ./rules/blade_import { BladeImport }
 import ./rules/board { Board }
-import ./rules/manifest { BladeImport }
 import ./rules/sample { sample_board }
+import ./rules/spreadsheet { BadLine }
+import ./rules/turbine_import { add_turbines }
 import ./state
 import ./wording
 
@@ -17,10 +20,33 @@ const complaint_time = 15s
 pub action import_blades(file: File) {
   queue if running
 
+  await import_csv(file, text => save_blades(text))
+}
+
+pub action import_turbines(file: File) {
+  queue if running
+
+  await import_csv(file, text => save_turbines(text))
+}
+
+// What to say of a file that has gone in, and the headings that were ignored.
+data Report { done: Text, ignored: List<Text> }
+
+// `save` returns none if it saved nothing, and has said why.
+fn import_csv(file: File, save: fn(Str) -> Report? fails BadLine) {
   text = await Files.read_text(file) else return complain("That file isn't UTF-8 text.")
-  imported = BladeImport(state.board, text) catch bad_line {
+  before = copy state.board
+  saved = save(text) catch bad_line {
     return complain("Nothing was imported. {wording.bad_line(bad_line)}")
   }
+
+  if saved is some(report) {
+    commands.announce(report.done, before, warning: wording.ignored(report.ignored))
+  }
+}
+
+fn save_blades(text: Str) -> Report? {
+  imported = BladeImport(state.board, text)
 
   // Even a change that does nothing would save the sample as the coordinator's own board.
   if imported.after != imported.before {
@@ -28,29 +54,21 @@ pub action import_blades(file: File) {
       () => state.change(board => imported.apply(edit board)),
       notice_time: complaint_time,
     )
-    if not is_saved { return }
+    if not is_saved { return none }
   }
 
-  ignored = manifest.ignored_columns(text, manifest.blade_columns)
-  commands.announce(wording.imported(imported), imported.before, warning: wording.ignored(ignored))
+  Report { done: wording.imported(imported), ignored: imported.ignored }
 }
 
-pub action import_turbines(file: File) {
-  queue if running
-
-  text = await Files.read_text(file) else return complain("That file isn't UTF-8 text.")
-  before = copy state.board
-  state.change(board => manifest.add_turbines(edit board, text)) catch bad_line {
-    return complain("Nothing was imported. {wording.bad_line(bad_line)}")
-  }
-
-  added = (state.board.turbines.size - before.turbines.size).with_noun("turbine", "turbines")
-  ignored = manifest.ignored_columns(text, manifest.turbine_columns)
-  commands.announce("Imported {added}.", before, warning: wording.ignored(ignored))
+fn save_turbines(text: Str) -> Report {
+  had = state.board.turbines.size
+  ignored = state.change(board => add_turbines(edit board, text))
+  added = state.board.turbines.size - had
+  Report { done: "Imported {added.with_noun("turbine", "turbines")}.", ignored }
 }
 
 pub fn export_blades() {
-  Files.download(File([manifest.write(state.board)], "blades-{state.today}.csv"))
+  Files.download(File([blade_csv.write(state.board)], "blades-{state.today}.csv"))
 }
 
 pub fn download_backup() {

@@ -29,16 +29,17 @@ pub live can_redo = @history.can_redo()
 
 pub fn lane_of(name: Str) -> Lane? { @lanes.first_where(lane => lane.turbine.name == name) }
 
-// Makes a change as one step for Undo. If any of it fails, none of it is kept.
+// Makes a change as one step for Undo, and returns its result. If any of it fails, none is kept.
 // Each caller has to prove that its change keeps the rules, because of the `require` in `advance`.
-pub fn change<E>(make_change: pure fn(edit Board) fails E) {
-  before = @store.change(saved => {
+pub fn change<R: Owned, E>(make_change: pure fn(edit Board) -> R fails E) -> R {
+  (before, answer) = @store.change(saved => {
     var changed = copy saved
-    make_change(edit changed)
-    advance(edit saved, changed)
+    made = make_change(edit changed)
+    (advance(edit saved, changed), made)
   })
 
   if before != @board { @history.record(before) }
+  answer
 }
 
 fn advance(edit saved: Board, take changed: Board) -> Board {

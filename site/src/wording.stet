@@ -1,13 +1,14 @@
 // How the page puts the rules' answers into words.
 import locale
 import time
+import ./rules/blade_import { BladeImport }
 import ./rules/blades { Blade, Name, longest_name }
 import ./rules/board { Refusal }
 import ./rules/forecast { Outlook }
-import ./rules/manifest { BadLine, BladeImport }
 import ./rules/match_search { Line, Reason }
 import ./rules/proposal { Effect, Haul, Proposal, Swap }
 import ./rules/schedule { Lane }
+import ./rules/spreadsheet { BadLine }
 import ./state
 
 // A date that's far off has its year, which also shows up a year that was mistyped.

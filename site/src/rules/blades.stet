@@ -61,6 +61,9 @@ pub data Blade is Json {
 
 // A serial in capitals, with plain dashes and spaces and nothing hidden. Pasted text can spell one
 // in many ways that read alike, and a blade that was entered twice could end up in two sets.
+//
+// Unlike `is_hidden` for headings, this keeps control characters and the blank Braille cell, on
+// purpose. Serials are saved, so dropping more would make one blade of two that a board has now.
 pub fn standard_serial(typed: Str) -> Text {
   var plain = ""
   for character in unicode.nfkd(typed).chars {

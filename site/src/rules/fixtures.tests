@@ -1,6 +1,7 @@
 // The boards and the files' headings that several tests share.
 import random
 import time
+import ./blade_import { BladeImport }
 import ./blades { Balance, Name, Stage, Tolerance }
 import ./board { Board, Route, Turbine }
 import ./forecast { days_to_arrive }
@@ -196,3 +197,6 @@ pub fn new_farm(count: Int, first_delayed: Int? = none) -> Board {
 
   board
 }
+
+// The empty yard, once this file has been imported.
+pub fn read_blades(text: Str) -> Board { BladeImport(empty_yard(), text).after }

@@ -1,10 +1,10 @@
 // The owner's rules, restated in plain arithmetic. The board's own claims use the same helpers as
 // its code does, so a slip in one of those would change both. These would still catch it.
 import time
+import ./blade_import { BladeImport }
 import ./blades { Blade, Name, Stage, Tolerance }
 import ./board { Board, Turbine, may_follow }
 import ./forecast { days_behind, days_to_arrive, extra_km, outlook }
-import ./manifest { BladeImport }
 import ./matching { Match }
 import ./placement { Placement }
 import ./proposal { Proposal }

@@ -1,6 +1,6 @@
-// A change that's worked out first, so that the page can show it or ask about it, and is applied
-// later. There are four kinds: a Proposal of swaps, the Placement of a blade, a Match of spares and
-// a BladeImport.
+// A pending change is worked out first, so that the page can look it over, show it or ask about it,
+// and is applied later. There are four kinds: a Proposal of swaps, the Placement of a blade, a
+// Match of spares and a BladeImport.
 //
 // Each holds the board `before` and the board `after`, and its type claims how they may differ.
 // Only its own file can make one, and it does so by the board's own methods. Applying it works

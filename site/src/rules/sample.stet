@@ -8,7 +8,7 @@ const kestrel = "Kestrel 81"
 const osprey = "Osprey 68"
 
 // Each has its name, model and site, and the days until its installation.
-const turbines: List<(Name, Name, Name, Int)> = [
+const sample_turbines: List<(Name, Name, Name, Int)> = [
   ("GM-01", kestrel, "Gull Moor", -3),
   ("GM-02", kestrel, "Gull Moor", 1),
   ("GM-03", kestrel, "Gull Moor", 5),
@@ -21,7 +21,7 @@ const turbines: List<(Name, Name, Name, Int)> = [
 ]
 
 // Each has its serial, model, mass, moment, turbine and stage.
-const manifest: List<(Name, Name, Int, Int, Name?, Stage)> = [
+const sample_blades: List<(Name, Name, Int, Int, Name?, Stage)> = [
   ("K-101", kestrel, 21_262, 511_700, "GM-01", :installed),
   ("K-102", kestrel, 21_281, 512_350, "GM-01", :installed),
   ("K-103", kestrel, 21_299, 512_100, "GM-01", :installed),
@@ -65,18 +65,18 @@ fn build(today: time.Date) -> Board {
   board.add_site("Gull Moor", Route { km: 64, days: 2 })
   board.add_site("Harrow Ridge", Route { km: 118, days: 3 })
   board.add_site("Saltcote Fen", Route { km: 36, days: 1 })
-  for (name, model, site, days) in turbines {
+  for (name, model, site, days) in sample_turbines {
     board.add_turbine(name, model, site, days_after(today, days))
   }
 
-  for (serial, model, mass, moment, turbine, _) in manifest {
+  for (serial, model, mass, moment, turbine, _) in sample_blades {
     board.add_blade(serial, model, Balance { mass, moment })
     if turbine is some(name) { board.assign(serial, name) }
   }
 
   // The last set is left for the visitor to approve.
-  for (name, _, _, _) in turbines[..turbines.size - 1] { board.approve(name) }
-  for (serial, _, _, _, _, stage) in manifest { board.move_to(serial, stage) }
+  for (name, _, _, _) in sample_turbines[..sample_turbines.size - 1] { board.approve(name) }
+  for (serial, _, _, _, _, stage) in sample_blades { board.move_to(serial, stage) }
   board.set_damaged("K-109", true)
   board.set_delay("P-203", days_after(today, 11))
   board

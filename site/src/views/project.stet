@@ -4,7 +4,7 @@ import uploads
 import widgets/dialog
 import ../files
 import ../navigation
-import ../rules/manifest
+import ../rules/turbine_import
 import ../state
 import ../wording
 
@@ -59,7 +59,7 @@ pub view TurbineImport() {
       <Icon name={icons.upload}/>"Import turbines"
     </uploads.FileButton>
     <small class="muted">
-      "From a CSV file with the columns {wording.listed(manifest.turbine_columns)} "
+      "From a CSV file with the columns {wording.listed(turbine_import.columns.needed)} "
       <span>"(like 2027-04-02)."</span>
     </small>
   </div>

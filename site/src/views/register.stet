@@ -5,8 +5,8 @@ import uploads
 import extra/data_table { DataTable, column }
 import ../files
 import ../navigation
+import ../rules/blade_csv
 import ../rules/blades { Name }
-import ../rules/manifest
 import ../state
 import ../wording
 
@@ -58,6 +58,6 @@ pub view Register() {
     }
   </DataTable>
   <small class="muted">
-    "A file to import needs the columns {wording.listed(manifest.needed_columns)}. A new serial is added as a spare at the port, with any hold that the file gives it. A blade that's already on the board gets the file's mass and moment, and its stage, set and hold columns are ignored."
+    "A file to import needs the columns {wording.listed(blade_csv.columns.needed)}. A new serial is added as a spare at the port, with any hold that the file gives it. A blade that's already on the board gets the file's mass and moment, and its stage, set and hold columns are ignored."
   </small>
 }
