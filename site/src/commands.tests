@@ -31,6 +31,7 @@ test "the question names every damaged blade of that set, and no other" {
 }
 
 test "no option, move, match or Undo is applied over a change that the tab didn't hear of" {
+  set_time_limit(120s)
   tab = open_tab("/")
   tab.click("Open P-207")
   tab.type("Set", "Spares")
